@@ -1,0 +1,81 @@
+// The control totals of a page's amounts.
+import ./modular { Residue, add, congruent, subtract }
+
+// An amount of money. Two amounts in this range never have the same remainder, which is what lets
+// the totals restore one exactly.
+pub type Cents = Residue
+
+// Beyond this, sums of two line numbers would repeat modulo the prime. It's a terabyte of text.
+pub const max_lines = modular.largest
+
+// Lines are numbered from 1, and each sum is taken modulo the prime.
+pub data Totals {
+  lines: Size,
+  plain: Residue,     // the sum of the amounts
+  weighted: Residue,  // of each amount times its line's number
+  squared: Residue,   // of each amount times the square of that number
+}
+
+pub spec fn weighted_sum(amounts: [Int]) -> Int {
+  range_list(0, amounts.size).sum(i => (i + 1) * amounts[i])
+}
+
+pub spec fn squared_sum(amounts: [Int]) -> Int {
+  range_list(0, amounts.size).sum(i => (i + 1) * (i + 1) * amounts[i])
+}
+
+pub spec fn all_agree(amounts: [Int], totals: Totals) -> Bool {
+  totals.lines == amounts.size
+    and congruent(totals.plain, amounts.sum())
+    and congruent(totals.weighted, weighted_sum(amounts))
+    and congruent(totals.squared, squared_sum(amounts))
+}
+
+pub fn Totals.of(amounts: [Cents]) -> Totals {
+  claim all_agree(amounts, result)
+
+  // Working from the bottom up, each new line moves all the others down by one. That adds the plain
+  // sum to the weighted one, and as (n + 1)² = n² + n + (n + 1), it adds the weighted sums from
+  // before and after to the squared one. So nothing has to be multiplied.
+  var plain: Residue = 0, weighted: Residue = 0, squared: Residue = 0
+  for at, amount in reverse amounts {
+    invariant congruent(plain, amounts[at..].sum())
+    invariant congruent(weighted, weighted_sum(amounts[at..]))
+    invariant congruent(squared, squared_sum(amounts[at..]))
+
+    proof sums_from_the_top(amounts[at..])
+    prove amounts[at..][1..] == amounts[at + 1..]
+
+    plain = add(plain, amount)
+    moved = add(weighted, plain)
+    squared = add(squared, add(weighted, moved))
+    weighted = moved
+  }
+
+  Totals { lines: amounts.size, plain, weighted, squared }
+}
+
+pub proof fn sums_from_the_bottom(amounts: [Int]) {
+  require amounts.size > 0
+
+  spec n = amounts.size
+  claim amounts.sum() == amounts[..n - 1].sum() + amounts[n - 1]
+  claim weighted_sum(amounts) == weighted_sum(amounts[..n - 1]) + n * amounts[n - 1]
+  claim squared_sum(amounts) == squared_sum(amounts[..n - 1]) + n * n * amounts[n - 1]
+}
+
+proof fn sums_from_the_top(amounts: [Int]) {
+  require amounts.size > 0
+  claim amounts.sum() == amounts[0] + amounts[1..].sum()
+  claim weighted_sum(amounts) == weighted_sum(amounts[1..]) + amounts.sum()
+  claim squared_sum(amounts)
+    == squared_sum(amounts[1..]) + weighted_sum(amounts[1..]) + weighted_sum(amounts)
+
+  n = amounts.size
+  sums_from_the_bottom(amounts)
+  if n > 1 {
+    sums_from_the_bottom(amounts[1..])
+    sums_from_the_top(amounts[..n - 1])
+    prove amounts[1..][..n - 2] == amounts[..n - 1][1..]
+  }
+}
