@@ -1,0 +1,92 @@
+// Finds the copying slips that would explain why a page disagrees with its footer.
+import ./modular { Residue, add, congruent, subtract, times }
+import ./totals { Cents, Totals, all_agree, max_lines, squared_sum, weighted_sum }
+
+part proofs/slips
+
+// Positions count the typed amounts from 0, so the amount at position `at` has the weight at + 1.
+pub type Slip = miscopied(at: Size, correct: Cents)
+
+// Whether the slip could have been made on the way to these amounts, and would have changed them.
+pub spec fn is_possible(slip: Slip, typed: [Int]) -> Bool {
+  match slip {
+    :miscopied(at, correct) => at < typed.size and typed[at] != correct
+  }
+}
+
+// The amounts as they were before the slip.
+pub spec fn undone(slip: Slip, typed: [Int]) -> [Int] {
+  if not is_possible(slip, typed) { return typed }
+  match slip {
+    :miscopied(at, correct) => typed.with_item_at(at, correct)
+  }
+}
+
+pub spec fn explains(slip: Slip, typed: [Int], footer: Totals) -> Bool {
+  is_possible(slip, typed) and all_agree(undone(slip, typed), footer)
+}
+
+// Returns each single slip whose correction makes all the totals agree.
+pub fn explanations(typed: [Cents], footer: Totals) -> List<Slip> {
+  require typed.size <= max_lines
+  claim every slip: Slip { result.has(slip) == explains(slip, typed, footer) }
+  claim result.size <= 1
+
+  gap = Gap.between(footer, Totals.of(typed))
+  if footer.lines != typed.size { return [] }
+  if find_miscopied(typed, footer, gap) is some(slip) { [slip] } else { [] }
+}
+
+// What a correction has to add to each of the page's sums.
+data Gap { plain: Residue, weighted: Residue, squared: Residue }
+
+fn Gap.between(footer: Totals, page: Totals) -> Gap {
+  Gap {
+    plain: subtract(footer.plain, page.plain),
+    weighted: subtract(footer.weighted, page.weighted),
+    squared: subtract(footer.squared, page.squared),
+  }
+}
+
+// An error of e on line n leaves the gaps e, n·e and n²·e. The first gives the error, the first two
+// give the line, and the third confirms it.
+fn find_miscopied(typed: [Cents], footer: Totals, gap: Gap) -> Slip? {
+  proved require typed.size <= max_lines, footer.lines == typed.size, is_gap(gap, typed, footer)
+  claim every slip: Slip { (result == slip) == explains(slip, typed, footer) }
+
+  prove every slip: Slip { explains(slip, typed, footer) == closes(slip, typed, gap) } by {
+    explaining_is_closing(slip, typed, footer, gap)
+  }
+
+  if gap.plain == 0 { return none }
+  line = try quotient(gap.weighted, gap.plain, typed.size)
+  if times(line, gap.weighted) != gap.squared { return none }
+  :miscopied(line - 1, add(typed[line - 1], gap.plain))
+}
+
+// Divides modulo the prime, for a quotient that has to be from 1 to `limit`. A page is short, so
+// stepping through the multiples is quicker than finding an inverse.
+fn quotient(dividend: Residue, divisor: Residue, limit: Size) -> Size? {
+  proved require divisor != 0, limit < modular.prime
+  claim if result is some(n) { 1 <= n <= limit }
+  claim every n in 1..=limit { (result == n) == congruent(dividend, n * divisor) }
+
+  var multiple: Residue = 0
+  for below in 0..limit {
+    invariant congruent(multiple, below * divisor)
+    invariant every n in 1..=below { not congruent(dividend, n * divisor) }
+
+    multiple = add(multiple, divisor)
+    if multiple == dividend {
+      prove every n in 1..=limit {
+        if congruent(dividend, n * divisor) { n == below + 1 }
+      } by {
+        if n != below + 1 { modular.cancel(n - below - 1, divisor) }
+      }
+
+      return below + 1
+    }
+  }
+
+  none
+}

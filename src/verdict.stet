@@ -1,0 +1,73 @@
+// Decides what to say about a page's amounts, and states what a treasurer can rely on.
+import ./modular { congruent }
+import ./slips { Slip, explains }
+import ./totals { Cents, Totals, all_agree, max_lines }
+
+part proofs/verdict
+
+pub type Verdict =
+  | agrees
+  | certain(Slip)  // the only explanation, so the page can be corrected
+  | unexplained
+
+pub fn judge(typed: [Cents], footer: Totals) -> Verdict {
+  require typed.size <= max_lines
+  claim (result is :agrees) == all_agree(typed, footer)
+  claim if result is :certain(only) {
+    every slip: Slip { explains(slip, typed, footer) == (slip == only) }
+  }
+
+  claim if result is :unexplained {
+    every slip: Slip { not explains(slip, typed, footer) }
+  }
+
+  if Totals.of(typed) == footer { return :agrees }
+  found = slips.explanations(typed, footer)
+  prove every slip: Slip { found.has(slip) == explains(slip, typed, footer) }
+  if found.size == 1 { :certain(found[0]) } else { :unexplained }
+}
+
+pub proof fn a_faithful_copy_passes(original: [Cents]) {
+  require original.size <= max_lines
+  claim judge(original, Totals.of(original)) is :agrees
+}
+
+pub proof fn one_wrong_amount_is_restored(original: [Cents], typed: [Cents], at: Size) {
+  require at < original.size <= max_lines, typed.size == original.size
+  require every i in 0..typed.size { (typed[i] != original[i]) == (i == at) }
+  claim judge(typed, Totals.of(original)) == :certain(:miscopied(at, original[at]))
+
+  footer = Totals.of(original)
+  prove typed.with_item_at(at, original[at]) == original
+  prove explains(:miscopied(at, original[at]), typed, footer)
+  slips.sums_after_replacing(typed, at, original[at])
+  prove not all_agree(typed, footer)
+  prove slips.explanations(typed, footer).has(:miscopied(at, original[at]))
+}
+
+// This is what the squared total is for. Without it, two errors would often look like one.
+pub proof fn two_wrong_amounts_never_pass_for_fewer(
+  original: [Cents],
+  typed: [Cents],
+  first: Size,
+  second: Size,
+) {
+  require first < second < original.size <= max_lines, typed.size == original.size
+  require every i in 0..typed.size { (typed[i] != original[i]) == (i == first or i == second) }
+  claim judge(typed, Totals.of(original)) is not :agrees
+  claim judge(typed, Totals.of(original)) is not :certain(:miscopied(_, _))
+
+  footer = Totals.of(original)
+  halfway = typed.with_item_at(first, original[first])
+  prove halfway.with_item_at(second, original[second]) == original
+  slips.sums_after_replacing(typed, first, original[first])
+  slips.sums_after_replacing(halfway, second, original[second])
+  e = original[first] - typed[first]
+  f = original[second] - typed[second]
+  two_errors_are_not_one(first + 1, e, second + 1, f, 1, 0)
+  if judge(typed, footer) is :certain(:miscopied(at, correct)) {
+    prove explains(:miscopied(at, correct), typed, footer)
+    slips.sums_after_replacing(typed, at, correct)
+    two_errors_are_not_one(first + 1, e, second + 1, f, at + 1, correct - typed[at])
+  }
+}

@@ -1,0 +1,17 @@
+const original: [Cents; 4] = [4500, -1250, 0, 18_000]
+
+test "a wrong amount is found on any line" {
+  at = each(0..original.size)
+  var typed = original
+  typed[at] = each(1, -4500, modular.largest, -modular.largest)
+  expect judge(typed, Totals.of(original)) == :certain(:miscopied(at, original[at]))
+}
+
+test "the largest error is restored, though it wraps around the prime" {
+  expect judge([-modular.largest], Totals.of([modular.largest]))
+    == :certain(:miscopied(0, modular.largest))
+}
+
+test "two equal errors aren't blamed on the line between them" {
+  expect judge([4600, -1250, 100, 18_000], Totals.of(original)) == :unexplained
+}
