@@ -2,11 +2,14 @@
 import cli
 import io
 import system
+import ./pages
+import ./review
 import ./seal
 
 // Adds control totals to a paper ledger, and uses them to find slips in a retyped copy.
 type Command =
   | seal(file: cli.File?, Seal)  // print the ledger with a footer on each page
+  | check(file: cli.File?)       // say which pages of a retyped ledger have slips, and where
 
 data Seal {
   lines: seal.PageLength?,  // end a page after every N figures
@@ -15,10 +18,11 @@ data Seal {
 Command is cli.Cli
 Seal is cli.Cli { lines as "-n --lines N" }
 
-table Exit    | code: u8 {
-  success     | 0
-  bad_input   | 2
-  lost_output | 3
+table Exit     | code: u8 {
+  success      | 0
+  disagreement | 1
+  bad_input    | 2
+  lost_output  | 3
 }
 
 type Failure { exit: Exit, message: Text }
@@ -44,9 +48,18 @@ fn run_seal(ledger: [u8], options: Seal) -> Exit {
   :success
 }
 
+fn run_check(ledger: [u8]) -> Exit {
+  checked = review.check(ledger)
+  print(checked.report)
+  if checked.all_agree { :success } else { :disagreement }
+}
+
 fn run(command: Command) -> Exit {
   match command {
     :seal(file, options) => run_seal(read_ledger(file), options)
+    :check(file) => run_check(read_ledger(file))
+  } catch pages.NoPages(_) {
+    fail Failure { exit: :bad_input, message: "there are no pages to check" }
   }
 }
 

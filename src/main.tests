@@ -45,6 +45,17 @@ test "seal prints nothing if it can't seal everything" with scenarios {
   })
 }
 
+test "check's exit code says whether every page agrees" with scenarios {
+  with_tool(() => {
+    expect run_command("check", input: march + march_footer)
+      == CommandResult { stdout: "Page 1: the totals agree.\n" }
+    expect run_command("check", input: march.replace("62.40", "26.40") + march_footer).exit_code
+      == 1
+    expect run_command("check march").exit_code == 1
+    expect run_command("check") == refused("there are no pages to check")
+  })
+}
+
 test "a reader that goes away ends the tool with 141" with scenarios {
   with_tool(() => {
     process = start_command("seal march")

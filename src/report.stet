@@ -1,0 +1,65 @@
+// Puts what was found on a page into words. Line numbers are the file's, as an editor shows them.
+import printf
+import ./amount
+import ./lines { Line }
+import ./pages { Finding, Page }
+import ./slips { Slip }
+import ./totals { Totals }
+
+pub data Entry { headline: Text, details: List<Text> = [] }
+
+pub fn Entry.of(finding: Finding, page: Page, ledger: [u8]) -> Entry {
+  match finding {
+    :judged(:agrees, _) => Entry { headline: "the totals agree" }
+    :judged(:certain(slip), _) => Entry {
+      headline: "one slip explains the totals",
+      details: [describe(slip, page, ledger)],
+    }
+    :judged(:unexplained, footer) => Entry {
+      headline: "no single slip explains the totals",
+      details: [compare(Totals.of(page.amounts), footer)],
+    }
+    :unreadable_amounts => Entry {
+      headline: "some amounts can't be read",
+      details: page.unreadable.map(at => "Retype {quote(page.figures[at], ledger)}."),
+    }
+    :unreadable_footer(line) => Entry {
+      headline: "the footer can't be read",
+      details: [
+        "Retype {quote(line, ledger)}.",
+        "A footer looks like \"= lines 3  total 8.25  weighted 7.25  squared 6.75\".",
+      ],
+    }
+    :no_footer => Entry {
+      headline: "there is no footer",
+      details: ["Nothing has been checked from {quote(page.figures[0], ledger)} on."],
+    }
+  }
+}
+
+pub fn Entry.add_to(self, edit report: Text, page: Page) {
+  report.add("Page {page.number}: {@headline}.\n")
+  for detail in @details { report.add("  {detail}\n") }
+}
+
+fn describe(slip: Slip, page: Page, ledger: [u8]) -> Text {
+  match slip {
+    :miscopied(at, correct) => {
+      "The amount on {quote(page.figures[at], ledger)} should be {amount.text(correct)}."
+    }
+  }
+}
+
+fn compare(typed: Totals, footer: Totals) -> Text {
+  "The page has {summary(typed)}, and its footer says {summary(footer)}."
+}
+
+fn summary(totals: Totals) -> Text {
+  "{totals.lines.with_noun("figure", "figures")} with a total of {amount.text(totals.plain)}"
+}
+
+// Someone else typed the line, so it mustn't be able to send control codes to the terminal.
+fn quote(line: Line, ledger: [u8]) -> Text {
+  words = line.text(ledger).words().map(word => word.utf8_lossy())
+  "line {line.number} ({printf.replace_control_chars(words.join(" "))})"
+}

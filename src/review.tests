@@ -1,0 +1,51 @@
+const footer = "= lines 3  total 8.25  weighted 7.25  squared 6.75\n"
+const good = "Subs 10.00\nPitch -2.50\nRaffle 0.75\n" + footer
+
+fn disagreement(report: Str) -> Checked { Checked { report, all_agree: false } }
+
+test "only the amounts and their order matter" {
+  expect check("# May\r\nsubs 10\r\n\r\npich   -2.5 \r\n0.75\r\n{footer}# The end")
+    == Checked { report: "Page 1: the totals agree.\n" }
+}
+
+test "each page is checked by itself" {
+  expect check(good + good.replace("-2.50", "-5.20") + good) == disagreement("""
+    Page 1: the totals agree.
+    Page 2: one slip explains the totals.
+      The amount on line 6 (Pitch -5.20) should be -2.50.
+    Page 3: the totals agree.
+
+    """)
+}
+
+test "a page that no single slip explains" {
+  expect check("Subs 10.00\n" + good) == disagreement("""
+    Page 1: no single slip explains the totals.
+      The page has 4 figures with a total of 18.25, and its footer says 3 figures with a total of 8.25.
+
+    """)
+}
+
+test "what can't be read is named, and later pages are still checked" {
+  expect check("a 1O.00\nb 2,50\nc 1\n{footer}a 1\n= lines 1\n{good}left 1\nover 2\n")
+    == disagreement("""
+      Page 1: some amounts can't be read.
+        Retype line 1 (a 1O.00).
+        Retype line 2 (b 2,50).
+      Page 2: the footer can't be read.
+        Retype line 6 (= lines 1).
+        A footer looks like "= lines 3  total 8.25  weighted 7.25  squared 6.75".
+      Page 3: the totals agree.
+      Page 4: there is no footer.
+        Nothing has been checked from line 11 (left 1) on.
+
+      """)
+}
+
+test "a ledger with nothing in it doesn't pass" {
+  expect check(each("", "\n", "# May\n")) fails pages.NoPages {}
+}
+
+test "control codes don't reach the report" {
+  expect check(concat(["a", [0x1b, 0xff], " 1"])).report.contains("line 1 (a\u{fffd}\u{fffd} 1)")
+}
