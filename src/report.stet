@@ -1,6 +1,7 @@
 // Puts what was found on a page into words. Line numbers are the file's, as an editor shows them.
 import printf
 import ./amount
+import ./familiar
 import ./lines { Line }
 import ./pages { Finding, Page }
 import ./slips { Slip }
@@ -45,7 +46,10 @@ pub fn Entry.add_to(self, edit report: Text, page: Page) {
 fn describe(slip: Slip, page: Page, ledger: [u8]) -> Text {
   match slip {
     :miscopied(at, correct) => {
-      "The amount on {quote(page.figures[at], ledger)} should be {amount.text(correct)}."
+      neighbors = page.amounts[..at].last_items(1) + page.amounts[at + 1..].first_items(1)
+      cause = familiar.cause(page.amounts[at], correct, neighbors)
+      "The amount on {quote(page.figures[at], ledger)} should be {amount.text(correct)}. "
+        + cause.explanation
     }
   }
 }

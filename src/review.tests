@@ -12,10 +12,15 @@ test "each page is checked by itself" {
   expect check(good + good.replace("-2.50", "-5.20") + good) == disagreement("""
     Page 1: the totals agree.
     Page 2: one slip explains the totals.
-      The amount on line 6 (Pitch -5.20) should be -2.50.
+      The amount on line 6 (Pitch -5.20) should be -2.50. Two digits changed places.
     Page 3: the totals agree.
 
     """)
+}
+
+test "an amount that was taken from the line above or below" {
+  expect check(good.replace("-2.50", each("10.00", "0.75"))).report
+    .ends_with("should be -2.50. The eye slipped to a neighboring line's amount.\n")
 }
 
 test "a page that no single slip explains" {
