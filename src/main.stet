@@ -10,6 +10,7 @@ import ./seal
 type Command =
   | seal(file: cli.File?, Seal)  // print the ledger with a footer on each page
   | check(file: cli.File?)       // say which pages of a retyped ledger have slips, and where
+  | fix(file: cli.File?)         // print a retyped ledger with each certain slip corrected
 
 data Seal {
   lines: seal.PageLength?,  // end a page after every N figures
@@ -54,10 +55,18 @@ fn run_check(ledger: [u8]) -> Exit {
   if checked.all_agree { :success } else { :disagreement }
 }
 
+fn run_fix(ledger: [u8]) -> Exit {
+  fixed = review.fix(ledger)
+  print(fixed.ledger)
+  if not fixed.report.is_empty() { io.print_error(fixed.report.trim_end()) }
+  if fixed.all_agree { :success } else { :disagreement }
+}
+
 fn run(command: Command) -> Exit {
   match command {
     :seal(file, options) => run_seal(read_ledger(file), options)
     :check(file) => run_check(read_ledger(file))
+    :fix(file) => run_fix(read_ledger(file))
   } catch pages.NoPages(_) {
     fail Failure { exit: :bad_input, message: "there are no pages to check" }
   }

@@ -56,6 +56,25 @@ test "check's exit code says whether every page agrees" with scenarios {
   })
 }
 
+test "fix prints the ledger, and reports on standard error" with scenarios {
+  with_tool(() => {
+    sealed = march + march_footer
+    expect run_command("fix", input: sealed) == CommandResult { stdout: sealed }
+    expect run_command("fix", input: sealed.replace("62.40", "26.40")) == CommandResult {
+      stdout: sealed,
+      stderr: """
+        Page 1: one slip explains the totals. The page has been corrected.
+          The amount on line 5 (Raffle 26.40) should be 62.40. Two digits changed places.
+
+        """,
+    }
+
+    unsealed = run_command("fix march")
+    expect unsealed.exit_code == 1 and unsealed.stdout == march
+    expect run_command("fix") == refused("there are no pages to check")
+  })
+}
+
 test "a reader that goes away ends the tool with 141" with scenarios {
   with_tool(() => {
     process = start_command("seal march")

@@ -1,4 +1,5 @@
 // Goes through a retyped ledger, a page at a time.
+import ./corrections
 import ./pages
 import ./report
 
@@ -13,4 +14,35 @@ pub fn check(ledger: [u8]) -> Checked {
   })
 
   checked
+}
+
+// The report names only the pages that didn't agree.
+pub data Fixed { ledger: List<u8> = [], report: Text = "", all_agree: Bool = true }
+
+pub fn fix(ledger: [u8]) -> Fixed {
+  var fixed = Fixed {}, copied: Size = 0
+  pages.for_each(ledger, page => {
+    finding = page.examine(ledger)
+    if not finding.agrees() {
+      edits = corrections.edits_for(finding, page, ledger)
+      for change in edits {
+        fixed.ledger.extend(ledger[copied..change.start])
+        fixed.ledger.extend(change.text)
+        copied = change.end
+      }
+
+      var entry = report.Entry.of(finding, page, ledger)
+      entry.headline += if edits.is_empty() {
+        ". The page is left unchanged"
+      } else {
+        ". The page has been corrected"
+      }
+
+      entry.add_to(edit fixed.report, page)
+      if edits.is_empty() { fixed.all_agree = false }
+    }
+  })
+
+  fixed.ledger.extend(ledger[copied..])
+  fixed
 }

@@ -54,3 +54,30 @@ test "a ledger with nothing in it doesn't pass" {
 test "control codes don't reach the report" {
   expect check(concat(["a", [0x1b, 0xff], " 1"])).report.contains("line 1 (a\u{fffd}\u{fffd} 1)")
 }
+
+test "fix corrects what's certain, and copies the rest" {
+  hopeless = "Subs 11.00\nPitch -2.50\nRaffle 1.75\n" + footer
+  fixed = fix("{good}{hopeless}{good.replace("0.75", "75")}# The end")
+  expect fixed.ledger == "{good}{hopeless}{good}# The end".bytes
+  expect not fixed.all_agree
+  expect fixed.report == """
+    Page 2: no single slip explains the totals. The page is left unchanged.
+      The page has 3 figures with a total of 10.25, and its footer says 3 figures with a total of 8.25.
+    Page 3: one slip explains the totals. The page has been corrected.
+      The amount on line 11 (Raffle 75) should be 0.75. The decimal point slipped.
+
+    """
+}
+
+test "a corrected amount keeps its place on the line" {
+  (typed, corrected) = each(
+    ("Pitch    -225.00", "Pitch      -2.50"),
+    ("Pitch       2.50 \r", "Pitch      -2.50 \r"),
+    ("Pitch  2", "Pitch -2.50"),
+    ("Pitch\t-1,250", "Pitch\t-2.50"),
+    ("25", "-2.50"),
+  )
+
+  expect fix(good.replace("Pitch -2.50", typed)).ledger
+    == good.replace("Pitch -2.50", corrected).bytes
+}

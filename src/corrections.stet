@@ -1,0 +1,34 @@
+// Turns a finding into changes to the ledger's text.
+import ./amount
+import ./lines { Line }
+import ./pages { Finding, Page }
+import ./totals { Cents }
+
+// Replaces the ledger's bytes from `start` to `end`.
+pub data Edit { start: Size, end: Size, text: List<u8> }
+
+// The edits are in order, and don't overlap.
+pub fn edits_for(finding: Finding, page: Page, ledger: [u8]) -> List<Edit> {
+  // A page is changed if one slip is certain, and otherwise is left alone.
+  claim result.is_empty() == (finding is not :judged(:certain(_), _))
+
+  :judged(:certain(slip), _) = finding else return []
+  match slip {
+    :miscopied(at, correct) => [set_amount(page.figures[at], correct, ledger)]
+  }
+}
+
+fn set_amount(line: Line, cents: Cents, ledger: [u8]) -> Edit {
+  typed = line.text(ledger).trim_end()
+  end = line.start + typed.size
+  start = end - lines.last_word(typed).size
+
+  // An amount that has several spaces before it is in a column, so it keeps its right edge.
+  var gap = start
+  while gap > line.start and ledger[gap - 1] == ' ' { gap -= 1 }
+  if start - gap < 2 {
+    return Edit { start, end, text: amount.text(cents).into_bytes() }
+  }
+
+  Edit { start: gap + 1, end, text: amount.text(cents).pad_start(end - gap - 1).into_bytes() }
+}
