@@ -15,8 +15,14 @@ pub fn edits_for(finding: Finding, page: Page, ledger: [u8]) -> List<Edit> {
   :judged(:certain(slip), _) = finding else return []
   match slip {
     :miscopied(at, correct) => [set_amount(page.figures[at], correct, ledger)]
+    :exchanged(first, second) => {
+      (upper, lower) = (page.figures[first], page.figures[second])
+      [set_line(upper, lower.text(ledger)), set_line(lower, upper.text(ledger))]
+    }
   }
 }
+
+fn set_line(line: Line, text: [u8]) -> Edit { Edit { start: line.start, end: line.end, text } }
 
 fn set_amount(line: Line, cents: Cents, ledger: [u8]) -> Edit {
   typed = line.text(ledger).trim_end()

@@ -1,4 +1,5 @@
 // Slow and obvious versions of the rules, written from the spec. They call none of the real code.
+import ./slips { Slip }
 import ./totals { Totals }
 
 const modulus = 999_999_999_989
@@ -23,4 +24,25 @@ pub fn totals_of(amounts: [Int]) -> Totals {
     weighted: remainder(weighted),
     squared: remainder(squared),
   }
+}
+
+// Tries every correction, and adds the whole page up again after each.
+pub fn explanations(typed: [Int], footer: Totals) -> List<Slip> {
+  var found = List<Slip>()
+  shortfall = footer.plain - typed.sum()
+  for at in 0..typed.size {
+    var page = copy typed
+    page[at] = remainder(typed[at] + shortfall)
+    if page != typed and totals_of(page) == footer { found.push(:miscopied(at, page[at])) }
+  }
+
+  for first in 0..typed.size {
+    for second in first + 1..typed.size {
+      var page = copy typed
+      page.swap(first, second)
+      if page != typed and totals_of(page) == footer { found.push(:exchanged(first, second)) }
+    }
+  }
+
+  found
 }

@@ -16,6 +16,10 @@ pub fn Entry.of(finding: Finding, page: Page, ledger: [u8]) -> Entry {
       headline: "one slip explains the totals",
       details: [describe(slip, page, ledger)],
     }
+    :judged(:several(slips), _) => Entry {
+      headline: "{slips.size} explanations fit, and only the paper can settle which is right",
+      details: slips.map(slip => describe(slip, page, ledger)),
+    }
     :judged(:unexplained, footer) => Entry {
       headline: "no single slip explains the totals",
       details: [compare(Totals.of(page.amounts), footer)],
@@ -50,6 +54,11 @@ fn describe(slip: Slip, page: Page, ledger: [u8]) -> Text {
       cause = familiar.cause(page.amounts[at], correct, neighbors)
       "The amount on {quote(page.figures[at], ledger)} should be {amount.text(correct)}. "
         + cause.explanation
+    }
+    :exchanged(first, second) => {
+      kind = if second == first + 1 { "neighboring lines" } else { "lines" }
+      "Two {kind} changed places: {quote(page.figures[first], ledger)} and "
+        + "{quote(page.figures[second], ledger)}. Check on the paper that their descriptions moved too."
     }
   }
 }

@@ -81,3 +81,25 @@ test "a corrected amount keeps its place on the line" {
   expect fix(good.replace("Pitch -2.50", typed)).ledger
     == good.replace("Pitch -2.50", corrected).bytes
 }
+
+test "exchanged lines go back, and what's between them stays" {
+  fixed = fix("Raffle 0.75\r\n# May\nPitch -2.50\n  Subs   10.00\n" + footer)
+  expect fixed.ledger == ("  Subs   10.00\r\n# May\nPitch -2.50\nRaffle 0.75\n" + footer).bytes
+  expect fixed.report == """
+    Page 1: one slip explains the totals. The page has been corrected.
+      Two lines changed places: line 1 (Raffle 0.75) and line 4 (Subs 10.00). Check on the paper that their descriptions moved too.
+
+    """
+}
+
+test "when two exchanges fit, both are shown and neither is made" {
+  typed = "a 20\nb 40\nc 10\nd 10\n= lines 4  total 80.00  weighted 200.00  squared 580.00\n"
+  fixed = fix(typed)
+  expect fixed.ledger == typed.bytes and not fixed.all_agree
+  expect fixed.report == """
+    Page 1: 2 explanations fit, and only the paper can settle which is right. The page is left unchanged.
+      Two lines changed places: line 1 (a 20) and line 4 (d 10). Check on the paper that their descriptions moved too.
+      Two neighboring lines changed places: line 2 (b 40) and line 3 (c 10). Check on the paper that their descriptions moved too.
+
+    """
+}

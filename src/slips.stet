@@ -5,12 +5,13 @@ import ./totals { Cents, Totals, all_agree, max_lines, squared_sum, weighted_sum
 part proofs/slips
 
 // Positions count the typed amounts from 0, so the amount at position `at` has the weight at + 1.
-pub type Slip = miscopied(at: Size, correct: Cents)
+pub type Slip = miscopied(at: Size, correct: Cents) | exchanged(first: Size, second: Size)
 
 // Whether the slip could have been made on the way to these amounts, and would have changed them.
 pub spec fn is_possible(slip: Slip, typed: [Int]) -> Bool {
   match slip {
     :miscopied(at, correct) => at < typed.size and typed[at] != correct
+    :exchanged(first, second) => first < second < typed.size and typed[first] != typed[second]
   }
 }
 
@@ -19,6 +20,9 @@ pub spec fn undone(slip: Slip, typed: [Int]) -> [Int] {
   if not is_possible(slip, typed) { return typed }
   match slip {
     :miscopied(at, correct) => typed.with_item_at(at, correct)
+    :exchanged(first, second) => {
+      typed.with_item_at(first, typed[second]).with_item_at(second, typed[first])
+    }
   }
 }
 
@@ -26,15 +30,29 @@ pub spec fn explains(slip: Slip, typed: [Int], footer: Totals) -> Bool {
   is_possible(slip, typed) and all_agree(undone(slip, typed), footer)
 }
 
-// Returns each single slip whose correction makes all the totals agree.
+pub spec fn has_no_repeats(slips: [Slip]) -> Bool {
+  every later in 0..slips.size {
+    every earlier in 0..later { slips[earlier] != slips[later] }
+  }
+}
+
+// Returns each single slip whose correction makes all the totals agree, from the top of the page
+// down.
 pub fn explanations(typed: [Cents], footer: Totals) -> List<Slip> {
   require typed.size <= max_lines
   claim every slip: Slip { result.has(slip) == explains(slip, typed, footer) }
-  claim result.size <= 1
+  claim has_no_repeats(result)
+  claim if all_agree(typed, footer) { result.is_empty() }
+  claim if result.any(slip => slip is :miscopied(_, _)) { result.size == 1 }
 
   gap = Gap.between(footer, Totals.of(typed))
   if footer.lines != typed.size { return [] }
-  if find_miscopied(typed, footer, gap) is some(slip) { [slip] } else { [] }
+  prove every slip: Slip { explains(slip, typed, footer) == closes(slip, typed, gap) } by {
+    explaining_is_closing(slip, typed, footer, gap)
+  }
+
+  if gap.plain == 0 { return find_exchanged(typed, gap) }
+  if find_miscopied(typed, gap) is some(slip) { [slip] } else { [] }
 }
 
 // What a correction has to add to each of the page's sums.
@@ -50,18 +68,46 @@ fn Gap.between(footer: Totals, page: Totals) -> Gap {
 
 // An error of e on line n leaves the gaps e, n·e and n²·e. The first gives the error, the first two
 // give the line, and the third confirms it.
-fn find_miscopied(typed: [Cents], footer: Totals, gap: Gap) -> Slip? {
-  proved require typed.size <= max_lines, footer.lines == typed.size, is_gap(gap, typed, footer)
-  claim every slip: Slip { (result == slip) == explains(slip, typed, footer) }
+fn find_miscopied(typed: [Cents], gap: Gap) -> Slip? {
+  proved require typed.size <= max_lines, gap.plain != 0
+  claim every slip: Slip { (result == slip) == closes(slip, typed, gap) }
 
-  prove every slip: Slip { explains(slip, typed, footer) == closes(slip, typed, gap) } by {
-    explaining_is_closing(slip, typed, footer, gap)
-  }
-
-  if gap.plain == 0 { return none }
   line = try quotient(gap.weighted, gap.plain, typed.size)
   if times(line, gap.weighted) != gap.squared { return none }
   :miscopied(line - 1, add(typed[line - 1], gap.plain))
+}
+
+// Exchanging lines m and n, whose amounts differ by d, leaves the gaps 0, (n - m)·d and
+// (n² - m²)·d. Dividing the last two gives m + n, so each line has just one partner to try.
+fn find_exchanged(typed: [Cents], gap: Gap) -> List<Slip> {
+  proved require typed.size <= max_lines, gap.plain == 0
+  claim every slip: Slip { result.has(slip) == closes(slip, typed, gap) }
+  claim has_no_repeats(result)
+  claim if gap.weighted == 0 { result.is_empty() }
+
+  if gap.weighted == 0 {
+    prove every slip: Slip { not closes(slip, typed, gap) } by { exchanges_show(slip, typed, gap) }
+    return []
+  }
+
+  line_sum = quotient(gap.squared, gap.weighted, 2 * typed.size) else return []
+  var found = List<Slip>()
+  for first in 0..typed.size {
+    invariant every slip: Slip {
+      found.has(slip)
+        == (closes(slip, typed, gap) and slip is :exchanged(upper, _) and upper < first)
+    }
+
+    invariant has_no_repeats(found)
+
+    second = line_sum - 2 - first
+    if first < second < typed.size
+        and times(second - first, subtract(typed[first], typed[second])) == gap.weighted {
+      found.push(:exchanged(first, second))
+    }
+  }
+
+  found
 }
 
 // Divides modulo the prime, for a quotient that has to be from 1 to `limit`. A page is short, so

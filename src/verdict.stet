@@ -8,23 +8,33 @@ part proofs/verdict
 pub type Verdict =
   | agrees
   | certain(Slip)  // the only explanation, so the page can be corrected
+  | several(List<Slip>)
   | unexplained
+
+pub spec fn suggestions(verdict: Verdict) -> [Slip] {
+  match verdict {
+    :certain(slip) => [slip]
+    :several(found) => found
+    :agrees | :unexplained => []
+  }
+}
 
 pub fn judge(typed: [Cents], footer: Totals) -> Verdict {
   require typed.size <= max_lines
   claim (result is :agrees) == all_agree(typed, footer)
-  claim if result is :certain(only) {
-    every slip: Slip { explains(slip, typed, footer) == (slip == only) }
+
+  // Every suggestion makes all the totals agree, and every slip that does so is suggested, once.
+  claim every slip: Slip {
+    suggestions(result).has(slip) == explains(slip, typed, footer)
   }
 
-  claim if result is :unexplained {
-    every slip: Slip { not explains(slip, typed, footer) }
-  }
+  claim slips.has_no_repeats(suggestions(result))
+  claim (result is :certain(_)) == (suggestions(result).size == 1)
 
-  if Totals.of(typed) == footer { return :agrees }
   found = slips.explanations(typed, footer)
-  prove every slip: Slip { found.has(slip) == explains(slip, typed, footer) }
-  if found.size == 1 { :certain(found[0]) } else { :unexplained }
+  if Totals.of(typed) == footer { return :agrees }
+  if found.is_empty() { return :unexplained }
+  if found.size == 1 { :certain(found[0]) } else { :several(found) }
 }
 
 pub proof fn a_faithful_copy_passes(original: [Cents]) {

@@ -15,3 +15,15 @@ test "the largest error is restored, though it wraps around the prime" {
 test "two equal errors aren't blamed on the line between them" {
   expect judge([4600, -1250, 100, 18_000], Totals.of(original)) == :unexplained
 }
+
+test "any two lines that were exchanged are found" {
+  (first, second) = each((0, 1), (0, 2), (0, 3), (1, 2), (1, 3), (2, 3))
+  var typed = original
+  typed.swap(first, second)
+  expect judge(typed, Totals.of(original)) == :certain(:exchanged(first, second))
+}
+
+test "two exchanges can have the same effect on the totals" {
+  expect judge([1000, 3000, 0, 0], Totals.of([0, 3000, 0, 1000]))
+    == :several([:exchanged(0, 3), :exchanged(1, 2)])
+}

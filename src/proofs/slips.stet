@@ -8,28 +8,68 @@ spec fn is_gap(gap: Gap, typed: [Int], footer: Totals) -> Bool {
 }
 
 // The equations that the searches solve.
-spec fn closes(slip: Slip, typed: [Int], gap: Gap) -> Bool {
+spec fn closes(slip: Slip, typed: [Cents], gap: Gap) -> Bool {
   if not is_possible(slip, typed) { return false }
   match slip {
     :miscopied(at, correct) => congruent(gap.plain, correct - typed[at])
       and congruent(gap.weighted, (at + 1) * gap.plain)
       and congruent(gap.squared, (at + 1) * gap.weighted)
+    :exchanged(first, second) => gap.plain == 0
+      and congruent(gap.weighted, (second - first) * subtract(typed[first], typed[second]))
+      and congruent(gap.squared, (first + second + 2) * gap.weighted)
   }
 }
 
-proof fn explaining_is_closing(slip: Slip, typed: [Int], footer: Totals, gap: Gap) {
+proof fn explaining_is_closing(slip: Slip, typed: [Cents], footer: Totals, gap: Gap) {
   require is_gap(gap, typed, footer), footer.lines == typed.size
   claim explains(slip, typed, footer) == closes(slip, typed, gap)
 
-  :miscopied(at, correct) = slip
   if is_possible(slip, typed) {
-    error = correct - typed[at]
-    sums_after_replacing(typed, at, correct)
-    if congruent(gap.plain, error) { modular.scale(at + 1, gap.plain - error) }
-    if congruent(gap.weighted, (at + 1) * error) {
-      modular.scale(at + 1, gap.weighted - (at + 1) * error)
+    match slip {
+      :miscopied(at, correct) => {
+        error = correct - typed[at]
+        sums_after_replacing(typed, at, correct)
+        multiply_both(at + 1, gap.plain, error)
+        multiply_both(at + 1, gap.weighted, (at + 1) * error)
+      }
+      :exchanged(first, second) => {
+        difference = typed[first] - typed[second]
+        sums_after_exchanging(typed, first, second)
+        multiply_both(second - first, subtract(typed[first], typed[second]), difference)
+        multiply_both(first + second + 2, gap.weighted, (second - first) * difference)
+      }
     }
   }
+}
+
+proof fn multiply_both(factor: Int, a: Int, b: Int) {
+  claim if congruent(a, b) { congruent(factor * a, factor * b) }
+
+  if congruent(a, b) { modular.scale(factor, a - b) }
+}
+
+// An exchange of different amounts always moves the weighted sum.
+proof fn exchanges_show(slip: Slip, typed: [Cents], gap: Gap) {
+  require typed.size <= max_lines, gap.plain == 0, gap.weighted == 0
+  claim not closes(slip, typed, gap)
+
+  if closes(slip, typed, gap) and slip is :exchanged(first, second) {
+    modular.cancel(second - first, subtract(typed[first], typed[second]))
+  }
+}
+
+proof fn sums_after_exchanging(amounts: [Int], first: Int, second: Int) {
+  require 0 <= first < second < amounts.size
+
+  spec halfway = amounts.with_item_at(first, amounts[second])
+  spec after = halfway.with_item_at(second, amounts[first])
+  spec change = (second - first) * (amounts[first] - amounts[second])
+  claim after.sum() == amounts.sum()
+  claim weighted_sum(after) == weighted_sum(amounts) + change
+  claim squared_sum(after) == squared_sum(amounts) + (first + second + 2) * change
+
+  sums_after_replacing(amounts, first, amounts[second])
+  sums_after_replacing(halfway, second, amounts[first])
 }
 
 pub proof fn sums_after_replacing(amounts: [Int], at: Int, amount: Int) {
