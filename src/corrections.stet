@@ -19,10 +19,30 @@ pub fn edits_for(finding: Finding, page: Page, ledger: [u8]) -> List<Edit> {
       (upper, lower) = (page.figures[first], page.figures[second])
       [set_line(upper, lower.text(ledger)), set_line(lower, upper.text(ledger))]
     }
+    :omitted(at, missing) => {
+      below =
+        page.figures.get(at) else page.footer else panic("a page that was judged has a footer")
+      [insert_above(below, missing, ledger)]
+    }
   }
 }
 
 fn set_line(line: Line, text: [u8]) -> Edit { Edit { start: line.start, end: line.end, text } }
+
+// The totals don't cover descriptions, so the new line has a placeholder.
+fn insert_above(line: Line, cents: Cents, ledger: [u8]) -> Edit {
+  ending = if line.end < line.next {
+    ledger[line.end..line.next]
+  } else {
+    lines.usual_ending(ledger)
+  }
+
+  Edit {
+    start: line.start,
+    end: line.start,
+    text: concat(["(omitted line) {amount.text(cents)}", ending]),
+  }
+}
 
 fn set_amount(line: Line, cents: Cents, ledger: [u8]) -> Edit {
   typed = line.text(ledger).trim_end()

@@ -44,5 +44,11 @@ pub fn explanations(typed: [Int], footer: Totals) -> List<Slip> {
     }
   }
 
+  for at in 0..=typed.size {
+    var page = copy typed
+    page.insert(at, remainder(shortfall))
+    if totals_of(page) == footer { found.push(:omitted(at, page[at])) }
+  }
+
   found
 }

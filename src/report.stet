@@ -60,6 +60,19 @@ fn describe(slip: Slip, page: Page, ledger: [u8]) -> Text {
       "Two {kind} changed places: {quote(page.figures[first], ledger)} and "
         + "{quote(page.figures[second], ledger)}. Check on the paper that their descriptions moved too."
     }
+    :omitted(at, missing) => {
+      "A line for {amount.text(missing)} was skipped{place(at, page, ledger)}."
+    }
+  }
+}
+
+// Where an omitted line belongs, given how many figures are above it.
+fn place(at: Size, page: Page, ledger: [u8]) -> Text {
+  match (page.figures.get(at - 1), page.figures.get(at)) {
+    (some(above), some(below)) => " between {quote(above, ledger)} and {quote(below, ledger)}"
+    (some(above), none) => " at the foot of the page, after {quote(above, ledger)}"
+    (none, some(below)) => " at the top of the page, before {quote(below, ledger)}"
+    (none, none) => ", and it was the page's only one"
   }
 }
 

@@ -103,3 +103,21 @@ test "when two exchanges fit, both are shown and neither is made" {
 
     """
 }
+
+test "an omitted line is put back, without its description" {
+  (line, place) = each(
+    ("Subs 10.00", "at the top of the page, before line 1 (Pitch -2.50)"),
+    ("Pitch -2.50", "between line 1 (Subs 10.00) and line 2 (Raffle 0.75)"),
+    ("Raffle 0.75", "at the foot of the page, after line 2 (Pitch -2.50)"),
+  )
+
+  figure = line.split(' ').last() else panic("each line has an amount")
+  fixed = fix(good.replace("{line}\n", ""))
+  expect fixed.ledger == good.replace(line, "(omitted line) {figure}").bytes
+  expect fixed.report.ends_with("  A line for {figure} was skipped {place}.\n")
+}
+
+test "a page's only line is put back" {
+  typed = "= lines 1 total 5 weighted 5 squared 5"
+  expect fix("#\r\n" + typed).ledger == "#\r\n(omitted line) 5.00\r\n{typed}".bytes
+}

@@ -5,13 +5,17 @@ import ./totals { Cents, Totals, all_agree, max_lines, squared_sum, weighted_sum
 part proofs/slips
 
 // Positions count the typed amounts from 0, so the amount at position `at` has the weight at + 1.
-pub type Slip = miscopied(at: Size, correct: Cents) | exchanged(first: Size, second: Size)
+pub type Slip =
+  | miscopied(at: Size, correct: Cents)
+  | exchanged(first: Size, second: Size)
+  | omitted(at: Size, missing: Cents)  // `at` is the number of typed amounts above it
 
 // Whether the slip could have been made on the way to these amounts, and would have changed them.
 pub spec fn is_possible(slip: Slip, typed: [Int]) -> Bool {
   match slip {
     :miscopied(at, correct) => at < typed.size and typed[at] != correct
     :exchanged(first, second) => first < second < typed.size and typed[first] != typed[second]
+    :omitted(at, _) => at <= typed.size
   }
 }
 
@@ -23,7 +27,14 @@ pub spec fn undone(slip: Slip, typed: [Int]) -> [Int] {
     :exchanged(first, second) => {
       typed.with_item_at(first, typed[second]).with_item_at(second, typed[first])
     }
+    :omitted(at, missing) => inserted(typed, at, missing)
   }
+}
+
+pub spec fn inserted(amounts: [Int], at: Int, amount: Int) -> [Int] {
+  require 0 <= at <= amounts.size
+
+  amounts[..at] + [amount] + amounts[at..]
 }
 
 pub spec fn explains(slip: Slip, typed: [Int], footer: Totals) -> Bool {
@@ -46,6 +57,7 @@ pub fn explanations(typed: [Cents], footer: Totals) -> List<Slip> {
   claim if result.any(slip => slip is :miscopied(_, _)) { result.size == 1 }
 
   gap = Gap.between(footer, Totals.of(typed))
+  if footer.lines == typed.size + 1 { return find_omitted(typed, footer, gap.plain) }
   if footer.lines != typed.size { return [] }
   prove every slip: Slip { explains(slip, typed, footer) == closes(slip, typed, gap) } by {
     explaining_is_closing(slip, typed, footer, gap)
@@ -107,6 +119,42 @@ fn find_exchanged(typed: [Cents], gap: Gap) -> List<Slip> {
     }
   }
 
+  found
+}
+
+// The plain sum gives the missing amount. This puts it at the top of the page, and then moves it
+// down a line at a time, adjusting the totals as it goes.
+fn find_omitted(typed: [Cents], footer: Totals, missing: Cents) -> List<Slip> {
+  proved require footer.lines == typed.size + 1, congruent(missing, footer.plain - typed.sum())
+  claim every slip: Slip { result.has(slip) == explains(slip, typed, footer) }
+  claim has_no_repeats(result)
+  claim every slip in result { slip is :omitted(_, _) }
+
+  prove every slip: Slip {
+    if explains(slip, typed, footer) { slip is :omitted(_, amount) and amount == missing }
+  } by {
+    only_one_amount_is_missing(slip, typed, footer, missing)
+  }
+
+  var found = List<Slip>(), trial = Totals.of([missing] + typed)
+  for at, passed in typed {
+    invariant all_agree(inserted(typed, at, missing), trial)
+    invariant every slip: Slip {
+      found.has(slip)
+        == (explains(slip, typed, footer) and slip is :omitted(above, _) and above < at)
+    }
+
+    invariant has_no_repeats(found)
+
+    if trial == footer { found.push(:omitted(at, missing)) }
+    proof sums_after_moving_down(typed, at, missing)
+    step = subtract(missing, passed)
+    proof multiply_both(2 * at + 3, step, missing - passed)
+    trial.weighted = add(trial.weighted, step)
+    trial.squared = add(trial.squared, times(2 * at + 3, step))
+  }
+
+  if trial == footer { found.push(:omitted(typed.size, missing)) }
   found
 }
 

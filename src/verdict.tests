@@ -27,3 +27,19 @@ test "two exchanges can have the same effect on the totals" {
   expect judge([1000, 3000, 0, 0], Totals.of([0, 3000, 0, 1000]))
     == :several([:exchanged(0, 3), :exchanged(1, 2)])
 }
+
+test "an omitted line is found in any place" {
+  at = each(0..original.size)
+  expect judge(original[..at] + original[at + 1..], Totals.of(original))
+    == :certain(:omitted(at, original[at]))
+}
+
+test "a line that's omitted from a run of equal amounts could be any of them" {
+  expect judge([100, 500, 500, 900], Totals.of([100, 500, 500, 500, 900]))
+    == :several([:omitted(1, 500), :omitted(2, 500), :omitted(3, 500)])
+}
+
+test "an omission can fit two places that give different pages" {
+  expect judge([100, -200, 100], Totals.of([100, -200, 100, 0]))
+    == :several([:omitted(0, 0), :omitted(3, 0)])
+}

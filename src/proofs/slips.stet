@@ -7,7 +7,7 @@ spec fn is_gap(gap: Gap, typed: [Int], footer: Totals) -> Bool {
     and congruent(gap.squared, footer.squared - squared_sum(typed))
 }
 
-// The equations that the searches solve.
+// The equations that the searches solve, on a page that has as many lines as its footer says.
 spec fn closes(slip: Slip, typed: [Cents], gap: Gap) -> Bool {
   if not is_possible(slip, typed) { return false }
   match slip {
@@ -17,6 +17,7 @@ spec fn closes(slip: Slip, typed: [Cents], gap: Gap) -> Bool {
     :exchanged(first, second) => gap.plain == 0
       and congruent(gap.weighted, (second - first) * subtract(typed[first], typed[second]))
       and congruent(gap.squared, (first + second + 2) * gap.weighted)
+    :omitted(_, _) => false
   }
 }
 
@@ -38,6 +39,7 @@ proof fn explaining_is_closing(slip: Slip, typed: [Cents], footer: Totals, gap: 
         multiply_both(second - first, subtract(typed[first], typed[second]), difference)
         multiply_both(first + second + 2, gap.weighted, (second - first) * difference)
       }
+      :omitted(_, _) => {}
     }
   }
 }
@@ -56,6 +58,28 @@ proof fn exchanges_show(slip: Slip, typed: [Cents], gap: Gap) {
   if closes(slip, typed, gap) and slip is :exchanged(first, second) {
     modular.cancel(second - first, subtract(typed[first], typed[second]))
   }
+}
+
+proof fn only_one_amount_is_missing(slip: Slip, typed: [Int], footer: Totals, missing: Cents) {
+  require footer.lines == typed.size + 1, congruent(missing, footer.plain - typed.sum())
+  claim if explains(slip, typed, footer) { slip is :omitted(_, amount) and amount == missing }
+
+  if explains(slip, typed, footer) and slip is :omitted(at, amount) {
+    prove inserted(typed, at, amount).sum() == typed.sum() + amount
+  }
+}
+
+proof fn sums_after_moving_down(typed: [Int], at: Int, missing: Int) {
+  require 0 <= at < typed.size
+
+  spec before = inserted(typed, at, missing)
+  spec after = inserted(typed, at + 1, missing)
+  claim after.sum() == before.sum()
+  claim weighted_sum(after) == weighted_sum(before) + (missing - typed[at])
+  claim squared_sum(after) == squared_sum(before) + (2 * at + 3) * (missing - typed[at])
+
+  sums_after_exchanging(before, at, at + 1)
+  prove after == before.with_item_at(at, before[at + 1]).with_item_at(at + 1, before[at])
 }
 
 proof fn sums_after_exchanging(amounts: [Int], first: Int, second: Int) {
