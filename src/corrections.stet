@@ -10,8 +10,9 @@ pub data Edit { start: Size, end: Size, text: List<u8> }
 // The edits are in order, and don't overlap.
 pub fn edits_for(finding: Finding, page: Page, ledger: [u8]) -> List<Edit> {
   // A page is changed if one slip is certain, and otherwise is left alone.
-  claim result.is_empty() == (finding is not :judged(:certain(_), _))
+  claim result.is_empty() == (finding is not :judged(:certain(_), _) | :filled_in(_, _))
 
+  if finding is :filled_in(at, correct) { return [set_amount(page.figures[at], correct, ledger)] }
   :judged(:certain(slip), _) = finding else return []
   match slip {
     :miscopied(at, correct) => [set_amount(page.figures[at], correct, ledger)]
@@ -47,7 +48,12 @@ fn insert_above(line: Line, cents: Cents, ledger: [u8]) -> Edit {
 fn set_amount(line: Line, cents: Cents, ledger: [u8]) -> Edit {
   typed = line.text(ledger).trim_end()
   end = line.start + typed.size
-  start = end - lines.last_word(typed).size
+  word = lines.last_word(typed)
+  if not resembles_amount(word) {
+    return Edit { start: end, end, text: " {amount.text(cents)}".bytes }
+  }
+
+  start = end - word.size
 
   // An amount that has several spaces before it is in a column, so it keeps its right edge.
   var gap = start
@@ -57,4 +63,14 @@ fn set_amount(line: Line, cents: Cents, ledger: [u8]) -> Edit {
   }
 
   Edit { start: gap + 1, end, text: amount.text(cents).pad_start(end - gap - 1).into_bytes() }
+}
+
+// Tells a garbled amount, such as 4S.00, from the end of a description whose amount was left out.
+// A word that's in doubt is kept.
+fn resembles_amount(word: [u8]) -> Bool {
+  for at in 1..word.size {
+    if word[at - 1].is_letter() and word[at].is_letter() { return false }
+  }
+
+  word.any(byte => byte.is_digit())
 }

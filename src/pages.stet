@@ -15,6 +15,8 @@ pub data Page {
 
 pub type Finding =
   | judged(Verdict, footer: Totals)
+  | filled_in(at: Size, correct: Cents)  // the only amount that can't be read
+  | stray_lines                          // they have no amounts, and the totals agree without them
   | unreadable_amounts
   | unreadable_footer(Line)
   | no_footer
@@ -61,8 +63,15 @@ fn Page.turn(edit self) {
 pub fn Page.examine(self, ledger: [u8]) -> Finding {
   footer_line = @footer else return :no_footer
   expected = footer.read(footer_line.text(ledger)) else return :unreadable_footer(footer_line)
-  if not @unreadable.is_empty() { return :unreadable_amounts }
-  :judged(verdict.judge(@amounts, expected), footer: expected)
+  if @unreadable.is_empty() {
+    return :judged(verdict.judge(@amounts, expected), footer: expected)
+  }
+
+  if @unreadable is [at] and verdict.fill_in(@amounts, at, expected) is some(correct) {
+    return :filled_in(at, correct)
+  }
+
+  if Totals.of(@amounts) == expected { :stray_lines } else { :unreadable_amounts }
 }
 
 pub fn Finding.agrees(self) -> Bool { self is :judged(:agrees, _) }

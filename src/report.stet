@@ -5,7 +5,7 @@ import ./familiar
 import ./lines { Line }
 import ./pages { Finding, Page }
 import ./slips { Slip }
-import ./totals { Totals }
+import ./totals { Cents, Totals }
 
 pub data Entry { headline: Text, details: List<Text> = [] }
 
@@ -23,6 +23,16 @@ pub fn Entry.of(finding: Finding, page: Page, ledger: [u8]) -> Entry {
     :judged(:unexplained, footer) => Entry {
       headline: "no single slip explains the totals",
       details: [compare(Totals.of(page.amounts), footer)],
+    }
+    :filled_in(at, correct) => Entry {
+      headline: "one slip explains the totals",
+      details: ["{correction(page.figures[at], correct, ledger)} It's garbled or was left out."],
+    }
+    :stray_lines => Entry {
+      headline: "the totals agree, but some lines have no amount",
+      details: page.unreadable.map(at => {
+        "If {quote(page.figures[at], ledger)} is a heading, start it with \"# \"."
+      }),
     }
     :unreadable_amounts => Entry {
       headline: "some amounts can't be read",
@@ -52,8 +62,7 @@ fn describe(slip: Slip, page: Page, ledger: [u8]) -> Text {
     :miscopied(at, correct) => {
       neighbors = page.amounts[..at].last_items(1) + page.amounts[at + 1..].first_items(1)
       cause = familiar.cause(page.amounts[at], correct, neighbors)
-      "The amount on {quote(page.figures[at], ledger)} should be {amount.text(correct)}. "
-        + cause.explanation
+      "{correction(page.figures[at], correct, ledger)} {cause.explanation}"
     }
     :exchanged(first, second) => {
       kind = if second == first + 1 { "neighboring lines" } else { "lines" }
@@ -64,6 +73,10 @@ fn describe(slip: Slip, page: Page, ledger: [u8]) -> Text {
       "A line for {amount.text(missing)} was skipped{place(at, page, ledger)}."
     }
   }
+}
+
+fn correction(line: Line, correct: Cents, ledger: [u8]) -> Text {
+  "The amount on {quote(line, ledger)} should be {amount.text(correct)}."
 }
 
 // Where an omitted line belongs, given how many figures are above it.

@@ -121,3 +121,40 @@ test "a page's only line is put back" {
   typed = "= lines 1 total 5 weighted 5 squared 5"
   expect fix("#\r\n" + typed).ledger == "#\r\n(omitted line) 5.00\r\n{typed}".bytes
 }
+
+test "an amount that can't be read is restored" {
+  fixed = fix(
+    good.replace(
+      "-2.50",
+      each("-2.5O", "-2,50", "-2.500", "2.50-", "$2.50", "-25000000000000000000", ""),
+    )
+  )
+  expect fixed.ledger.words().list() == good.bytes.words().list()
+  expect fixed.all_agree
+  expect fixed.report.ends_with("should be -2.50. It's garbled or was left out.\n")
+}
+
+test "restoring an amount doesn't eat the description" {
+  expect fix(good.replace("Pitch -2.50", "Pitch-2.50")).ledger
+    == good.replace("Pitch -2.50", "Pitch-2.50 -2.50").bytes
+}
+
+test "a garbled zero is a slip like any other" {
+  zero = "= lines 1 total 0 weighted 0 squared 0"
+  expect fix("Fines O.00\n{zero}").ledger == "Fines 0.00\n{zero}".bytes
+}
+
+test "an amount isn't filled in if another is wrong too" {
+  typed = good.replace("-2.50", "-2.5O").replace("0.75", "0.57")
+  expect fix(typed).ledger == typed.bytes
+  expect check(typed)
+    == disagreement("Page 1: some amounts can't be read.\n  Retype line 2 (Pitch -2.5O).\n")
+}
+
+test "a heading that has lost its mark" {
+  expect check("May\n" + good) == disagreement("""
+    Page 1: the totals agree, but some lines have no amount.
+      If line 1 (May) is a heading, start it with "# ".
+
+    """)
+}

@@ -37,6 +37,23 @@ pub fn judge(typed: [Cents], footer: Totals) -> Verdict {
   if found.size == 1 { :certain(found[0]) } else { :several(found) }
 }
 
+// Returns the amount of the one line that can't be read, which has `at` of the others above it.
+// That's an omission whose place is known.
+pub fn fill_in(others: [Cents], at: Size, footer: Totals) -> Cents? {
+  require at <= others.size <= max_lines
+  claim every cents: Cents {
+    (result == cents) == all_agree(slips.inserted(others, at, cents), footer)
+  }
+
+  missing = modular.subtract(footer.plain, Totals.of(others).plain)
+  prove every cents: Cents {
+    slips.inserted(others, at, cents).sum() == others.sum() + cents
+  }
+
+  whole = others[..at] + [missing] + others[at..]
+  if Totals.of(whole) == footer { missing } else { none }
+}
+
 pub proof fn a_faithful_copy_passes(original: [Cents]) {
   require original.size <= max_lines
   claim judge(original, Totals.of(original)) is :agrees
