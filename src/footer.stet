@@ -2,19 +2,29 @@
 //
 //   = lines 3  total 8.25  weighted 7.25  squared 6.75
 import ./amount
-import ./totals { Totals }
+import ./totals { Column, Totals }
 
 pub fn text(totals: Totals) -> Text {
-  "= lines {totals.lines}  total {amount.text(totals.plain)}"
-    + "  weighted {amount.text(totals.weighted)}  squared {amount.text(totals.squared)}"
+  "= " + Column.all.map(column => column_text(totals, column)).join("  ")
+}
+
+pub fn column_text(totals: Totals, column: Column) -> Text {
+  value = match column {
+    :lines => "{totals.lines}"
+    :plain => amount.text(totals.plain)
+    :weighted => amount.text(totals.weighted)
+    :squared => amount.text(totals.squared)
+  }
+
+  "{column.label} {value}"
 }
 
 // Footers are retyped too, so spacing and capitals don't matter.
 pub fn read(line: [u8]) -> Totals? {
   words = (try line.trim_start().strip_prefix("=")).words().list()
   if words.size != 8 { return none }
-  for index, name in ["lines", "total", "weighted", "squared"] {
-    if not words[2 * index].equals_no_case_ascii(name) { return none }
+  for index, column in Column.all {
+    if not words[2 * index].equals_no_case_ascii(column.label) { return none }
   }
 
   Totals {

@@ -2,6 +2,7 @@
 import printf
 import ./amount
 import ./familiar
+import ./footer
 import ./lines { Line }
 import ./pages { Finding, Page }
 import ./slips { Slip }
@@ -17,12 +18,25 @@ pub fn Entry.of(finding: Finding, page: Page, ledger: [u8]) -> Entry {
       details: [describe(slip, page, ledger)],
     }
     :judged(:several(slips), _) => Entry {
-      headline: "{slips.size} explanations fit, and only the paper can settle which is right",
+      headline: ambiguity(slips.size),
       details: slips.map(slip => describe(slip, page, ledger)),
     }
-    :judged(:unexplained, footer) => Entry {
+    :judged(:doubtful_footer(column, rivals), expected) => {
+      suspicion =
+        "The footer has \"{footer.column_text(expected, column)}\", and may be a miscopy of "
+          + "\"{footer.column_text(Totals.of(page.amounts), column)}\"."
+      Entry {
+        headline: if rivals.is_empty() {
+          "only one of the footer's figures disagrees"
+        } else {
+          ambiguity(rivals.size + 1)
+        },
+        details: [suspicion] + rivals.map(slip => describe(slip, page, ledger)),
+      }
+    }
+    :judged(:unexplained, expected) => Entry {
       headline: "no single slip explains the totals",
-      details: [compare(Totals.of(page.amounts), footer)],
+      details: [compare(Totals.of(page.amounts), expected)],
     }
     :filled_in(at, correct) => Entry {
       headline: "one slip explains the totals",
@@ -57,6 +71,10 @@ pub fn Entry.add_to(self, edit report: Text, page: Page) {
   for detail in @details { report.add("  {detail}\n") }
 }
 
+fn ambiguity(count: Size) -> Text {
+  "{count} explanations fit, and only the paper can settle which is right"
+}
+
 fn describe(slip: Slip, page: Page, ledger: [u8]) -> Text {
   match slip {
     :miscopied(at, correct) => {
@@ -89,8 +107,8 @@ fn place(at: Size, page: Page, ledger: [u8]) -> Text {
   }
 }
 
-fn compare(typed: Totals, footer: Totals) -> Text {
-  "The page has {summary(typed)}, and its footer says {summary(footer)}."
+fn compare(typed: Totals, expected: Totals) -> Text {
+  "The page has {summary(typed)}, and its footer says {summary(expected)}."
 }
 
 fn summary(totals: Totals) -> Text {

@@ -158,3 +158,29 @@ test "a heading that has lost its mark" {
 
     """)
 }
+
+test "a slip in one figure of the footer is pointed out" {
+  (right, wrong) = each(
+    ("lines 3", "lines 8"),
+    ("total 8.25", "total 8.52"),
+    ("weighted 7.25", "weighted -7.25"),
+    ("squared 6.75", "squared 67.50"),
+  )
+
+  expect check(good.replace(right, wrong)) == disagreement("""
+    Page 1: only one of the footer's figures disagrees.
+      The footer has "{wrong}", and may be a miscopy of "{right}".
+
+    """)
+}
+
+test "a miscounted footer looks just like a last line of 0.00 that was skipped" {
+  typed = good.replace("lines 3", "lines 4")
+  expect fix(typed).ledger == typed.bytes
+  expect check(typed) == disagreement("""
+    Page 1: 2 explanations fit, and only the paper can settle which is right.
+      The footer has "lines 4", and may be a miscopy of "lines 3".
+      A line for 0.00 was skipped at the foot of the page, after line 3 (Raffle 0.75).
+
+    """)
+}

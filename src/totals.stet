@@ -16,6 +16,13 @@ pub data Totals {
   squared: Residue,   // of each amount times the square of that number
 }
 
+pub table Column | label: Str {
+  lines          | "lines"
+  plain          | "total"
+  weighted       | "weighted"
+  squared        | "squared"
+}
+
 pub spec fn weighted_sum(amounts: [Int]) -> Int {
   range_list(0, amounts.size).sum(i => (i + 1) * amounts[i])
 }
@@ -53,6 +60,22 @@ pub fn Totals.of(amounts: [Cents]) -> Totals {
   }
 
   Totals { lines: amounts.size, plain, weighted, squared }
+}
+
+// Returns the column in which the totals differ, if there's exactly one.
+pub fn Totals.only_difference(self, other: Totals) -> Column? {
+  match (
+    @lines == other.lines,
+    @plain == other.plain,
+    @weighted == other.weighted,
+    @squared == other.squared,
+  ) {
+    (false, true, true, true) => :lines
+    (true, false, true, true) => :plain
+    (true, true, false, true) => :weighted
+    (true, true, true, false) => :squared
+    else => none
+  }
 }
 
 pub proof fn sums_from_the_bottom(amounts: [Int]) {

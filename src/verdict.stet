@@ -1,7 +1,7 @@
 // Decides what to say about a page's amounts, and states what a treasurer can rely on.
 import ./modular { congruent }
 import ./slips { Slip, explains }
-import ./totals { Cents, Totals, all_agree, max_lines }
+import ./totals { Cents, Column, Totals, all_agree, max_lines }
 
 part proofs/verdict
 
@@ -9,12 +9,13 @@ pub type Verdict =
   | agrees
   | certain(Slip)  // the only explanation, so the page can be corrected
   | several(List<Slip>)
+  | doubtful_footer(Column, rivals: List<Slip>)  // a slip in the footer itself would explain it
   | unexplained
 
 pub spec fn suggestions(verdict: Verdict) -> [Slip] {
   match verdict {
     :certain(slip) => [slip]
-    :several(found) => found
+    :several(found) | :doubtful_footer(_, found) => found
     :agrees | :unexplained => []
   }
 }
@@ -29,10 +30,18 @@ pub fn judge(typed: [Cents], footer: Totals) -> Verdict {
   }
 
   claim slips.has_no_repeats(suggestions(result))
-  claim (result is :certain(_)) == (suggestions(result).size == 1)
+
+  // A page is corrected just when one slip fits, and a slip in one figure of the footer doesn't.
+  claim (result is :certain(_))
+    == (suggestions(result).size == 1 and Totals.of(typed).only_difference(footer) is none)
 
   found = slips.explanations(typed, footer)
-  if Totals.of(typed) == footer { return :agrees }
+  actual = Totals.of(typed)
+  if actual == footer { return :agrees }
+  if actual.only_difference(footer) is some(column) {
+    return :doubtful_footer(column, rivals: found)
+  }
+
   if found.is_empty() { return :unexplained }
   if found.size == 1 { :certain(found[0]) } else { :several(found) }
 }
@@ -69,7 +78,26 @@ pub proof fn one_wrong_amount_is_restored(original: [Cents], typed: [Cents], at:
   prove explains(:miscopied(at, original[at]), typed, footer)
   slips.sums_after_replacing(typed, at, original[at])
   prove not all_agree(typed, footer)
+  if Totals.of(typed).weighted == footer.weighted {
+    modular.cancel(at + 1, original[at] - typed[at])
+  }
+
   prove slips.explanations(typed, footer).has(:miscopied(at, original[at]))
+}
+
+// A volunteer's slip in the footer never leads to a change in a page that was copied faithfully.
+pub proof fn one_slip_in_the_footer_changes_nothing(page: [Cents], footer: Totals) {
+  require page.size <= max_lines
+
+  spec right = Totals.of(page)
+
+  require Int(footer.lines != right.lines)
+      + Int(footer.plain != right.plain)
+      + Int(footer.weighted != right.weighted)
+      + Int(footer.squared != right.squared)
+    == 1
+
+  claim judge(page, footer) is :doubtful_footer(_, _)
 }
 
 // This is what the squared total is for. Without it, two errors would often look like one.

@@ -41,5 +41,7 @@ test "a line that's omitted from a run of equal amounts could be any of them" {
 
 test "an omission can fit two places that give different pages" {
   expect judge([100, -200, 100], Totals.of([100, -200, 100, 0]))
-    == :several([:omitted(0, 0), :omitted(3, 0)])
+    == :doubtful_footer(:lines, rivals: [:omitted(0, 0), :omitted(3, 0)])
+  expect judge([200, -100, 200], Totals.of([200, -100, 200, 100]))
+    == :several([:omitted(0, 100), :omitted(3, 100)])
 }
