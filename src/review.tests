@@ -1,3 +1,7 @@
+import ./amount
+import ./seal
+import ./totals
+
 const footer = "= lines 3  total 8.25  weighted 7.25  squared 6.75\n"
 const good = "Subs 10.00\nPitch -2.50\nRaffle 0.75\n" + footer
 
@@ -183,4 +187,62 @@ test "a miscounted footer looks just like a last line of 0.00 that was skipped" 
       A line for 0.00 was skipped at the foot of the page, after line 3 (Raffle 0.75).
 
     """)
+}
+
+// Mostly small amounts, so that pages often have the coincidences that make a slip ambiguous.
+type Small = Int where -2 <= it <= 2
+type Sample = small(Small) | large(totals.Cents)
+type Accident = miscopy(u8, Sample) | exchange(u8, u8) | omit(u8)
+
+fn Sample.text(self) -> Text {
+  match self {
+    :small(units) => "{units}.00"
+    :large(cents) => amount.text(cents)
+  }
+}
+
+fn befall(edit figures: List<Text>, accident: Accident) {
+  if figures.is_empty() { return }
+  match accident {
+    :miscopy(at, sample) => figures[Int(at) % figures.size] = sample.text()
+    :exchange(first, second) => figures.swap(Int(first) % figures.size, Int(second) % figures.size)
+    :omit(at) => _ = figures.remove(Int(at) % figures.size)
+  }
+}
+
+fn as_page(figures: [Text]) -> Text { figures.map(figure => "item {figure}\n").join("") }
+
+// Returns the page as it was sealed, and as it was retyped.
+fn retype(samples: [Sample], accidents: [Accident]) -> (List<u8>, List<u8>) {
+  var figures = samples.map(sample => sample.text())
+  body = as_page(figures)
+  sealed = seal.sealed(body, none)
+  for accident in accidents { befall(edit figures, accident) }
+  (sealed, concat([as_page(figures), sealed[body.size..]]))
+}
+
+test "after one slip, a page is either restored or left alone" (
+  first: Sample,
+  rest: List<Sample>,
+  accident: Accident,
+) {
+  (sealed, typed) = retype([first] + rest, [accident])
+  fixed = fix(typed)
+  if fixed.all_agree {
+    expect fixed.ledger.replace("(omitted line)", "item") == sealed
+  } else {
+    expect accident is not :miscopy(_, _)
+    expect fixed.ledger == typed and fixed.report.contains("explanations fit")
+  }
+}
+
+test "after any slips, a page either passes once it's fixed or is left alone" (
+  first: Sample,
+  rest: List<Sample>,
+  accidents: List<Accident>,
+) {
+  (_, typed) = retype([first] + rest, accidents)
+  fixed = fix(typed)
+  expect check(fixed.ledger).all_agree == fixed.all_agree
+  expect fixed.all_agree or fixed.ledger == typed
 }

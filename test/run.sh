@@ -22,6 +22,14 @@ expect_text() {
 printf 'Subs 10.00\nPitch -2.50\nRaffle 0.75\n' > ledger
 expect_exit 0 "$PROGRAM" seal ledger
 expect_text out '= lines 3  total 8.25  weighted 7.25  squared 6.75'
+mv out sealed
+expect_exit 0 "$PROGRAM" check sealed
+
+sed 's/-2.50/-5.20/' sealed > typed
+expect_exit 1 "$PROGRAM" check typed
+expect_text out 'should be -2.50'
+expect_exit 0 "$PROGRAM" fix < typed
+cmp out sealed
 
 expect_exit 2 "$PROGRAM" seal missing
 expect_text err 'no such file or folder'
