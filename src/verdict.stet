@@ -90,6 +90,16 @@ pub proof fn one_wrong_amount_is_restored(original: [Cents], typed: [Cents], at:
   prove slips.explanations(typed, footer).has(:miscopied(at, original[at]))
 }
 
+// Whichever single slip was made, it's noticed and suggested, and no other correction is applied.
+pub proof fn one_slip_is_never_miscorrected(original: [Cents], typed: [Cents], slip: Slip) {
+  require typed.size <= max_lines
+  require slips.is_possible(slip, typed), slips.undone(slip, typed) == original
+  claim suggestions(judge(typed, Totals.of(original))).has(slip)
+  claim if judge(typed, Totals.of(original)) is :certain(applied) { applied == slip }
+
+  prove explains(slip, typed, Totals.of(original))
+}
+
 // A volunteer's slip in the footer never leads to a change in a page that was copied faithfully.
 pub proof fn one_slip_in_the_footer_changes_nothing(page: [Cents], footer: Totals) {
   require page.size <= max_lines
@@ -115,7 +125,9 @@ pub proof fn two_wrong_amounts_never_pass_for_fewer(
   require first < second < original.size <= max_lines, typed.size == original.size
   require every i in 0..typed.size { (typed[i] != original[i]) == (i == first or i == second) }
   claim judge(typed, Totals.of(original)) is not :agrees
-  claim judge(typed, Totals.of(original)) is not :certain(:miscopied(_, _))
+  claim every slip in suggestions(judge(typed, Totals.of(original))) {
+    slip is not :miscopied(_, _)
+  }
 
   footer = Totals.of(original)
   halfway = typed.with_item_at(first, original[first])
@@ -125,9 +137,11 @@ pub proof fn two_wrong_amounts_never_pass_for_fewer(
   e = original[first] - typed[first]
   f = original[second] - typed[second]
   two_errors_are_not_one(first + 1, e, second + 1, f, 1, 0)
-  if judge(typed, footer) is :certain(:miscopied(at, correct)) {
-    prove explains(:miscopied(at, correct), typed, footer)
-    slips.sums_after_replacing(typed, at, correct)
-    two_errors_are_not_one(first + 1, e, second + 1, f, at + 1, correct - typed[at])
+  prove every slip in suggestions(judge(typed, footer)) { slip is not :miscopied(_, _) } by {
+    prove explains(slip, typed, footer)
+    if slip is :miscopied(at, correct) {
+      slips.sums_after_replacing(typed, at, correct)
+      two_errors_are_not_one(first + 1, e, second + 1, f, at + 1, correct - typed[at])
+    }
   }
 }
