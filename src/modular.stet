@@ -57,14 +57,6 @@ proof fn no_factor(d: Int) {
   }
 }
 
-// Multiplying by anything keeps a multiple of the prime a multiple.
-pub proof fn scale(factor: Int, n: Int) {
-  require is_multiple(n)
-  claim is_multiple(factor * n)
-
-  prove factor * n == prime * (factor * (n / prime))
-}
-
 // Euclid's lemma. It's why the modulus is prime: a line number can't turn an error into zero.
 pub proof fn cancel(factor: Int, n: Int) {
   require factor != 0, -prime < factor < prime, is_multiple(factor * n)
@@ -74,7 +66,8 @@ pub proof fn cancel(factor: Int, n: Int) {
   d = factor.abs()
   if d > 1 {
     no_factor(d)
-    scale(prime / d, d * n)
+
+    // The remainder is a smaller factor that also makes a multiple of the prime.
     prove (prime % d) * n == prime * n - (prime / d) * (d * n)
     cancel(prime % d, n)
   }

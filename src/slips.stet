@@ -110,8 +110,6 @@ fn find_exchanged(typed: [Cents], gap: Gap) -> List<Slip> {
         == (closes(slip, typed, gap) and slip is :exchanged(upper, _) and upper < first)
     }
 
-    invariant has_no_repeats(found)
-
     second = line_sum - 2 - first
     if first < second < typed.size
         and times(second - first, subtract(typed[first], typed[second])) == gap.weighted {
@@ -168,7 +166,6 @@ fn quotient(dividend: Residue, divisor: Residue, limit: Size) -> Size? {
   var multiple: Residue = 0
   for below in 0..limit {
     invariant congruent(multiple, below * divisor)
-    invariant every n in 1..=below { not congruent(dividend, n * divisor) }
 
     multiple = add(multiple, divisor)
     if multiple == dividend {

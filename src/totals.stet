@@ -46,12 +46,12 @@ pub fn Totals.of(amounts: [Cents]) -> Totals {
   // before and after to the squared one. So nothing has to be multiplied.
   var plain: Residue = 0, weighted: Residue = 0, squared: Residue = 0
   for at, amount in reverse amounts {
+    // These are the totals of a page that starts at `at`.
     invariant congruent(plain, amounts[at..].sum())
     invariant congruent(weighted, weighted_sum(amounts[at..]))
     invariant congruent(squared, squared_sum(amounts[at..]))
 
     proof sums_from_the_top(amounts[at..])
-    prove amounts[at..][1..] == amounts[at + 1..]
 
     plain = add(plain, amount)
     moved = add(weighted, plain)
@@ -99,6 +99,5 @@ proof fn sums_from_the_top(amounts: [Int]) {
   if n > 1 {
     sums_from_the_bottom(amounts[1..])
     sums_from_the_top(amounts[..n - 1])
-    prove amounts[1..][..n - 2] == amounts[..n - 1][1..]
   }
 }

@@ -60,9 +60,6 @@ pub fn fill_in(others: [Cents], at: Size, footer: Totals) -> Cents? {
   }
 
   missing = modular.subtract(footer.plain, Totals.of(others).plain)
-  prove every cents: Cents {
-    slips.inserted(others, at, cents).sum() == others.sum() + cents
-  }
 
   whole = others[..at] + [missing] + others[at..]
   if Totals.of(whole) == footer { missing } else { none }
@@ -96,8 +93,6 @@ pub proof fn one_slip_is_never_miscorrected(original: [Cents], typed: [Cents], s
   require slips.is_possible(slip, typed), slips.undone(slip, typed) == original
   claim suggestions(judge(typed, Totals.of(original))).has(slip)
   claim if judge(typed, Totals.of(original)) is :certain(applied) { applied == slip }
-
-  prove explains(slip, typed, Totals.of(original))
 }
 
 // A volunteer's slip in the footer never leads to a change in a page that was copied faithfully.

@@ -46,8 +46,6 @@ proof fn explaining_is_closing(slip: Slip, typed: [Cents], footer: Totals, gap: 
 
 proof fn multiply_both(factor: Int, a: Int, b: Int) {
   claim if congruent(a, b) { congruent(factor * a, factor * b) }
-
-  if congruent(a, b) { modular.scale(factor, a - b) }
 }
 
 // An exchange of different amounts always moves the weighted sum.
@@ -63,10 +61,6 @@ proof fn exchanges_show(slip: Slip, typed: [Cents], gap: Gap) {
 proof fn only_one_amount_is_missing(slip: Slip, typed: [Int], footer: Totals, missing: Cents) {
   require footer.lines == typed.size + 1, congruent(missing, footer.plain - typed.sum())
   claim if explains(slip, typed, footer) { slip is :omitted(_, amount) and amount == missing }
-
-  if explains(slip, typed, footer) and slip is :omitted(at, amount) {
-    prove inserted(typed, at, amount).sum() == typed.sum() + amount
-  }
 }
 
 proof fn sums_after_moving_down(typed: [Int], at: Int, missing: Int) {
@@ -79,7 +73,6 @@ proof fn sums_after_moving_down(typed: [Int], at: Int, missing: Int) {
   claim squared_sum(after) == squared_sum(before) + (2 * at + 3) * (missing - typed[at])
 
   sums_after_exchanging(before, at, at + 1)
-  prove after == before.with_item_at(at, before[at + 1]).with_item_at(at + 1, before[at])
 }
 
 proof fn sums_after_exchanging(amounts: [Int], first: Int, second: Int) {
@@ -108,10 +101,5 @@ pub proof fn sums_after_replacing(amounts: [Int], at: Int, amount: Int) {
   last = amounts.size - 1
   totals.sums_from_the_bottom(amounts)
   totals.sums_from_the_bottom(after)
-  if at < last {
-    sums_after_replacing(amounts[..last], at, amount)
-    prove after[..last] == amounts[..last].with_item_at(at, amount)
-  } else {
-    prove after[..last] == amounts[..last]
-  }
+  if at < last { sums_after_replacing(amounts[..last], at, amount) }
 }

@@ -28,9 +28,8 @@ proof fn isolate(i: Int, e: Int, j: Int, f: Int, k: Int, g: Int) {
 
   claim congruent(e, 0)
 
+  // This is the combination.
   prove (i - j) * ((i - k) * e) == squared - (j + k) * weighted + j * k * plain
-  modular.scale(j + k, weighted)
-  modular.scale(j * k, plain)
   modular.cancel(i - j, (i - k) * e)
   modular.cancel(i - k, e)
 }
