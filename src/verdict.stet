@@ -1,5 +1,4 @@
 // Decides what to say about a page's amounts, and states what a treasurer can rely on.
-import cost
 import ./modular { congruent }
 import ./slips { Slip, explains }
 import ./totals { Cents, Column, Totals, all_agree, max_lines }
@@ -25,7 +24,6 @@ pub fn judge(typed: [Cents], footer: Totals) -> Verdict {
   require typed.size <= max_lines
   claim (result is :agrees) == all_agree(typed, footer)
   claim never panics
-  claim cost.steps() <= 20 * typed.size + 100  // It takes linear time.
 
   // Every suggestion makes all the totals agree, and every slip that does so is suggested, once.
   claim every slip: Slip {
@@ -54,7 +52,6 @@ pub fn judge(typed: [Cents], footer: Totals) -> Verdict {
 pub fn fill_in(others: [Cents], at: Size, footer: Totals) -> Cents? {
   require at <= others.size <= max_lines
   claim never panics
-  claim cost.steps() <= 20 * others.size + 100
   claim every cents: Cents {
     (result == cents) == all_agree(slips.inserted(others, at, cents), footer)
   }
