@@ -17,3 +17,22 @@
 5. Two wrong amounts never pass, and are never blamed on a single wrong amount.
 6. Nothing that was typed is changed, apart from the lines that a correction names.
 7. Checking a page takes time in proportion to its length.
+
+## Other rules
+- `seal` refuses a ledger that already has a footer, since sealing a copy would hide its slips. It
+  prints nothing unless it can seal everything, and gives no footer to a page with no figures.
+- A line's last word is its amount, so a heading such as `March 2026` needs its `# `. A line such as
+  `#104 cheque 45.00` is a figure.
+- Pages are checked independently, and numbered as they come in the file. Line numbers are the file's.
+- A page with no footer, or an unreadable one, is reported and left unchanged. A ledger with no
+  figures and no footers is refused. Spacing and capitals in a footer don't matter.
+- If just one figure of a footer disagrees, a slip in the footer counts as an explanation. Footers are
+  never corrected. So an omitted last line of 0.00 is reported, but isn't put back.
+- An omitted line comes back as `(omitted line) 12.50`, just above the next figure or the footer.
+- If one amount on a page can't be read, it's restored from the footer. It replaces the line's last
+  word if that has a digit and no two letters in a row, and otherwise is added after it.
+- A page whose totals agree only without its unreadable lines doesn't pass, and is left unchanged.
+- A line that was typed twice isn't one of the slips that are looked for. The report gives both counts.
+- A corrected amount has two decimals and no commas. In a column, it keeps its right edge.
+- Lines may end with LF, CR LF or CR. Those endings, a byte-order mark and descriptions that aren't
+  UTF-8 pass through unchanged.

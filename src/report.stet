@@ -85,7 +85,8 @@ fn describe(slip: Slip, page: Page, ledger: [u8]) -> Text {
     :exchanged(first, second) => {
       kind = if second == first + 1 { "neighboring lines" } else { "lines" }
       "Two {kind} changed places: {quote(page.figures[first], ledger)} and "
-        + "{quote(page.figures[second], ledger)}. Check on the paper that their descriptions moved too."
+        + "{quote(page.figures[second], ledger)}. "
+        + "Check on the paper that their descriptions moved too."
     }
     :omitted(at, missing) => {
       "A line for {amount.text(missing)} was skipped{place(at, page, ledger)}."

@@ -45,3 +45,8 @@ test "an omission can fit two places that give different pages" {
   expect judge([200, -100, 200], Totals.of([200, -100, 200, 100]))
     == :several([:omitted(0, 100), :omitted(3, 100)])
 }
+
+// README.md warns of this. Three sums can't tell every pair of slips from every single one.
+test "two wrong amounts that cancel can look like an exchange" {
+  expect judge([200, 300, 0, 400], Totals.of([100, 300, 0, 500])) == :certain(:exchanged(1, 2))
+}
