@@ -56,6 +56,25 @@ test "check's exit code says whether every page agrees" with scenarios {
   })
 }
 
+test "a page that wasn't checked, or can't be corrected, fails wherever it is" with scenarios {
+  sealed = march + march_footer
+  page = each(
+    march + "= lines 5\n",
+    "March\n" + sealed,
+    sealed.replace("5.00", "S.00"),
+    sealed.replace("5.00", "6.00"),
+    sealed.replace("134.43", "143.43"),
+  )
+
+  with_tool(() => {
+    for input in [page, page + sealed, sealed + page] {
+      expect run_command("check", input: input).exit_code == 1
+      fixed = run_command("fix", input: input)
+      expect fixed.exit_code == 1 and fixed.stdout == input
+    }
+  })
+}
+
 test "fix prints the ledger, and reports on standard error" with scenarios {
   with_tool(() => {
     sealed = march + march_footer

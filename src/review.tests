@@ -121,6 +121,12 @@ test "an omitted line is put back, without its description" {
   expect fixed.report.ends_with("  A line for {figure} was skipped {place}.\n")
 }
 
+test "a line that's put back ends as the line below it does" {
+  (usual, below) = each(("\n", "\r\n"), ("\r\n", "\r"), ("\r", "\n"))
+  expect fix("Subs 10.00{usual}Raffle 0.75{below}{footer}").ledger
+    == "Subs 10.00{usual}(omitted line) -2.50{below}Raffle 0.75{below}{footer}".bytes
+}
+
 test "a page's only line is put back" {
   typed = "= lines 1 total 5 weighted 5 squared 5"
   expect fix("#\r\n" + typed).ledger == "#\r\n(omitted line) 5.00\r\n{typed}".bytes
@@ -155,6 +161,15 @@ test "an amount isn't filled in if another is wrong too" {
     == disagreement("Page 1: some amounts can't be read.\n  Retype line 2 (Pitch -2.5O).\n")
 }
 
+test "an amount isn't filled in if another line can't be read either" {
+  typed =
+    each("Subs 1O.00\nMay\nPitch -2.50\n", "Subs 10.00\nPitch\nMay\n") + "Raffle 0.75\n{footer}"
+  fixed = fix(typed)
+  expect fixed.ledger == typed.bytes and not fixed.all_agree
+  expect fixed.report.starts_with("Page 1: some amounts can't be read.")
+  expect fixed.report.count("Retype line") == 2
+}
+
 test "a heading that has lost its mark" {
   expect check("May\n" + good) == disagreement("""
     Page 1: the totals agree, but some lines have no amount.
@@ -185,6 +200,18 @@ test "a miscounted footer looks just like a last line of 0.00 that was skipped" 
     Page 1: 2 explanations fit, and only the paper can settle which is right.
       The footer has "lines 4", and may be a miscopy of "lines 3".
       A line for 0.00 was skipped at the foot of the page, after line 3 (Raffle 0.75).
+
+    """)
+}
+
+test "every rival to a slip in the footer is shown" {
+  typed = "a 1\nb -2\nc 1\n= lines 4  total 0.00  weighted 0.00  squared 2.00\n"
+  expect fix(typed).ledger == typed.bytes
+  expect check(typed) == disagreement("""
+    Page 1: 3 explanations fit, and only the paper can settle which is right.
+      The footer has "lines 4", and may be a miscopy of "lines 3".
+      A line for 0.00 was skipped at the top of the page, before line 1 (a 1).
+      A line for 0.00 was skipped at the foot of the page, after line 3 (c 1).
 
     """)
 }

@@ -31,6 +31,17 @@ expect_text out 'should be -2.50'
 expect_exit 0 "$PROGRAM" fix < typed
 cmp out sealed
 
+# Lost output has its own exit code, whether or not the pages agree.
+to_full_disk() { "$@" > /dev/full; }
+to_nowhere() { "$@" >&-; }
+for lose in to_full_disk to_nowhere; do
+  if [ "$lose" = to_full_disk ] && [ ! -c /dev/full ]; then continue; fi
+  for command in 'seal ledger' 'check sealed' 'check typed' 'fix typed' 'fix ledger'; do
+    expect_exit 3 "$lose" "$PROGRAM" $command
+    expect_text err 'the output is incomplete'
+  done
+done
+
 expect_exit 2 "$PROGRAM" seal missing
 expect_text err 'no such file or folder'
 
