@@ -34,5 +34,5 @@
 - A page whose totals agree only without its unreadable lines doesn't pass, and is left unchanged.
 - A line that was typed twice isn't one of the slips that are looked for. The report gives both counts.
 - A corrected amount has two decimals and no commas. In a column, it keeps its right edge.
-- Lines may end with LF, CR LF or CR. Those endings, a byte-order mark and descriptions that aren't
-  UTF-8 pass through unchanged.
+- Lines may end with LF, CR LF or CR. Those endings and descriptions that aren't UTF-8 pass through
+  unchanged. So does a byte-order mark at the start of any line, which isn't part of that line.

@@ -16,15 +16,22 @@ pub fn Line.text(self, ledger: [u8]) -> [u8] { ledger[@start..@end] }
 
 // Lines end with LF, CR LF or CR.
 pub inline fn for_each<E>(ledger: [u8], visit: fn(Line) fails E) {
-  var start: Size = if ledger.starts_with(byte_order_mark) { byte_order_mark.size } else { 0 }
-  var number: Size = 0
+  var start = skip_marks(ledger, 0), number: Size = 0
   while start < ledger.size {
     end = start + (ledger[start..].find_in(line_breaks) else ledger.size - start)
     next = end + ending_size(ledger[end..])
     number += 1
     visit(Line { number, start, end, next, kind: kind_of(ledger[start..end]) })
-    start = next
+    start = skip_marks(ledger, next)
   }
+}
+
+// Files that were joined can have a byte-order mark above any line. If that were part of the line,
+// a heading would count as a figure in one place and not in another.
+fn skip_marks(ledger: [u8], from: Size) -> Size {
+  var at = from
+  while ledger[at..].starts_with(byte_order_mark) { at += byte_order_mark.size }
+  at
 }
 
 fn ending_size(rest: [u8]) -> Size {

@@ -51,6 +51,20 @@ test "what can't be read is named, and later pages are still checked" {
       """)
 }
 
+test "files that each start with a byte-order mark can be joined" {
+  file = "\u{feff}" + each("# May 2026\n{good}", good.replace("Subs ", ""))
+  expect check(file + file).all_agree
+}
+
+test "a ledger passes once it's sealed, though a marked line has moved to the top" {
+  expect check(seal.sealed("=\n\u{feff}# March 2026\na 1\n", none)).all_agree
+}
+
+test "an exchange leaves byte-order marks where they are" {
+  expect fix("Pitch -2.50\n\u{feff}\u{feff}Subs 10.00\nRaffle 0.75\n{footer}").ledger
+    == good.replace("Pitch", "\u{feff}\u{feff}Pitch").bytes
+}
+
 test "a ledger with nothing in it doesn't pass" {
   expect check(each("", "\n", "# May\n")) fails pages.NoPages {}
 }
