@@ -1,0 +1,63 @@
+// Why a footer reads back as it was written.
+part of footer
+
+spec fn is_word(word: [u8]) -> Bool {
+  word.size > 0 and every byte in word { not byte.is_space() }
+}
+
+proof fn space_in_front(rest: [u8]) {
+  claim (" " + rest).word_list() == rest.word_list()
+
+  spec text = " " + rest
+  prove text.word_start(0) == rest.word_start(0) + 1
+  start = rest.word_start(0)
+  if start < rest.size {
+    prove text.word_end(start + 2) == rest.word_end(start + 1) + 1
+  }
+}
+
+proof fn word_in_front(word: [u8], rest: [u8]) {
+  require is_word(word), rest.is_empty() or rest[0] == ' '
+  claim (word + rest).word_list() == [word] + rest.word_list()
+
+  prove (word + rest).word_start(0) == 0
+  prove (word + rest).word_end(1) == word.size
+}
+
+spec fn column(label: [u8], value: [u8], rest: [u8]) -> [u8] { " " + label + " " + value + rest }
+
+proof fn column_in_front(label: [u8], value: [u8], rest: [u8]) {
+  require is_word(label), is_word(value), rest.is_empty() or rest[0] == ' '
+  claim column(label, value, rest).word_list() == [label, value] + rest.word_list()
+  claim (" " + column(label, value, rest)).word_list() == [label, value] + rest.word_list()
+
+  word_in_front(value, rest)
+  space_in_front(value + rest)
+  word_in_front(label, " " + (value + rest))
+  space_in_front(label + (" " + (value + rest)))
+  prove column(label, value, rest) == " " + (label + (" " + (value + rest)))
+  space_in_front(column(label, value, rest))
+}
+
+proof fn reads_back(totals: Totals, plain: [u8], weighted: [u8], squared: [u8]) {
+  require amount.is_one_word(plain), amount.value_of(plain) == totals.plain
+  require amount.is_one_word(weighted), amount.value_of(weighted) == totals.weighted
+  require amount.is_one_word(squared), amount.value_of(squared) == totals.squared
+
+  spec count = decimal(totals.lines)
+  spec fourth = " " + column("squared", squared, [])
+  spec third = " " + column("weighted", weighted, fourth)
+  spec second = " " + column("total", plain, third)
+  spec columns = column("lines", count, second)
+  spec line = "=" + columns
+  claim totals_in(line) == totals
+  claim not line.has('\n') and not line.has('\r')
+
+  number_reads_back(totals.lines, 0)
+  column_in_front("squared", squared, [])
+  column_in_front("weighted", weighted, fourth)
+  column_in_front("total", plain, third)
+  column_in_front("lines", count, second)
+  prove line.word_start(0) == 0
+  prove line.strip_prefix("=") == some(columns)
+}
