@@ -1,5 +1,6 @@
 // Splits a ledger into lines. It works on bytes, so descriptions can be in any encoding that
 // extends ASCII.
+import ./reading { is_break, is_line, items, leads_to_line }
 
 const byte_order_mark: [u8] = [0xef, 0xbb, 0xbf]
 const line_breaks = ascii_set("\r\n")
@@ -14,23 +15,57 @@ pub data Line { number: Size, start: Size, end: Size, next: Size, kind: Kind }
 
 pub fn Line.text(self, ledger: [u8]) -> [u8] { ledger[@start..@end] }
 
-// Lines end with LF, CR LF or CR.
+pub spec fn Line.is_in(self, ledger: [u8]) -> Bool {
+  @start <= @end <= @next <= ledger.size
+    and (@end < @next or @end == ledger.size)
+    and (every at in @end..@next { is_break(ledger[at]) })
+    and is_line(ledger[@start..@end])
+    and @kind == reading.kind_of(ledger[@start..@end])
+}
+
+// This comes before a ledger's first line.
+pub const top = Line { number: 0, start: 0, end: 0, next: 0, kind: :note }
+
+// Returns the line below this one. Lines end with LF, CR LF or CR.
+pub inline fn Line.following(self, ledger: [u8]) -> Line {
+  require @next < ledger.size
+  claim result.is_in(ledger), @next <= result.start, @next < result.next
+
+  // Nothing that counts is passed over.
+  claim leads_to_line(ledger[@next..result.start]), items(ledger[@next..result.start]) == []
+
+  start = skip_marks(ledger, @next)
+  end = start + (ledger[start..].find_in(line_breaks) else ledger.size - start)
+  next = end + ending_size(ledger[end..])
+  Line { number: @number + 1, start, end, next, kind: kind_of(ledger[start..end]) }
+}
+
 pub inline fn for_each<E>(ledger: [u8], visit: fn(Line) fails E) {
-  var start = skip_marks(ledger, 0), number: Size = 0
-  while start < ledger.size {
-    end = start + (ledger[start..].find_in(line_breaks) else ledger.size - start)
-    next = end + ending_size(ledger[end..])
-    number += 1
-    visit(Line { number, start, end, next, kind: kind_of(ledger[start..end]) })
-    start = skip_marks(ledger, next)
+  var line = top
+  while line.next < ledger.size {
+    line = line.following(ledger)
+    visit(line)
   }
 }
 
 // Files that were joined can have a byte-order mark above any line. If that were part of the line,
 // a heading would count as a figure in one place and not in another.
 fn skip_marks(ledger: [u8], from: Size) -> Size {
+  require from <= ledger.size
+  claim from <= result <= ledger.size, not ledger[result..].starts_with(reading.mark)
+  claim leads_to_line(ledger[from..result]), items(ledger[from..result]) == []
+
+  proof reading.no_items()
   var at = from
-  while ledger[at..].starts_with(byte_order_mark) { at += byte_order_mark.size }
+  while ledger[at..].starts_with(byte_order_mark) {
+    invariant from <= at <= ledger.size
+    invariant leads_to_line(ledger[from..at]) and items(ledger[from..at]) == []
+
+    prove ledger[from..at + 3] == ledger[from..at] + reading.mark
+    proof reading.mark_says_nothing(ledger[from..at])
+    at += byte_order_mark.size
+  }
+
   at
 }
 
@@ -40,11 +75,16 @@ fn ending_size(rest: [u8]) -> Size {
 
 // The ending that the ledger's first line has, for lines that are added to it.
 pub fn usual_ending(ledger: [u8]) -> [u8] {
+  claim result.size > 0 and every byte in result { is_break(byte) }
+
   end = ledger.find_in(line_breaks) else return "\n"
   ledger[end..end + ending_size(ledger[end..])]
 }
 
 fn kind_of(line: [u8]) -> Kind {
+  claim result == reading.kind_of(line)
+
+  prove line.trim_start() == line[line.word_start(0)..]
   match line.trim_start() {
     [] => :note
     ['=', ..] => :footer
@@ -61,6 +101,9 @@ fn has_space_after_marks(line: [u8]) -> Bool {
 
 // Where a figure's amount should be.
 pub fn last_word(line: [u8]) -> [u8] {
+  claim result == reading.last_word(line)
+
+  prove line.trim_end().size == reading.last_word_end(line)
   trimmed = line.trim_end()
   if trimmed.find_last_where(byte => byte.is_space()) is some(space) {
     trimmed[space + 1..]

@@ -1,0 +1,112 @@
+// How a ledger's meaning is made up of the meanings of its parts.
+part of reading
+
+pub proof fn no_items() { claim items([]) == [] }
+
+pub proof fn one_line(line: [u8]) {
+  require is_line(line)
+  claim items(line) == items_on(line)
+}
+
+proof fn split_at_break(above: [u8], byte: u8, below: [u8]) {
+  require is_break(byte)
+  decreases above.size
+  claim items(above + [byte] + below) == items(above) + items(below)
+
+  text = above + [byte] + below
+  if above.starts_with(mark) {
+    prove text.starts_with(mark)
+    prove text[3..] == above[3..] + [byte] + below
+    split_at_break(above[3..], byte, below)
+  } else {
+    prove not text.starts_with(mark)
+    if above.find_where(each => is_break(each)) is some(end) {
+      prove text.find_where(each => is_break(each)) == some(end)
+      prove text[..end] == above[..end]
+      prove text[end + 1..] == above[end + 1..] + [byte] + below
+      split_at_break(above[end + 1..], byte, below)
+    } else {
+      prove text[above.size] == byte
+      prove text.find_where(each => is_break(each)) == some(above.size)
+      prove text[..above.size] == above and text[above.size + 1..] == below
+    }
+  }
+}
+
+pub proof fn split_after_line(above: [u8], below: [u8]) {
+  require below.is_empty() or is_break(below[0])
+  claim items(above + below) == items(above) + items(below)
+
+  no_items()
+  if not below.is_empty() {
+    prove below == [] + [below[0]] + below[1..]
+    split_at_break(above, below[0], below[1..])
+    split_at_break([], below[0], below[1..])
+  }
+}
+
+pub proof fn split_before_line(above: [u8], below: [u8]) {
+  require leads_to_line(above)
+  decreases above.size
+  claim items(above + below) == items(above) + items(below)
+
+  no_items()
+  if above.last() is some(last) {
+    if is_break(last) {
+      rest = above[..above.size - 1]
+      prove above == rest + [last] + []
+      split_at_break(rest, last, below)
+      split_at_break(rest, last, [])
+    } else {
+      rest = above[..above.size - 3]
+      prove above == rest + mark
+      prove items(mark + below) == items(below) by { prove (mark + below)[3..] == below }
+      prove items(mark) == []
+      split_before_line(rest, mark + below)
+      split_before_line(rest, mark)
+    }
+  }
+}
+
+pub proof fn split_around_line(above: [u8], line: [u8], below: [u8]) {
+  require leads_to_line(above), is_line(line), below.is_empty() or is_break(below[0])
+  claim items(above + line + below) == items(above) + items_on(line) + items(below)
+
+  split_after_line(above + line, below)
+  split_before_line(above, line)
+  one_line(line)
+}
+
+pub proof fn endings_say_nothing(ending: [u8]) {
+  require every byte in ending { is_break(byte) }
+  decreases ending.size
+  claim items(ending) == []
+
+  no_items()
+  if not ending.is_empty() {
+    prove ending == [] + [ending[0]] + ending[1..]
+    split_at_break([], ending[0], ending[1..])
+    endings_say_nothing(ending[1..])
+  }
+}
+
+pub proof fn still_leads_to_line(above: [u8], below: [u8]) {
+  require leads_to_line(above), leads_to_line(below)
+  decreases below.size
+  claim leads_to_line(above + below)
+
+  if below.last() is some(last) and not is_break(last) {
+    prove (above + below)[..above.size + below.size - 3] == above + below[..below.size - 3]
+    still_leads_to_line(above, below[..below.size - 3])
+  }
+}
+
+pub proof fn mark_says_nothing(above: [u8]) {
+  require leads_to_line(above)
+  claim leads_to_line(above + mark), items(above + mark) == items(above)
+
+  no_items()
+  prove items(mark) == []
+  prove (above + mark)[..above.size] == above
+  split_before_line(above, mark)
+}

@@ -1,0 +1,91 @@
+// What a ledger's text says, and what it means for it to agree. The claims about text are stated in
+// these terms. Nothing here runs, and none of it calls the code that it judges.
+import ./amount
+import ./footer
+import ./lines { Kind }
+import ./totals { Cents, Totals, all_agree }
+
+part proofs/reading
+
+// A line that counts. It holds none if it can't be read.
+pub type Item = figure(Cents?) | footer(Totals?)
+
+pub const mark: [u8] = [0xef, 0xbb, 0xbf]
+
+pub spec fn is_break(byte: u8) -> Bool { byte == '\n' or byte == '\r' }
+
+// Blank lines don't count, so it does no harm to take CR LF for two endings.
+pub spec fn items(text: [u8]) -> [Item] {
+  opaque
+
+  decreases text.size
+
+  if text.starts_with(mark) { return items(text[mark.size..]) }
+  end = text.find_where(byte => is_break(byte)) else return items_on(text)
+  items_on(text[..end]) + items(text[end + 1..])
+}
+
+pub spec fn items_on(line: [u8]) -> [Item] {
+  match kind_of(line) {
+    :note => []
+    :figure => [:figure(amount.value_of(last_word(line)))]
+    :footer => [:footer(footer.totals_in(line))]
+  }
+}
+
+pub spec fn kind_of(line: [u8]) -> Kind {
+  opaque
+
+  start = line.word_start(0)
+  if start == line.size { return :note }
+  if line[start] == '=' { return :footer }
+
+  // A heading's first word is nothing but # signs.
+  if every at in start..line.word_end(start) { line[at] == '#' } { :note } else { :figure }
+}
+
+// Where a line ends, apart from any spaces.
+pub spec fn last_word_end(line: [u8]) -> Int {
+  (line.find_last_where(byte => not byte.is_space()) else -1) + 1
+}
+
+pub spec fn last_word_start(line: [u8]) -> Int {
+  (line[..last_word_end(line)].find_last_where(byte => byte.is_space()) else -1) + 1
+}
+
+pub spec fn last_word(line: [u8]) -> [u8] {
+  opaque
+
+  line[last_word_start(line)..last_word_end(line)]
+}
+
+// Every figure has a footer below it, everything can be read, and each page's amounts give every
+// total in its footer.
+pub spec fn all_pages_agree(ledger: [Item]) -> Bool {
+  opaque
+
+  decreases ledger.size
+
+  end = ledger.find_where(item => item is :footer(_)) else return ledger.is_empty()
+  ledger[end] is :footer(some(totals))
+    and (every at in 0..end { ledger[at] is :figure(some(_)) })
+    and all_agree(ledger[..end].map(item => cents_in(item)), totals)
+    and all_pages_agree(ledger[end + 1..])
+}
+
+spec fn cents_in(item: Item) -> Int {
+  if item is :figure(some(cents)) { cents } else { 0 }
+}
+
+// Whether it's all of one line's text.
+pub spec fn is_line(text: [u8]) -> Bool {
+  not text.starts_with(mark) and every byte in text { not is_break(byte) }
+}
+
+// Whether a line would start just after this text.
+pub spec fn leads_to_line(text: [u8]) -> Bool {
+  decreases text.size
+
+  last = text.last() else return true
+  is_break(last) or (text.ends_with(mark) and leads_to_line(text[..text.size - mark.size]))
+}
