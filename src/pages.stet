@@ -2,11 +2,17 @@
 import ./amount
 import ./footer
 import ./lines { Line }
+import ./reading { Item, all_pages_agree, items, leads_to_line }
 import ./totals { Cents, Totals }
 import ./verdict { Verdict }
 
+part proofs/pages
+
+// A page's text runs from `start` to the end of the line `last`. Before the first turn, it's empty.
 pub data Page {
-  number: Size,
+  number: Size = 0,
+  start: Size = 0,
+  last: Line = lines.top,
   figures: List<Line> = [],
   amounts: List<Cents> = [],    // of the figures that can be read
   unreadable: List<Size> = [],  // the positions of the other figures
@@ -23,44 +29,109 @@ pub type Finding =
 
 pub type NoPages {}
 
-// Each footer ends a page. Any figures after the last one make a page that has none.
-pub inline fn for_each(ledger: [u8], visit: fn(Page)) {
-  var page = Page { number: 1 }
-  lines.for_each(ledger, line => {
-    match line.kind {
-      :note => {}
-      :figure => page.add_figure(line, ledger)
-      :footer => {
-        page.footer = line
-        visit(page)
-        page.turn()
+pub spec fn Page.text(self, ledger: [u8]) -> [u8] { ledger.slice(@start, @last.next) else [] }
+
+// The page's fields say just what its text does.
+pub spec fn Page.is_in(self, ledger: [u8]) -> Bool {
+  said = items(@text(ledger))
+  @start <= @last.next <= ledger.size
+    and said.size == @figures.size + Int(@footer is not none)
+    and (every at, line in @figures {
+      line.kind is :figure
+        and line.next <= @last.next
+        and is_placed(line, at, @start, ledger)
+        and said[at] == :figure(amount.value_of(reading.last_word(ledger[line.start..line.end])))
+    })
+    and (if @footer is some(line) {
+      line == @last
+        and line.kind is :footer
+        and is_placed(line, @figures.size, @start, ledger)
+        and said[@figures.size] == :footer(footer.totals_in(ledger[line.start..line.end]))
+    })
+    and (every at in 1..@figures.size { @figures[at - 1].end < @figures[at].start })
+    and are_sorted_out(said[..@figures.size], @amounts, @unreadable)
+}
+
+// The line has `count` figures between it and the page's start.
+pub spec fn is_placed(line: Line, count: Int, start: Int, ledger: [u8]) -> Bool {
+  line.is_in(ledger)
+    and 0 <= start <= line.start
+    and leads_to_line(ledger[start..line.start])
+    and items(ledger[start..line.start]).size == count
+}
+
+pub spec fn are_sorted_out(figures: [Item], amounts: [Cents], unreadable: [Size]) -> Bool {
+  amounts.size + unreadable.size == figures.size
+    and (every at in unreadable { at < figures.size and figures[at] == :figure(none) })
+    and (every i in 1..unreadable.size { unreadable[i - 1] < unreadable[i] })
+    and (if unreadable.size <= 1 {
+      gap = unreadable.first() else figures.size
+      every at, cents in amounts {
+        figures[if at < gap { at } else { at + 1 }] == :figure(cents)
       }
-    }
-  })
-
-  if not page.figures.is_empty() { visit(page) } else if page.number == 1 { fail NoPages {} }
+    })
 }
 
-fn Page.add_figure(edit self, line: Line, ledger: [u8]) {
-  if amount.read(lines.last_word(line.text(ledger))) is some(cents) {
-    @amounts.push(cents)
-  } else {
-    @unreadable.push(@figures.size)
-  }
+// Moves on to the next page, or returns false if only notes are left. Each footer ends a page, and
+// any figures after the last one make a page that has none.
+pub fn Page.turn(edit self, ledger: [u8]) -> Bool {
+  proved require @last.next <= ledger.size
+  claim @is_in(ledger), @start == old @last.next, @number == old @number + 1
+  claim @footer is not none or @last.next == ledger.size
+  claim if succeeds { result == (items(@text(ledger)).size > 0) }
+  claim fails == (old @number == 0 and items(@text(ledger)).is_empty())
 
-  @figures.push(line)
-}
-
-// Starts the next page, and reuses this one's memory.
-fn Page.turn(edit self) {
+  // The last page's memory is reused.
   @number += 1
+  @start = @last.next
   @figures.clear()
   @amounts.clear()
   @unreadable.clear()
   @footer = none
+  proof reading.no_items()
+  while @footer is none and @last.next < ledger.size {
+    invariant @is_in(ledger)
+    invariant @last.next == ledger.size or leads_to_line(@text(ledger))
+
+    @add_line(ledger)
+  }
+
+  is_page = @footer is not none or not @figures.is_empty()
+  if not is_page and @number == 1 { fail NoPages {} }
+  is_page
+}
+
+inline fn Page.add_line(edit self, ledger: [u8]) {
+  proved require @is_in(ledger), @footer is none, @last.next < ledger.size
+  proved require leads_to_line(@text(ledger))
+  claim @is_in(ledger), @start == old @start, @number == old @number
+  claim @last.next == ledger.size or leads_to_line(@text(ledger))
+
+  line = @last.following(ledger)
+  proof reading.one_more_line(ledger, @start, @last.next, line)
+  @last = line
+  match line.kind {
+    :note => {}
+    :footer => @footer = line
+    :figure => {
+      if amount.read(lines.last_word(line.text(ledger))) is some(cents) {
+        @amounts.push(cents)
+      } else {
+        @unreadable.push(@figures.size)
+      }
+
+      @figures.push(line)
+    }
+  }
 }
 
 pub fn Page.examine(self, ledger: [u8]) -> Finding {
+  proved require @is_in(ledger)
+  claim if items(@text(ledger)).size > 0 {
+    result.agrees() == all_pages_agree(items(@text(ledger)))
+  }
+
+  proof when_it_agrees(self, ledger)
   footer_line = @footer else return :no_footer
   expected = footer.read(footer_line.text(ledger)) else return :unreadable_footer(footer_line)
   if @unreadable.is_empty() {

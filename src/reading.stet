@@ -2,7 +2,7 @@
 // these terms. Nothing here runs, and none of it calls the code that it judges.
 import ./amount
 import ./footer
-import ./lines { Kind }
+import ./lines { Kind, Line }
 import ./totals { Cents, Totals, all_agree }
 
 part proofs/reading

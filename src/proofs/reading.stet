@@ -110,3 +110,62 @@ pub proof fn mark_says_nothing(above: [u8]) {
   prove (above + mark)[..above.size] == above
   split_before_line(above, mark)
 }
+
+// What one more line adds to the text from `start` to `from`.
+pub proof fn one_more_line(ledger: [u8], start: Int, from: Int, line: Line) {
+  require 0 <= start <= from <= line.start, line.is_in(ledger), leads_to_line(ledger[start..from])
+  require leads_to_line(ledger[from..line.start]), items(ledger[from..line.start]) == []
+
+  spec above = ledger[start..line.start]
+  spec text = ledger[line.start..line.end]
+  claim leads_to_line(above), items(above) == items(ledger[start..from])
+  claim items(ledger[start..line.next]) == items(above) + items_on(text)
+  claim line.next == ledger.size or leads_to_line(ledger[start..line.next])
+
+  ending = ledger[line.end..line.next]
+  prove above == ledger[start..from] + ledger[from..line.start]
+  split_before_line(ledger[start..from], ledger[from..line.start])
+  still_leads_to_line(ledger[start..from], ledger[from..line.start])
+  prove ledger[start..line.next] == above + text + ending
+  split_around_line(above, text, ending)
+  endings_say_nothing(ending)
+}
+
+pub proof fn one_page(page: [Item], amounts: [Cents]) {
+  require every at in 0..page.size - 1 { page[at] is :figure(_) }
+
+  spec n = page.size - 1
+  claim if page.is_empty() { all_pages_agree(page) }
+  claim if n >= 0 and all_pages_agree(page) {
+    page[n] is :footer(some(_)) and every at in 0..n { page[at] is :figure(some(_)) }
+  }
+
+  claim if amounts.size == n
+      and (every at in 0..n { page[at] == :figure(amounts[at]) })
+      and page[n] is :footer(some(totals)) {
+    all_pages_agree(page) == all_agree(amounts, totals)
+  }
+
+  prove all_pages_agree([])
+  if n >= 0 and page[n] is :footer(_) {
+    prove page.find_where(item => item is :footer(_)) == some(n)
+    if amounts.size == n and (every at in 0..n { page[at] == :figure(amounts[at]) }) {
+      prove page[..n].map(item => cents_in(item)) == amounts
+    }
+  }
+}
+
+pub proof fn page_by_page(above: [Item], below: [Item]) {
+  require above.is_empty() or below.is_empty() or above[above.size - 1] is :footer(_)
+  decreases above.size
+  claim all_pages_agree(above + below) == (all_pages_agree(above) and all_pages_agree(below))
+
+  prove all_pages_agree([])
+
+  if not below.is_empty() and above.find_where(item => item is :footer(_)) is some(end) {
+    whole = above + below
+    prove whole.find_where(item => item is :footer(_)) == some(end)
+    prove whole[..end] == above[..end] and whole[end + 1..] == above[end + 1..] + below
+    page_by_page(above[end + 1..], below)
+  }
+}
