@@ -2,8 +2,10 @@
 import ./amount
 import ./footer
 import ./lines { Line }
-import ./reading { Item, all_pages_agree, items, leads_to_line }
-import ./totals { Cents, Totals }
+import ./modular
+import ./reading { Item, all_pages_agree, explains, items, leads_to_line }
+import ./slips { Slip }
+import ./totals { Cents, Totals, max_lines }
 import ./verdict { Verdict }
 
 part proofs/pages
@@ -125,13 +127,40 @@ inline fn Page.add_line(edit self, ledger: [u8]) {
   }
 }
 
+pub spec fn Finding.suggestions(self) -> [Slip] {
+  match self {
+    :judged(judged, _) => verdict.suggestions(judged)
+    :filled_in(at, correct) => [Slip.miscopied(at, correct)]
+    :stray_lines | :unreadable_amounts | :unreadable_footer(_) | :no_footer => []
+  }
+}
+
 pub fn Page.examine(self, ledger: [u8]) -> Finding {
   proved require @is_in(ledger)
   claim if items(@text(ledger)).size > 0 {
     result.agrees() == all_pages_agree(items(@text(ledger)))
   }
 
+  // Every suggestion makes the page agree, and every slip that does so is suggested.
+  claim every slip: Slip {
+    result.suggestions().has(slip) == explains(slip, items(@text(ledger)))
+  }
+
+  // The promises in verdict.stet apply whenever the whole page can be read.
+  claim (result is :judged(_, _))
+    == (@unreadable.is_empty() and items(@text(ledger)).last() is some(:footer(some(_))))
+  claim if result is :judged(judged, expected) {
+    items(@text(ledger)).last() == Item.footer(expected)
+      and judged == verdict.judge(@amounts, expected)
+  }
+
   proof when_it_agrees(self, ledger)
+  prove every slip: Slip {
+    explains(slip, items(@text(ledger))) == fits(slip, self, items(@text(ledger)))
+  } by {
+    when_a_slip_explains(slip, self, ledger)
+  }
+
   footer_line = @footer else return :no_footer
   expected = footer.read(footer_line.text(ledger)) else return :unreadable_footer(footer_line)
   if @unreadable.is_empty() {
@@ -146,3 +175,71 @@ pub fn Page.examine(self, ledger: [u8]) -> Finding {
 }
 
 pub fn Finding.agrees(self) -> Bool { self is :judged(:agrees, _) }
+
+pub fn Finding.correction(self) -> Slip? {
+  // A page is corrected only when that's all there is to suggest.
+  claim if result is some(slip) { @suggestions() == [slip] }
+
+  match self {
+    :judged(:certain(slip), _) => slip
+    :filled_in(at, correct) => :miscopied(at, correct)
+    else => none
+  }
+}
+
+// The page was sealed with these amounts, and it has as many figures and the same footer now.
+pub spec fn is_copy_of(said: [Item], original: [Cents]) -> Bool {
+  said.size == original.size + 1
+    and said[original.size] is :footer(some(expected))
+    and totals.all_agree(original, expected)
+}
+
+// It makes no difference whether the amount is a wrong number, or can't be read.
+pub proof fn one_wrong_amount_is_restored(page: Page, ledger: [u8], original: [Cents], at: Size) {
+  spec said = items(page.text(ledger))
+
+  require page.is_in(ledger), is_copy_of(said, original), at < original.size <= max_lines
+  require every i, cents in original { (said[i] != :figure(cents)) == (i == at) }
+
+  claim if page.examine(ledger) returns finding {
+    finding.correction() == Slip.miscopied(at, original[at])
+  }
+
+  prove every i in 0..page.figures.size { said[i] is :figure(_) }
+  prove said[original.size] == :footer(Totals.of(original))
+  if page.unreadable.is_empty() {
+    prove every i, cents in page.amounts { said[i] == :figure(cents) }
+    verdict.one_wrong_amount_is_restored(original, page.amounts, at)
+  } else {
+    prove said[page.unreadable[0]] == :figure(none)
+    after = said.with_item_at(at, :figure(original[at]))
+    prove every i, cents in original { after[i] == :figure(cents) }
+    reading.one_page(after, original)
+    prove explains(:miscopied(at, original[at]), said)
+  }
+}
+
+// Either of the two may be unreadable, too. As `examine` goes by these two tests, it neither passes
+// such a page nor suggests changing one amount on it.
+pub proof fn two_wrong_amounts_never_pass_for_fewer(
+  said: [Item],
+  original: [Cents],
+  first: Size,
+  second: Size,
+) {
+  require is_copy_of(said, original), first < second < original.size <= max_lines
+  require every i, cents in original {
+    said[i] is :figure(_) and (said[i] != :figure(cents)) == (i == first or i == second)
+  }
+
+  claim not all_pages_agree(said)
+  claim every slip: Slip { not (slip is :miscopied(_, _) and explains(slip, said)) }
+
+  two_errors_remain(said, original, first, second, 0, said[0])
+  prove said.with_item_at(0, said[0]) == said
+  prove every slip: Slip { not (slip is :miscopied(_, _) and explains(slip, said)) } by {
+    if slip is :miscopied(at, correct) and at < original.size {
+      two_errors_remain(said, original, first, second, at, :figure(correct))
+    }
+  }
+}

@@ -3,6 +3,7 @@
 import ./amount
 import ./footer
 import ./lines { Kind, Line }
+import ./slips { Slip }
 import ./totals { Cents, Totals, all_agree }
 
 part proofs/reading
@@ -75,6 +76,30 @@ pub spec fn all_pages_agree(ledger: [Item]) -> Bool {
 
 spec fn cents_in(item: Item) -> Int {
   if item is :figure(some(cents)) { cents } else { 0 }
+}
+
+// The page as it was before the slip. An amount that can't be read counts as miscopied.
+pub spec fn undone(slip: Slip, page: [Item]) -> [Item] {
+  if not is_possible(slip, page) { return page }
+  match slip {
+    :miscopied(at, correct) => page.with_item_at(at, :figure(correct))
+    :exchanged(first, second) =>
+      page.with_item_at(first, page[second]).with_item_at(second, page[first])
+    :omitted(at, missing) => page[..at] + [Item.figure(missing)] + page[at..]
+  }
+}
+
+// The slip names lines above the page's last, which is its footer, and it changed their amounts.
+pub spec fn is_possible(slip: Slip, page: [Item]) -> Bool {
+  match slip {
+    :miscopied(at, correct) => at < page.size - 1 and page[at] != :figure(correct)
+    :exchanged(first, second) => first < second < page.size - 1 and page[first] != page[second]
+    :omitted(at, _) => at < page.size
+  }
+}
+
+pub spec fn explains(slip: Slip, page: [Item]) -> Bool {
+  is_possible(slip, page) and all_pages_agree(undone(slip, page))
 }
 
 // Whether it's all of one line's text.

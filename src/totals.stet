@@ -62,8 +62,21 @@ pub fn Totals.of(amounts: [Cents]) -> Totals {
   Totals { lines: amounts.size, plain, weighted, squared }
 }
 
+spec fn differ_in(column: Column, a: Totals, b: Totals) -> Bool {
+  match column {
+    :lines => a.lines != b.lines
+    :plain => a.plain != b.plain
+    :weighted => a.weighted != b.weighted
+    :squared => a.squared != b.squared
+  }
+}
+
 // Returns the column in which the totals differ, if there's exactly one.
 pub fn Totals.only_difference(self, other: Totals) -> Column? {
+  claim every column: Column {
+    (result == column) == Column.all.all(each => differ_in(each, self, other) == (each == column))
+  }
+
   match (
     @lines == other.lines,
     @plain == other.plain,

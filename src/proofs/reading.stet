@@ -131,7 +131,7 @@ pub proof fn one_more_line(ledger: [u8], start: Int, from: Int, line: Line) {
   endings_say_nothing(ending)
 }
 
-pub proof fn one_page(page: [Item], amounts: [Cents]) {
+pub proof fn one_page(page: [Item], amounts: [Int]) {
   require every at in 0..page.size - 1 { page[at] is :figure(_) }
 
   spec n = page.size - 1
@@ -141,7 +141,7 @@ pub proof fn one_page(page: [Item], amounts: [Cents]) {
   }
 
   claim if amounts.size == n
-      and (every at in 0..n { page[at] == :figure(amounts[at]) })
+      and (every at in 0..n { page[at] is :figure(some(cents)) and cents == amounts[at] })
       and page[n] is :footer(some(totals)) {
     all_pages_agree(page) == all_agree(amounts, totals)
   }
@@ -149,7 +149,8 @@ pub proof fn one_page(page: [Item], amounts: [Cents]) {
   prove all_pages_agree([])
   if n >= 0 and page[n] is :footer(_) {
     prove page.find_where(item => item is :footer(_)) == some(n)
-    if amounts.size == n and (every at in 0..n { page[at] == :figure(amounts[at]) }) {
+    if amounts.size == n
+        and (every at in 0..n { page[at] is :figure(some(cents)) and cents == amounts[at] }) {
       prove page[..n].map(item => cents_in(item)) == amounts
     }
   }

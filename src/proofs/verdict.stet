@@ -2,7 +2,7 @@
 part of verdict
 
 // Errors of e on line i and f on line j never move all three sums as one of g on line k does.
-proof fn two_errors_are_not_one(i: Int, e: Int, j: Int, f: Int, k: Int, g: Int) {
+pub proof fn two_errors_are_not_one(i: Int, e: Int, j: Int, f: Int, k: Int, g: Int) {
   require 0 < i < j <= max_lines, 0 < k <= max_lines
   require not congruent(e, 0), not congruent(f, 0)
 
