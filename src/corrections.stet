@@ -2,28 +2,109 @@
 import ./amount
 import ./lines { Line }
 import ./pages { Finding, Page }
+import ./reading {
+  Item, is_break, is_line, items, items_on, last_word_end, last_word_start, leads_to_line,
+}
+import ./slips { Slip }
 import ./totals { Cents }
+
+part proofs/corrections
 
 // Replaces the ledger's bytes from `start` to `end`.
 pub data Edit { start: Size, end: Size, text: List<u8> }
 
-// The edits are in order, and don't overlap.
+// The edits are between `from` and `to`, are in order, and don't overlap.
+pub spec fn are_in_order(edits: [Edit], from: Int, to: Int) -> Bool {
+  first = edits.first() else return from <= to
+  from <= first.start <= first.end and are_in_order(edits[1..], first.end, to)
+}
+
+// The ledger's text between `from` and `to`, once the edits are made.
+pub spec fn edited(ledger: [u8], from: Int, to: Int, edits: [Edit]) -> [u8] {
+  first = edits.first() else return ledger.slice(from, to) else []
+  (ledger.slice(from, first.start) else []) + first.text + edited(ledger, first.end, to, edits[1..])
+}
+
+// The edits touch only the lines that the slip names, and lose no description or line ending.
+pub spec fn are_confined_to(slip: Slip, edits: [Edit], page: Page, ledger: [u8]) -> Bool {
+  match (slip, edits) {
+    (:miscopied(at, _), [change]) => {
+      page.figures.get(at) is some(line)
+        and line.is_in(ledger)
+        and rewrites_amount(
+          ledger[line.start..line.end],
+          change.start - line.start,
+          change.end - line.start,
+          change.text,
+        )
+    }
+    (:exchanged(first, second), [above, below]) => {
+      page.figures.get(first) is some(upper)
+        and page.figures.get(second) is some(lower)
+        and (above.start, above.end) == (upper.start, upper.end)
+        and (below.start, below.end) == (lower.start, lower.end)
+        and some(above.text) == ledger.slice(lower.start, lower.end)
+        and some(below.text) == ledger.slice(upper.start, upper.end)
+    }
+    (:omitted(at, _), [change]) => {
+      (page.figures.get(at) else page.footer) is some(below)
+        and change.start == change.end == below.start
+    }
+    else => false
+  }
+}
+
+// Replacing the line's bytes from `start` to `end` adds nothing but spaces and an amount. It
+// removes at most the last word with some spaces, and only if that could be an amount.
+spec fn rewrites_amount(line: [u8], start: Int, end: Int, text: [u8]) -> Bool {
+  0 <= start <= end
+    and end == last_word_end(line)
+    and (every at in start..last_word_start(line) { line[at] == ' ' })
+    and (start == end or could_be_amount(reading.last_word(line)))
+    and every byte in text { byte is ' ' | '0'..='9' | '-' | '.' }
+}
+
+spec fn could_be_amount(word: [u8]) -> Bool {
+  (any byte in word { byte.is_digit() })
+    and not any at in 1..word.size { word[at - 1].is_letter() and word[at].is_letter() }
+}
+
 pub fn edits_for(finding: Finding, page: Page, ledger: [u8]) -> List<Edit> {
+  spec said = items(page.text(ledger))
+
+  proved require page.is_in(ledger)
+  proved require if finding.correction() is some(slip) { reading.explains(slip, said) }
+  claim are_in_order(result, page.start, page.last.next)
+
   // A page is changed if one slip is certain, and otherwise is left alone.
   claim result.is_empty() == (finding is not :judged(:certain(_), _) | :filled_in(_, _))
 
-  if finding is :filled_in(at, correct) { return [set_amount(page.figures[at], correct, ledger)] }
-  :judged(:certain(slip), _) = finding else return []
+  // It then reads as it did before that slip.
+  claim if finding.correction() is some(slip) {
+    items(edited(ledger, page.start, page.last.next, result)) == reading.undone(slip, said)
+      and are_confined_to(slip, result, page, ledger)
+  }
+
+  slip = finding.correction() else return []
+  proof pages.an_explained_page_has_a_footer(slip, page, ledger)
   match slip {
-    :miscopied(at, correct) => [set_amount(page.figures[at], correct, ledger)]
+    :miscopied(at, correct) => {
+      change = set_amount(page.figures[at], correct, ledger)
+      proof after_rewriting(page, ledger, at, change, correct)
+      [change]
+    }
     :exchanged(first, second) => {
       (upper, lower) = (page.figures[first], page.figures[second])
-      [set_line(upper, lower.text(ledger)), set_line(lower, upper.text(ledger))]
+      (above, below) = (set_line(upper, lower.text(ledger)), set_line(lower, upper.text(ledger)))
+      proof after_exchanging(page, ledger, first, second, above, below)
+      [above, below]
     }
     :omitted(at, missing) => {
       below =
         page.figures.get(at) else page.footer else panic("a page that was judged has a footer")
-      [insert_above(below, missing, ledger)]
+      change = insert_above(below, missing, ledger)
+      proof after_inserting(page, ledger, at, below, change, missing)
+      [change]
     }
   }
 }
@@ -32,12 +113,17 @@ fn set_line(line: Line, text: [u8]) -> Edit { Edit { start: line.start, end: lin
 
 // The totals don't cover descriptions, so the new line has a placeholder.
 fn insert_above(line: Line, cents: Cents, ledger: [u8]) -> Edit {
+  proved require line.is_in(ledger)
+  claim result.start == result.end == line.start
+  claim items(result.text) == [Item.figure(cents)], leads_to_line(result.text)
+
   ending = if line.end < line.next {
     ledger[line.end..line.next]
   } else {
     lines.usual_ending(ledger)
   }
 
+  proof omitted_line_reads_back(amount.text(cents), ending)
   Edit {
     start: line.start,
     end: line.start,
@@ -46,10 +132,24 @@ fn insert_above(line: Line, cents: Cents, ledger: [u8]) -> Edit {
 }
 
 fn set_amount(line: Line, cents: Cents, ledger: [u8]) -> Edit {
+  proved require line.is_in(ledger), line.kind is :figure
+  claim sets_amount(result, line, cents, ledger)
+  claim rewrites_amount(
+    ledger[line.start..line.end],
+    result.start - line.start,
+    result.end - line.start,
+    result.text,
+  )
+
+  spec whole = ledger[line.start..line.end]
+  proof about_the_last_word(whole)
   typed = line.text(ledger).trim_end()
   end = line.start + typed.size
   word = lines.last_word(typed)
+  prove typed == whole[..last_word_end(whole)]
+  prove word == reading.last_word(whole)
   if not resembles_amount(word) {
+    proof with_new_amount(whole, typed.size, 1, amount.text(cents))
     return Edit { start: end, end, text: " {amount.text(cents)}".bytes }
   }
 
@@ -57,17 +157,31 @@ fn set_amount(line: Line, cents: Cents, ledger: [u8]) -> Edit {
 
   // An amount that has several spaces before it is in a column, so it keeps its right edge.
   var gap = start
-  while gap > line.start and ledger[gap - 1] == ' ' { gap -= 1 }
+  while gap > line.start and ledger[gap - 1] == ' ' {
+    invariant line.start <= gap <= start and every at in gap..start { ledger[at] == ' ' }
+
+    gap -= 1
+  }
+
   if start - gap < 2 {
+    proof with_new_amount(whole, start - line.start, 0, amount.text(cents))
     return Edit { start, end, text: amount.text(cents).into_bytes() }
   }
 
+  proof with_new_amount(
+    whole,
+    gap + 1 - line.start,
+    end - gap - 1 - amount.text(cents).char_count(),
+    amount.text(cents),
+  )
   Edit { start: gap + 1, end, text: amount.text(cents).pad_start(end - gap - 1).into_bytes() }
 }
 
 // Tells a garbled amount, such as 4S.00, from the end of a description whose amount was left out.
 // A word that's in doubt is kept.
 fn resembles_amount(word: [u8]) -> Bool {
+  claim result == could_be_amount(word)
+
   for at in 1..word.size {
     if word[at - 1].is_letter() and word[at].is_letter() { return false }
   }

@@ -166,3 +166,10 @@ proof fn two_errors_remain(
     )
   }
 }
+
+pub proof fn an_explained_page_has_a_footer(slip: Slip, page: Page, ledger: [u8]) {
+  require page.is_in(ledger), explains(slip, items(page.text(ledger)))
+  claim page.footer is not none
+
+  when_a_slip_explains(slip, page, ledger)
+}

@@ -1,0 +1,217 @@
+// What each kind of edit does to the meaning of a line, and of its page.
+part of corrections
+
+proof fn about_the_last_word(line: [u8]) {
+  require reading.kind_of(line) is :figure
+
+  spec start = last_word_start(line)
+  spec end = last_word_end(line)
+  claim 0 <= start < end <= line.size, line.word_start(0) <= start
+  claim last_word_end(line[..end]) == end, last_word_start(line[..end]) == start
+  claim reading.last_word(line) == line[start..end],
+    reading.last_word(line[..end]) == line[start..end]
+
+  prove not line[line.word_start(0)].is_space()
+  prove not line[end - 1].is_space()
+  prove not line[start].is_space()
+  prove line[..end][..end] == line[..end]
+}
+
+proof fn ends_with_word(before: [u8], word: [u8], after: [u8]) {
+  require before.is_empty() or before[before.size - 1].is_space()
+  require amount.is_one_word(word), every byte in after { byte.is_space() }
+  claim reading.last_word(before + word + after) == word
+
+  line = before + word + after
+  prove not line[before.size + word.size - 1].is_space()
+  prove last_word_end(line) == before.size + word.size
+  prove line[..last_word_end(line)] == before + word
+  prove before.is_empty() or (before + word)[before.size - 1].is_space()
+  prove last_word_start(line) == before.size
+}
+
+// A line whose first word has anything but # signs, and doesn't start with =, is a figure.
+proof fn is_still_a_figure(line: [u8], changed: [u8], kept: Int) {
+  require reading.kind_of(line) is :figure, 0 <= kept <= line.size, kept <= changed.size
+  require every at in 0..kept { changed[at] == line[at] }
+  require line.word_start(0) < kept, line.word_end(line.word_start(0)) <= kept
+  claim reading.kind_of(changed) is :figure
+
+  start = line.word_start(0)
+  prove not changed[start].is_space()
+  prove changed.word_start(0) == start
+  prove changed.word_end(start) >= line.word_end(start)
+}
+
+// The line keeps its first `kept` bytes, and any spaces at its end.
+proof fn with_new_amount(line: [u8], kept: Int, spaces: Int, word: [u8]) {
+  require is_line(line), reading.kind_of(line) is :figure, amount.is_one_word(word)
+  require 0 <= kept <= last_word_end(line)
+  require kept == 0 or line[kept - 1].is_space() or (kept == last_word_end(line) and spaces > 0)
+
+  spec changed = line[..kept] + (repeated_byte(' ', spaces) + word) + line[last_word_end(line)..]
+  claim is_line(changed), items_on(changed) == [Item.figure(amount.value_of(word))]
+
+  before = line[..kept] + repeated_byte(' ', spaces)
+  after = line[last_word_end(line)..]
+  prove changed == before + word + after
+  ends_with_word(before, word, after)
+  prove changed[before.size] == word[0]
+  prove changed[kept] < 128
+  start = line.word_start(0)
+  if start < kept {
+    prove kept == line.size or line[kept - 1].is_space() or line[kept].is_space()
+    prove line.word_end(start) <= kept
+    is_still_a_figure(line, changed, kept)
+  } else {
+    prove every at in 0..before.size { changed[at].is_space() }
+    prove changed.word_start(0) == before.size
+    prove reading.kind_of(changed) is :figure
+  }
+}
+
+proof fn omitted_line_reads_back(word: [u8], ending: [u8]) {
+  require amount.is_one_word(word), ending.size > 0, every byte in ending { is_break(byte) }
+
+  spec line = "(omitted line) " + word
+  claim items(line + ending) == [Item.figure(amount.value_of(word))], leads_to_line(line + ending)
+
+  ends_with_word("(omitted line) ", word, [])
+  prove line.word_start(0) == 0
+  prove reading.kind_of(line) is :figure
+  reading.one_line(line)
+  reading.split_after_line(line, ending)
+  reading.endings_say_nothing(ending)
+}
+
+spec fn changed_line(change: Edit, line: Line, ledger: [u8]) -> [u8] {
+  require line.start <= change.start <= change.end <= line.end <= ledger.size
+
+  ledger[line.start..change.start] + change.text + ledger[change.end..line.end]
+}
+
+spec fn sets_amount(change: Edit, line: Line, cents: Cents, ledger: [u8]) -> Bool {
+  line.start <= change.start <= change.end <= line.end <= ledger.size
+    and is_line(changed_line(change, line, ledger))
+    and items_on(changed_line(change, line, ledger)) == [Item.figure(cents)]
+}
+
+proof fn with_one_edit(ledger: [u8], from: Int, to: Int, change: Edit) {
+  require 0 <= from <= change.start <= change.end <= to <= ledger.size
+  claim are_in_order([change], from, to)
+  claim edited(ledger, from, to, [change])
+    == ledger[from..change.start] + change.text + ledger[change.end..to]
+}
+
+proof fn after_rewriting(page: Page, ledger: [u8], at: Size, change: Edit, cents: Cents) {
+  require page.is_in(ledger),
+    at < page.figures.size,
+    sets_amount(change, page.figures[at], cents, ledger)
+  claim are_in_order([change], page.start, page.last.next)
+  claim items(edited(ledger, page.start, page.last.next, [change]))
+    == items(page.text(ledger)).with_item_at(at, :figure(cents))
+
+  line = page.figures[at]
+  (above, below) = (ledger[page.start..line.start], ledger[line.end..page.last.next])
+  with_one_edit(ledger, page.start, page.last.next, change)
+  prove page.text(ledger) == above + ledger[line.start..line.end] + below
+  prove edited(ledger, page.start, page.last.next, [change])
+    == above + changed_line(change, line, ledger) + below
+  reading.split_around_line(above, ledger[line.start..line.end], below)
+  reading.split_around_line(above, changed_line(change, line, ledger), below)
+}
+
+proof fn after_inserting(
+  page: Page,
+  ledger: [u8],
+  at: Size,
+  line: Line,
+  change: Edit,
+  cents: Cents,
+) {
+  require page.is_in(ledger),
+    pages.is_placed(line, at, page.start, ledger),
+    line.next <= page.last.next
+  require change.start == change.end == line.start
+  require items(change.text) == [Item.figure(cents)], leads_to_line(change.text)
+
+  spec said = items(page.text(ledger))
+  claim are_in_order([change], page.start, page.last.next), at <= said.size
+  claim items(edited(ledger, page.start, page.last.next, [change]))
+    == said[..at] + [Item.figure(cents)] + said[at..]
+
+  (above, below) = (ledger[page.start..line.start], ledger[line.start..page.last.next])
+  with_one_edit(ledger, page.start, page.last.next, change)
+  prove page.text(ledger) == above + below
+  reading.split_before_line(above, below)
+  reading.split_before_line(above, change.text + below)
+  reading.split_before_line(change.text, below)
+}
+
+proof fn after_exchanging(
+  page: Page,
+  ledger: [u8],
+  first: Size,
+  second: Size,
+  up: Edit,
+  down: Edit,
+) {
+  require page.is_in(ledger), first < second < page.figures.size
+  require are_confined_to(:exchanged(first, second), [up, down], page, ledger)
+
+  spec said = items(page.text(ledger))
+  claim are_in_order([up, down], page.start, page.last.next)
+  claim items(edited(ledger, page.start, page.last.next, [up, down]))
+    == said.with_item_at(first, said[second]).with_item_at(second, said[first])
+
+  (upper, lower) = (page.figures[first], page.figures[second])
+  figures_are_in_order(page, ledger, first, second)
+  above = ledger[page.start..upper.start]
+  between = ledger[upper.end..lower.start]
+  below = ledger[lower.end..page.last.next]
+  prove ledger[page.start..lower.start] == above + down.text + between
+  prove page.text(ledger) == above + down.text + between + up.text + below
+  with_one_edit(ledger, upper.end, page.last.next, down)
+  prove [up, down][1..] == [down]
+  prove edited(ledger, page.start, page.last.next, [up, down])
+    == above + up.text + between + down.text + below
+  only_the_last_line_leads(above + down.text, above + up.text, between)
+  two_lines(above, down.text, between, up.text, below)
+  two_lines(above, up.text, between, down.text, below)
+}
+
+proof fn figures_are_in_order(page: Page, ledger: [u8], first: Size, second: Size) {
+  require page.is_in(ledger), first < second < page.figures.size
+  decreases second
+  claim page.figures[first].end < page.figures[second].start
+
+  if first < second - 1 { figures_are_in_order(page, ledger, first, second - 1) }
+}
+
+proof fn only_the_last_line_leads(above: [u8], other: [u8], below: [u8]) {
+  require below.size > 0, is_break(below[0]), leads_to_line(above + below)
+  decreases below.size
+  claim leads_to_line(other + below)
+
+  if not is_break(below[below.size - 1]) {
+    prove (above + below)[above.size] == below[0]
+    prove below.size > 3
+    rest = below[..below.size - 3]
+    prove (above + below)[..above.size + rest.size] == above + rest
+    prove (other + below)[..other.size + rest.size] == other + rest
+    only_the_last_line_leads(above, other, rest)
+  }
+}
+
+proof fn two_lines(above: [u8], upper: [u8], between: [u8], lower: [u8], below: [u8]) {
+  require leads_to_line(above), is_line(upper), between.size > 0, is_break(between[0])
+  require leads_to_line(above + upper + between),
+    is_line(lower),
+    below.is_empty() or is_break(below[0])
+  claim items(above + upper + between) == items(above) + items_on(upper) + items(between)
+  claim items(above + upper + between + lower + below)
+    == items(above) + items_on(upper) + items(between) + items_on(lower) + items(below)
+
+  reading.split_around_line(above, upper, between)
+  reading.split_around_line(above + upper + between, lower, below)
+}
