@@ -15,6 +15,8 @@ pub data Edit { start: Size, end: Size, text: List<u8> }
 
 // The edits are between `from` and `to`, are in order, and don't overlap.
 pub spec fn are_in_order(edits: [Edit], from: Int, to: Int) -> Bool {
+  claim if result { from <= to }
+
   first = edits.first() else return from <= to
   from <= first.start <= first.end and are_in_order(edits[1..], first.end, to)
 }
@@ -107,6 +109,27 @@ pub fn edits_for(finding: Finding, page: Page, ledger: [u8]) -> List<Edit> {
       [change]
     }
   }
+}
+
+// Adds the page's text to the output, with the edits made.
+pub fn add_page(edit output: List<u8>, page: Page, edits: [Edit], ledger: [u8]) {
+  spec whole = edited(ledger, page.start, page.last.next, edits)
+
+  proved require page.last.next <= ledger.size, are_in_order(edits, page.start, page.last.next)
+  claim output == old output + whole
+
+  var copied = page.start
+  for done, change in edits {
+    invariant are_in_order(edits[done..], copied, page.last.next)
+    invariant output + edited(ledger, copied, page.last.next, edits[done..]) == old output + whole
+
+    prove edits[done..][1..] == edits[done + 1..]
+    output.extend(ledger[copied..change.start])
+    output.extend(change.text)
+    copied = change.end
+  }
+
+  output.extend(ledger[copied..page.last.next])
 }
 
 fn set_line(line: Line, text: [u8]) -> Edit { Edit { start: line.start, end: line.end, text } }

@@ -170,3 +170,20 @@ pub proof fn page_by_page(above: [Item], below: [Item]) {
     page_by_page(above[end + 1..], below)
   }
 }
+
+// What's added to this text starts on a new line, and on a new page.
+pub spec fn ends_between_pages(text: [u8]) -> Bool {
+  leads_to_line(text) and items(text).last() is none | some(:footer(_))
+}
+
+pub proof fn one_more_page(above: [u8], page: [u8]) {
+  require ends_between_pages(above)
+  claim items(above + page) == items(above) + items(page)
+  claim all_pages_agree(items(above + page))
+    == (all_pages_agree(items(above)) and all_pages_agree(items(page)))
+  claim if ends_between_pages(page) { ends_between_pages(above + page) }
+
+  split_before_line(above, page)
+  page_by_page(items(above), items(page))
+  if leads_to_line(page) { still_leads_to_line(above, page) }
+}
