@@ -40,14 +40,6 @@ pub inline fn Line.following(self, ledger: [u8]) -> Line {
   Line { number: @number + 1, start, end, next, kind: kind_of(ledger[start..end]) }
 }
 
-pub inline fn for_each<E>(ledger: [u8], visit: fn(Line) fails E) {
-  var line = top
-  while line.next < ledger.size {
-    line = line.following(ledger)
-    visit(line)
-  }
-}
-
 // Files that were joined can have a byte-order mark above any line. If that were part of the line,
 // a heading would count as a figure in one place and not in another.
 fn skip_marks(ledger: [u8], from: Size) -> Size {
