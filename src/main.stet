@@ -3,6 +3,7 @@ import cli
 import io
 import system
 import ./pages
+import ./reading { all_pages_agree, items }
 import ./review
 import ./seal
 
@@ -35,12 +36,21 @@ fn read_ledger(file: cli.File?) -> List<u8> {
 }
 
 fn print(output: [u8]) {
+  claim if succeeds { io.printed() == output }
+
   io.with_stdout(add => add(output)) catch e {
     fail Failure { exit: :lost_output, message: "the output is incomplete: {e}" }
   }
 }
 
 fn run_seal(ledger: [u8], options: Seal) -> Exit {
+  claim if succeeds {
+    result is :success
+      and io.printed() is some(out)
+      and all_pages_agree(items(out))
+      and seal.figures(items(out)) == seal.figures(items(ledger))
+  }
+
   output = seal.sealed(ledger, options.lines) catch refusal {
     fail Failure { exit: :bad_input, message: "{refusal}" }
   }
@@ -50,12 +60,24 @@ fn run_seal(ledger: [u8], options: Seal) -> Exit {
 }
 
 fn run_check(ledger: [u8]) -> Exit {
+  claim if succeeds {
+    result == if all_pages_agree(items(ledger)) { Exit.success } else { :disagreement }
+  }
+
   checked = review.check(ledger)
   print(checked.report)
   if checked.all_agree { :success } else { :disagreement }
 }
 
 fn run_fix(ledger: [u8]) -> Exit {
+  claim if succeeds {
+    any review.fix(typed) returned repaired {
+      typed == ledger
+        and io.printed() == some(repaired.ledger)
+        and (result is :success) == all_pages_agree(items(repaired.ledger))
+    }
+  }
+
   fixed = review.fix(ledger)
   print(fixed.ledger)
   if not fixed.report.is_empty() { io.print_error(fixed.report.trim_end()) }
@@ -73,6 +95,30 @@ fn run(command: Command) -> Exit {
 }
 
 fn main() -> u8 {
+  // Output that was lost always exits with 3.
+  claim if io.with_stdout failed _ { result == 3 }
+
+  // Otherwise, a code above 1 means that the command line or the ledger was refused.
+  claim result <= 1
+    or io.with_stdout failed _
+    or cli.read<Command> failed _
+    or read_ledger failed _
+    or seal.sealed failed _
+    or review.check failed _
+    or review.fix failed _
+
+  // check exits with 0 only if the ledger agrees, and with 1 only if it doesn't.
+  claim result > 1
+    or not (cli.read<Command> returned :check(_))
+    or any read_ledger(_) returned ledger {
+      not items(ledger).is_empty() and (result == 0) == all_pages_agree(items(ledger))
+    }
+
+  // For the other commands, it's what they printed that agrees or doesn't.
+  claim result > 1
+    or not (cli.read<Command> returned :seal(_, _) | :fix(_))
+    or (io.printed() is some(out) and (result == 0) == all_pages_agree(items(out)))
+
   command = cli.read<Command>("footing") catch e { return cli.report(e) }
   exit = run(command) catch failure {
     return io.report(failure.exit.code, "footing: {system.unquoted_line(failure.message)}")
