@@ -11,6 +11,16 @@ import ./totals { Cents, Totals }
 pub data Entry { headline: Text, details: List<Text> = [] }
 
 pub fn Entry.of(finding: Finding, page: Page, ledger: [u8]) -> Entry {
+  // Each explanation that fits has a line of its own, below any that suspects the footer.
+  claim if finding is :judged(judged, _) and judged is not :unexplained {
+    first = Int(judged is :doubtful_footer(_, _))
+    result.details.size == first + finding.suggestions().size
+      and every at, slip in finding.suggestions() {
+        describe(slip, page, ledger) returns _
+          and result.details[first + at] == describe(slip, page, ledger)
+      }
+  }
+
   match finding {
     :judged(:agrees, _) => Entry { headline: "the totals agree" }
     :judged(:certain(slip), _) => Entry {
@@ -67,6 +77,11 @@ pub fn Entry.of(finding: Finding, page: Page, ledger: [u8]) -> Entry {
 }
 
 pub fn Entry.add_to(self, edit report: Text, page: Page) {
+  claim report
+    == old report
+      + "Page {page.number}: {@headline}.\n"
+      + @details.flat_map(detail => "  {detail}\n".bytes)
+
   report.add("Page {page.number}: {@headline}.\n")
   for detail in @details { report.add("  {detail}\n") }
 }
