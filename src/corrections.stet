@@ -27,7 +27,7 @@ pub spec fn edited(ledger: [u8], from: Int, to: Int, edits: [Edit]) -> [u8] {
   (ledger.slice(from, first.start) else []) + first.text + edited(ledger, first.end, to, edits[1..])
 }
 
-// The edits touch only the lines that the slip names, and lose no description or line ending.
+// The edits touch only the lines that the slip names, and leave every line ending in place.
 pub spec fn are_confined_to(slip: Slip, edits: [Edit], page: Page, ledger: [u8]) -> Bool {
   match (slip, edits) {
     (:miscopied(at, _), [change]) => {
@@ -88,7 +88,6 @@ pub fn edits_for(finding: Finding, page: Page, ledger: [u8]) -> List<Edit> {
   }
 
   slip = finding.correction() else return []
-  proof pages.an_explained_page_has_a_footer(slip, page, ledger)
   match slip {
     :miscopied(at, correct) => {
       change = set_amount(page.figures[at], correct, ledger)
@@ -120,10 +119,10 @@ pub fn add_page(edit output: List<u8>, page: Page, edits: [Edit], ledger: [u8]) 
 
   var copied = page.start
   for done, change in edits {
+    // This is why `copied` never passes the next edit's start.
     invariant are_in_order(edits[done..], copied, page.last.next)
     invariant output + edited(ledger, copied, page.last.next, edits[done..]) == old output + whole
 
-    prove edits[done..][1..] == edits[done + 1..]
     output.extend(ledger[copied..change.start])
     output.extend(change.text)
     copied = change.end

@@ -47,13 +47,8 @@ fn skip_marks(ledger: [u8], from: Size) -> Size {
   claim from <= result <= ledger.size, not ledger[result..].starts_with(reading.mark)
   claim leads_to_line(ledger[from..result]), items(ledger[from..result]) == []
 
-  proof reading.no_items()
   var at = from
   while ledger[at..].starts_with(byte_order_mark) {
-    invariant from <= at <= ledger.size
-    invariant leads_to_line(ledger[from..at]) and items(ledger[from..at]) == []
-
-    prove ledger[from..at + 3] == ledger[from..at] + reading.mark
     proof reading.mark_says_nothing(ledger[from..at])
     at += byte_order_mark.size
   }
@@ -76,7 +71,6 @@ pub fn usual_ending(ledger: [u8]) -> [u8] {
 fn kind_of(line: [u8]) -> Kind {
   claim result == reading.kind_of(line)
 
-  prove line.trim_start() == line[line.word_start(0)..]
   match line.trim_start() {
     [] => :note
     ['=', ..] => :footer
@@ -95,7 +89,6 @@ fn has_space_after_marks(line: [u8]) -> Bool {
 pub fn last_word(line: [u8]) -> [u8] {
   claim result == reading.last_word(line)
 
-  prove line.trim_end().size == reading.last_word_end(line)
   trimmed = line.trim_end()
   if trimmed.find_last_where(byte => byte.is_space()) is some(space) {
     trimmed[space + 1..]

@@ -90,13 +90,7 @@ pub fn Page.turn(edit self, ledger: [u8]) -> Bool {
   @amounts.clear()
   @unreadable.clear()
   @footer = none
-  proof reading.no_items()
-  while @footer is none and @last.next < ledger.size {
-    invariant @is_in(ledger)
-    invariant @last.next == ledger.size or leads_to_line(@text(ledger))
-
-    @add_line(ledger)
-  }
+  while @footer is none and @last.next < ledger.size { @add_line(ledger) }
 
   is_page = @footer is not none or not @figures.is_empty()
   if not is_page and @number == 1 { fail NoPages {} }
@@ -205,15 +199,11 @@ pub proof fn one_wrong_amount_is_restored(page: Page, ledger: [u8], original: [C
     finding.correction() == Slip.miscopied(at, original[at])
   }
 
-  prove every i in 0..page.figures.size { said[i] is :figure(_) }
   prove said[original.size] == :footer(Totals.of(original))
   if page.unreadable.is_empty() {
-    prove every i, cents in page.amounts { said[i] == :figure(cents) }
     verdict.one_wrong_amount_is_restored(original, page.amounts, at)
   } else {
-    prove said[page.unreadable[0]] == :figure(none)
     after = said.with_item_at(at, :figure(original[at]))
-    prove every i, cents in original { after[i] == :figure(cents) }
     reading.one_page(after, original)
     prove explains(:miscopied(at, original[at]), said)
   }
@@ -236,7 +226,6 @@ pub proof fn two_wrong_amounts_never_pass_for_fewer(
   claim every slip: Slip { not (slip is :miscopied(_, _) and explains(slip, said)) }
 
   two_errors_remain(said, original, first, second, 0, said[0])
-  prove said.with_item_at(0, said[0]) == said
   prove every slip: Slip { not (slip is :miscopied(_, _) and explains(slip, said)) } by {
     if slip is :miscopied(at, correct) and at < original.size {
       two_errors_remain(said, original, first, second, at, :figure(correct))

@@ -15,7 +15,6 @@ pub fn check(ledger: [u8]) -> Checked {
 
   var checked = Checked {}, page = Page {}
   while page.turn(ledger) {
-    invariant page.last.next <= ledger.size
     invariant if page.number == 0 { page.last.next == 0 } else { not items(ledger).is_empty() }
     invariant all_pages_agree(items(ledger))
       == (checked.all_agree and all_pages_agree(items(ledger[page.last.next..])))
@@ -26,7 +25,6 @@ pub fn check(ledger: [u8]) -> Checked {
     if not finding.agrees() { checked.all_agree = false }
   }
 
-  proof pages.page_and_rest(page, ledger)
   checked
 }
 
@@ -107,7 +105,6 @@ pub fn fix(ledger: [u8]) -> Fixed {
     finding = page.examine(ledger)
     edits = corrections.edits_for(finding, page, ledger)
     spec repair = Repair { page, finding, edits }
-    prove repair.is_right(ledger)
     proof pages.page_and_rest(page, ledger)
     proof keeps_its_footer(repair, ledger)
     proof reading.one_more_page(fixed.ledger, repair.output(ledger))
@@ -126,7 +123,6 @@ pub fn fix(ledger: [u8]) -> Fixed {
     }
   }
 
-  proof pages.page_and_rest(page, ledger)
   proof if page.start < ledger.size {
     reading.split_before_line(fixed.ledger, ledger[page.start..])
   }

@@ -21,11 +21,7 @@ proof fn reads_back(cents: Cents) {
   claim value_of(written) == cents
   claim is_one_word(written)
 
-  number_reads_back(cents.abs() / 100, 0)
   number_reads_back(cents.abs() % 100, 2)
-  prove are_digits(whole)
-  prove decimals.size == 2
   units_without_commas(whole)
   cut_join(whole, '.', decimals)
-  prove if cents < 0 { written[1..] == unsigned }
 }

@@ -10,37 +10,12 @@ proof fn about_the_last_word(line: [u8]) {
   claim last_word_end(line[..end]) == end, last_word_start(line[..end]) == start
   claim reading.last_word(line) == line[start..end],
     reading.last_word(line[..end]) == line[start..end]
-
-  prove not line[line.word_start(0)].is_space()
-  prove not line[end - 1].is_space()
-  prove not line[start].is_space()
-  prove line[..end][..end] == line[..end]
 }
 
 proof fn ends_with_word(before: [u8], word: [u8], after: [u8]) {
   require before.is_empty() or before[before.size - 1].is_space()
   require amount.is_one_word(word), every byte in after { byte.is_space() }
   claim reading.last_word(before + word + after) == word
-
-  line = before + word + after
-  prove not line[before.size + word.size - 1].is_space()
-  prove last_word_end(line) == before.size + word.size
-  prove line[..last_word_end(line)] == before + word
-  prove before.is_empty() or (before + word)[before.size - 1].is_space()
-  prove last_word_start(line) == before.size
-}
-
-// A line whose first word has anything but # signs, and doesn't start with =, is a figure.
-proof fn is_still_a_figure(line: [u8], changed: [u8], kept: Int) {
-  require reading.kind_of(line) is :figure, 0 <= kept <= line.size, kept <= changed.size
-  require every at in 0..kept { changed[at] == line[at] }
-  require line.word_start(0) < kept, line.word_end(line.word_start(0)) <= kept
-  claim reading.kind_of(changed) is :figure
-
-  start = line.word_start(0)
-  prove not changed[start].is_space()
-  prove changed.word_start(0) == start
-  prove changed.word_end(start) >= line.word_end(start)
 }
 
 // The line keeps its first `kept` bytes, and any spaces at its end.
@@ -54,7 +29,6 @@ proof fn with_new_amount(line: [u8], kept: Int, spaces: Int, word: [u8]) {
 
   before = line[..kept] + repeated_byte(' ', spaces)
   after = line[last_word_end(line)..]
-  prove changed == before + word + after
   ends_with_word(before, word, after)
   prove changed[before.size] == word[0]
   prove changed[kept] < 128
@@ -62,11 +36,6 @@ proof fn with_new_amount(line: [u8], kept: Int, spaces: Int, word: [u8]) {
   if start < kept {
     prove kept == line.size or line[kept - 1].is_space() or line[kept].is_space()
     prove line.word_end(start) <= kept
-    is_still_a_figure(line, changed, kept)
-  } else {
-    prove every at in 0..before.size { changed[at].is_space() }
-    prove changed.word_start(0) == before.size
-    prove reading.kind_of(changed) is :figure
   }
 }
 
@@ -77,9 +46,7 @@ proof fn omitted_line_reads_back(word: [u8], ending: [u8]) {
   claim items(line + ending) == [Item.figure(amount.value_of(word))], leads_to_line(line + ending)
 
   ends_with_word("(omitted line) ", word, [])
-  prove line.word_start(0) == 0
   prove reading.kind_of(line) is :figure
-  reading.one_line(line)
   reading.split_after_line(line, ending)
   reading.endings_say_nothing(ending)
 }
@@ -142,10 +109,8 @@ proof fn after_inserting(
 
   (above, below) = (ledger[page.start..line.start], ledger[line.start..page.last.next])
   with_one_edit(ledger, page.start, page.last.next, change)
-  prove page.text(ledger) == above + below
   reading.split_before_line(above, below)
   reading.split_before_line(above, change.text + below)
-  reading.split_before_line(change.text, below)
 }
 
 proof fn after_exchanging(
@@ -194,11 +159,7 @@ proof fn only_the_last_line_leads(above: [u8], other: [u8], below: [u8]) {
   claim leads_to_line(other + below)
 
   if not is_break(below[below.size - 1]) {
-    prove (above + below)[above.size] == below[0]
-    prove below.size > 3
     rest = below[..below.size - 3]
-    prove (above + below)[..above.size + rest.size] == above + rest
-    prove (other + below)[..other.size + rest.size] == other + rest
     only_the_last_line_leads(above, other, rest)
   }
 }
@@ -213,5 +174,4 @@ proof fn two_lines(above: [u8], upper: [u8], between: [u8], lower: [u8], below: 
     == items(above) + items_on(upper) + items(between) + items_on(lower) + items(below)
 
   reading.split_around_line(above, upper, between)
-  reading.split_around_line(above + upper + between, lower, below)
 }

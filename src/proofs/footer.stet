@@ -5,23 +5,11 @@ spec fn is_word(word: [u8]) -> Bool {
   word.size > 0 and every byte in word { not byte.is_space() }
 }
 
-proof fn space_in_front(rest: [u8]) {
-  claim (" " + rest).word_list() == rest.word_list()
-
-  spec text = " " + rest
-  prove text.word_start(0) == rest.word_start(0) + 1
-  start = rest.word_start(0)
-  if start < rest.size {
-    prove text.word_end(start + 2) == rest.word_end(start + 1) + 1
-  }
-}
+proof fn space_in_front(rest: [u8]) { claim (" " + rest).word_list() == rest.word_list() }
 
 proof fn word_in_front(word: [u8], rest: [u8]) {
   require is_word(word), rest.is_empty() or rest[0] == ' '
   claim (word + rest).word_list() == [word] + rest.word_list()
-
-  prove (word + rest).word_start(0) == 0
-  prove (word + rest).word_end(1) == word.size
 }
 
 spec fn column(label: [u8], value: [u8], rest: [u8]) -> [u8] { " " + label + " " + value + rest }
@@ -33,10 +21,7 @@ proof fn column_in_front(label: [u8], value: [u8], rest: [u8]) {
 
   word_in_front(value, rest)
   space_in_front(value + rest)
-  word_in_front(label, " " + (value + rest))
   space_in_front(label + (" " + (value + rest)))
-  prove column(label, value, rest) == " " + (label + (" " + (value + rest)))
-  space_in_front(column(label, value, rest))
 }
 
 proof fn reads_back(totals: Totals, plain: [u8], weighted: [u8], squared: [u8]) {

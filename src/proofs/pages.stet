@@ -14,9 +14,7 @@ proof fn when_it_agrees(page: Page, ledger: [u8]) {
       true
     }
 
-  prove every at in 0..page.figures.size { said[at] is :figure(_) }
   reading.one_page(said, page.amounts)
-  if page.unreadable.first() is some(at) { prove said[at] == :figure(none) }
 }
 
 // The ledger from the page on agrees just if the page does, and what's below it does too.
@@ -30,11 +28,7 @@ pub proof fn page_and_rest(page: Page, ledger: [u8]) {
     == (all_pages_agree(said) and all_pages_agree(items(below)))
   claim if said.is_empty() { items(below).is_empty() and all_pages_agree(said) }
 
-  reading.no_items()
-  reading.one_page([], [])
-  prove ledger[page.start..] == page.text(ledger) + below
   if not below.is_empty() { reading.split_before_line(page.text(ledger), below) }
-  reading.page_by_page(said, items(below))
 }
 
 // What `explains` comes to, in terms of the amounts that could be read.
@@ -56,27 +50,25 @@ proof fn when_a_slip_explains(slip: Slip, page: Page, ledger: [u8]) {
   spec said = items(page.text(ledger))
   claim explains(slip, said) == fits(slip, page, said)
 
+  // Only the last line can be a footer, and no slip moves that one.
   prove every at in 0..page.figures.size { said[at] is :figure(_) }
-  if page.unreadable.is_empty() and page.footer is not none {
-    with_every_amount(slip, said, page.amounts)
-  } else if reading.is_possible(slip, said) {
-    after = reading.undone(slip, said)
-    prove every at in 0..after.size - 1 { after[at] is :figure(_) }
-    prove after[after.size - 1] == said[said.size - 1]
+  after = reading.undone(slip, said)
+  if page.footer is none {
+    // The page still has no footer.
+    prove every at in 0..after.size { after[at] is :figure(_) }
     reading.one_page(after, [])
-    if page.footer is not none {
-      gap = page.unreadable[0]
-      prove said[gap] == :figure(none)
-      only_its_own_line_mends(slip, said, gap)
-      if page.unreadable.size > 1 {
-        prove said[page.unreadable[1]] == :figure(none)
-        only_its_own_line_mends(slip, said, page.unreadable[1])
-      } else if slip is :miscopied(at, correct) and at == gap {
-        whole = slips.inserted(page.amounts, at, correct)
-        prove every i in 0..whole.size { after[i] is :figure(some(cents)) and cents == whole[i] }
-        reading.one_page(after, whole)
-      }
+  } else if page.unreadable.first() is some(gap) {
+    // No slip can mend two unreadable lines, since it would have to name both.
+    only_its_own_line_mends(slip, said, gap)
+    if page.unreadable.size > 1 {
+      only_its_own_line_mends(slip, said, page.unreadable[1])
+    } else if slip is :miscopied(at, correct) and at == gap {
+      whole = slips.inserted(page.amounts, at, correct)
+      prove every i in 0..whole.size { after[i] is :figure(some(cents)) and cents == whole[i] }
+      reading.one_page(after, whole)
     }
+  } else {
+    with_every_amount(slip, said, page.amounts)
   }
 }
 
@@ -91,7 +83,6 @@ proof fn with_every_amount(slip: Slip, said: [Item], amounts: [Cents]) {
   whole = slips.undone(slip, amounts)
   prove after.size == whole.size + 1 and after[whole.size] == said[amounts.size]
   prove every i in 0..whole.size { after[i] is :figure(some(cents)) and cents == whole[i] }
-  reading.one_page(after, whole)
 }
 
 proof fn only_its_own_line_mends(slip: Slip, said: [Item], gap: Int) {
@@ -149,7 +140,6 @@ proof fn two_errors_remain(
   spec halfway = original.with_item_at(first, a)
   spec typed = halfway.with_item_at(second, b)
   spec whole = typed.with_item_at(at, c)
-  prove every i in 0..original.size { after[i] is :figure(_) }
   reading.one_page(after, whole)
   if all_pages_agree(after) {
     prove every i in 0..original.size { after[i] is :figure(some(cents)) and cents == whole[i] }
@@ -165,11 +155,4 @@ proof fn two_errors_remain(
       typed[at] - c,
     )
   }
-}
-
-pub proof fn an_explained_page_has_a_footer(slip: Slip, page: Page, ledger: [u8]) {
-  require page.is_in(ledger), explains(slip, items(page.text(ledger)))
-  claim page.footer is not none
-
-  when_a_slip_explains(slip, page, ledger)
 }

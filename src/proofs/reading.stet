@@ -3,11 +3,6 @@ part of reading
 
 pub proof fn no_items() { claim items([]) == [] }
 
-pub proof fn one_line(line: [u8]) {
-  require is_line(line)
-  claim items(line) == items_on(line)
-}
-
 proof fn split_at_break(above: [u8], byte: u8, below: [u8]) {
   require is_break(byte)
   decreases above.size
@@ -15,20 +10,12 @@ proof fn split_at_break(above: [u8], byte: u8, below: [u8]) {
 
   text = above + [byte] + below
   if above.starts_with(mark) {
-    prove text.starts_with(mark)
-    prove text[3..] == above[3..] + [byte] + below
     split_at_break(above[3..], byte, below)
   } else {
     prove not text.starts_with(mark)
     if above.find_where(each => is_break(each)) is some(end) {
       prove text.find_where(each => is_break(each)) == some(end)
-      prove text[..end] == above[..end]
-      prove text[end + 1..] == above[end + 1..] + [byte] + below
       split_at_break(above[end + 1..], byte, below)
-    } else {
-      prove text[above.size] == byte
-      prove text.find_where(each => is_break(each)) == some(above.size)
-      prove text[..above.size] == above and text[above.size + 1..] == below
     }
   }
 }
@@ -37,12 +24,7 @@ pub proof fn split_after_line(above: [u8], below: [u8]) {
   require below.is_empty() or is_break(below[0])
   claim items(above + below) == items(above) + items(below)
 
-  no_items()
-  if not below.is_empty() {
-    prove below == [] + [below[0]] + below[1..]
-    split_at_break(above, below[0], below[1..])
-    split_at_break([], below[0], below[1..])
-  }
+  if not below.is_empty() { split_at_break(above, below[0], below[1..]) }
 }
 
 pub proof fn split_before_line(above: [u8], below: [u8]) {
@@ -50,18 +32,13 @@ pub proof fn split_before_line(above: [u8], below: [u8]) {
   decreases above.size
   claim items(above + below) == items(above) + items(below)
 
-  no_items()
   if above.last() is some(last) {
     if is_break(last) {
       rest = above[..above.size - 1]
-      prove above == rest + [last] + []
       split_at_break(rest, last, below)
       split_at_break(rest, last, [])
     } else {
       rest = above[..above.size - 3]
-      prove above == rest + mark
-      prove items(mark + below) == items(below) by { prove (mark + below)[3..] == below }
-      prove items(mark) == []
       split_before_line(rest, mark + below)
       split_before_line(rest, mark)
     }
@@ -74,7 +51,6 @@ pub proof fn split_around_line(above: [u8], line: [u8], below: [u8]) {
 
   split_after_line(above + line, below)
   split_before_line(above, line)
-  one_line(line)
 }
 
 pub proof fn endings_say_nothing(ending: [u8]) {
@@ -82,12 +58,7 @@ pub proof fn endings_say_nothing(ending: [u8]) {
   decreases ending.size
   claim items(ending) == []
 
-  no_items()
-  if not ending.is_empty() {
-    prove ending == [] + [ending[0]] + ending[1..]
-    split_at_break([], ending[0], ending[1..])
-    endings_say_nothing(ending[1..])
-  }
+  if not ending.is_empty() { endings_say_nothing(ending[1..]) }
 }
 
 pub proof fn still_leads_to_line(above: [u8], below: [u8]) {
@@ -96,7 +67,6 @@ pub proof fn still_leads_to_line(above: [u8], below: [u8]) {
   claim leads_to_line(above + below)
 
   if below.last() is some(last) and not is_break(last) {
-    prove (above + below)[..above.size + below.size - 3] == above + below[..below.size - 3]
     still_leads_to_line(above, below[..below.size - 3])
   }
 }
@@ -105,9 +75,6 @@ pub proof fn mark_says_nothing(above: [u8]) {
   require leads_to_line(above)
   claim leads_to_line(above + mark), items(above + mark) == items(above)
 
-  no_items()
-  prove items(mark) == []
-  prove (above + mark)[..above.size] == above
   split_before_line(above, mark)
 }
 
@@ -123,10 +90,8 @@ pub proof fn one_more_line(ledger: [u8], start: Int, from: Int, line: Line) {
   claim line.next == ledger.size or leads_to_line(ledger[start..line.next])
 
   ending = ledger[line.end..line.next]
-  prove above == ledger[start..from] + ledger[from..line.start]
   split_before_line(ledger[start..from], ledger[from..line.start])
   still_leads_to_line(ledger[start..from], ledger[from..line.start])
-  prove ledger[start..line.next] == above + text + ending
   split_around_line(above, text, ending)
   endings_say_nothing(ending)
 }
@@ -145,15 +110,6 @@ pub proof fn one_page(page: [Item], amounts: [Int]) {
       and page[n] is :footer(some(totals)) {
     all_pages_agree(page) == all_agree(amounts, totals)
   }
-
-  prove all_pages_agree([])
-  if n >= 0 and page[n] is :footer(_) {
-    prove page.find_where(item => item is :footer(_)) == some(n)
-    if amounts.size == n
-        and (every at in 0..n { page[at] is :figure(some(cents)) and cents == amounts[at] }) {
-      prove page[..n].map(item => cents_in(item)) == amounts
-    }
-  }
 }
 
 pub proof fn page_by_page(above: [Item], below: [Item]) {
@@ -161,12 +117,7 @@ pub proof fn page_by_page(above: [Item], below: [Item]) {
   decreases above.size
   claim all_pages_agree(above + below) == (all_pages_agree(above) and all_pages_agree(below))
 
-  prove all_pages_agree([])
-
   if not below.is_empty() and above.find_where(item => item is :footer(_)) is some(end) {
-    whole = above + below
-    prove whole.find_where(item => item is :footer(_)) == some(end)
-    prove whole[..end] == above[..end] and whole[end + 1..] == above[end + 1..] + below
     page_by_page(above[end + 1..], below)
   }
 }

@@ -13,9 +13,6 @@ spec fn has_open_page(said: [Item], amounts: [Cents]) -> Bool {
 proof fn one_more_figure(said: [Item], amounts: [Cents], cents: Cents) {
   require has_open_page(said, amounts)
   claim has_open_page(said + [Item.figure(cents)], amounts + [cents])
-
-  prove (said + [Item.figure(cents)])[..said.size - amounts.size]
-    == said[..said.size - amounts.size]
 }
 
 proof fn with_footer(above: [u8], amounts: [Cents], totals: Totals, line: [u8], ending: [u8]) {
@@ -30,13 +27,10 @@ proof fn with_footer(above: [u8], amounts: [Cents], totals: Totals, line: [u8], 
   claim said == items(above) + [Item.footer(totals)], has_open_page(said, [])
 
   prove line.word_start(0) == 0
-  prove reading.kind_of(line) is :footer
   reading.split_around_line(above, line, ending)
   reading.endings_say_nothing(ending)
   start = items(above).size - amounts.size
-  prove every at, cents in amounts { said[start..][at] == :figure(cents) }
   reading.one_page(said[start..], amounts)
-  prove said[..start] == items(above)[..start] and said == said[..start] + said[start..]
   reading.page_by_page(said[..start], said[start..])
 }
 
@@ -44,16 +38,10 @@ proof fn is_in_the_ledger(ledger: [u8], end: Int) {
   require 0 <= end <= ledger.size, end == ledger.size or leads_to_line(ledger[..end])
   claim items(ledger) == items(ledger[..end]) + items(ledger[end..])
 
-  reading.no_items()
-  prove ledger == ledger[..end] + ledger[end..]
   if end < ledger.size { reading.split_before_line(ledger[..end], ledger[end..]) }
 }
 
 proof fn a_page_mark_has_no_totals(line: [u8]) {
   require line.trim() == "="
   claim footer.totals_in(line) is none
-
-  start = line.word_start(0)
-  prove start < line.size and every at in start + 1..line.size { line[at].is_space() }
-  prove line[start + 1..].word_list() == []
 }
