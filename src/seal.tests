@@ -31,3 +31,7 @@ test "what can't be sealed" {
   expect sealed("a 5000000000.00\n", none) fails :no_amount(1)
   expect sealed("a 1\n{one}\n", none) fails :already_sealed(2)
 }
+
+test "a footer that can't be read isn't taken for the end of a page" {
+  expect sealed("a 1\n{each("= lines 1", "==", "= 1.00")}\n", none) fails :already_sealed(2)
+}
