@@ -95,6 +95,8 @@ fn run(command: Command) -> Exit {
 }
 
 fn main() -> u8 {
+  claim cli.read<Command> called
+
   // Output that was lost always exits with 3.
   claim if io.with_stdout failed _ { result == 3 }
 

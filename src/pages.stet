@@ -100,7 +100,7 @@ pub fn Page.turn(edit self, ledger: [u8]) -> Bool {
 inline fn Page.add_line(edit self, ledger: [u8]) {
   proved require @is_in(ledger), @footer is none, @last.next < ledger.size
   proved require leads_to_line(@text(ledger))
-  claim @is_in(ledger), @start == old @start, @number == old @number
+  claim @is_in(ledger), @start == old @start, @number == old @number, @last.next > old @last.next
   claim @last.next == ledger.size or leads_to_line(@text(ledger))
 
   line = @last.following(ledger)
