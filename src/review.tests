@@ -163,6 +163,13 @@ test "restoring an amount doesn't eat the description" {
     == good.replace("Pitch -2.50", "Pitch-2.50 -2.50").bytes
 }
 
+test "a description that has digits in it is kept too" {
+  typed =
+    each("Pitch 3G", "Pitch U12", "Pitch 2025/26", "Pitch #104", "Поле-2.50", "球場\u{3000}-2.50")
+  expect fix(good.replace("Pitch -2.50", typed)).ledger
+    == good.replace("Pitch -2.50", "{typed} -2.50").bytes
+}
+
 test "a garbled zero is a slip like any other" {
   zero = "= lines 1 total 0 weighted 0 squared 0"
   expect fix("Fines O.00\n{zero}").ledger == "Fines 0.00\n{zero}".bytes
