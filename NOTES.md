@@ -30,7 +30,9 @@
   never corrected. So an omitted last line of 0.00 is reported, but isn't put back.
 - An omitted line comes back as `(omitted line) 12.50`, just above the next figure or the footer.
 - If one amount on a page can't be read, it's restored from the footer. It replaces the line's last
-  word if that has a digit and no two letters in a row, and otherwise is added after it.
+  word only if that's plainly a copy of it: the same number with other signs (`£45`, `(85.00)`), with
+  one character wrong, missing or extra (`4S.00`), or with digits run on. Otherwise it's added after
+  that word, so a description such as `Subs U12` or `Subs 2025/26` is kept.
 - A page whose totals agree only without its unreadable lines doesn't pass, and is left unchanged.
 - A line that was typed twice isn't one of the slips that are looked for. The report gives both counts.
 - A corrected amount has two decimals and no commas. In a column, it keeps its right edge.

@@ -1,5 +1,6 @@
 // Turns a finding into changes to the ledger's text.
 import ./amount
+import ./garbled
 import ./lines { Line }
 import ./pages { Finding, Page }
 import ./reading {
@@ -170,7 +171,7 @@ fn set_amount(line: Line, cents: Cents, ledger: [u8]) -> Edit {
   word = lines.last_word(typed)
   prove typed == whole[..last_word_end(whole)]
   prove word == reading.last_word(whole)
-  if not resembles_amount(word) {
+  if not (resembles_amount(word) and stands_for(word, cents)) {
     proof with_new_amount(whole, typed.size, 1, amount.text(cents))
     return Edit { start: end, end, text: " {amount.text(cents)}".bytes }
   }
@@ -199,8 +200,12 @@ fn set_amount(line: Line, cents: Cents, ledger: [u8]) -> Edit {
   Edit { start: gap + 1, end, text: amount.text(cents).pad_start(end - gap - 1).into_bytes() }
 }
 
-// Tells a garbled amount, such as 4S.00, from the end of a description whose amount was left out.
-// A word that's in doubt is kept.
+// Otherwise the word ends a description whose amount was left out, and has to be kept.
+fn stands_for(word: [u8], cents: Cents) -> Bool {
+  amount.read(word) is not none or garbled.is_copy_of(word, cents)
+}
+
+// This is the proved limit on what's deleted, whatever `stands_for` says.
 fn resembles_amount(word: [u8]) -> Bool {
   claim result == could_be_amount(word)
 

@@ -76,3 +76,22 @@ test "no description is lost when the space before its amount is missed" (
   typed = concat([description(pieces + [Piece.letter(last)]), correct.text()])
   expect fixed_line(typed, correct.text()) == concat([typed, " ", correct.text()])
 }
+
+type Stray = u8 where it is '!'..='~'
+
+test "an amount with one wrong or extra character is replaced" (
+  cents: Cents,
+  place: u8,
+  stray: Stray,
+  is_extra: Bool,
+) {
+  correct = amount.text(cents)
+  after_first_digit = 1 + Int(cents < 0)
+  at = after_first_digit + Int(place) % (correct.size - after_first_digit)
+  typed = concat(["Subs ", correct[..at], [u8(stray)], correct[at + Int(not is_extra)..]])
+  fixed = fixed_line(typed, correct)
+
+  // The slip may have left the amount's value as it was, and then there's nothing to correct.
+  is_right = amount.read(lines.last_word(typed)) == cents
+  expect fixed == if is_right { typed } else { concat(["Subs ", correct]) }
+}

@@ -38,6 +38,7 @@ data Figure { frame: Frame, description: Description, sample: Sample, has_space_
 type Accident =
   | miscopy(u8, Sample)
   | garble(u8)
+  | garble_last_digit(u8)
   | leave_off(u8)
   | exchange(u8, u8)
   | omit(u8)
@@ -74,6 +75,15 @@ fn Row.corrected(self, cents: Int) -> Row {
     return Row { before: "{description} ", word: money(cents), after: gap + @after, cents }
   }
 
+  // A garbled word is kept, unless its S is all that's wrong with its digits.
+  guesses = [""] + List.filled_by(10, digit => "{digit}")
+  if @cents is none
+      and not guesses.any(
+        guess => @word.trim_prefix("-").replace("S", guess) == money(cents.abs())
+      ) {
+    return Row { ..self, before: "{@before}{@word} ", word: money(cents), cents }
+  }
+
   if not gap.ends_with("  ") { return Row { ..self, word: money(cents), cents } }
   word = money(cents).pad_start(gap.size + @word.size - 1)
   Row { ..self, before: "{description} ", word, cents }
@@ -103,6 +113,14 @@ fn Typed.suffer(edit self, accident: Accident) {
       ..@rows[Int(at) % size],
       word: "4S.00",
       cents: none,
+    }
+    :garble_last_digit(at) => {
+      word = money(@rows[Int(at) % size].cents else return)
+      @rows[Int(at) % size] = Row {
+        ..@rows[Int(at) % size],
+        word: "{word[..word.size - 1]}S",
+        cents: none,
+      }
     }
     :leave_off(at) => {
       // A line that has nothing else would be left blank, which is an omission.
