@@ -100,6 +100,12 @@ test "a corrected amount keeps its place on the line" {
     == good.replace("Pitch -2.50", corrected).bytes
 }
 
+test "so does one that was typed with a sign of several bytes" {
+  typed = each("Pitch    -£2.50", "Pitch     €2.50", "Pitch     −2.50")
+  expect fix(good.replace("Pitch -2.50", typed)).ledger
+    == good.replace("Pitch -2.50", "Pitch     -2.50").bytes
+}
+
 test "exchanged lines go back, and what's between them stays" {
   fixed = fix("Raffle 0.75\r\n# May\nPitch -2.50\n  Subs   10.00\n" + footer)
   expect fixed.ledger == ("  Subs   10.00\r\n# May\nPitch -2.50\nRaffle 0.75\n" + footer).bytes
