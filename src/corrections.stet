@@ -1,4 +1,5 @@
 // Turns a finding into changes to the ledger's text.
+import unicode
 import ./amount
 import ./garbled
 import ./lines { Line }
@@ -191,13 +192,14 @@ fn set_amount(line: Line, cents: Cents, ledger: [u8]) -> Edit {
     return Edit { start, end, text: amount.text(cents).into_bytes() }
   }
 
+  width = start - gap - 1 + unicode.display_width(word.utf8_lossy())
   proof with_new_amount(
     whole,
     gap + 1 - line.start,
-    end - gap - 1 - amount.text(cents).char_count(),
+    width - amount.text(cents).char_count(),
     amount.text(cents),
   )
-  Edit { start: gap + 1, end, text: amount.text(cents).pad_start(end - gap - 1).into_bytes() }
+  Edit { start: gap + 1, end, text: amount.text(cents).pad_start(width).into_bytes() }
 }
 
 // Otherwise the word ends a description whose amount was left out, and has to be kept.
