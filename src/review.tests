@@ -27,6 +27,18 @@ test "an amount that was taken from the line above or below" {
     .ends_with("should be -2.50. The eye slipped to a neighboring line's amount.\n")
 }
 
+test "a slip is named by what was typed, and not by its value" {
+  (correct, typed, explanation) = each(
+    ("12.05", "12.5", "A digit was left out."),
+    ("47.97", "47.9", "A digit was left out."),
+    ("40.79", "04.79", "Two digits changed places."),
+    ("45", "05", "One digit was misread."),
+  )
+
+  page = seal.sealed("Kit {correct}\n", none).replace("Kit {correct}", "Kit {typed}")
+  expect check(page).report.ends_with(". {explanation}\n")
+}
+
 test "a page that no single slip explains" {
   expect check("Subs 10.00\n" + good) == disagreement("""
     Page 1: no single slip explains the totals.
