@@ -1,6 +1,9 @@
 // Names the familiar copying slip that would turn one amount into another. This only words the
 // report, and has no say in what's corrected.
+import ./amount
 import ./totals { Cents }
+
+const signs = ascii_set("+-")
 
 pub table Cause | explanation: Str {
   sign_dropped  | "The minus sign was left out."
@@ -17,38 +20,49 @@ pub table Cause | explanation: Str {
 }
 
 // Where several causes would do, this returns the most specific.
-pub fn cause(typed: Cents, correct: Cents, neighbors: [Cents]) -> Cause {
-  require typed != correct
+pub fn cause(word: [u8], correct: Cents, neighbors: [Cents]) -> Cause {
+  require amount.read(word) != correct
 
+  typed = amount.read(word) else panic("a garbled amount has its own wording")
   if typed == -correct {
     return if typed > 0 { :sign_dropped } else { :sign_added }
   }
 
-  if typed.sign() * correct.sign() >= 0
-      and cause_in_digits(typed.abs(), correct.abs()) is some(found) {
-    return found
+  if typed.sign() * correct.sign() >= 0 {
+    written = word.trim_chars(signs).replace(",", "")
+    if cause_as_written(written, typed.abs(), correct.abs()) is some(found) { return found }
+    if cause_in_value(typed.abs(), correct.abs()) is some(found) { return found }
   }
 
   if neighbors.has(typed) { :wrong_line } else { :misread }
 }
 
-fn cause_in_digits(typed: Size, correct: Size) -> Cause? {
+// A value can hide what was typed. 12.5 for 12.05 has lost a digit, but as 12.50 it looks like a
+// swap. So an amount that isn't written in the usual way is first compared as it stands.
+fn cause_as_written(written: [u8], typed: Cents, correct: Cents) -> Cause? {
+  if written == amount.text(typed).bytes { return none }
+  in_full = amount.text(correct)
+  printed = if written.has('.') { in_full[..] } else { try in_full.strip_suffix(".00") }
+  if written.size == printed.size and written.find('.') != printed.find('.') { return none }
+  cause_in_digits(written, printed)
+}
+
+fn cause_in_value(typed: Size, correct: Size) -> Cause? {
   if without_final_zeros(typed) == without_final_zeros(correct) { return :point_moved }
   if typed == correct - correct % 100 { return :cents_dropped }
 
   // These are the digits as they're printed, so 0.05 has three.
-  typed_digits = typed.zero_pad(3)
-  correct_digits = correct.zero_pad(3)
-  if typed_digits.size == correct_digits.size {
-    return cause_in_place(typed_digits, correct_digits)
-  }
+  cause_in_digits(typed.zero_pad(3), correct.zero_pad(3))
+}
 
-  if extra_digit(typed_digits, correct_digits) is some(at) {
-    is_repeat = at > 0 and typed_digits[at] == typed_digits[at - 1]
+fn cause_in_digits(typed: [u8], correct: [u8]) -> Cause? {
+  if typed.size == correct.size { return cause_in_place(typed, correct) }
+  if extra_digit(typed, correct) is some(at) {
+    is_repeat = at > 0 and typed[at] == typed[at - 1]
     return if is_repeat { :digit_doubled } else { :digit_added }
   }
 
-  extra_digit(correct_digits, typed_digits).map(_ => Cause.digit_dropped)
+  extra_digit(correct, typed).map(_ => Cause.digit_dropped)
 }
 
 fn cause_in_place(typed: [u8], correct: [u8]) -> Cause? {

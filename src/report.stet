@@ -94,7 +94,8 @@ fn describe(slip: Slip, page: Page, ledger: [u8]) -> Text {
   match slip {
     :miscopied(at, correct) => {
       neighbors = page.amounts[..at].last_items(1) + page.amounts[at + 1..].first_items(1)
-      cause = familiar.cause(page.amounts[at], correct, neighbors)
+      word = lines.last_word(page.figures[at].text(ledger))
+      cause = familiar.cause(word, correct, neighbors)
       "{correction(page.figures[at], correct, ledger)} {cause.explanation}"
     }
     :exchanged(first, second) => {

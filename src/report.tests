@@ -38,7 +38,7 @@ test "a slip in the digits is called what it was" (correct: Cents, place: u8, mi
   // Two other names can be just as true, as when 5.00 is typed for 50.00 or for 5.01.
   var names = List<Cause>()
   names.push(made)
-  if typed == amount.text(value).bytes {
+  if (typed.strip_prefix("-") else typed) == amount.text(value.abs()).bytes {
     if value == 10 * correct or correct == 10 * value { names.push(:point_moved) }
     if value == correct / 100 * 100 { names.push(:cents_dropped) }
   }
