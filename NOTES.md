@@ -4,7 +4,24 @@
 - **When two amounts have changed places, did their descriptions move too?** The totals cover only
   the amounts, so they can't tell. SPEC.md speaks of exchanged lines, so whole lines are moved back,
   which never parts an amount from the description that it was typed with. The report asks the
-  reader to compare both lines with the paper.
+  reader to compare both lines with the paper. But if only the amounts moved, `Ann 7.00, Bob 5.00`
+  becomes `Bob 5.00, Ann 7.00` and passes, though Ann paid 5.00. The alternative is to show both
+  readings, and never correct an exchange.
+- **Should a footer have a stronger check?** On a page of a few recurring amounts, such as
+  subscriptions, a line that's typed in the wrong place can pass (5, 20, 5, 10 typed as 10, 5, 20, 5)
+  or be taken for an exchange. A hash of the amounts would catch that, but is more to retype, can't
+  be checked by hand, and would change the footer.
+- **Should a slip across a page's end be looked for?** If one page's last line changes places with the
+  next page's first, each page has one wrong amount. `fix` corrects both and exits with 0, which leaves
+  each amount beside the other's description.
+- **Should amounts have to have two decimals?** Any last word that's a number is the amount. So `seal`
+  counts `March 2026` as 2026.00, and if the amount is left off `Raffle week 3`, `fix` replaces the 3.
+  Requiring decimals would stop both, but would refuse `45`.
+- **Should `seal` refuse an amount that may have a space in it?** It takes `Sponsor 1 250.00` for
+  250.00 and `Pitch - 85.00` for 85.00, so the 1 and the minus aren't protected. Refusing them would
+  also refuse `Week 1 250.00`, and a dash that's only a separator.
+- **Should `fix` fail if its report can't be written?** The report goes to standard error, and is the
+  only record of what was changed. If it's lost, the exit code stays as it was.
 - **Is a line that's omitted from a run of equal amounts one explanation, or several?** The figures
   come out the same wherever it goes, but it matters whose payment is missing. So each place counts
   as an explanation, and the page is left unchanged.
