@@ -140,6 +140,74 @@ test "when two exchanges fit, both are shown and neither is made" {
     """
 }
 
+const members = "= lines 3  total 21.00  weighted 46.00  squared 114.00\n"
+
+test "an exchange may have left the descriptions behind, so both readings are shown" {
+  expect check("Ann 7.00\nBob 5.00\nCat 9.00\n{members}") == disagreement("""
+    Page 1: 2 explanations fit, and only the paper can settle which is right.
+      Two neighboring lines changed places: line 1 (Ann 7.00) and line 2 (Bob 5.00).
+      Only the amounts changed places: line 1 (Ann 7.00) should be 5.00, and line 2 (Bob 5.00) should be 7.00.
+
+    """)
+}
+
+test "fix doesn't guess whose amounts they are, and still corrects other pages" {
+  doubtful = "Ann 7.00\nBob 5.00\nCat 9.00\n{members}"
+    + "Cat 9.00\nBob 7.00\nAnn 5.00\n{members}"
+    + "subs 7.00\nSubs 5.00\n= lines 2  total 12.00  weighted 19.00  squared 33.00\n"
+  fixed = fix("{doubtful}Ann 5.00\nBob 1.00\nCat 9.00\n{members}")
+  expect fixed.ledger.utf8_lossy() == "{doubtful}Ann 5.00\nBob 7.00\nCat 9.00\n{members}"
+  expect not fixed.all_agree
+  expect fixed.report.count("2 explanations fit") == 3
+}
+
+test "descriptions are compared by their bytes, a word at a time" {
+  (upper, lower): ([u8], [u8]) = each(
+    ("Ann".bytes, "".bytes),
+    ("Ann Lee".bytes, "Ann".bytes),
+    ("Ann Lee".bytes, "AnnLee".bytes),
+    ("Ann Lee".bytes, "Lee Ann".bytes),
+    ([0xe9], [0xeb]),  // The report shows both as the same character.
+  )
+
+  typed = concat([upper, " 7.00\n", lower, " 5.00\nCat 9.00\n", members])
+  fixed = fix(typed)
+  expect fixed.ledger == typed and not fixed.all_agree
+}
+
+test "an exchange is corrected if the descriptions are the same, or there are none" {
+  pitch = "= lines 3  total -62.60  weighted -80.20  squared -195.40\n"
+  fixed =
+    fix("Pitch  hire   -40.00\nRaffle 62.40\nPitch hire -85.00\n{pitch}7.00\n5.00\n9.00\n{members}")
+  expect fixed.ledger.utf8_lossy()
+    == "Pitch hire -85.00\nRaffle 62.40\nPitch  hire   -40.00\n{pitch}5.00\n7.00\n9.00\n{members}"
+  expect fixed.all_agree
+  expect fixed.report.count("has been corrected") == 2
+}
+
+test "each exchange that fits counts once or twice, by its own descriptions" {
+  typed = """
+    Subs 5.00
+    Ann 5.00
+    Bob 20.00
+    Subs 10.00
+    = lines 4  total 40.00  weighted 100.00  squared 290.00
+    Subs 7.00
+    Subs 5.00
+    = lines 2  total 12.00  weighted 19.00  squared 33.00
+    """
+
+  expect check(typed) == disagreement("""
+    Page 1: 3 explanations fit, and only the paper can settle which is right.
+      Two lines changed places: line 1 (Subs 5.00) and line 4 (Subs 10.00).
+      Two neighboring lines changed places: line 2 (Ann 5.00) and line 3 (Bob 20.00).
+      Only the amounts changed places: line 2 (Ann 5.00) should be 20.00, and line 3 (Bob 20.00) should be 5.00.
+    Page 2: one slip explains the totals.
+      Two neighboring lines changed places: line 6 (Subs 7.00) and line 7 (Subs 5.00).
+
+    """)
+}
+
 test "an omitted line is put back, without its description" {
   (line, place) = each(
     ("Subs 10.00", "at the top of the page, before line 1 (Pitch -2.50)"),
