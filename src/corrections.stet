@@ -29,7 +29,8 @@ pub spec fn edited(ledger: [u8], from: Int, to: Int, edits: [Edit]) -> [u8] {
   (ledger.slice(from, first.start) else []) + first.text + edited(ledger, first.end, to, edits[1..])
 }
 
-// The edits touch only the lines that the slip names, and leave every line ending in place.
+// The edits touch only the lines that the slip names, and leave every line ending in place. Lines
+// change places only if that gives each description the same amount as moving the amounts would.
 pub spec fn are_confined_to(slip: Slip, edits: [Edit], page: Page, ledger: [u8]) -> Bool {
   match (slip, edits) {
     (:miscopied(at, _), [change]) => {
@@ -49,6 +50,7 @@ pub spec fn are_confined_to(slip: Slip, edits: [Edit], page: Page, ledger: [u8])
         and (below.start, below.end) == (lower.start, lower.end)
         and some(above.text) == ledger.slice(lower.start, lower.end)
         and some(below.text) == ledger.slice(upper.start, upper.end)
+        and reading.description(above.text) == reading.description(below.text)
     }
     (:omitted(at, _), [change]) => {
       (page.figures.get(at) else page.footer) is some(below)

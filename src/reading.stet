@@ -60,6 +60,13 @@ pub spec fn last_word(line: [u8]) -> [u8] {
   line[last_word_start(line)..last_word_end(line)]
 }
 
+// The words before a figure's amount, which say whose it is.
+pub spec fn description(line: [u8]) -> List<List<u8>> {
+  opaque
+
+  line[..last_word_start(line)].word_list()
+}
+
 // Every figure has a footer below it, everything can be read, and each page's amounts give every
 // total in its footer.
 pub spec fn all_pages_agree(ledger: [Item]) -> Bool {

@@ -380,3 +380,41 @@ test "after any slips, a page either passes once it's fixed or is left alone" (
   expect check(fixed.ledger).all_agree == fixed.all_agree
   expect fixed.all_agree or fixed.ledger == typed
 }
+
+table Payer | name: Str {
+  ann       | "Ann"
+  ann_lee   | "Ann Lee"
+  bob       | "Bob"
+  nobody    | ""
+}
+
+data Payment { payer: Payer, sample: Sample }
+type Payments = List<Payment> where it.size >= 2
+
+fn listed(payments: [Payment]) -> Text {
+  payments.map(payment => "{payment.payer.name} {payment.sample.text()}\n").join("")
+}
+
+test "after an exchange of lines or of amounts, a page that passes is the one on the paper" (
+  paper: Payments,
+  place: u8,
+  distance: u8,
+) {
+  first = Int(place) % paper.size
+  second = (first + 1 + Int(distance) % (paper.size - 1)) % paper.size
+
+  // The totals can't notice an exchange of equal amounts, as README.md says.
+  if paper[first].sample.text() == paper[second].sample.text() { return }
+
+  var retyped: List<Payment> = copy paper
+  retyped.swap(first, second)
+  if each(false, true) {
+    retyped[first].payer = paper[first].payer
+    retyped[second].payer = paper[second].payer
+  }
+
+  sealed = seal.sealed(listed(paper), none)
+  typed = concat([listed(retyped), sealed[listed(paper).size..]])
+  fixed = fix(typed)
+  expect fixed.ledger == if fixed.all_agree { sealed } else { typed }
+}
