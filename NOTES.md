@@ -1,12 +1,6 @@
 # Notes
 
 ## Open questions
-- **When two amounts have changed places, did their descriptions move too?** The totals cover only
-  the amounts, so they can't tell. SPEC.md speaks of exchanged lines, so whole lines are moved back,
-  which never parts an amount from the description that it was typed with. The report asks the
-  reader to compare both lines with the paper. But if only the amounts moved, `Ann 7.00, Bob 5.00`
-  becomes `Bob 5.00, Ann 7.00` and passes, though Ann paid 5.00. The alternative is to show both
-  readings, and never correct an exchange.
 - **Should a footer have a stronger check?** On a page of a few recurring amounts, such as
   subscriptions, a line that's typed in the wrong place can pass (5, 20, 5, 10 typed as 10, 5, 20, 5)
   or be taken for an exchange. A hash of the amounts would catch that, but is more to retype, can't
@@ -34,6 +28,8 @@
 5. Two wrong amounts never pass, and are never blamed on a single wrong amount.
 6. Nothing that was typed is changed, apart from the lines that a correction names.
 7. Checking a page takes time in proportion to its length.
+8. `fix` never settles an exchange by guessing whether the descriptions moved. Both readings are
+   shown, and the page is left unchanged.
 
 ## Other rules
 - `seal` refuses a ledger that already has a footer, since sealing a copy would hide its slips. It

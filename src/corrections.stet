@@ -80,6 +80,10 @@ pub fn edits_for(finding: Finding, page: Page, ledger: [u8]) -> List<Edit> {
 
   proved require page.is_in(ledger)
   proved require if finding.correction() is some(slip) { reading.explains(slip, said) }
+  proved require if finding.correction() is some(:exchanged(first, second)) {
+    page.description(first, ledger) == page.description(second, ledger)
+  }
+
   claim are_in_order(result, page.start, page.last.next)
 
   // A page is changed if one slip is certain, and otherwise is left alone.

@@ -96,3 +96,11 @@ pub fn last_word(line: [u8]) -> [u8] {
     trimmed
   }
 }
+
+// The words before a figure's amount.
+pub fn description(line: [u8]) -> List<[u8]> {
+  claim result == reading.description(line)
+
+  trimmed = line.trim_end()
+  trimmed[..trimmed.size - last_word(line).size].words().list()
+}

@@ -23,8 +23,9 @@ pub data Page {
 
 pub type Finding =
   | judged(Verdict, footer: Totals)
-  | filled_in(at: Size, correct: Cents)  // the only amount that can't be read
-  | stray_lines                          // they have no amounts, and the totals agree without them
+  | doubtful_exchange(first: Size, second: Size)  // it alone fits, but has two readings
+  | filled_in(at: Size, correct: Cents)           // the only amount that can't be read
+  | stray_lines                                   // they have no amounts, and the rest agree
   | unreadable_amounts
   | unreadable_footer(Line)
   | no_footer
@@ -32,6 +33,11 @@ pub type Finding =
 pub type NoPages {}
 
 pub spec fn Page.text(self, ledger: [u8]) -> [u8] { ledger.slice(@start, @last.next) else [] }
+
+pub spec fn Page.description(self, at: Int, ledger: [u8]) -> List<List<u8>> {
+  line = @figures.get(at) else return []
+  reading.description(ledger.slice(line.start, line.end) else [])
+}
 
 // The page's fields say just what its text does.
 pub spec fn Page.is_in(self, ledger: [u8]) -> Bool {
@@ -124,6 +130,7 @@ inline fn Page.add_line(edit self, ledger: [u8]) {
 pub spec fn Finding.suggestions(self) -> [Slip] {
   match self {
     :judged(judged, _) => verdict.suggestions(judged)
+    :doubtful_exchange(first, second) => [Slip.exchanged(first, second)]
     :filled_in(at, correct) => [Slip.miscopied(at, correct)]
     :stray_lines | :unreadable_amounts | :unreadable_footer(_) | :no_footer => []
   }
@@ -141,11 +148,20 @@ pub fn Page.examine(self, ledger: [u8]) -> Finding {
   }
 
   // The promises in verdict.stet apply whenever the whole page can be read.
-  claim (result is :judged(_, _))
+  claim (result is :judged(_, _) | :doubtful_exchange(_, _))
     == (@unreadable.is_empty() and items(@text(ledger)).last() is some(:footer(some(_))))
   claim if result is :judged(judged, expected) {
     items(@text(ledger)).last() == Item.footer(expected)
       and judged == verdict.judge(@amounts, expected)
+  }
+
+  // An exchange that the totals are certain of is held back just if the descriptions differ.
+  claim if result is :judged(:certain(:exchanged(first, second)), _) {
+    @description(first, ledger) == @description(second, ledger)
+  }
+
+  claim if result is :doubtful_exchange(first, second) {
+    @description(first, ledger) != @description(second, ledger)
   }
 
   proof when_it_agrees(self, ledger)
@@ -158,7 +174,12 @@ pub fn Page.examine(self, ledger: [u8]) -> Finding {
   footer_line = @footer else return :no_footer
   expected = footer.read(footer_line.text(ledger)) else return :unreadable_footer(footer_line)
   if @unreadable.is_empty() {
-    return :judged(verdict.judge(@amounts, expected), footer: expected)
+    judged = verdict.judge(@amounts, expected)
+    if judged is :certain(:exchanged(first, second)) and @has_two_readings(first, second, ledger) {
+      return :doubtful_exchange(first, second)
+    }
+
+    return :judged(judged, footer: expected)
   }
 
   if @unreadable is [at] and verdict.fill_in(@amounts, at, expected) is some(correct) {
@@ -166,6 +187,15 @@ pub fn Page.examine(self, ledger: [u8]) -> Finding {
   }
 
   if Totals.of(@amounts) == expected { :stray_lines } else { :unreadable_amounts }
+}
+
+// The totals can't tell whether two amounts changed places with their descriptions or without. That
+// matters unless the descriptions are the same.
+pub fn Page.has_two_readings(self, first: Size, second: Size, ledger: [u8]) -> Bool {
+  claim result == (@description(first, ledger) != @description(second, ledger))
+
+  lines.description(@figures[first].text(ledger))
+    != lines.description(@figures[second].text(ledger))
 }
 
 pub fn Finding.agrees(self) -> Bool { self is :judged(:agrees, _) }

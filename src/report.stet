@@ -12,45 +12,39 @@ pub data Entry { headline: Text, details: List<Text> = [] }
 
 pub fn Entry.of(finding: Finding, page: Page, ledger: [u8]) -> Entry {
   // Each explanation that fits has a line of its own, below any that suspects the footer.
-  claim if finding is :judged(judged, _) and judged is not :unexplained {
-    first = Int(judged is :doubtful_footer(_, _))
-    result.details.size == first + finding.suggestions().size
-      and every at, slip in finding.suggestions() {
-        describe(slip, page, ledger) returns _
-          and result.details[first + at] == describe(slip, page, ledger)
-      }
+  claim if finding is :judged(:agrees | :certain(_) | :several(_), _) | :doubtful_exchange(_, _) {
+    result.details == explanations(finding.suggestions(), page, ledger)
+  }
+
+  claim if finding is :judged(:doubtful_footer(_, rivals), _) {
+    result.details[1..] == explanations(rivals, page, ledger)
   }
 
   match finding {
     :judged(:agrees, _) => Entry { headline: "the totals agree" }
-    :judged(:certain(slip), _) => Entry {
-      headline: "one slip explains the totals",
-      details: [describe(slip, page, ledger)],
-    }
-    :judged(:several(slips), _) => Entry {
-      headline: ambiguity(slips.size),
-      details: slips.map(slip => describe(slip, page, ledger)),
+    :judged(:certain(slip), _) => Entry.listing(explanations([slip], page, ledger))
+    :judged(:several(slips), _) => Entry.listing(explanations(slips, page, ledger))
+    :doubtful_exchange(first, second) => {
+      Entry.listing(explanations([:exchanged(first, second)], page, ledger))
     }
     :judged(:doubtful_footer(column, rivals), expected) => {
       suspicion =
         "The footer has \"{footer.column_text(expected, column)}\", and may be a miscopy of "
           + "\"{footer.column_text(Totals.of(page.amounts), column)}\"."
-      Entry {
-        headline: if rivals.is_empty() {
-          "only one of the footer's figures disagrees"
-        } else {
-          ambiguity(rivals.size + 1)
-        },
-        details: [suspicion] + rivals.map(slip => describe(slip, page, ledger)),
+      if rivals.is_empty() {
+        Entry { headline: "only one of the footer's figures disagrees", details: [suspicion] }
+      } else {
+        Entry.listing([suspicion] + explanations(rivals, page, ledger))
       }
     }
     :judged(:unexplained, expected) => Entry {
       headline: "no single slip explains the totals",
       details: [compare(Totals.of(page.amounts), expected)],
     }
-    :filled_in(at, correct) => Entry {
-      headline: "one slip explains the totals",
-      details: ["{correction(page.figures[at], correct, ledger)} It's garbled or was left out."],
+    :filled_in(at, correct) => {
+      Entry.listing([
+        "{correction(page.figures[at], correct, ledger)} It's garbled or was left out.",
+      ])
     }
     :stray_lines => Entry {
       headline: "the totals agree, but some lines have no amount",
@@ -86,8 +80,55 @@ pub fn Entry.add_to(self, edit report: Text, page: Page) {
   for detail in @details { report.add("  {detail}\n") }
 }
 
-fn ambiguity(count: Size) -> Text {
-  "{count} explanations fit, and only the paper can settle which is right"
+fn Entry.listing(take details: List<Text>) -> Entry {
+  headline = if details.size == 1 {
+    "one slip explains the totals"
+  } else {
+    "{details.size} explanations fit, and only the paper can settle which is right"
+  }
+
+  Entry { headline, details }
+}
+
+// Each slip takes a line, and an exchange whose descriptions differ takes two.
+spec fn line_count(slips: [Slip], page: Page, ledger: [u8]) -> Int {
+  slips.size + slips.count(slip => {
+    slip is :exchanged(first, second)
+      and page.description(first, ledger) != page.description(second, ledger)
+  })
+}
+
+// Each of the slip's readings is among the details, from position `at` on.
+spec fn is_shown(slip: Slip, at: Int, details: [Text], page: Page, ledger: [u8]) -> Bool {
+  describe(slip, page, ledger) returns _
+    and details.get(at) == describe(slip, page, ledger)
+    and if slip is :exchanged(first, second)
+        and page.description(first, ledger) != page.description(second, ledger) {
+          describe_amounts_alone(first, second, page, ledger) returns _
+            and details.get(at + 1) == describe_amounts_alone(first, second, page, ledger)
+        }
+}
+
+fn explanations(slips: [Slip], page: Page, ledger: [u8]) -> List<Text> {
+  claim result.size == line_count(slips, page, ledger)
+  claim every at, slip in slips {
+    is_shown(slip, line_count(slips[..at], page, ledger), result, page, ledger)
+  }
+
+  var details = List<Text>()
+  for done, slip in slips {
+    invariant details.size == line_count(slips[..done], page, ledger)
+    invariant every at in 0..done {
+      is_shown(slips[at], line_count(slips[..at], page, ledger), details, page, ledger)
+    }
+
+    details.push(describe(slip, page, ledger))
+    if slip is :exchanged(first, second) and page.has_two_readings(first, second, ledger) {
+      details.push(describe_amounts_alone(first, second, page, ledger))
+    }
+  }
+
+  details
 }
 
 fn describe(slip: Slip, page: Page, ledger: [u8]) -> Text {
@@ -101,13 +142,19 @@ fn describe(slip: Slip, page: Page, ledger: [u8]) -> Text {
     :exchanged(first, second) => {
       kind = if second == first + 1 { "neighboring lines" } else { "lines" }
       "Two {kind} changed places: {quote(page.figures[first], ledger)} and "
-        + "{quote(page.figures[second], ledger)}. "
-        + "Check on the paper that their descriptions moved too."
+        + "{quote(page.figures[second], ledger)}."
     }
     :omitted(at, missing) => {
       "A line for {amount.text(missing)} was skipped{place(at, page, ledger)}."
     }
   }
+}
+
+// The other reading of an exchange, in which the descriptions stayed where they were.
+fn describe_amounts_alone(first: Size, second: Size, page: Page, ledger: [u8]) -> Text {
+  "Only the amounts changed places: "
+    + "{quote(page.figures[first], ledger)} should be {amount.text(page.amounts[second])}, and "
+    + "{quote(page.figures[second], ledger)} should be {amount.text(page.amounts[first])}."
 }
 
 fn correction(line: Line, correct: Cents, ledger: [u8]) -> Text {

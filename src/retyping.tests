@@ -16,6 +16,7 @@ table Ending | text: Str {
 table Description | text: Str {
   word            | "Subs "
   column          | "  Pitch hire      "
+  close           | "Pitch hire "
   tabbed          | "#104 cheque\t"
   accent          | "Café = 2 teas  "
   absent          | ""
@@ -41,6 +42,7 @@ type Accident =
   | garble_last_digit(u8)
   | leave_off(u8)
   | exchange(u8, u8)
+  | exchange_amounts(u8, u8)
   | omit(u8)
   | miscopy_footer(Column)
   | garble_footer
@@ -128,6 +130,12 @@ fn Typed.suffer(edit self, accident: Accident) {
       @rows[Int(at) % size] = Row { ..@rows[Int(at) % size], word: "", cents: none }
     }
     :exchange(first, second) => @rows.swap(Int(first) % size, Int(second) % size)
+    :exchange_amounts(first, second) => {
+      (upper, lower) = (@rows[Int(first) % size], @rows[Int(second) % size])
+      if upper.word.is_empty() or lower.word.is_empty() { return }
+      @rows[Int(first) % size] = Row { ..upper, word: lower.word, cents: lower.cents }
+      @rows[Int(second) % size] = Row { ..lower, word: upper.word, cents: upper.cents }
+    }
     :omit(at) => {
       _ = @rows.remove(Int(at) % size)
       _ = @frames.remove(Int(at) % size)
@@ -192,6 +200,19 @@ fn Typed.mention(self, slip: Slip, earlier: Str) -> Text {
   }
 }
 
+// An exchange has a second reading, unless its descriptions differ only in their spacing.
+fn Typed.readings(self, slip: Slip, earlier: Str) -> List<Text> {
+  :exchanged(first, second) = slip else return [@mention(slip, earlier)]
+  (upper, lower) = (@rows[first], @rows[second])
+  if upper.before.words().list() == lower.before.words().list() { return [@mention(slip, earlier)] }
+  (some(above), some(below)) = (upper.cents, lower.cents) else panic("both amounts can be read")
+  [
+    @mention(slip, earlier),
+    "Only the amounts changed places: {@quote(first, earlier)} should be {money(below)}, "
+      + "and {@quote(second, earlier)} should be {money(above)}.",
+  ]
+}
+
 // `mentions` has a part of each line of the page's report, starting with its headline.
 data Outcome { agrees: Bool = false, certain: Slip? = none, mentions: List<Text> }
 
@@ -220,7 +241,7 @@ fn Typed.outcome(self, earlier: Str) -> Outcome {
     return Outcome { agrees: true, mentions: ["the totals agree."] }
   }
 
-  var details = fitting.map(slip => @mention(slip, earlier))
+  var details = fitting.flat_map(slip => @readings(slip, earlier))
   differences = Int(actual.lines != footer.lines)
     + Int(actual.plain != footer.plain)
     + Int(actual.weighted != footer.weighted)
@@ -276,9 +297,10 @@ test "check and fix print what the model does" (sheets: Sheets) {
 // Generated pages seldom have several explanations, so this tries all the smallest ones.
 test "they do so for every omission and exchange on a small page" {
   frame = Frame { above: :heading, ending: :cr }
-  figures: Figures = List.filled_by(4, _ => Figure {
+  descriptions = each([Description.word; 4], [Description.column, :word, :absent, :close])
+  figures: Figures = List.filled_by(4, at => Figure {
     frame,
-    description: :word,
+    description: descriptions[at],
     sample: each(Sample.small(-2), :zero, :small(1)),
     has_space_after: false,
   })

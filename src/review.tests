@@ -73,8 +73,8 @@ test "a ledger passes once it's sealed, though a marked line has moved to the to
 }
 
 test "an exchange leaves byte-order marks where they are" {
-  expect fix("Pitch -2.50\n\u{feff}\u{feff}Subs 10.00\nRaffle 0.75\n{footer}").ledger
-    == good.replace("Pitch", "\u{feff}\u{feff}Pitch").bytes
+  expect fix("Subs -2.50\n\u{feff}\u{feff}Subs 10.00\nRaffle 0.75\n{footer}").ledger
+    == good.replace("Pitch", "\u{feff}\u{feff}Subs").bytes
 }
 
 test "a ledger with nothing in it doesn't pass" {
@@ -119,11 +119,11 @@ test "so does one that was typed with a sign of several bytes" {
 }
 
 test "exchanged lines go back, and what's between them stays" {
-  fixed = fix("Raffle 0.75\r\n# May\nPitch -2.50\n  Subs   10.00\n" + footer)
-  expect fixed.ledger == ("  Subs   10.00\r\n# May\nPitch -2.50\nRaffle 0.75\n" + footer).bytes
+  fixed = fix("Subs 0.75\r\n# May\nPitch -2.50\n  Subs   10.00\n" + footer)
+  expect fixed.ledger == ("  Subs   10.00\r\n# May\nPitch -2.50\nSubs 0.75\n" + footer).bytes
   expect fixed.report == """
     Page 1: one slip explains the totals. The page has been corrected.
-      Two lines changed places: line 1 (Raffle 0.75) and line 4 (Subs 10.00). Check on the paper that their descriptions moved too.
+      Two lines changed places: line 1 (Subs 0.75) and line 4 (Subs 10.00).
 
     """
 }
@@ -133,9 +133,11 @@ test "when two exchanges fit, both are shown and neither is made" {
   fixed = fix(typed)
   expect fixed.ledger == typed.bytes and not fixed.all_agree
   expect fixed.report == """
-    Page 1: 2 explanations fit, and only the paper can settle which is right. The page is left unchanged.
-      Two lines changed places: line 1 (a 20) and line 4 (d 10). Check on the paper that their descriptions moved too.
-      Two neighboring lines changed places: line 2 (b 40) and line 3 (c 10). Check on the paper that their descriptions moved too.
+    Page 1: 4 explanations fit, and only the paper can settle which is right. The page is left unchanged.
+      Two lines changed places: line 1 (a 20) and line 4 (d 10).
+      Only the amounts changed places: line 1 (a 20) should be 10.00, and line 4 (d 10) should be 20.00.
+      Two neighboring lines changed places: line 2 (b 40) and line 3 (c 10).
+      Only the amounts changed places: line 2 (b 40) should be 10.00, and line 3 (c 10) should be 40.00.
 
     """
 }

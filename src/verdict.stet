@@ -7,7 +7,7 @@ part proofs/verdict
 
 pub type Verdict =
   | agrees
-  | certain(Slip)  // the only explanation, so the page can be corrected
+  | certain(Slip)  // the only slip that fits
   | several(List<Slip>)
   | doubtful_footer(Column, rivals: List<Slip>)  // a slip in the footer itself would explain it
   | unexplained
@@ -32,7 +32,7 @@ pub fn judge(typed: [Cents], footer: Totals) -> Verdict {
 
   claim slips.has_no_repeats(suggestions(result))
 
-  // A page is corrected just when one slip fits, and a slip in one figure of the footer doesn't.
+  // A slip is certain just when it alone fits, and a slip in one figure of the footer doesn't.
   claim (result is :certain(_))
     == (suggestions(result).size == 1 and Totals.of(typed).only_difference(footer) is none)
 

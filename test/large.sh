@@ -15,8 +15,15 @@ cmp sealed fixed
 
 awk -v upper="$(sed -n 3p sealed)" -v lower="$(sed -n 999000p sealed)" \
   '{ print (NR == 3 ? lower : NR == 999000 ? upper : $0) }' sealed > typed
-timeout 30 "$PROGRAM" fix typed > fixed 2> report
-cmp sealed fixed
+code=0
+timeout 30 "$PROGRAM" fix typed > fixed 2> report || code=$?
+test "$code" = 1
+cmp typed fixed
+test "$(grep -c 'changed places: line 3 .* line 999000 ' report)" = 2
+
+# The same exchange is corrected once the descriptions are alike.
+sed 's/^item [0-9]*/item/' typed | timeout 30 "$PROGRAM" fix > fixed 2> report
+sed 's/^item [0-9]*/item/' sealed | cmp - fixed
 
 sed 500000d sealed > typed
 timeout 30 "$PROGRAM" fix typed > fixed 2> report

@@ -27,11 +27,14 @@ sed 's/^b 2.00/b 3.00/' expected > typed
 review 1 0 'should be 2.00' 300000
 sed 's/^b 2.00/b 2.O0/' expected > typed
 review 1 0 'garbled' 300000
-sed 's/^a 1.00/x/; s/^c 4.00/a 1.00/; s/^x/c 4.00/' expected > typed
+mv expected sealed
+sed 's/^a 1.00/x/; s/^c 4.00/a 1.00/; s/^x/c 4.00/' sealed | tee expected > typed
+review 1 1 'changed places' 600000
+sed 's/^a 1.00/a 4.00/; s/^c 4.00/a 1.00/' sealed > typed
+sed 's/^c/a/' sealed > expected
 review 1 0 'changed places' 300000
-sed '/^b/d' expected > typed
-sed 's/^b/(omitted line)/' expected > restored
-mv restored expected
+sed '/^b/d' sealed > typed
+sed 's/^b/(omitted line)/' sealed > expected
 review 1 0 'was skipped' 300000
 
 echo "Lines and footers that can't be read"
@@ -66,3 +69,5 @@ BEGIN { for (n = 999999; n > 0; n -= 2) printf "a %.2f\n", inverse(n) / 100 }' >
 { echo 'a 0'; sed 1d top; repeat 499999 'a 0\n'; sed 1q top; } | "$PROGRAM" seal > sealed
 { cat top; repeat 500000 'a 0\n'; tail -n 1 sealed; } | tee expected > typed
 review 1 1 'changed places' 500000
+{ cat top; repeat 500000 'b 0\n'; tail -n 1 sealed; } | tee expected > typed
+review 1 1 'changed places' 1000000
