@@ -258,6 +258,78 @@ test "a description that has digits in it is kept too" {
     == good.replace("Pitch -2.50", "{typed} -2.50").bytes
 }
 
+test "a number that ends a description is kept when the amount is left off" {
+  (typed, corrected, totals) = each(
+    (
+      "Ann 5.00\nCheque 104\nKit -8.00\n",
+      "Ann 5.00\nCheque 104 -45.00\nKit -8.00\n",
+      "= lines 3  total -48.00  weighted -109.00  squared -247.00\n",
+    ),
+    (
+      "Raffle week 3\nKit -8.5\n",
+      "Raffle week 3 62.40\nKit -8.5\n",
+      "= lines 2  total 53.90  weighted 45.40  squared 28.40\n",
+    ),
+    (
+      "Ann 5.00\nSubs 46\n",
+      "Ann 5.00\nSubs 46 45.00\n",
+      "= lines 2  total 50.00  weighted 95.00  squared 185.00\n",
+    ),
+  )
+
+  fixed = fix(typed + totals)
+  expect fixed.ledger.utf8_lossy() == corrected + totals
+  expect fixed.all_agree and fixed.report.contains("has been corrected")
+}
+
+test "the report says that the amount was left out, unless only its cents were" {
+  typed = """
+    Ann 5.00
+    Cheque 104
+    Kit -8.00
+    = lines 3  total -48.00  weighted -109.00  squared -247.00
+    Ann 5.00
+    Raffle 62
+    = lines 2  total 67.40  weighted 129.80  squared 254.60
+    """
+
+  expect check(typed) == disagreement("""
+    Page 1: one slip explains the totals.
+      The amount on line 2 (Cheque 104) should be -45.00. It's garbled or was left out.
+    Page 2: one slip explains the totals.
+      The amount on line 6 (Raffle 62) should be 62.40. The cents were left out.
+
+    """)
+}
+
+test "any other wrong number is replaced" {
+  (above, typed, corrected) = each(
+    ("Ann 5.00\n", "Raffle 6240", "Raffle 62.40"),
+    ("Ann 5.00\n", "Pitch 85", "Pitch -85.50"),
+    ("Ann 5.00\n", "Pitch -58", "Pitch -85.00"),
+    ("Ann 5\nBob 7.50\n", "Subs 46", "Subs 45.00"),
+    ("5.00\n", "46", "45.00"),
+    ("", "Subs 46", "Subs 45.00"),
+    ("Ann 5.00\n", "Fines 040", "Fines 0.40"),
+    ("Ann 5.00\n", "Fines 0", "Fines 0.40"),
+    ("Ann 5.00\n", "Ground 499999999994", "Ground 4999999999.94"),
+    ("Ann 5.00\n", "Subs +46", "Subs 45.00"),
+    ("Ann 5.00\n", "Subs 1,046", "Subs 45.00"),
+    ("A. Lee 5\n", "Subs 46", "Subs 45.00"),
+    ("5.00\n", "\u{feff}\t46", "\u{feff}\t45.00"),
+  )
+
+  sealed = seal.sealed("{above}{corrected}\n", none)
+  fixed = fix(sealed.replace("{corrected}\n=", "{typed}\n="))
+  expect fixed.ledger == sealed
+  expect fixed.all_agree and fixed.report.contains("has been corrected")
+}
+
+test "a number that's too long to be an amount is kept too, though it starts like the right one" {
+  sealed = seal.sealed("Ann 5.00\nInvoice 450012345678 45.00\n", none)
+  expect fix(sealed.replace("678 45.00", "678")).ledger == sealed
+}
+
 test "a garbled zero is a slip like any other" {
   zero = "= lines 1 total 0 weighted 0 squared 0"
   expect fix("Fines O.00\n{zero}").ledger == "Fines 0.00\n{zero}".bytes
