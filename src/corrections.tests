@@ -62,7 +62,7 @@ test "no description is lost when its amount is left off" (
 ) {
   typed = description(pieces)
 
-  // A last word that reads as an amount is the line's amount, as NOTES.md says.
+  // On a page of one line, a last word that reads as an amount is that line's amount.
   if amount.read(lines.last_word(typed)) is none {
     expect fixed_line(typed, correct.text()) == concat([typed, " ", correct.text()])
   }
@@ -75,6 +75,38 @@ test "no description is lost when the space before its amount is missed" (
 ) {
   typed = concat([description(pieces + [Piece.letter(last)]), correct.text()])
   expect fixed_line(typed, correct.text()) == concat([typed, " ", correct.text()])
+}
+
+type Digit = u8 where '0' <= it <= '9'
+type Digits = List<Digit> where it.size <= 14
+type Others = List<Cents> where it.size > 0
+
+test "on a page of decimals, a number is lost only if it's the amount without its point or cents" (
+  others: Others,
+  place: u8,
+  correct: Cents,
+  alike: u8,
+  more: Digits,
+) {
+  // The numbers that are likeliest to be mistaken for the amount start as it does.
+  (units, pointless) = ("{correct.abs() / 100}", correct.abs().zero_pad(3))
+  start = each(pointless.first_bytes(1 + Int(alike) % pointless.size), "7")
+  number = concat([start, more]).utf8_lossy()
+  is_amount =
+    [units, pointless].any(short => { short.trim_start_chars("0") == number.trim_start_chars("0") })
+
+  var figures = others.map(cents => "Subs {amount.text(cents)}\n")
+  figures.insert(Int(place) % (others.size + 1), "Cheque {amount.text(correct)}\n")
+  sealed = seal.sealed(figures.join(""), none)
+  typed = sealed.replace("Cheque {amount.text(correct)}", "Cheque {number}")
+  expect review.fix(typed).ledger
+    == if amount.read(number) == correct {
+      typed
+    } else if is_amount {
+      sealed
+    } else {
+      sealed.replace("Cheque", "Cheque {number}")
+    }
 }
 
 type Stray = u8 where it is '!'..='~'
