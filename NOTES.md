@@ -9,8 +9,7 @@
   next page's first, each page has one wrong amount. `fix` corrects both and exits with 0, which leaves
   each amount beside the other's description.
 - **Should amounts have to have two decimals?** Any last word that's a number is the amount. So `seal`
-  counts `March 2026` as 2026.00, and if the amount is left off `Raffle week 3`, `fix` replaces the 3.
-  Requiring decimals would stop both, but would refuse `45`.
+  counts `March 2026` as 2026.00. Requiring decimals would stop that, but would refuse `45`.
 - **Should `seal` refuse an amount that may have a space in it?** It takes `Sponsor 1 250.00` for
   250.00 and `Pitch - 85.00` for 85.00, so the 1 and the minus aren't protected. Refusing them would
   also refuse `Week 1 250.00`, and a dash that's only a separator.
@@ -46,6 +45,8 @@
   word only if that's plainly a copy of it: the same number with other signs (`£45`, `(85.00)`), with
   one character wrong, missing or extra (`4S.00`), or with digits run on. Otherwise it's added after
   that word, so a description such as `Subs U12` or `Subs 2025/26` is kept.
+- README.md's rule for a number that ends a description comes first, even if the number is too long
+  to be an amount. So among amounts with decimals, `Invoice 450012345678` is kept on a line for 45.00.
 - A page whose totals agree only without its unreadable lines doesn't pass, and is left unchanged.
 - A line that was typed twice isn't one of the slips that are looked for. The report gives both counts.
 - A corrected amount has two decimals and no commas. In a column, it keeps its right edge.

@@ -98,7 +98,8 @@ pub fn edits_for(finding: Finding, page: Page, ledger: [u8]) -> List<Edit> {
   slip = finding.correction() else return []
   match slip {
     :miscopied(at, correct) => {
-      change = set_amount(page.figures[at], correct, ledger)
+      is_left_off = page.is_left_off(at, correct, ledger)
+      change = set_amount(page.figures[at], correct, is_left_off, ledger)
       proof after_rewriting(page, ledger, at, change, correct)
       [change]
     }
@@ -161,7 +162,7 @@ fn insert_above(line: Line, cents: Cents, ledger: [u8]) -> Edit {
   }
 }
 
-fn set_amount(line: Line, cents: Cents, ledger: [u8]) -> Edit {
+fn set_amount(line: Line, cents: Cents, is_left_off: Bool, ledger: [u8]) -> Edit {
   proved require line.is_in(ledger), line.kind is :figure
   claim sets_amount(result, line, cents, ledger)
   claim rewrites_amount(
@@ -178,7 +179,7 @@ fn set_amount(line: Line, cents: Cents, ledger: [u8]) -> Edit {
   word = lines.last_word(typed)
   prove typed == whole[..last_word_end(whole)]
   prove word == reading.last_word(whole)
-  if not (resembles_amount(word) and stands_for(word, cents)) {
+  if is_left_off or not (resembles_amount(word) and stands_for(word, cents)) {
     proof with_new_amount(whole, typed.size, 1, amount.text(cents))
     return Edit { start: end, end, text: " {amount.text(cents)}".bytes }
   }

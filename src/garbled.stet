@@ -13,6 +13,12 @@ pub fn is_copy_of(word: [u8], correct: Cents) -> Bool {
     or runs_on(unsigned, size)
 }
 
+// As in 6240 or 62, for 62.40 or -62.40.
+pub fn is_without_point_or_cents(digits: [u8], correct: Cents) -> Bool {
+  digits.parse_digits(10) is some(number)
+    and (number == correct.abs() or number == correct.abs() / 100)
+}
+
 // As in £45, (85.00) or 2.50-.
 fn is_same_number(word: [u8], size: Cents) -> Bool {
   amount.read(unicode.trim_where(word.utf8_lossy(), is_sign_or_space)) == size

@@ -1,6 +1,7 @@
 // Splits a retyped ledger into pages, and examines each.
 import ./amount
 import ./footer
+import ./garbled
 import ./lines { Line }
 import ./modular
 import ./reading { Item, all_pages_agree, explains, items, leads_to_line }
@@ -196,6 +197,18 @@ pub fn Page.has_two_readings(self, first: Size, second: Size, ledger: [u8]) -> B
 
   lines.description(@figures[first].text(ledger))
     != lines.description(@figures[second].text(ledger))
+}
+
+// Whether a wrong amount is really the end of a description, as in "Cheque 104". The input can't
+// always settle that, so it goes by how the page's other amounts are written.
+pub fn Page.is_left_off(self, at: Size, correct: Cents, ledger: [u8]) -> Bool {
+  typed = @figures[at]
+  word = lines.last_word(typed.text(ledger))
+  word.all(byte => byte.is_digit())
+    and not garbled.is_without_point_or_cents(word, correct)
+    and word.size < typed.text(ledger).trim().size
+    and @figures.size > 1
+    and @figures.all(line => line == typed or lines.last_word(line.text(ledger)).has('.'))
 }
 
 pub fn Finding.agrees(self) -> Bool { self is :judged(:agrees, _) }

@@ -41,11 +41,7 @@ pub fn Entry.of(finding: Finding, page: Page, ledger: [u8]) -> Entry {
       headline: "no single slip explains the totals",
       details: [compare(Totals.of(page.amounts), expected)],
     }
-    :filled_in(at, correct) => {
-      Entry.listing([
-        "{correction(page.figures[at], correct, ledger)} It's garbled or was left out.",
-      ])
-    }
+    :filled_in(at, correct) => Entry.listing([describe_missing(page.figures[at], correct, ledger)])
     :stray_lines => Entry {
       headline: "the totals agree, but some lines have no amount",
       details: page.unreadable.map(at => {
@@ -133,6 +129,9 @@ fn explanations(slips: [Slip], page: Page, ledger: [u8]) -> List<Text> {
 
 fn describe(slip: Slip, page: Page, ledger: [u8]) -> Text {
   match slip {
+    :miscopied(at, correct) if page.is_left_off(at, correct, ledger) => {
+      describe_missing(page.figures[at], correct, ledger)
+    }
     :miscopied(at, correct) => {
       neighbors = page.amounts[..at].last_items(1) + page.amounts[at + 1..].first_items(1)
       word = lines.last_word(page.figures[at].text(ledger))
@@ -155,6 +154,10 @@ fn describe_amounts_alone(first: Size, second: Size, page: Page, ledger: [u8]) -
   "Only the amounts changed places: "
     + "{quote(page.figures[first], ledger)} should be {amount.text(page.amounts[second])}, and "
     + "{quote(page.figures[second], ledger)} should be {amount.text(page.amounts[first])}."
+}
+
+fn describe_missing(line: Line, correct: Cents, ledger: [u8]) -> Text {
+  "{correction(line, correct, ledger)} It's garbled or was left out."
 }
 
 fn correction(line: Line, correct: Cents, ledger: [u8]) -> Text {

@@ -17,6 +17,7 @@ table Description | text: Str {
   word            | "Subs "
   column          | "  Pitch hire      "
   close           | "Pitch hire "
+  numbered        | "Raffle week 1 "
   tabbed          | "#104 cheque\t"
   accent          | "Café = 2 teas  "
   absent          | ""
@@ -70,6 +71,10 @@ fn Row.with_sample(self, sample: Sample) -> Row {
   }
 }
 
+fn Row.followed_by(self, cents: Int) -> Row {
+  Row { ..self, before: "{@before}{@word} ", word: money(cents), cents }
+}
+
 fn Row.corrected(self, cents: Int) -> Row {
   description = @before.trim_end()
   gap = @before[description.size..]
@@ -83,7 +88,7 @@ fn Row.corrected(self, cents: Int) -> Row {
       and not guesses.any(
         guess => @word.trim_prefix("-").replace("S", guess) == money(cents.abs())
       ) {
-    return Row { ..self, before: "{@before}{@word} ", word: money(cents), cents }
+    return @followed_by(cents)
   }
 
   if not gap.ends_with("  ") { return Row { ..self, word: money(cents), cents } }
@@ -127,7 +132,12 @@ fn Typed.suffer(edit self, accident: Accident) {
     :leave_off(at) => {
       // A line that has nothing else would be left blank, which is an omission.
       if @rows[Int(at) % size].before.is_empty() { return @suffer(:omit(at)) }
-      @rows[Int(at) % size] = Row { ..@rows[Int(at) % size], word: "", cents: none }
+      edit row = @rows[Int(at) % size]
+      row = if row.before == Description.numbered.text {
+        Row { before: "Raffle week ", word: "1", after: " {row.after}", cents: 100 }
+      } else {
+        Row { ..row, word: "", cents: none }
+      }
     }
     :exchange(first, second) => @rows.swap(Int(first) % size, Int(second) % size)
     :exchange_amounts(first, second) => {
@@ -168,8 +178,21 @@ fn Typed.text(self) -> Text {
   @above(@rows.size) + @frames[@rows.size].around(footer_text(@footer))
 }
 
+fn Typed.is_left_off(self, at: Size, correct: Int) -> Bool {
+  row = @rows[at]
+  others = @rows[..at] + @rows[at + 1..]
+  row.word.to_u64() is some(number)
+    and not row.before.is_blank()
+    and not others.is_empty()
+    and others.all(other => other.word.contains("."))
+    and money(correct.abs()).replace(".", "").to_u64() != number
+    and money(correct.abs()).cut('.').0.to_u64() != number
+}
+
 fn Typed.undo(edit self, slip: Slip) {
   match slip {
+    :miscopied(at, correct) if @is_left_off(at, correct) =>
+      @rows[at] = @rows[at].followed_by(correct)
     :miscopied(at, correct) => @rows[at] = @rows[at].corrected(correct)
     :exchanged(first, second) => @rows.swap(first, second)
     :omitted(at, cents) => {
@@ -187,7 +210,11 @@ fn Typed.quote(self, at: Size, earlier: Str) -> Text {
 
 fn Typed.mention(self, slip: Slip, earlier: Str) -> Text {
   match slip {
-    :miscopied(at, correct) => "The amount on {@quote(at, earlier)} should be {money(correct)}."
+    :miscopied(at, correct) => {
+      is_missing = @rows[at].cents is none or @is_left_off(at, correct)
+      "The amount on {@quote(at, earlier)} should be {money(correct)}."
+        + if is_missing { " It's garbled or was left out." } else { "" }
+    }
     :exchanged(first, second) => {
       "changed places: {@quote(first, earlier)} and {@quote(second, earlier)}."
     }

@@ -13,6 +13,11 @@ sed '999999s/[^ ]*$/1.00/' sealed > typed
 timeout 30 "$PROGRAM" fix typed > fixed 2> report
 cmp sealed fixed
 
+# The number that ends this description is kept, once every other amount has been looked at.
+sed '999999s/ [^ ]*$//' sealed > typed
+timeout 30 "$PROGRAM" fix typed > fixed 2> report
+cmp sealed fixed
+
 awk -v upper="$(sed -n 3p sealed)" -v lower="$(sed -n 999000p sealed)" \
   '{ print (NR == 3 ? lower : NR == 999000 ? upper : $0) }' sealed > typed
 code=0
