@@ -42,6 +42,27 @@ for lose in to_full_disk to_nowhere; do
   done
 done
 
+# So does a lost report. The ledger is still printed, and a run with nothing to report succeeds.
+report_to_full_disk() { "$@" 2> /dev/full; }
+report_to_nowhere() { "$@" 2>&-; }
+for lose in report_to_full_disk report_to_nowhere; do
+  if [ "$lose" = report_to_full_disk ] && [ ! -c /dev/full ]; then continue; fi
+  expect_exit 3 "$lose" "$PROGRAM" fix typed
+  cmp out sealed
+  expect_exit 3 "$lose" "$PROGRAM" fix ledger
+  cmp out ledger
+  expect_exit 0 "$lose" "$PROGRAM" fix sealed
+  cmp out sealed
+done
+
+# This report is cut short by a limit on a file's size, which the ledger is well within.
+awk 'BEGIN { for (n = 0; n < 200; n++) print "a" }' > garbled
+tail -n 1 sealed >> garbled
+with_small_files() { (ulimit -f 2; trap '' XFSZ; "$@"); }
+expect_exit 3 with_small_files "$PROGRAM" fix garbled
+expect_text err 'Retype line 1 (a).'
+cmp out garbled
+
 expect_exit 2 "$PROGRAM" seal missing
 expect_text err 'no such file or folder'
 
