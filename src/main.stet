@@ -78,6 +78,13 @@ fn run_fix(ledger: [u8]) -> Exit {
     }
   }
 
+  // The report is the only record of what was changed, so all of it has to be written.
+  claim if succeeds {
+    any review.fix(_) returned repaired {
+      repaired.report.is_empty() or Stderr.write(repaired.report.bytes) returned :done
+    }
+  }
+
   fixed = review.fix(ledger)
   print(fixed.ledger)
   if not fixed.report.is_empty() { io.print_error(fixed.report.trim_end()) }
@@ -98,7 +105,7 @@ fn main() -> u8 {
   claim cli.read<Command> called
 
   // Output that was lost always exits with 3.
-  claim if io.with_stdout failed _ { result == 3 }
+  claim if io.with_stdout failed _ or Stderr.write returned :failed(_) { result == 3 }
 
   // Otherwise, a code above 1 means that the command line or the ledger was refused.
   claim result <= 1
