@@ -13,8 +13,6 @@
 - **Should `seal` refuse an amount that may have a space in it?** It takes `Sponsor 1 250.00` for
   250.00 and `Pitch - 85.00` for 85.00, so the 1 and the minus aren't protected. Refusing them would
   also refuse `Week 1 250.00`, and a dash that's only a separator.
-- **Should `fix` fail if its report can't be written?** The report goes to standard error, and is the
-  only record of what was changed. If it's lost, the exit code stays as it was.
 - **Is a line that's omitted from a run of equal amounts one explanation, or several?** The figures
   come out the same wherever it goes, but it matters whose payment is missing. So each place counts
   as an explanation, and the page is left unchanged.
@@ -29,6 +27,7 @@
 7. Checking a page takes time in proportion to its length.
 8. `fix` never settles an exchange by guessing whether the descriptions moved. Both readings are
    shown, and the page is left unchanged.
+9. If any of `fix`'s output or report is lost, it doesn't exit with 0.
 
 ## Other rules
 - `seal` refuses a ledger that already has a footer, since sealing a copy would hide its slips. It

@@ -78,16 +78,12 @@ fn run_fix(ledger: [u8]) -> Exit {
     }
   }
 
-  // The report is the only record of what was changed, so all of it has to be written.
-  claim if succeeds {
-    any review.fix(_) returned repaired {
-      repaired.report.is_empty() or Stderr.write(repaired.report.bytes) returned :done
-    }
-  }
-
   fixed = review.fix(ledger)
   print(fixed.ledger)
-  if not fixed.report.is_empty() { io.print_error(fixed.report.trim_end()) }
+  if not fixed.report.is_empty() and Stderr.write(fixed.report) is :failed(_) {
+    fail Failure { exit: :lost_output, message: "the report is incomplete" }
+  }
+
   if fixed.all_agree { :success } else { :disagreement }
 }
 
@@ -107,9 +103,17 @@ fn main() -> u8 {
   // Output that was lost always exits with 3.
   claim if io.with_stdout failed _ or Stderr.write returned :failed(_) { result == 3 }
 
+  // fix's report is the only record of what was changed, so all of it has to be written.
+  claim result > 1
+    or not (cli.read<Command> returned :fix(_))
+    or any review.fix(_) returned repaired {
+      repaired.report.is_empty() or Stderr.write(repaired.report.bytes) returned :done
+    }
+
   // Otherwise, a code above 1 means that the command line or the ledger was refused.
   claim result <= 1
     or io.with_stdout failed _
+    or Stderr.write returned :failed(_)
     or cli.read<Command> failed _
     or read_ledger failed _
     or seal.sealed failed _

@@ -82,7 +82,8 @@ test "a ledger with nothing in it doesn't pass" {
 }
 
 test "control codes don't reach the report" {
-  expect check(concat(["a", [0x1b, 0xff], " 1"])).report.contains("line 1 (a\u{fffd}\u{fffd} 1)")
+  typed = concat(["a", [0x1b, 0xff], " 1"])
+  expect each(check(typed).report, fix(typed).report).contains("line 1 (a\u{fffd}\u{fffd} 1)")
 }
 
 test "fix corrects what's certain, and copies the rest" {
