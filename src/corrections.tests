@@ -127,3 +127,17 @@ test "an amount with one wrong or extra character is replaced" (
   is_right = amount.read(lines.last_word(typed)) == cents
   expect fixed == if is_right { typed } else { concat(["Subs ", correct]) }
 }
+
+test "a last word that lacks two or more of the amount's characters is kept" (
+  cents: Cents,
+  place: u8,
+  extent: u8,
+) {
+  digits = amount.text(cents.abs())
+  start = Int(place) % (digits.size - 1)
+  end = start + 2 + Int(extent) % (digits.size - start - 1)
+
+  // The comma keeps the word from reading as an amount.
+  typed = concat(["Week ", digits[..start], each("", "S", "/", "S/"), digits[end..], ","])
+  expect fixed_line(typed, amount.text(cents)) == concat([typed, " ", amount.text(cents)])
+}

@@ -259,6 +259,13 @@ test "a description that has digits in it is kept too" {
     == good.replace("Pitch -2.50", "{typed} -2.50").bytes
 }
 
+test "so is one that ends with a small part of the amount" {
+  totals = "= lines 3  total 12.00  weighted 11.00  squared -7.00\n"
+  fixed = fix("Ann 5.00\nRaffle week 1,\nKit -8.00\n{totals}")
+  expect fixed.ledger.utf8_lossy() == "Ann 5.00\nRaffle week 1, 15.00\nKit -8.00\n{totals}"
+  expect fixed.all_agree and fixed.report.contains("has been corrected")
+}
+
 test "a number that ends a description is kept when the amount is left off" {
   (typed, corrected, totals) = each(
     (
