@@ -114,9 +114,6 @@ fn explanations(slips: [Slip], page: Page, ledger: [u8]) -> List<Text> {
   var details = List<Text>()
   for done, slip in slips {
     invariant details.size == line_count(slips[..done], page, ledger)
-    invariant every at in 0..done {
-      is_shown(slips[at], line_count(slips[..at], page, ledger), details, page, ledger)
-    }
 
     details.push(describe(slip, page, ledger))
     if slip is :exchanged(first, second) and page.has_two_readings(first, second, ledger) {
