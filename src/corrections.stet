@@ -1,7 +1,7 @@
 // Turns a finding into changes to the ledger's text.
 import unicode
 import ./amount
-import ./garbled
+import ./explanations { Place, could_be_amount }
 import ./lines { Line }
 import ./pages { Finding, Page }
 import ./reading {
@@ -70,11 +70,6 @@ spec fn rewrites_amount(line: [u8], start: Int, end: Int, text: [u8]) -> Bool {
     and every byte in text { byte is ' ' | '0'..='9' | '-' | '.' }
 }
 
-spec fn could_be_amount(word: [u8]) -> Bool {
-  (any byte in word { byte.is_digit() })
-    and not any at in 1..word.size { word[at - 1].is_letter() and word[at].is_letter() }
-}
-
 pub fn edits_for(finding: Finding, page: Page, ledger: [u8]) -> List<Edit> {
   spec said = items(page.text(ledger))
 
@@ -98,8 +93,8 @@ pub fn edits_for(finding: Finding, page: Page, ledger: [u8]) -> List<Edit> {
   slip = finding.correction() else return []
   match slip {
     :miscopied(at, correct) => {
-      is_left_off = page.is_left_off(at, correct, ledger)
-      change = set_amount(page.figures[at], correct, is_left_off, ledger)
+      place = explanations.likely_place(at, correct, page, ledger)
+      change = set_amount(page.figures[at], correct, place, ledger)
       proof after_rewriting(page, ledger, at, change, correct)
       [change]
     }
@@ -162,8 +157,9 @@ fn insert_above(line: Line, cents: Cents, ledger: [u8]) -> Edit {
   }
 }
 
-fn set_amount(line: Line, cents: Cents, is_left_off: Bool, ledger: [u8]) -> Edit {
+fn set_amount(line: Line, cents: Cents, place: Place, ledger: [u8]) -> Edit {
   proved require line.is_in(ledger), line.kind is :figure
+  proved require place is :after or could_be_amount(reading.last_word(ledger[line.start..line.end]))
   claim sets_amount(result, line, cents, ledger)
   claim rewrites_amount(
     ledger[line.start..line.end],
@@ -179,7 +175,7 @@ fn set_amount(line: Line, cents: Cents, is_left_off: Bool, ledger: [u8]) -> Edit
   word = lines.last_word(typed)
   prove typed == whole[..last_word_end(whole)]
   prove word == reading.last_word(whole)
-  if is_left_off or not (resembles_amount(word) and stands_for(word, cents)) {
+  if place is :after {
     proof with_new_amount(whole, typed.size, 1, amount.text(cents))
     return Edit { start: end, end, text: " {amount.text(cents)}".bytes }
   }
@@ -207,20 +203,4 @@ fn set_amount(line: Line, cents: Cents, is_left_off: Bool, ledger: [u8]) -> Edit
     amount.text(cents),
   )
   Edit { start: gap + 1, end, text: amount.text(cents).pad_start(width).into_bytes() }
-}
-
-// Otherwise the word ends a description whose amount was left out, and has to be kept.
-fn stands_for(word: [u8], cents: Cents) -> Bool {
-  amount.read(word) is not none or garbled.is_copy_of(word, cents)
-}
-
-// This is the proved limit on what's deleted, whatever `stands_for` says.
-fn resembles_amount(word: [u8]) -> Bool {
-  claim result == could_be_amount(word)
-
-  for at in 1..word.size {
-    if word[at - 1].is_letter() and word[at].is_letter() { return false }
-  }
-
-  word.any(byte => byte.is_digit())
 }

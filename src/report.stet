@@ -1,6 +1,7 @@
 // Puts what was found on a page into words. Line numbers are the file's, as an editor shows them.
 import printf
 import ./amount
+import ./explanations { Explanation }
 import ./familiar
 import ./footer
 import ./lines { Line }
@@ -13,19 +14,19 @@ pub data Entry { headline: Text, details: List<Text> = [] }
 pub fn Entry.of(finding: Finding, page: Page, ledger: [u8]) -> Entry {
   // Each explanation that fits has a line of its own, below any that suspects the footer.
   claim if finding is :judged(:agrees | :certain(_) | :several(_), _) | :doubtful_exchange(_, _) {
-    result.details == explanations(finding.suggestions(), page, ledger)
+    result.details == describe_slips(finding.suggestions(), page, ledger)
   }
 
   claim if finding is :judged(:doubtful_footer(_, rivals), _) {
-    result.details[1..] == explanations(rivals, page, ledger)
+    result.details[1..] == describe_slips(rivals, page, ledger)
   }
 
   match finding {
     :judged(:agrees, _) => Entry { headline: "the totals agree" }
-    :judged(:certain(slip), _) => Entry.listing(explanations([slip], page, ledger))
-    :judged(:several(slips), _) => Entry.listing(explanations(slips, page, ledger))
+    :judged(:certain(slip), _) => Entry.listing(describe_slips([slip], page, ledger))
+    :judged(:several(slips), _) => Entry.listing(describe_slips(slips, page, ledger))
     :doubtful_exchange(first, second) => {
-      Entry.listing(explanations([:exchanged(first, second)], page, ledger))
+      Entry.listing(describe_slips([:exchanged(first, second)], page, ledger))
     }
     :judged(:doubtful_footer(column, rivals), expected) => {
       suspicion =
@@ -34,7 +35,7 @@ pub fn Entry.of(finding: Finding, page: Page, ledger: [u8]) -> Entry {
       if rivals.is_empty() {
         Entry { headline: "only one of the footer's figures disagrees", details: [suspicion] }
       } else {
-        Entry.listing([suspicion] + explanations(rivals, page, ledger))
+        Entry.listing([suspicion] + describe_slips(rivals, page, ledger))
       }
     }
     :judged(:unexplained, expected) => Entry {
@@ -86,71 +87,44 @@ fn Entry.listing(take details: List<Text>) -> Entry {
   Entry { headline, details }
 }
 
-// Each slip takes a line, and an exchange whose descriptions differ takes two.
-spec fn line_count(slips: [Slip], page: Page, ledger: [u8]) -> Int {
-  slips.size + slips.count(slip => {
-    slip is :exchanged(first, second)
-      and page.description(first, ledger) != page.description(second, ledger)
-  })
+fn describe_slips(slips: [Slip], page: Page, ledger: [u8]) -> List<Text> {
+  describe_all(explanations.readings(slips, page, ledger), page, ledger)
 }
 
-// Each of the slip's readings is among the details, from position `at` on.
-spec fn is_shown(slip: Slip, at: Int, details: [Text], page: Page, ledger: [u8]) -> Bool {
-  describe(slip, page, ledger) returns _
-    and details.get(at) == describe(slip, page, ledger)
-    and if slip is :exchanged(first, second)
-        and page.description(first, ledger) != page.description(second, ledger) {
-          describe_amounts_alone(first, second, page, ledger) returns _
-            and details.get(at + 1) == describe_amounts_alone(first, second, page, ledger)
-        }
-}
-
-fn explanations(slips: [Slip], page: Page, ledger: [u8]) -> List<Text> {
-  claim result.size == line_count(slips, page, ledger)
-  claim every at, slip in slips {
-    is_shown(slip, line_count(slips[..at], page, ledger), result, page, ledger)
+fn describe_all(found: [Explanation], page: Page, ledger: [u8]) -> List<Text> {
+  claim result.size == found.size
+  claim every at, explanation in found {
+    describe(explanation, page, ledger) returns _
+      and result[at] == describe(explanation, page, ledger)
   }
 
-  var details = List<Text>()
-  for done, slip in slips {
-    invariant details.size == line_count(slips[..done], page, ledger)
-
-    details.push(describe(slip, page, ledger))
-    if slip is :exchanged(first, second) and page.has_two_readings(first, second, ledger) {
-      details.push(describe_amounts_alone(first, second, page, ledger))
-    }
-  }
-
-  details
+  found.map(explanation => describe(explanation, page, ledger))
 }
 
-fn describe(slip: Slip, page: Page, ledger: [u8]) -> Text {
-  match slip {
-    :miscopied(at, correct) if page.is_left_off(at, correct, ledger) => {
-      describe_missing(page.figures[at], correct, ledger)
-    }
-    :miscopied(at, correct) => {
+fn describe(explanation: Explanation, page: Page, ledger: [u8]) -> Text {
+  match explanation {
+    :wrong_amount(at, correct, :instead) if page.unreadable.is_empty() => {
       neighbors = page.amounts[..at].last_items(1) + page.amounts[at + 1..].first_items(1)
       word = lines.last_word(page.figures[at].text(ledger))
       cause = familiar.cause(word, correct, neighbors)
       "{correction(page.figures[at], correct, ledger)} {cause.explanation}"
     }
-    :exchanged(first, second) => {
+    :wrong_amount(at, correct, _) => describe_missing(page.figures[at], correct, ledger)
+    :lines_exchanged(first, second) => {
       kind = if second == first + 1 { "neighboring lines" } else { "lines" }
       "Two {kind} changed places: {quote(page.figures[first], ledger)} and "
         + "{quote(page.figures[second], ledger)}."
     }
-    :omitted(at, missing) => {
+    :amounts_exchanged(first, second) => {
+      (upper, lower) = (page.figures[first], page.figures[second])
+      "Only the amounts changed places: "
+        + "{quote(upper, ledger)} should be {amount.text(page.amounts[second])}, and "
+        + "{quote(lower, ledger)} should be {amount.text(page.amounts[first])}."
+    }
+    :skipped_line(at, missing) => {
       "A line for {amount.text(missing)} was skipped{place(at, page, ledger)}."
     }
   }
-}
-
-// The other reading of an exchange, in which the descriptions stayed where they were.
-fn describe_amounts_alone(first: Size, second: Size, page: Page, ledger: [u8]) -> Text {
-  "Only the amounts changed places: "
-    + "{quote(page.figures[first], ledger)} should be {amount.text(page.amounts[second])}, and "
-    + "{quote(page.figures[second], ledger)} should be {amount.text(page.amounts[first])}."
 }
 
 fn describe_missing(line: Line, correct: Cents, ledger: [u8]) -> Text {
