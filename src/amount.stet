@@ -87,7 +87,15 @@ pub spec fn is_one_word(text: [u8]) -> Bool {
   text.size > 0 and every byte in text { byte is '0'..='9' | '-' | '.' }
 }
 
+pub spec fn written(cents: Cents) -> [u8] {
+  opaque
+
+  unsigned = decimal(cents.abs() / 100) + ['.'] + zero_padded(cents.abs() % 100, 2)
+  if cents < 0 { ['-'] + unsigned } else { unsigned }
+}
+
 pub fn text(cents: Cents) -> Text {
+  claim result == written(cents)
   claim value_of(result) == cents
   claim is_one_word(result)
 

@@ -97,10 +97,10 @@ pub fn last_word(line: [u8]) -> [u8] {
   }
 }
 
-// The words before a figure's amount.
-pub fn description(line: [u8]) -> List<[u8]> {
-  claim result == reading.description(line)
+// The text before a figure's amount.
+pub fn description(line: [u8]) -> [u8] {
+  claim result.word_list() == reading.description(line)
 
   trimmed = line.trim_end()
-  trimmed[..trimmed.size - last_word(line).size].words().list()
+  trimmed[..trimmed.size - last_word(line).size]
 }

@@ -15,10 +15,11 @@ type Command =
 
 data Seal {
   lines: seal.PageLength?,  // end a page after every N figures
+  names: Bool,              // let each footer cover the descriptions too
 }
 
 Command is cli.Cli
-Seal is cli.Cli { lines as "-n --lines N" }
+Seal is cli.Cli { lines as "-n --lines N", names as "--names" }
 
 table Exit     | code: u8 {
   success      | 0
@@ -51,7 +52,7 @@ fn run_seal(ledger: [u8], options: Seal) -> Exit {
       and seal.figures(items(out)) == seal.figures(items(ledger))
   }
 
-  output = seal.sealed(ledger, options.lines) catch refusal {
+  output = seal.sealed(ledger, options.lines, options.names) catch refusal {
     fail Failure { exit: :bad_input, message: "{refusal}" }
   }
 

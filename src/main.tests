@@ -29,6 +29,27 @@ test "seal reads a file or standard input" with scenarios {
   })
 }
 
+test "seal --names adds the sums of each page's codes" with scenarios {
+  ledger = "# March\nAnn 5.00\nBob 7.00\nCat 9.00\nPitch   HIRE  -1,085\n+7.5\n=\nCafé 0\n"
+  with_tool(() => {
+    expect run_command("seal --names --lines 3", input: ledger) == CommandResult {
+      stdout: """
+        # March
+        Ann 5.00
+        Bob 7.00
+        Cat 9.00
+        = lines 3  total 21.00  weighted 46.00  squared 114.00  names 15652 28281 61245
+        Pitch   HIRE  -1,085
+        +7.5
+        = lines 2  total -1077.50  weighted -1070.00  squared -1055.00  names 9911 13675 21203
+        Café 0
+        = lines 1  total 0.00  weighted 0.00  squared 0.00  names 3790 3790 3790
+
+        """,
+    }
+  })
+}
+
 test "seal prints nothing if it can't seal everything" with scenarios {
   with_tool(() => {
     expect run_command("seal x") == refused("\"x\": no such file or folder")

@@ -1,4 +1,5 @@
 // Slow and obvious versions of the rules, written from the spec. They call none of the real code.
+import ./names { Names }
 import ./slips { Slip }
 import ./totals { Totals }
 
@@ -24,6 +25,28 @@ pub fn totals_of(amounts: [Int]) -> Totals {
     weighted: remainder(weighted),
     squared: remainder(squared),
   }
+}
+
+pub fn money(cents: Int) -> Text {
+  digits = cents.abs().zero_pad(3)
+  "{if cents < 0 { "-" } else { "" }}{digits[..digits.size - 2]}.{digits[digits.size - 2..]}"
+}
+
+// This works out the CRC a bit at a time.
+pub fn code(description: [u8], cents: Int) -> Int {
+  words = description.words().map(word => copy word) + [money(cents).into_bytes()]
+  var register = ~u32(0)
+  for byte in words.join(" ") {
+    register ^= if byte is 'A'..='Z' { byte + 32 } else { byte }
+    for _ in 0..8 { register = (register >> 1) ^ ((register & 1) * 0xedb8_8320) }
+  }
+
+  Int(~register) % 10_000
+}
+
+pub fn names_of(codes: [Int]) -> Names {
+  sums = totals_of(codes)
+  Names { plain: sums.plain, weighted: sums.weighted, squared: sums.squared }
 }
 
 // Tries every correction, and adds the whole page up again after each.

@@ -173,7 +173,8 @@ pub fn Page.examine(self, ledger: [u8]) -> Finding {
   }
 
   footer_line = @footer else return :no_footer
-  expected = footer.read(footer_line.text(ledger)) else return :unreadable_footer(footer_line)
+  expected =
+    footer.read(footer_line.text(ledger))?.totals else return :unreadable_footer(footer_line)
   if @unreadable.is_empty() {
     judged = verdict.judge(@amounts, expected)
     if judged is :certain(:exchanged(first, second)) and @has_two_readings(first, second, ledger) {
@@ -195,8 +196,8 @@ pub fn Page.examine(self, ledger: [u8]) -> Finding {
 pub fn Page.has_two_readings(self, first: Size, second: Size, ledger: [u8]) -> Bool {
   claim result == (@description(first, ledger) != @description(second, ledger))
 
-  lines.description(@figures[first].text(ledger))
-    != lines.description(@figures[second].text(ledger))
+  lines.description(@figures[first].text(ledger)).words().list()
+    != lines.description(@figures[second].text(ledger)).words().list()
 }
 
 // Whether a wrong amount is really the end of a description, as in "Cheque 104". The input can't

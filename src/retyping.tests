@@ -1,7 +1,7 @@
 // Retypes generated ledgers with generated slips, and compares all that's printed with a plain
 // model. The model knows what each line holds, so it never parses, and it calls none of the real
 // code.
-import ./model
+import ./model { money }
 import ./review
 import ./seal
 import ./slips { Slip }
@@ -57,11 +57,6 @@ data Row { before: Text, word: Text, after: Text, cents: Int? }
 
 // There's a frame for each row, and one more for the footer.
 data Typed { rows: List<Row>, frames: List<Frame>, footer: Totals? }
-
-fn money(cents: Int) -> Text {
-  digits = cents.abs().zero_pad(3)
-  "{if cents < 0 { "-" } else { "" }}{digits[..digits.size - 2]}.{digits[digits.size - 2..]}"
-}
 
 fn Row.with_sample(self, sample: Sample) -> Row {
   match sample {

@@ -1,8 +1,9 @@
 // Adds a footer to each page of the treasurer's ledger.
 import ./amount
-import ./footer
+import ./footer { Footer }
 import ./lines
-import ./modular
+import ./modular { Residue }
+import ./names { Names }
 import ./reading { Item, all_pages_agree, is_break, items, leads_to_line }
 import ./totals { Cents, Totals, all_agree }
 
@@ -26,8 +27,11 @@ pub Refusal is Shown {
 
 pub spec fn figures(said: [Item]) -> [Item] { said.filter(item => item is :figure(_)) }
 
+// The figures since the last footer. It has codes only if its footer is to have names.
+data OpenPage { with_names: Bool, amounts: List<Cents> = [], codes: List<Residue> = [] }
+
 // A page ends at a line that has only "=", after `page_length` figures, or with the ledger.
-pub fn sealed(ledger: [u8], page_length: PageLength?) -> List<u8> {
+pub fn sealed(ledger: [u8], page_length: PageLength?, with_names: Bool = false) -> List<u8> {
   // What's printed passes, and has the ledger's amounts in their order.
   claim if succeeds { all_pages_agree(items(result)) }
   claim if succeeds { figures(items(result)) == figures(items(ledger)) }
@@ -42,7 +46,7 @@ pub fn sealed(ledger: [u8], page_length: PageLength?) -> List<u8> {
   }
 
   ending = lines.usual_ending(ledger)
-  var output = List<u8>(), page = List<Cents>(), copied: Size = 0, has_figures = false
+  var output = List<u8>(), page = OpenPage { with_names }, copied: Size = 0, has_figures = false
   var line = lines.top
   proof reading.no_items()
   proof reading.one_page([], [])
@@ -50,7 +54,7 @@ pub fn sealed(ledger: [u8], page_length: PageLength?) -> List<u8> {
     invariant copied <= line.next <= ledger.size and leads_to_line(output)
     invariant line.next == ledger.size or leads_to_line(ledger[copied..line.next])
     invariant line.next == ledger.size or leads_to_line(ledger[..line.next])
-    invariant has_open_page(items(output) + items(ledger[copied..line.next]), page)
+    invariant has_open_page(items(output) + items(ledger[copied..line.next]), page.amounts)
     invariant figures(items(output) + items(ledger[copied..line.next]))
       == figures(items(ledger[..line.next]))
     invariant every item in items(ledger[..line.next]) { item is not :footer(some(_)) }
@@ -76,11 +80,15 @@ pub fn sealed(ledger: [u8], page_length: PageLength?) -> List<u8> {
       :figure => {
         word = lines.last_word(line.text(ledger))
         cents = amount.read(word) else fail Refusal.no_amount(line.number)
-        proof one_more_figure(so_far, page, cents)
-        page.push(cents)
+        proof one_more_figure(so_far, page.amounts, cents)
+        page.amounts.push(cents)
+        if page.with_names {
+          page.codes.push(names.code(lines.description(line.text(ledger)), cents))
+        }
+
         prove items(output) + items(ledger[copied..line.next]) == so_far + [Item.figure(cents)]
         has_figures = true
-        if page.size == page_length {
+        if page.amounts.size == page_length {
           proof reading.split_before_line(output, ledger[copied..line.next])
           output.extend(ledger[copied..line.next])
           copied = line.next
@@ -97,21 +105,23 @@ pub fn sealed(ledger: [u8], page_length: PageLength?) -> List<u8> {
   output
 }
 
-fn end_page(edit page: List<Cents>, edit output: List<u8>, ending: [u8]) {
-  proved require has_open_page(items(output), page)
+fn end_page(edit page: OpenPage, edit output: List<u8>, ending: [u8]) {
+  proved require has_open_page(items(output), page.amounts)
   proved require ending.size > 0, every byte in ending { is_break(byte) }
-  claim page.is_empty(), has_open_page(items(output), [])
+  claim page.amounts.is_empty(), has_open_page(items(output), [])
   claim figures(items(output)) == figures(items(old output))
-  claim leads_to_line(output) or ((old page).is_empty() and output == old output)
+  claim leads_to_line(output) or ((old page.amounts).is_empty() and output == old output)
 
-  if page.is_empty() { return }
+  if page.amounts.is_empty() { return }
   proof reading.split_after_line(output, ending)
   proof reading.endings_say_nothing(ending)
   if not (output.ends_with("\n") or output.ends_with("\r")) { output.extend(ending) }
-  totals = Totals.of(page)
-  line = footer.text(totals)
-  proof with_footer(output, page, totals, line, ending)
+  totals = Totals.of(page.amounts)
+  line =
+    footer.text(Footer { totals, names: if page.with_names { Names.of(page.codes) } else { none } })
+  proof with_footer(output, page.amounts, totals, line, ending)
   output.extend(line)
   output.extend(ending)
-  page.clear()
+  page.amounts.clear()
+  page.codes.clear()
 }

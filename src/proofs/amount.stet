@@ -14,13 +14,11 @@ proof fn units_without_commas(whole: [u8]) {
 }
 
 proof fn reads_back(cents: Cents) {
-  spec whole = decimal(cents.abs() / 100)
-  spec decimals = zero_padded(cents.abs() % 100, 2)
-  spec unsigned = whole + ['.'] + decimals
-  spec written = if cents < 0 { ['-'] + unsigned } else { unsigned }
-  claim value_of(written) == cents
-  claim is_one_word(written)
+  claim value_of(written(cents)) == cents
+  claim is_one_word(written(cents))
 
+  whole = decimal(cents.abs() / 100)
+  decimals = zero_padded(cents.abs() % 100, 2)
   number_reads_back(cents.abs() % 100, 2)
   units_without_commas(whole)
   cut_join(whole, '.', decimals)

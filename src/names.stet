@@ -1,0 +1,48 @@
+// The footer's names: control totals of the lines' codes, which cover their descriptions.
+import crc
+import ./amount
+import ./modular { Residue, congruent }
+import ./totals { Cents, Totals, squared_sum, weighted_sum }
+
+const code_count = 10_000
+
+pub type Code = Int where 0 <= it < code_count
+
+// The same three sums as in Totals. They have no count of their own.
+pub data Names { plain: Residue, weighted: Residue, squared: Residue }
+
+pub spec fn code_of(description: [List<u8>], cents: Cents) -> Int {
+  opaque
+
+  claim 0 <= result < 10_000
+
+  text = description.flat_map(word => word + " ") + amount.written(cents)
+  Int(crc.crc32_of(0, text.lower_ascii())) % 10_000
+}
+
+// Spacing and capitals in the description make no difference.
+pub fn code(description: [u8], cents: Cents) -> Code {
+  claim result == code_of(description.word_list(), cents)
+
+  var text = List<u8>()
+  for word in description.words() {
+    text.extend(word)
+    text.push(' ')
+  }
+
+  text.extend(amount.text(cents))
+  Int(crc.crc32(0, text.lower_ascii())) % code_count
+}
+
+pub spec fn Names.are_sums_of(self, codes: [Int]) -> Bool {
+  congruent(@plain, codes.sum())
+    and congruent(@weighted, weighted_sum(codes))
+    and congruent(@squared, squared_sum(codes))
+}
+
+pub fn Names.of(codes: [Residue]) -> Names {
+  claim result.are_sums_of(codes)
+
+  sums = Totals.of(codes)
+  Names { plain: sums.plain, weighted: sums.weighted, squared: sums.squared }
+}
