@@ -46,3 +46,8 @@ pub fn Names.of(codes: [Residue]) -> Names {
   sums = Totals.of(codes)
   Names { plain: sums.plain, weighted: sums.weighted, squared: sums.squared }
 }
+
+// For the searches in slips.stet, which then treat each code as an amount.
+pub fn Names.as_totals(self, lines: Size) -> Totals {
+  Totals { lines, plain: @plain, weighted: @weighted, squared: @squared }
+}

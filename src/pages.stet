@@ -1,9 +1,10 @@
 // Splits a retyped ledger into pages, and examines each.
 import ./amount
-import ./footer
+import ./footer { Footer }
 import ./garbled
 import ./lines { Line }
 import ./modular
+import ./names { Names }
 import ./reading { Item, all_pages_agree, explains, items, leads_to_line }
 import ./slips { Slip }
 import ./totals { Cents, Totals, max_lines }
@@ -20,6 +21,7 @@ pub data Page {
   amounts: List<Cents> = [],    // of the figures that can be read
   unreadable: List<Size> = [],  // the positions of the other figures
   footer: Line? = none,
+  expected: Footer? = none,  // what that line says, if it can be read
 }
 
 pub type Finding =
@@ -97,6 +99,7 @@ pub fn Page.turn(edit self, ledger: [u8]) -> Bool {
   @amounts.clear()
   @unreadable.clear()
   @footer = none
+  @expected = none
   while @footer is none and @last.next < ledger.size { @add_line(ledger) }
 
   is_page = @footer is not none or not @figures.is_empty()
@@ -115,7 +118,10 @@ inline fn Page.add_line(edit self, ledger: [u8]) {
   @last = line
   match line.kind {
     :note => {}
-    :footer => @footer = line
+    :footer => {
+      @footer = line
+      @expected = footer.read(line.text(ledger))
+    }
     :figure => {
       if amount.read(lines.last_word(line.text(ledger))) is some(cents) {
         @amounts.push(cents)
@@ -127,6 +133,8 @@ inline fn Page.add_line(edit self, ledger: [u8]) {
     }
   }
 }
+
+pub fn Page.names(self) -> Names? { @expected?.names }
 
 pub spec fn Finding.suggestions(self) -> [Slip] {
   match self {
@@ -173,8 +181,7 @@ pub fn Page.examine(self, ledger: [u8]) -> Finding {
   }
 
   footer_line = @footer else return :no_footer
-  expected =
-    footer.read(footer_line.text(ledger))?.totals else return :unreadable_footer(footer_line)
+  expected = @expected?.totals else return :unreadable_footer(footer_line)
   if @unreadable.is_empty() {
     judged = verdict.judge(@amounts, expected)
     if judged is :certain(:exchanged(first, second)) and @has_two_readings(first, second, ledger) {

@@ -1,6 +1,7 @@
 // Puts what was found on a page into words. Line numbers are the file's, as an editor shows them.
 import printf
 import ./amount
+import ./evidence { Evidence, Pointer }
 import ./explanations { Explanation }
 import ./familiar
 import ./footer
@@ -11,7 +12,20 @@ import ./totals { Cents, Totals }
 
 pub data Entry { headline: Text, details: List<Text> = [] }
 
-pub fn Entry.of(finding: Finding, page: Page, ledger: [u8]) -> Entry {
+const names_disagree = "the totals agree, but the names don't"
+
+pub fn Entry.of(finding: Finding, names: Evidence, page: Page, ledger: [u8]) -> Entry {
+  match names {
+    :silent => Entry.of_totals(finding, page, ledger)
+    :agree => Entry { headline: "the totals and names agree" }
+    :misnamed(pointer) => Entry {
+      headline: names_disagree,
+      details: [point(pointer, page, ledger)],
+    }
+  }
+}
+
+fn Entry.of_totals(finding: Finding, page: Page, ledger: [u8]) -> Entry {
   // Each explanation that fits has a line of its own, below any that suspects the footer.
   claim if finding is :judged(:agrees | :certain(_) | :several(_), _) | :doubtful_exchange(_, _) {
     result.details == describe_slips(finding.suggestions(), page, ledger)
@@ -142,6 +156,15 @@ fn place(at: Size, page: Page, ledger: [u8]) -> Text {
     (some(above), none) => " at the foot of the page, after {quote(above, ledger)}"
     (none, some(below)) => " at the top of the page, before {quote(below, ledger)}"
     (none, none) => ", and it was the page's only one"
+  }
+}
+
+fn point(pointer: Pointer, page: Page, ledger: [u8]) -> Text {
+  match pointer {
+    :one_description(at) => {
+      "The description on {quote(page.figures[at], ledger)} differs from the paper."
+    }
+    :whole_page => "Compare the descriptions, and the footer's names, with the paper."
   }
 }
 

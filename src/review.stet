@@ -1,5 +1,6 @@
 // Goes through a retyped ledger, a page at a time.
 import ./corrections { Edit }
+import ./evidence
 import ./pages { Finding, Page }
 import ./reading { all_pages_agree, ends_between_pages, items }
 import ./report
@@ -21,8 +22,9 @@ pub fn check(ledger: [u8]) -> Checked {
 
     proof pages.page_and_rest(page, ledger)
     finding = page.examine(ledger)
-    report.Entry.of(finding, page, ledger).add_to(edit checked.report, page)
-    if not finding.agrees() { checked.all_agree = false }
+    names = evidence.weigh(finding, page, ledger)
+    report.Entry.of(finding, names, page, ledger).add_to(edit checked.report, page)
+    if not names.passes(finding) { checked.all_agree = false }
   }
 
   checked
@@ -103,6 +105,7 @@ pub fn fix(ledger: [u8]) -> Fixed {
     }
 
     finding = page.examine(ledger)
+    names = evidence.weigh(finding, page, ledger)
     edits = corrections.edits_for(finding, page, ledger)
     spec repair = Repair { page, finding, edits }
     proof pages.page_and_rest(page, ledger)
@@ -110,8 +113,8 @@ pub fn fix(ledger: [u8]) -> Fixed {
     proof reading.one_more_page(fixed.ledger, repair.output(ledger))
     corrections.add_page(edit fixed.ledger, page, edits, ledger)
     spec done += [repair]
-    if not finding.agrees() {
-      var entry = report.Entry.of(finding, page, ledger)
+    if not names.passes(finding) {
+      var entry = report.Entry.of(finding, names, page, ledger)
       entry.headline += if edits.is_empty() {
         ". The page is left unchanged"
       } else {
