@@ -1,9 +1,9 @@
 // Turns a finding into changes to the ledger's text.
 import unicode
 import ./amount
-import ./explanations { Place, could_be_amount }
+import ./explanations { Explanation, Place, could_be_amount }
 import ./lines { Line }
-import ./pages { Finding, Page }
+import ./pages { Page }
 import ./reading {
   Item, is_break, is_line, items, items_on, last_word_end, last_word_start, leads_to_line,
 }
@@ -70,41 +70,40 @@ spec fn rewrites_amount(line: [u8], start: Int, end: Int, text: [u8]) -> Bool {
     and every byte in text { byte is ' ' | '0'..='9' | '-' | '.' }
 }
 
-pub fn edits_for(finding: Finding, page: Page, ledger: [u8]) -> List<Edit> {
+pub fn edits_for(correction: Explanation?, page: Page, ledger: [u8]) -> List<Edit> {
   spec said = items(page.text(ledger))
 
   proved require page.is_in(ledger)
-  proved require if finding.correction() is some(slip) { reading.explains(slip, said) }
-  proved require if finding.correction() is some(:exchanged(first, second)) {
-    page.description(first, ledger) == page.description(second, ledger)
-  }
 
   claim are_in_order(result, page.start, page.last.next)
+  claim result.is_empty() == (correction is none)
 
-  // A page is changed if one slip is certain, and otherwise is left alone.
-  claim result.is_empty() == (finding is not :judged(:certain(_), _) | :filled_in(_, _))
-
-  // It then reads as it did before that slip.
-  claim if finding.correction() is some(slip) {
-    items(edited(ledger, page.start, page.last.next, result)) == reading.undone(slip, said)
-      and are_confined_to(slip, result, page, ledger)
+  // The page then reads as it did before the slip.
+  claim if correction is some(explanation) {
+    items(edited(ledger, page.start, page.last.next, result))
+        == reading.undone(explanation.slip(), said)
+      and are_confined_to(explanation.slip(), result, page, ledger)
   }
 
-  slip = finding.correction() else return []
-  match slip {
-    :miscopied(at, correct) => {
-      place = explanations.likely_place(at, correct, page, ledger)
+  explanation = correction else return []
+  match explanation {
+    :wrong_amount(at, correct, place) => {
       change = set_amount(page.figures[at], correct, place, ledger)
       proof after_rewriting(page, ledger, at, change, correct)
       [change]
     }
-    :exchanged(first, second) => {
+    :lines_exchanged(first, second) => {
       (upper, lower) = (page.figures[first], page.figures[second])
       (above, below) = (set_line(upper, lower.text(ledger)), set_line(lower, upper.text(ledger)))
       proof after_exchanging(page, ledger, first, second, above, below)
       [above, below]
     }
-    :omitted(at, missing) => {
+    :amounts_exchanged(first, second) => {
+      above = set_amount(page.figures[first], page.amounts[second], :instead, ledger)
+      below = set_amount(page.figures[second], page.amounts[first], :instead, ledger)
+      [above, below]
+    }
+    :skipped_line(at, missing) => {
       below =
         page.figures.get(at) else page.footer else panic("a page that was judged has a footer")
       change = insert_above(below, missing, ledger)

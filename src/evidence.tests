@@ -71,3 +71,36 @@ test "a page that the totals can't explain is reported as if it had no names" {
   expect_unchanged(page + members)
   expect check(page + members) == check(page + totals)
 }
+
+test "two lines with equal amounts that changed places go back" {
+  typed = "Bob 5.00\nAnn 5.00\nCat 5.00\nKit -8.00\n{kit}"
+  expect check(typed) == disagreement("""
+    Page 1: the totals agree, but the names don't.
+      Two neighboring lines changed places: line 1 (Bob 5.00) and line 2 (Ann 5.00).
+
+    """)
+
+  fixed = fix(each(typed, "Cat 5.00\nBob 5.00\nAnn 5.00\nKit -8.00\n{kit}"))
+  expect fixed.ledger == "Ann 5.00\nBob 5.00\nCat 5.00\nKit -8.00\n{kit}".bytes
+  expect fixed.all_agree and fixed.report.contains("has been corrected.")
+}
+
+// The outer lines' codes differ by a third of what the inner lines' do.
+test "if two such exchanges fit, both are shown and neither is made" {
+  typed = "Cat 5\nKim 5\nTom 5\nEve 5\n" + footer_for("Eve 5\nKim 5\nTom 5\nCat 5\n")
+  expect_unchanged(typed)
+  expect check(typed) == disagreement("""
+    Page 1: the totals agree, but the names don't.
+      Two lines changed places: line 1 (Cat 5) and line 4 (Eve 5).
+      Two neighboring lines changed places: line 2 (Kim 5) and line 3 (Tom 5).
+
+    """)
+}
+
+test "an exchange that mends the names isn't suggested if it would spoil the totals" {
+  typed = "Bob 7.00\nAnn 5.00\n= lines 2 total 12 weighted 17 squared 27 names 11799 16722 26568"
+  expect footer_for("Ann 5.00\nBob 7.00\n").ends_with("names 11799 16722 26568\n")
+  expect_unchanged(typed)
+  expect check(typed)
+    == disagreement("Page 1: the totals agree, but the names don't.\n{whole_page}")
+}

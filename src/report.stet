@@ -18,6 +18,9 @@ pub fn Entry.of(finding: Finding, names: Evidence, page: Page, ledger: [u8]) -> 
   match names {
     :silent => Entry.of_totals(finding, page, ledger)
     :agree => Entry { headline: "the totals and names agree" }
+    :misordered(exchanges) => {
+      Entry { headline: names_disagree, details: describe_all(exchanges, page, ledger) }
+    }
     :misnamed(pointer) => Entry {
       headline: names_disagree,
       details: [point(pointer, page, ledger)],

@@ -106,7 +106,8 @@ pub fn fix(ledger: [u8]) -> Fixed {
 
     finding = page.examine(ledger)
     names = evidence.weigh(finding, page, ledger)
-    edits = corrections.edits_for(finding, page, ledger)
+    correction = names.correction(finding, page, ledger)
+    edits = corrections.edits_for(correction, page, ledger)
     spec repair = Repair { page, finding, edits }
     proof pages.page_and_rest(page, ledger)
     proof keeps_its_footer(repair, ledger)
