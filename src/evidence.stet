@@ -1,11 +1,12 @@
 // What a footer's names add to the finding that its totals gave.
 import ./amount
-import ./explanations { Explanation }
+import ./explanations { Explanation, Place }
 import ./lines
 import ./modular { Residue }
 import ./names { Code, Names }
 import ./pages { Finding, Page }
-import ./slips
+import ./slips { Slip }
+import ./totals { Cents, Column }
 
 // Where to look on the paper, when the names disagree and can't be mended.
 pub type Pointer = one_description(at: Size) | whole_page
@@ -15,10 +16,18 @@ pub type Evidence =
   | agree
   | misordered(List<Explanation>)  // the totals agree, and each of these would mend the names
   | misnamed(Pointer)              // the totals agree, and no exchange would
+  | confirmed(List<Explanation>, footer_slip: Column?)
+  | unconfirmed(Pointer)
 
 pub fn weigh(finding: Finding, page: Page, ledger: [u8]) -> Evidence {
   expected = page.names() else return :silent
-  if finding.agrees() { compare(expected, page, ledger) } else { :silent }
+  match finding {
+    :judged(:agrees, _) => compare(expected, page, ledger)
+    :judged(:certain(:miscopied(at, correct)), _) | :filled_in(at, correct) => {
+      place_amount(at, correct, expected, page, ledger)
+    }
+    else => :silent
+  }
 }
 
 pub fn Evidence.passes(self, finding: Finding) -> Bool {
@@ -29,8 +38,13 @@ pub fn Evidence.passes(self, finding: Finding) -> Bool {
 pub fn Evidence.correction(self, finding: Finding, page: Page, ledger: [u8]) -> Explanation? {
   match self {
     :silent => explanations.first_reading(try finding.correction(), page, ledger)
-    :misordered([only]) => only
-    :agree | :misordered(_) | :misnamed(_) => none
+    :misordered([only]) | :confirmed([only], none) => only
+
+    // The totals alone are enough to restore an amount.
+    :unconfirmed(_) if finding.correction() is some(:miscopied(at, correct)) => {
+      explanations.first_reading(:miscopied(at, correct), page, ledger)
+    }
+    :agree | :misordered(_) | :misnamed(_) | :confirmed(_, _) | :unconfirmed(_) => none
   }
 }
 
@@ -54,6 +68,24 @@ fn compare(expected: Names, page: Page, ledger: [u8]) -> Evidence {
   }
 
   if exchanges.is_empty() { :misnamed(point(codes, expected)) } else { :misordered(exchanges) }
+}
+
+// Tries the right amount in both places. If the names can't choose, it goes in the likelier.
+fn place_amount(at: Size, correct: Cents, expected: Names, page: Page, ledger: [u8]) -> Evidence {
+  likely = explanations.likely_place(at, correct, page, ledger)
+  line = page.figures[at].text(ledger)
+  var codes = typed_codes(page, ledger)
+  for place in [likely, likely.other()] {
+    codes[at] = code_with(correct, place, line)
+    if Names.of(codes) == expected { return :confirmed([:wrong_amount(at, correct, place)], none) }
+  }
+
+  codes[at] = code_with(correct, likely, line)
+  :unconfirmed(point(codes, expected))
+}
+
+fn code_with(cents: Cents, place: Place, line: [u8]) -> Code {
+  names.code(if place is :instead { lines.description(line) } else { line }, cents)
 }
 
 // A wrong code moves the names as a wrong amount moves the totals, so it's found in the same way.

@@ -2,8 +2,8 @@
 import ./review { Checked, check, fix }
 import ./seal
 
-const totals = "= lines 3  total 21.00  weighted 46.00  squared 114.00"
-const members = "{totals}  names 15652 28281 61245\n"
+const without_names = "= lines 3  total 21.00  weighted 46.00  squared 114.00"
+const members = "{without_names}  names 15652 28281 61245\n"
 const kit = "= lines 4  total 7.00  weighted -2.00  squared -58.00  names 18808 44279 128905\n"
 const whole_page = "  Compare the descriptions, and the footer's names, with the paper.\n"
 
@@ -25,7 +25,7 @@ test "a ledger may have pages with names and without" {
     Ann 5.00
     Rob 7.00
     Cat 9.00
-    {totals}
+    {without_names}
 
     """
 
@@ -69,7 +69,7 @@ test "a page that the totals can't explain is reported as if it had no names" {
   )
 
   expect_unchanged(page + members)
-  expect check(page + members) == check(page + totals)
+  expect check(page + members) == check(page + without_names)
 }
 
 test "two lines with equal amounts that changed places go back" {
@@ -103,4 +103,60 @@ test "an exchange that mends the names isn't suggested if it would spoil the tot
   expect_unchanged(typed)
   expect check(typed)
     == disagreement("Page 1: the totals agree, but the names don't.\n{whole_page}")
+}
+
+test "the names say whether an amount replaces the last word, or follows it" {
+  (paper, typed, reason) = each(
+    ("Cheque 104 -45.00", "Cheque 104", "It's garbled or was left out."),
+    ("Cheque 104 -104.50", "Cheque 104", "It's garbled or was left out."),
+    ("Fuel 4.5 45.00", "Fuel 4.5", "It's garbled or was left out."),
+    ("Room 4S.00 45.00", "Room 4S.00", "It's garbled or was left out."),
+    ("Subs 45.00", "Subs 46", "One digit was misread."),
+    ("Subs 45.00", "Subs 450000000000", "It's garbled or was left out."),
+    ("Subs 10.00", "Subs 10.OO", "It's garbled or was left out."),
+    ("Subs    10.00", "Subs      ten", "It's garbled or was left out."),
+    ("10.00", "ten", "It's garbled or was left out."),
+  )
+
+  footer = footer_for("Ann 5.00\n{paper}\n")
+  fixed = fix("Ann 5.00\n{typed}\n{footer}")
+  expect fixed.ledger.utf8_lossy() == "Ann 5.00\n{paper}\n{footer}" and fixed.all_agree
+  expect fixed.report == """
+    Page 1: one slip explains the totals. The page has been corrected.
+      The amount on line 2 ({typed.words().list().join(" ")}) should be {paper.cut_last(' ').1 else paper}. {reason}
+
+    """
+}
+
+test "if they confirm both places, the page's other amounts decide" {
+  expect names.code("Cheque 4014", 500) == names.code("Cheque", 500)
+
+  (above, corrected) = each(("Ann 5.00\n", "Cheque 4014 5.00\n"), ("Ann 5\n", "Cheque 5.00\n"))
+  footer = footer_for("Ann 5\nCheque 5\n")
+  fixed = fix("{above}Cheque 4014\n{footer}")
+  expect fixed.ledger.utf8_lossy() == above + corrected + footer and fixed.all_agree
+}
+
+test "an amount is restored though a description is wrong, and the report says what's left" {
+  fixed = fix("Ann 5.00\nBib 7.00\nCat 6.00\n{members}")
+  expect fixed.ledger == "Ann 5.00\nBib 7.00\nCat 9.00\n{members}".bytes and not fixed.all_agree
+  expect fixed.report == """
+    Page 1: one slip explains the totals. The page has been corrected, but doesn't pass yet.
+      The amount on line 3 (Cat 6.00) should be 9.00. One digit was misread.
+      The description on line 2 (Bib 7.00) differs from the paper.
+
+    """
+}
+
+test "the pointer is about the page with its amount restored, and quotes the line as typed" {
+  (typed, corrected, pointer) = each(
+    ("Bob 7.00\nKat 9.O0", "Bob 7.00\nKat 9.00", "line 3 (Kat 9.O0) differs from the paper.\n"),
+    ("Bob 7.00\nKat", "Bob 7.00\nKat 9.00", "line 3 (Kat) differs from the paper.\n"),
+    ("Bib 7.00\nKat 6.00", "Bib 7.00\nKat 9.00", whole_page),
+    ("Bib 7.00\nCat 6", "Bib 7.00\nCat 6 9.00", whole_page),
+  )
+
+  fixed = fix("Ann 5.00\n{typed}\n{members}")
+  expect fixed.ledger.utf8_lossy() == "Ann 5.00\n{corrected}\n{members}" and not fixed.all_agree
+  expect fixed.report.ends_with(pointer)
 }

@@ -11,6 +11,10 @@ import ./totals { Cents }
 // Where the right amount goes, in relation to the line's last word.
 pub type Place = instead | after
 
+pub fn Place.other(self) -> Place {
+  if self is :instead { :after } else { :instead }
+}
+
 pub type Explanation =
   | wrong_amount(at: Size, correct: Cents, Place)
   | lines_exchanged(first: Size, second: Size)

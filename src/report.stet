@@ -25,6 +25,12 @@ pub fn Entry.of(finding: Finding, names: Evidence, page: Page, ledger: [u8]) -> 
       headline: names_disagree,
       details: [point(pointer, page, ledger)],
     }
+    :confirmed(found, _) => Entry.listing(describe_all(found, page, ledger))
+    :unconfirmed(pointer) => {
+      var entry = Entry.of_totals(finding, page, ledger)
+      entry.details.push(point(pointer, page, ledger))
+      entry
+    }
   }
 }
 
@@ -81,6 +87,15 @@ fn Entry.of_totals(finding: Finding, page: Page, ledger: [u8]) -> Entry {
       headline: "there is no footer",
       details: ["Nothing has been checked from {quote(page.figures[0], ledger)} on."],
     }
+  }
+}
+
+// Says what `fix` did to the page. What's left to do is in the details.
+pub fn Entry.add_outcome(edit self, undone: Explanation?, is_mended: Bool) {
+  @headline += match (undone, is_mended) {
+    (none, _) => ". The page is left unchanged"
+    (some(_), true) => ". The page has been corrected"
+    (some(_), false) => ". The page has been corrected, but doesn't pass yet"
   }
 }
 

@@ -112,18 +112,18 @@ pub fn fix(ledger: [u8]) -> Fixed {
     proof pages.page_and_rest(page, ledger)
     proof keeps_its_footer(repair, ledger)
     proof reading.one_more_page(fixed.ledger, repair.output(ledger))
+    printed_from = fixed.ledger.size
     corrections.add_page(edit fixed.ledger, page, edits, ledger)
     spec done += [repair]
     if not names.passes(finding) {
-      var entry = report.Entry.of(finding, names, page, ledger)
-      entry.headline += if edits.is_empty() {
-        ". The page is left unchanged"
-      } else {
-        ". The page has been corrected"
-      }
+      // A correction always mends the totals, but it may leave a description that's wrong.
+      is_mended = correction is not none
+        and (page.names() is none or check(fixed.ledger[printed_from..]).all_agree)
 
+      var entry = report.Entry.of(finding, names, page, ledger)
+      entry.add_outcome(correction, is_mended)
       entry.add_to(edit fixed.report, page)
-      if edits.is_empty() { fixed.all_agree = false }
+      if not is_mended { fixed.all_agree = false }
     }
   }
 
