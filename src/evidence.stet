@@ -26,7 +26,17 @@ pub fn weigh(finding: Finding, page: Page, ledger: [u8]) -> Evidence {
     :judged(:certain(:miscopied(at, correct)), _) | :filled_in(at, correct) => {
       place_amount(at, correct, expected, page, ledger)
     }
-    else => :silent
+    :judged(:certain(slip), _) => choose([slip], none, expected, page, ledger)
+    :judged(:several(found), _) => choose(found, none, expected, page, ledger)
+    :judged(:doubtful_footer(column, rivals), _) => choose(rivals, column, expected, page, ledger)
+    :doubtful_exchange(first, second) => {
+      choose([:exchanged(first, second)], none, expected, page, ledger)
+    }
+    :judged(:unexplained, _)
+      | :stray_lines
+      | :unreadable_amounts
+      | :unreadable_footer(_)
+      | :no_footer => :silent
   }
 }
 
@@ -73,15 +83,65 @@ fn compare(expected: Names, page: Page, ledger: [u8]) -> Evidence {
 // Tries the right amount in both places. If the names can't choose, it goes in the likelier.
 fn place_amount(at: Size, correct: Cents, expected: Names, page: Page, ledger: [u8]) -> Evidence {
   likely = explanations.likely_place(at, correct, page, ledger)
-  line = page.figures[at].text(ledger)
-  var codes = typed_codes(page, ledger)
+  var trial = Trial.of(typed_codes(page, ledger), expected)
   for place in [likely, likely.other()] {
-    codes[at] = code_with(correct, place, line)
-    if Names.of(codes) == expected { return :confirmed([:wrong_amount(at, correct, place)], none) }
+    explanation = Explanation.wrong_amount(at, correct, place)
+    if trial.confirms(explanation, page, ledger) { return :confirmed([explanation], none) }
   }
 
-  codes[at] = code_with(correct, likely, line)
+  var codes = take trial.codes
+  codes[at] = code_with(correct, likely, page.figures[at].text(ledger))
   :unconfirmed(point(codes, expected))
+}
+
+// Keeps the explanations that the names confirm. Undoing a slip in the footer changes no code.
+fn choose(found: [Slip], suspect: Column?, expected: Names, page: Page, ledger: [u8]) -> Evidence {
+  trial = Trial.of(typed_codes(page, ledger), expected)
+  confirmed = explanations.readings(found, page, ledger)
+    .filter(explanation => trial.confirms(explanation, page, ledger))
+  footer_slip = if trial.typed == expected { suspect } else { none }
+  if confirmed.is_empty() and footer_slip is none { return :unconfirmed(:whole_page) }
+  :confirmed(confirmed, footer_slip)
+}
+
+// A page can have as many explanations as lines, so each is tried without adding it all up again.
+data Trial {
+  codes: List<Residue>,
+  typed: Names,
+  expected: Names,
+  gaps: Set<Size>,  // the places where one more code would give the expected names
+}
+
+fn Trial.of(take codes: List<Residue>, expected: Names) -> Trial {
+  var gaps = Set<Size>()
+  for slip in slips.explanations(codes, expected.as_totals(codes.size + 1)) {
+    if slip is :omitted(at, code) and Code.of(code) is not none { gaps.add(at) }
+  }
+
+  Trial { typed: Names.of(codes), codes, expected, gaps }
+}
+
+fn Trial.confirms(self, explanation: Explanation, page: Page, ledger: [u8]) -> Bool {
+  match explanation {
+    :wrong_amount(at, correct, place) => {
+      @agrees_with([(at, code_with(correct, place, page.figures[at].text(ledger)))])
+    }
+    :lines_exchanged(first, second) => {
+      @agrees_with([(first, @codes[second]), (second, @codes[first])])
+    }
+    :amounts_exchanged(first, second) => @agrees_with([
+      (first, code_with(page.amounts[second], :instead, page.figures[first].text(ledger))),
+      (second, code_with(page.amounts[first], :instead, page.figures[second].text(ledger))),
+    ])
+    :skipped_line(at, _) => @gaps.has(at)
+  }
+}
+
+// Whether the names would agree with these codes in these positions, which all differ.
+fn Trial.agrees_with(self, changes: [(Size, Residue)]) -> Bool {
+  var sums = @typed
+  for (at, code) in changes { sums = sums.adding(at, modular.subtract(code, @codes[at])) }
+  sums == @expected
 }
 
 fn code_with(cents: Cents, place: Place, line: [u8]) -> Code {

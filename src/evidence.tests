@@ -160,3 +160,158 @@ test "the pointer is about the page with its amount restored, and quotes the lin
   expect fixed.ledger.utf8_lossy() == "Ann 5.00\n{corrected}\n{members}" and not fixed.all_agree
   expect fixed.report.ends_with(pointer)
 }
+
+test "the names choose among the explanations" {
+  typed = """
+    Bob 7.00
+    Ann 5.00
+    Cat 9.00
+    {members}Ann 7.00
+    Bob 5.00
+    Cat 9.00
+    {members}Ann 5.00
+    Cat 5.00
+    Kit -8.00
+    {kit}Cheque 104
+    Ann 5
+    = lines 2  total -40.00  weighted -35.00  squared -25.00  names 8999 15875 29627
+    Ann 5.00
+    Subs 46
+    = lines 2  total 50.00  weighted 95.00  squared 185.00  names 14109 21342 35808
+    """
+
+  expect check(typed) == disagreement("""
+    Page 1: one slip explains the totals.
+      Two neighboring lines changed places: line 1 (Bob 7.00) and line 2 (Ann 5.00).
+    Page 2: one slip explains the totals.
+      Only the amounts changed places: line 5 (Ann 7.00) should be 5.00, and line 6 (Bob 5.00) should be 7.00.
+    Page 3: one slip explains the totals.
+      A line for 5.00 was skipped between line 9 (Ann 5.00) and line 10 (Cat 5.00).
+    Page 4: one slip explains the totals.
+      The amount on line 13 (Cheque 104) should be -45.00. It's garbled or was left out.
+    Page 5: one slip explains the totals.
+      The amount on line 17 (Subs 46) should be 45.00. One digit was misread.
+
+    """)
+}
+
+test "fix undoes the reading of an exchange that's confirmed" {
+  (paper, typed) = each(
+    ("Ann 5.00\nBob 7.00\nCat 9.00\n", "Bob 7.00\nAnn 5.00\nCat 9.00\n"),
+    ("Subs       240.00\nPitch       -5.00\n", "Subs        -5.00\nPitch      240.00\n"),
+    ("Ann 5.00\r\n# May\nBob 1250.00 \n", "Ann 1,250\r\n# May\nBob 5 \n"),
+    ("Subs 5\nSubs 7\n", "Subs 7\nSubs 5\n"),
+  )
+
+  fixed = fix(typed + footer_for(paper))
+  expect fixed.ledger.utf8_lossy() == paper + footer_for(paper) and fixed.all_agree
+  expect fixed.report.contains("has been corrected.")
+}
+
+test "a skipped line is put back, and its description is left to type in" {
+  fixed = fix("Ann 5.00\nCat 5.00\nKit -8.00\n{kit}")
+  expect fixed.ledger == "Ann 5.00\n(omitted line) 5.00\nCat 5.00\nKit -8.00\n{kit}".bytes
+  expect not fixed.all_agree
+  expect fixed.report == """
+    Page 1: one slip explains the totals. The page has been corrected, but doesn't pass yet.
+      A line for 5.00 was skipped between line 1 (Ann 5.00) and line 2 (Cat 5.00).
+      Type its description from the paper, in place of "(omitted line)".
+
+    """
+}
+
+test "nothing is left to do if the paper has the placeholder too" {
+  paper = "Ann 5.00\n(omitted line) 7.00\n"
+  fixed = fix("Ann 5.00\n" + footer_for(paper))
+  expect fixed.ledger.utf8_lossy() == paper + footer_for(paper) and fixed.all_agree
+  expect not fixed.report.contains("Type its")
+}
+
+test "a skipped line is confirmed only if a code could stand in its place" {
+  (code, is_code) = each((-1, false), (0, true), (9999, true), (10_000, false))
+  typed = "= lines 1 total 5 weighted 5 squared 5 names {code} {code} {code}"
+  expect fix(typed).ledger.starts_with("(omitted line)") == is_code
+}
+
+test "if several explanations are confirmed, only those are shown, and none is undone" {
+  (paper, typed) = each(
+    ("Ann 5\nBob 5\nBob 5\nCat 5\n", "Ann 5\nBob 5\nCat 5\n"),
+    ("Subs 5\nsubs 7\n", "subs 7\nSubs 5\n"),
+  )
+
+  expect_unchanged(typed + footer_for(paper))
+  report = check(typed + footer_for(paper)).report
+  expect report.starts_with("Page 1: 2 explanations fit") and report.lines().size == 3
+}
+
+test "if none is confirmed, all are shown, and then a pointer" {
+  typed = """
+    Ann 5.00
+    Bib 7.00
+    Cat 6.00
+    {members}Ann 5.00
+    Bob 9.00
+    {members}Bob 7.00
+    Ann 5.00
+    Kat 9.00
+    {members}Ann 6.00
+    Bob 8.00
+    Cat 9.00
+    {members}Ann 5.00
+    Bob 7.00
+    Cat 9.00
+    {without_names}  names 15652 28281
+    """
+
+  expect check(typed) == disagreement("""
+    Page 1: one slip explains the totals.
+      The amount on line 3 (Cat 6.00) should be 9.00. One digit was misread.
+      The description on line 2 (Bib 7.00) differs from the paper.
+    Page 2: one slip explains the totals.
+      A line for 7.00 was skipped between line 5 (Ann 5.00) and line 6 (Bob 9.00).
+      Compare the descriptions, and the footer's names, with the paper.
+    Page 3: 2 explanations fit, and only the paper can settle which is right.
+      Two neighboring lines changed places: line 8 (Bob 7.00) and line 9 (Ann 5.00).
+      Only the amounts changed places: line 8 (Bob 7.00) should be 5.00, and line 9 (Ann 5.00) should be 7.00.
+      Compare the descriptions, and the footer's names, with the paper.
+    Page 4: no single slip explains the totals.
+      The page has 3 figures with a total of 23.00, and its footer says 3 figures with a total of 21.00.
+    Page 5: the footer can't be read.
+      Retype line 19 (= lines 3 total 21.00 weighted 46.00 squared 114.00 names 15652 28281).
+      A footer looks like "= lines 3  total 8.25  weighted 7.25  squared 6.75".
+
+    """)
+}
+
+test "no exchange is undone, and no line is put back, unless the names confirm it" {
+  expect_unchanged(
+    each(
+      "Ann 5.00\nBob 9.00\n{members}",  // An amount slid up past a skipped one.
+      "Bob 7.00\nAnn 5.00\nKat 9.00\n{members}",
+      "Subs 7\nSubs 5\nKat 9\n" + footer_for("Subs 5\nSubs 7\nCat 9\n"),
+      "Ann 10.00\nBob 5.00\nCat 20.00\nDan 10.00\n"
+        + "= lines 4  total 45.00  weighted 105.00  squared 295.00  names 13541 46100 165508\n",
+    )
+  )
+}
+
+test "a slip in the footer's totals is confirmed if the names agree, and is never corrected" {
+  (name, pointer) = each(("Bob", ""), ("Bib", whole_page))
+  typed = "Ann 5.00\n{name} 7.00\nCat 9.00\n{members.replace("46.00", "64.00")}"
+  expect_unchanged(typed)
+  expect check(typed) == disagreement("""
+    Page 1: only one of the footer's figures disagrees.
+      The footer has "weighted 64.00", and may be a miscopy of "weighted 46.00".
+    {pointer}
+    """)
+}
+
+test "the names can rule out a miscounted footer, but not a last line whose code is 0" {
+  body = "Ann 5.00\nBob 7.00\nCat 9.00\n"
+  footer = footer_for("{body}Dan 0\n")
+  expect fix(body + footer).ledger.utf8_lossy() == "{body}(omitted line) 0.00\n{footer}"
+
+  miscounted = body + members.replace("lines 3", "lines 4")
+  expect_unchanged(miscounted)
+  expect check(miscounted) == check(body + without_names.replace("lines 3", "lines 4"))
+}

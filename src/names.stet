@@ -1,7 +1,7 @@
 // The footer's names: control totals of the lines' codes, which cover their descriptions.
 import crc
 import ./amount
-import ./modular { Residue, congruent }
+import ./modular { Residue, add, congruent, times }
 import ./totals { Cents, Totals, squared_sum, weighted_sum }
 
 const code_count = 10_000
@@ -50,4 +50,14 @@ pub fn Names.of(codes: [Residue]) -> Names {
 // For the searches in slips.stet, which then treat each code as an amount.
 pub fn Names.as_totals(self, lines: Size) -> Totals {
   Totals { lines, plain: @plain, weighted: @weighted, squared: @squared }
+}
+
+// The names of the same page, once the code at position `at` has gone up by `change`.
+pub fn Names.adding(self, at: Size, change: Residue) -> Names {
+  moved = times(at + 1, change)
+  Names {
+    plain: add(@plain, change),
+    weighted: add(@weighted, moved),
+    squared: add(@squared, times(at + 1, moved)),
+  }
 }

@@ -8,7 +8,7 @@ import ./footer
 import ./lines { Line }
 import ./pages { Finding, Page }
 import ./slips { Slip }
-import ./totals { Cents, Totals }
+import ./totals { Cents, Column, Totals }
 
 pub data Entry { headline: Text, details: List<Text> = [] }
 
@@ -25,7 +25,11 @@ pub fn Entry.of(finding: Finding, names: Evidence, page: Page, ledger: [u8]) -> 
       headline: names_disagree,
       details: [point(pointer, page, ledger)],
     }
-    :confirmed(found, _) => Entry.listing(describe_all(found, page, ledger))
+    :confirmed(found, none) => Entry.listing(describe_all(found, page, ledger))
+    :confirmed(rivals, some(column)) => {
+      expected = page.expected else panic("a page that has names has a footer that can be read")
+      Entry.doubting_footer(column, expected.totals, describe_all(rivals, page, ledger), page)
+    }
     :unconfirmed(pointer) => {
       var entry = Entry.of_totals(finding, page, ledger)
       entry.details.push(point(pointer, page, ledger))
@@ -52,14 +56,7 @@ fn Entry.of_totals(finding: Finding, page: Page, ledger: [u8]) -> Entry {
       Entry.listing(describe_slips([:exchanged(first, second)], page, ledger))
     }
     :judged(:doubtful_footer(column, rivals), expected) => {
-      suspicion =
-        "The footer has \"{footer.column_text(expected, column)}\", and may be a miscopy of "
-          + "\"{footer.column_text(Totals.of(page.amounts), column)}\"."
-      if rivals.is_empty() {
-        Entry { headline: "only one of the footer's figures disagrees", details: [suspicion] }
-      } else {
-        Entry.listing([suspicion] + describe_slips(rivals, page, ledger))
-      }
+      Entry.doubting_footer(column, expected, describe_slips(rivals, page, ledger), page)
     }
     :judged(:unexplained, expected) => Entry {
       headline: "no single slip explains the totals",
@@ -90,12 +87,16 @@ fn Entry.of_totals(finding: Finding, page: Page, ledger: [u8]) -> Entry {
   }
 }
 
-// Says what `fix` did to the page. What's left to do is in the details.
+// Says what `fix` did to the page. If a pointer is called for, the details have it already.
 pub fn Entry.add_outcome(edit self, undone: Explanation?, is_mended: Bool) {
   @headline += match (undone, is_mended) {
     (none, _) => ". The page is left unchanged"
     (some(_), true) => ". The page has been corrected"
     (some(_), false) => ". The page has been corrected, but doesn't pass yet"
+  }
+
+  if undone is some(:skipped_line(_, _)) and not is_mended {
+    @details.push("Type its description from the paper, in place of \"(omitted line)\".")
   }
 }
 
@@ -117,6 +118,21 @@ fn Entry.listing(take details: List<Text>) -> Entry {
   }
 
   Entry { headline, details }
+}
+
+fn Entry.doubting_footer(
+  column: Column,
+  expected: Totals,
+  take rivals: List<Text>,
+  page: Page,
+) -> Entry {
+  suspicion = "The footer has \"{footer.column_text(expected, column)}\", and may be a miscopy of "
+    + "\"{footer.column_text(Totals.of(page.amounts), column)}\"."
+  if rivals.is_empty() {
+    Entry { headline: "only one of the footer's figures disagrees", details: [suspicion] }
+  } else {
+    Entry.listing([suspicion] + rivals)
+  }
 }
 
 fn describe_slips(slips: [Slip], page: Page, ledger: [u8]) -> List<Text> {
