@@ -115,6 +115,49 @@ test "fix prints the ledger, and reports on standard error" with scenarios {
   })
 }
 
+test "fix exits with 0 once every page with names passes" with scenarios {
+  pages = [
+    (
+      "Bob 7.00\nAnn 5.00\nCat 9.00\n",
+      "Ann 5.00\nBob 7.00\nCat 9.00\n",
+      "= lines 3  total 21.00  weighted 46.00  squared 114.00  names 15652 28281 61245\n",
+    ),
+    (
+      "Subs        -5.00\nPitch      240.00\n",
+      "Subs       240.00\nPitch       -5.00\n",
+      "= lines 2  total 235.00  weighted 230.00  squared 220.00  names 14494 22849 39559\n",
+    ),
+    (
+      "Cat 5.00\nBob 5.00\nAnn 5.00\nKit -8.00\n",
+      "Ann 5.00\nBob 5.00\nCat 5.00\nKit -8.00\n",
+      "= lines 4  total 7.00  weighted -2.00  squared -58.00  names 18808 44279 128905\n",
+    ),
+    (
+      "Cheque 104\nAnn 5.00\n",
+      "Cheque 104 -104.50\nAnn 5.00\n",
+      "= lines 2  total -99.50  weighted -94.50  squared -84.50  names 9259 16135 29887\n",
+    ),
+    (
+      "Ann 5.00\nSubs 46\n",
+      "Ann 5.00\nSubs 45.00\n",
+      "= lines 2  total 50.00  weighted 95.00  squared 185.00  names 14109 21342 35808\n",
+    ),
+    (
+      "Ann 5.00\nSubs 10.OO\n",
+      "Ann 5.00\nSubs 10.00\n",
+      "= lines 2  total 15.00  weighted 25.00  squared 45.00  names 11103 15330 23784\n",
+    ),
+  ]
+
+  input = pages.map(((typed, _, footer)) => typed + footer).join("")
+  with_tool(() => {
+    fixed = run_command("fix", input: input)
+    expect fixed.stdout == pages.map(((_, paper, footer)) => paper + footer).join("")
+    expect fixed.exit_code == 0 and fixed.stderr.count("has been corrected.") == 6
+    expect run_command(each("check", "fix"), input: input.replace("Kit", "Kid")).exit_code == 1
+  })
+}
+
 test "a reader that goes away ends the tool with 141" with scenarios {
   with_tool(() => {
     process = start_command("seal march")

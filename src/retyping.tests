@@ -2,6 +2,7 @@
 // model. The model knows what each line holds, so it never parses, and it calls none of the real
 // code.
 import ./model { money }
+import ./names { Names }
 import ./review
 import ./seal
 import ./slips { Slip }
@@ -15,6 +16,7 @@ table Ending | text: Str {
 
 table Description | text: Str {
   word            | "Subs "
+  capitals        | "SUBS "
   column          | "  Pitch hire      "
   close           | "Pitch hire "
   numbered        | "Raffle week 1 "
@@ -47,16 +49,18 @@ type Accident =
   | omit(u8)
   | miscopy_footer(Column)
   | garble_footer
+  | misname(u8, Description)
+  | miscopy_names
 
 type Figures = List<Figure> where 1 <= it.size <= 6
 type Accidents = List<Accident> where it.size <= 2
-data Sheet { figures: Figures, footer_frame: Frame, accidents: Accidents }
+data Sheet { figures: Figures, footer_frame: Frame, has_names: Bool, accidents: Accidents }
 type Sheets = List<Sheet> where 1 <= it.size <= 3
 
 data Row { before: Text, word: Text, after: Text, cents: Int? }
 
 // There's a frame for each row, and one more for the footer.
-data Typed { rows: List<Row>, frames: List<Frame>, footer: Totals? }
+data Typed { rows: List<Row>, frames: List<Frame>, footer: Totals?, names: Names? }
 
 fn Row.with_sample(self, sample: Sample) -> Row {
   match sample {
@@ -71,9 +75,9 @@ fn Row.followed_by(self, cents: Int) -> Row {
 }
 
 fn Row.corrected(self, cents: Int) -> Row {
-  description = @before.trim_end()
-  gap = @before[description.size..]
   if @word.is_empty() {
+    description = @before.trim_end()
+    gap = @before[description.size..]
     return Row { before: "{description} ", word: money(cents), after: gap + @after, cents }
   }
 
@@ -86,6 +90,24 @@ fn Row.corrected(self, cents: Int) -> Row {
     return @followed_by(cents)
   }
 
+  @replaced(cents)
+}
+
+// The amount takes the place of the last word, which may be a description's.
+fn Row.replaced(self, cents: Int) -> Row {
+  if @word.is_empty() {
+    last = @before.words().last() else panic("a figure isn't blank")
+    end = @before.trim_end().size
+    return Row {
+      before: @before[..end - last.size],
+      word: last,
+      after: @before[end..] + @after,
+      cents,
+    }.replaced(cents)
+  }
+
+  description = @before.trim_end()
+  gap = @before[description.size..]
   if not gap.ends_with("  ") { return Row { ..self, word: money(cents), cents } }
   word = money(cents).pad_start(gap.size + @word.size - 1)
   Row { ..self, before: "{description} ", word, cents }
@@ -103,7 +125,12 @@ fn Sheet.faithful(self) -> Typed {
     rows,
     frames: @figures.map(figure => figure.frame) + [@footer_frame],
     footer: model.totals_of(rows.filter_map(row => row.cents)),
+    names: if @has_names { model.names_of(codes_of(rows)) } else { none },
   }
+}
+
+fn codes_of(rows: [Row]) -> List<Int> {
+  rows.map(row => model.code(row.before, row.cents else panic("the amounts can be read")))
 }
 
 fn Typed.suffer(edit self, accident: Accident) {
@@ -154,6 +181,11 @@ fn Typed.suffer(edit self, accident: Accident) {
       }
     }
     :garble_footer => @footer = none
+    :misname(at, description) => {
+      edit row = @rows[Int(at) % size]
+      if not row.word.is_empty() { row.before = description.text }
+    }
+    :miscopy_names => if edit @names is some(sums) { sums.weighted += 1 }
   }
 }
 
@@ -163,14 +195,15 @@ fn Typed.above(self, at: Size) -> Text {
 
 fn Frame.around(self, line: Str) -> Text { @above.text + line + @ending.text }
 
-fn footer_text(footer: Totals?) -> Text {
-  totals = footer else return "= lines ?"
+fn Typed.footer_text(self) -> Text {
+  totals = @footer else return "= lines ?"
   "= lines {totals.lines}  total {money(totals.plain)}  weighted {money(totals.weighted)}  "
     + "squared {money(totals.squared)}"
+    + if @names is some(sums) { "  names {sums.plain} {sums.weighted} {sums.squared}" } else { "" }
 }
 
 fn Typed.text(self) -> Text {
-  @above(@rows.size) + @frames[@rows.size].around(footer_text(@footer))
+  @above(@rows.size) + @frames[@rows.size].around(@footer_text())
 }
 
 fn Typed.is_left_off(self, at: Size, correct: Int) -> Bool {
@@ -182,6 +215,12 @@ fn Typed.is_left_off(self, at: Size, correct: Int) -> Bool {
     and others.all(other => other.word.contains("."))
     and money(correct.abs()).replace(".", "").to_u64() != number
     and money(correct.abs()).cut('.').0.to_u64() != number
+}
+
+fn Typed.undone(self, slip: Slip) -> Typed {
+  var page = copy self
+  page.undo(slip)
+  page
 }
 
 fn Typed.undo(edit self, slip: Slip) {
@@ -236,7 +275,13 @@ fn Typed.readings(self, slip: Slip, earlier: Str) -> List<Text> {
 }
 
 // `mentions` has a part of each line of the page's report, starting with its headline.
-data Outcome { agrees: Bool = false, certain: Slip? = none, mentions: List<Text> }
+data Outcome {
+  agrees: Bool = false,
+  fitting: List<Slip> = [],
+  doubts_footer: Bool = false,
+  corrected: Typed? = none,
+  mentions: List<Text>,
+}
 
 fn Typed.outcome(self, earlier: Str) -> Outcome {
   footer = @footer else return Outcome {
@@ -251,7 +296,11 @@ fn Typed.outcome(self, earlier: Str) -> Outcome {
       and fitting.first_where(slip => slip is :omitted(at, _) and at == gap)
         is some(:omitted(_, cents)) {
     slip = Slip.miscopied(gap, cents)
-    return Outcome { certain: slip, mentions: ["one slip explains", @mention(slip, earlier)] }
+    return Outcome {
+      fitting: [slip],
+      corrected: @undone(slip),
+      mentions: ["one slip explains", @mention(slip, earlier)],
+    }
   }
 
   if not unreadable.is_empty() {
@@ -268,12 +317,149 @@ fn Typed.outcome(self, earlier: Str) -> Outcome {
     + Int(actual.plain != footer.plain)
     + Int(actual.weighted != footer.weighted)
     + Int(actual.squared != footer.squared)
-  if differences == 1 { details.insert(0, "and may be a miscopy of") }
-  match (details.size, fitting.first()) {
-    (0, _) => Outcome { mentions: ["no single slip", "with a total of {money(actual.plain)}, and"] }
-    (1, none) => Outcome { mentions: ["only one of the footer's figures"] + details }
-    (1, certain) => Outcome { certain, mentions: ["one slip explains"] + details }
-    (count, _) => Outcome { mentions: [": {count} explanations fit"] + details }
+  doubts_footer = differences == 1
+  if doubts_footer { details.insert(0, footer_doubt) }
+  if details.is_empty() {
+    return Outcome { mentions: ["no single slip", "with a total of {money(actual.plain)}, and"] }
+  }
+
+  corrected = if details.size == 1 { fitting.first().map(slip => @undone(slip)) } else { none }
+  Outcome { fitting, doubts_footer, corrected, mentions: with_headline(details) }
+}
+
+const footer_doubt = "and may be a miscopy of"
+const whole_page = "Compare the descriptions, and the footer's names, with the paper."
+
+fn with_headline(details: [Text]) -> List<Text> {
+  headline = if details.size > 1 {
+    ": {details.size} explanations fit"
+  } else if details[0] == footer_doubt {
+    "only one of the footer's figures"
+  } else {
+    "one slip explains"
+  }
+
+  [headline] + details
+}
+
+fn Typed.names_agree(self) -> Bool { @names is none or @names == model.names_of(codes_of(@rows)) }
+
+// Whether some code at this position, in place of the one that's there, would make the names agree.
+fn Typed.has_code_for(self, at: Size) -> Bool {
+  var codes = codes_of(@rows)
+  codes[at] += (@names?.plain else panic("the page has names")) - codes.sum()
+  0 <= codes[at] < 10_000 and @names == model.names_of(codes)
+}
+
+fn Typed.pointer(self, restored: Typed, earlier: Str) -> Text {
+  at = List.filled_by(@rows.size, i => i).first_where(i => restored.has_code_for(i))
+    else return whole_page
+  "The description on {@quote(at, earlier)} differs from the paper."
+}
+
+data Reading { mention: Text, corrected: Typed }
+
+fn Typed.with_row(self, at: Size, take row: Row) -> Typed {
+  var page = copy self
+  page.rows[at] = row
+  page
+}
+
+fn Typed.confirmed(self, slip: Slip, earlier: Str) -> List<Reading> {
+  mentions = @readings(slip, earlier)
+  usual = Reading { mention: mentions[0], corrected: @undone(slip) }
+  match slip {
+    :miscopied(at, correct) => {
+      row = @rows[at]
+      lead = "The amount on {@quote(at, earlier)} should be {money(correct)}."
+      missing = "{lead} It's garbled or was left out."
+      ways: List<Reading> = [
+        Reading {
+          mention: if row.cents is none { missing } else { lead },
+          corrected: @with_row(at, row.replaced(correct)),
+        },
+        Reading {
+          mention: missing,
+          corrected: @with_row(
+            at,
+            if row.word.is_empty() { row.corrected(correct) } else { row.followed_by(correct) },
+          ),
+        },
+      ]
+
+      agreeing = ways.filter(way => way.corrected.names_agree())
+      if agreeing.size == 2 { [usual] } else { agreeing }
+    }
+    :exchanged(first, second) => {
+      var both: List<Reading> = [usual]
+      if mentions.size == 2
+          and (@rows[first].cents, @rows[second].cents) is (some(above), some(below)) {
+        corrected = @with_row(first, @rows[first].replaced(below))
+          .with_row(second, @rows[second].replaced(above))
+        both.push(Reading { mention: mentions[1], corrected })
+      }
+
+      both.filter(reading => reading.corrected.names_agree())
+    }
+    :omitted(at, _) => if usual.corrected.has_code_for(at) { [usual] } else { [] }
+  }
+}
+
+fn Typed.outcome_if_totals_agree(self, earlier: Str) -> Outcome {
+  if @names_agree() {
+    return Outcome { agrees: true, mentions: ["the totals and names agree."] }
+  }
+
+  var exchanges = List<Slip>()
+  for first in 0..@rows.size {
+    for second in first + 1..@rows.size {
+      slip = Slip.exchanged(first, second)
+      if @rows[first].cents == @rows[second].cents and @undone(slip).names_agree() {
+        exchanges.push(slip)
+      }
+    }
+  }
+
+  var details = exchanges.map(slip => @mention(slip, earlier))
+  if details.is_empty() { details.push(@pointer(self, earlier)) }
+  Outcome {
+    corrected: if exchanges is [only] { @undone(only) } else { none },
+    mentions: ["the totals agree, but the names don't."] + details,
+  }
+}
+
+fn Typed.outcome_with_names(self, earlier: Str) -> Outcome {
+  by_totals = @outcome(earlier)
+  if @names is none { return by_totals }
+  if by_totals.agrees { return @outcome_if_totals_agree(earlier) }
+  if by_totals.fitting.is_empty() and not by_totals.doubts_footer { return by_totals }
+
+  confirmed = by_totals.fitting.flat_map(slip => @confirmed(slip, earlier))
+  var details = confirmed.map(reading => reading.mention)
+  if by_totals.doubts_footer and @names_agree() { details.insert(0, footer_doubt) }
+  if not details.is_empty() {
+    corrected = if details.size == 1 { confirmed.first()?.corrected } else { none }
+    return Outcome { corrected, mentions: with_headline(details) }
+  }
+
+  if by_totals.fitting is [:miscopied(_, _)] and by_totals.corrected is some(restored) {
+    return Outcome { ..by_totals, mentions: by_totals.mentions + [@pointer(restored, earlier)] }
+  }
+
+  Outcome { mentions: by_totals.mentions + [whole_page] }
+}
+
+fn Outcome.passes_once_fixed(self) -> Bool {
+  @agrees or (@corrected is some(page) and page.names_agree())
+}
+
+fn Outcome.mentions_by_fix(self) -> List<Text> {
+  if @agrees { return [] }
+  has_placeholder = @corrected is some(page) and page.text().contains("(omitted line)")
+  if has_placeholder and not @passes_once_fixed() {
+    @mentions + ["Type its description"]
+  } else {
+    @mentions
   }
 }
 
@@ -286,11 +472,9 @@ fn expect_mentions(report: Str, mentions: [Text]) {
 fn compare_with_model(pages: [Typed]) {
   var typed = "", corrected = "", outcomes = List<Outcome>()
   for page in pages {
-    outcome = page.outcome(typed)
-    var restored = copy page
-    if outcome.certain is some(slip) { restored.undo(slip) }
+    outcome = page.outcome_with_names(typed)
     typed.add(page.text())
-    corrected.add(restored.text())
+    corrected.add((outcome.corrected else page).text())
     outcomes.push(outcome)
   }
 
@@ -300,12 +484,11 @@ fn compare_with_model(pages: [Typed]) {
 
   fixed = review.fix(typed + "# The end")
   expect fixed.ledger.utf8_lossy() == corrected + "# The end"
-  expect fixed.all_agree == outcomes.all(outcome => outcome.agrees or outcome.certain is not none)
+  expect fixed.all_agree == outcomes.all(outcome => outcome.passes_once_fixed())
   expect review.check(fixed.ledger).all_agree == fixed.all_agree
-  disagreeing = outcomes.filter(outcome => not outcome.agrees)
-  expect_mentions(fixed.report, disagreeing.flat_map(outcome => outcome.mentions))
+  expect_mentions(fixed.report, outcomes.flat_map(outcome => outcome.mentions_by_fix()))
   expect fixed.report.count("has been corrected")
-    == outcomes.count(outcome => outcome.certain is not none)
+    == outcomes.count(outcome => outcome.corrected is not none)
 }
 
 test "check and fix print what the model does" (sheets: Sheets) {
@@ -327,26 +510,35 @@ test "they do so for every omission and exchange on a small page" {
     has_space_after: false,
   })
 
+  has_names = each(false, true)
   var pages = List<Typed>()
   for first in u8(0)..4 {
     for second in first..4 {
-      var page = Sheet { figures, footer_frame: frame, accidents: [] }.faithful()
-      page.suffer(if first == second { :omit(first) } else { :exchange(first, second) })
-      pages.push(page)
+      accidents: List<Accident> = if first == second {
+        [:omit(first)]
+      } else {
+        [:exchange(first, second), :exchange_amounts(first, second)]
+      }
+
+      for accident in accidents {
+        var page = Sheet { figures, footer_frame: frame, has_names, accidents: [] }.faithful()
+        page.suffer(accident)
+        pages.push(page)
+      }
     }
   }
 
   compare_with_model(pages)
 }
 
-test "seal adds the model's footers, and changes nothing else" (sheets: Sheets) {
+test "seal adds the model's footers, and changes nothing else" (sheets: Sheets, has_names: Bool) {
   var ledger = "# Top\r\n", sealed = "# Top\r\n"
   for sheet in sheets {
-    page = sheet.faithful()
+    page = Sheet { ..sheet, has_names }.faithful()
     body = page.above(page.rows.size)
     ledger.add("{body} ={sheet.footer_frame.ending.text}")
-    sealed.add("{body}{footer_text(page.footer)}\r\n")
+    sealed.add("{body}{page.footer_text()}\r\n")
   }
 
-  expect seal.sealed(ledger, none).utf8_lossy() == sealed
+  expect seal.sealed(ledger, none, has_names).utf8_lossy() == sealed
 }
