@@ -1,7 +1,7 @@
 // Turns a finding into changes to the ledger's text.
 import unicode
 import ./amount
-import ./explanations { Explanation, Place, could_be_amount }
+import ./explanations { Explanation, Place }
 import ./lines { Line }
 import ./pages { Page }
 import ./reading {
@@ -29,30 +29,32 @@ pub spec fn edited(ledger: [u8], from: Int, to: Int, edits: [Edit]) -> [u8] {
   (ledger.slice(from, first.start) else []) + first.text + edited(ledger, first.end, to, edits[1..])
 }
 
-// The edits touch only the lines that the slip names, and leave every line ending in place. Lines
-// change places only if that gives each description the same amount as moving the amounts would.
-pub spec fn are_confined_to(slip: Slip, edits: [Edit], page: Page, ledger: [u8]) -> Bool {
-  match (slip, edits) {
-    (:miscopied(at, _), [change]) => {
-      page.figures.get(at) is some(line)
-        and line.is_in(ledger)
-        and rewrites_amount(
-          ledger[line.start..line.end],
-          change.start - line.start,
-          change.end - line.start,
-          change.text,
-        )
+// The edits touch only the lines that the explanation names, and leave every line ending in place.
+pub spec fn are_confined_to(
+  explanation: Explanation,
+  edits: [Edit],
+  page: Page,
+  ledger: [u8],
+) -> Bool {
+  match (explanation, edits) {
+    (:wrong_amount(at, _, place), [change]) => {
+      page.figures.get(at) is some(line) and rewrites_amount(change, line, place, ledger)
     }
-    (:exchanged(first, second), [above, below]) => {
+    (:amounts_exchanged(first, second), [above, below]) => {
+      page.figures.get(first) is some(upper)
+        and page.figures.get(second) is some(lower)
+        and rewrites_amount(above, upper, :instead, ledger)
+        and rewrites_amount(below, lower, :instead, ledger)
+    }
+    (:lines_exchanged(first, second), [above, below]) => {
       page.figures.get(first) is some(upper)
         and page.figures.get(second) is some(lower)
         and (above.start, above.end) == (upper.start, upper.end)
         and (below.start, below.end) == (lower.start, lower.end)
         and some(above.text) == ledger.slice(lower.start, lower.end)
         and some(below.text) == ledger.slice(upper.start, upper.end)
-        and reading.description(above.text) == reading.description(below.text)
     }
-    (:omitted(at, _), [change]) => {
+    (:skipped_line(at, _), [change]) => {
       (page.figures.get(at) else page.footer) is some(below)
         and change.start == change.end == below.start
     }
@@ -60,47 +62,72 @@ pub spec fn are_confined_to(slip: Slip, edits: [Edit], page: Page, ledger: [u8])
   }
 }
 
-// Replacing the line's bytes from `start` to `end` adds nothing but spaces and an amount. It
-// removes at most the last word with some spaces, and only if that could be an amount.
-spec fn rewrites_amount(line: [u8], start: Int, end: Int, text: [u8]) -> Bool {
+// The edit adds nothing but spaces and an amount. It removes at most the line's last word with some
+// spaces, and nothing at all if the amount goes after that word.
+spec fn rewrites_amount(change: Edit, line: Line, place: Place, ledger: [u8]) -> Bool {
+  if not line.is_in(ledger) { return false }
+  text = ledger[line.start..line.end]
+  (start, end) = (change.start - line.start, change.end - line.start)
   0 <= start <= end
-    and end == last_word_end(line)
-    and (every at in start..last_word_start(line) { line[at] == ' ' })
-    and (start == end or could_be_amount(reading.last_word(line)))
-    and every byte in text { byte is ' ' | '0'..='9' | '-' | '.' }
+    and end == last_word_end(text)
+    and (every at in start..last_word_start(text) { text[at] == ' ' })
+    and (start == end or place is :instead)
+    and every byte in change.text { byte is ' ' | '0'..='9' | '-' | '.' }
 }
 
 pub fn edits_for(correction: Explanation?, page: Page, ledger: [u8]) -> List<Edit> {
-  spec said = items(page.text(ledger))
-
-  proved require page.is_in(ledger)
-
+  proved require page.is_in(ledger), if correction is some(explanation) { explanation.is_on(page) }
   claim are_in_order(result, page.start, page.last.next)
   claim result.is_empty() == (correction is none)
 
   // The page then reads as it did before the slip.
   claim if correction is some(explanation) {
-    items(edited(ledger, page.start, page.last.next, result))
-        == reading.undone(explanation.slip(), said)
-      and are_confined_to(explanation.slip(), result, page, ledger)
+    items(edited(ledger, page.start, page.last.next, result)) == explanation.undone(page, ledger)
+      and are_confined_to(explanation, result, page, ledger)
   }
 
+  spec said = items(page.text(ledger))
   explanation = correction else return []
   match explanation {
     :wrong_amount(at, correct, place) => {
       change = set_amount(page.figures[at], correct, place, ledger)
-      proof after_rewriting(page, ledger, at, change, correct)
+      proof after_rewriting(
+        page,
+        ledger,
+        at,
+        change,
+        with_amount(page.figures[at], correct, place, ledger),
+      )
       [change]
     }
     :lines_exchanged(first, second) => {
       (upper, lower) = (page.figures[first], page.figures[second])
       (above, below) = (set_line(upper, lower.text(ledger)), set_line(lower, upper.text(ledger)))
-      proof after_exchanging(page, ledger, first, second, above, below)
+      proof after_rewriting_two(
+        page,
+        ledger,
+        first,
+        second,
+        above,
+        below,
+        said[second],
+        said[first],
+      )
       [above, below]
     }
     :amounts_exchanged(first, second) => {
       above = set_amount(page.figures[first], page.amounts[second], :instead, ledger)
       below = set_amount(page.figures[second], page.amounts[first], :instead, ledger)
+      proof after_rewriting_two(
+        page,
+        ledger,
+        first,
+        second,
+        above,
+        below,
+        :figure(said[second].amount(), said[first].words()),
+        :figure(said[first].amount(), said[second].words()),
+      )
       [above, below]
     }
     :skipped_line(at, missing) => {
@@ -136,11 +163,12 @@ pub fn add_page(edit output: List<u8>, page: Page, edits: [Edit], ledger: [u8]) 
 
 fn set_line(line: Line, text: [u8]) -> Edit { Edit { start: line.start, end: line.end, text } }
 
-// The totals don't cover descriptions, so the new line has a placeholder.
+// A footer can't restore a description, so the new line has a placeholder.
 fn insert_above(line: Line, cents: Cents, ledger: [u8]) -> Edit {
   proved require line.is_in(ledger)
   claim result.start == result.end == line.start
-  claim items(result.text) == [Item.figure(cents)], leads_to_line(result.text)
+  claim items(result.text) == [Item.figure(cents, reading.placeholder())],
+    leads_to_line(result.text)
 
   ending = if line.end < line.next {
     ledger[line.end..line.next]
@@ -158,14 +186,8 @@ fn insert_above(line: Line, cents: Cents, ledger: [u8]) -> Edit {
 
 fn set_amount(line: Line, cents: Cents, place: Place, ledger: [u8]) -> Edit {
   proved require line.is_in(ledger), line.kind is :figure
-  proved require place is :after or could_be_amount(reading.last_word(ledger[line.start..line.end]))
-  claim sets_amount(result, line, cents, ledger)
-  claim rewrites_amount(
-    ledger[line.start..line.end],
-    result.start - line.start,
-    result.end - line.start,
-    result.text,
-  )
+  claim leaves_line(result, line, with_amount(line, cents, place, ledger), ledger)
+  claim rewrites_amount(result, line, place, ledger)
 
   spec whole = ledger[line.start..line.end]
   proof about_the_last_word(whole)
@@ -175,6 +197,7 @@ fn set_amount(line: Line, cents: Cents, place: Place, ledger: [u8]) -> Edit {
   prove typed == whole[..last_word_end(whole)]
   prove word == reading.last_word(whole)
   if place is :after {
+    proof kept_words(whole, typed.size)
     proof with_new_amount(whole, typed.size, 1, amount.text(cents))
     return Edit { start: end, end, text: " {amount.text(cents)}".bytes }
   }
@@ -190,11 +213,13 @@ fn set_amount(line: Line, cents: Cents, place: Place, ledger: [u8]) -> Edit {
   }
 
   if start - gap < 2 {
+    proof kept_words(whole, start - line.start)
     proof with_new_amount(whole, start - line.start, 0, amount.text(cents))
     return Edit { start, end, text: amount.text(cents).into_bytes() }
   }
 
   width = start - gap - 1 + unicode.display_width(word.utf8_lossy())
+  proof kept_words(whole, gap + 1 - line.start)
   proof with_new_amount(
     whole,
     gap + 1 - line.start,

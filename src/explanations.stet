@@ -4,7 +4,7 @@ import ./amount
 import ./garbled
 import ./lines
 import ./pages { Page }
-import ./reading
+import ./reading { Item, items }
 import ./slips { Slip }
 import ./totals { Cents }
 
@@ -29,21 +29,57 @@ pub spec fn Explanation.slip(self) -> Slip {
   }
 }
 
-// Each slip has one reading, and an exchange whose descriptions differ has a second.
-pub spec fn Explanation.is_reading(self, page: Page, ledger: [u8]) -> Bool {
-  match self {
-    :wrong_amount(at, correct, place) => likely_place(at, correct, page, ledger) returns _
-      and place == likely_place(at, correct, page, ledger)
-    :amounts_exchanged(first, second) =>
-      page.description(first, ledger) != page.description(second, ledger)
-    :lines_exchanged(_, _) | :skipped_line(_, _) => true
+// It names only lines that the page has, and exchanges them only if all the amounts can be read.
+pub spec fn Explanation.is_on(self, page: Page) -> Bool {
+  page.footer is not none and match self {
+    :wrong_amount(at, _, _) => at < page.figures.size
+    :lines_exchanged(first, second) | :amounts_exchanged(first, second) =>
+      first < second < page.figures.size and page.unreadable.is_empty()
+    :skipped_line(at, _) => at <= page.figures.size
   }
 }
 
+// What the page says once it's undone.
+pub spec fn Explanation.undone(self, page: Page, ledger: [u8]) -> [Item] {
+  said = items(page.text(ledger))
+  if not (page.is_in(ledger) and @is_on(page)) { return said }
+  match self {
+    :wrong_amount(at, correct, :instead) =>
+      said.with_item_at(at, :figure(correct, said[at].words()))
+    :wrong_amount(at, correct, :after) => {
+      line = page.figures[at]
+      said.with_item_at(at, :figure(correct, ledger[line.start..line.end].word_list()))
+    }
+    :lines_exchanged(first, second) =>
+      said.with_item_at(first, said[second]).with_item_at(second, said[first])
+    :amounts_exchanged(first, second) => said
+      .with_item_at(first, :figure(said[second].amount(), said[first].words()))
+      .with_item_at(second, :figure(said[first].amount(), said[second].words()))
+    :skipped_line(at, missing) =>
+      said[..at] + [Item.figure(missing, reading.placeholder())] + said[at..]
+  }
+}
+
+// Moving the amounts alone is a reading of its own only if the descriptions differ.
+pub spec fn Explanation.is_reading(self, page: Page, ledger: [u8]) -> Bool {
+  if self is :amounts_exchanged(first, second) {
+    page.description(first, ledger) != page.description(second, ledger)
+  }
+}
+
+// Each slip has one reading, and an exchange whose descriptions differ has a second.
 pub fn readings(slips: [Slip], page: Page, ledger: [u8]) -> List<Explanation> {
+  claim every explanation in result {
+    slips.has(explanation.slip()) and explanation.is_reading(page, ledger)
+  }
+
+  // A wrong amount is given in one of its two places.
   claim every explanation: Explanation {
-    result.has(explanation)
-      == (slips.has(explanation.slip()) and explanation.is_reading(page, ledger))
+    if slips.has(explanation.slip()) and explanation.is_reading(page, ledger) {
+      result.has(explanation)
+        or (explanation is :wrong_amount(at, correct, place)
+          and result.has(:wrong_amount(at, correct, place.other())))
+    }
   }
 
   claim result.size
@@ -73,9 +109,7 @@ pub fn first_reading(slip: Slip, page: Page, ledger: [u8]) -> Explanation {
 
 // Goes by how the last word looks, and keeps one that's in doubt.
 pub fn likely_place(at: Size, correct: Cents, page: Page, ledger: [u8]) -> Place {
-  claim if result is :instead {
-    could_be_amount(reading.last_word(page.figures[at].text(ledger)))
-  }
+  claim if result is :instead { could_be_amount(page.last_word(at, ledger)) }
 
   if page.is_left_off(at, correct, ledger) { return :after }
   word = lines.last_word(page.figures[at].text(ledger))
@@ -101,4 +135,18 @@ fn resembles_amount(word: [u8]) -> Bool {
   }
 
   word.any(byte => byte.is_digit())
+}
+
+// Whatever becomes of the descriptions, the amounts are those that undoing the slip gives.
+pub proof fn mends_the_totals(explanation: Explanation, page: Page, ledger: [u8]) {
+  spec said = items(page.text(ledger))
+
+  require page.is_in(ledger), explanation.is_on(page), reading.explains(explanation.slip(), said)
+
+  claim reading.totals_agree(explanation.undone(page, ledger))
+
+  by_slip = reading.undone(explanation.slip(), said)
+  amounts = by_slip[..by_slip.size - 1].map(item => Int(reading.cents_in(item)))
+  reading.with_amounts(by_slip, amounts)
+  reading.with_amounts(explanation.undone(page, ledger), amounts)
 }

@@ -43,15 +43,13 @@ pub spec fn footer_in(line: [u8]) -> Footer? {
   }
 }
 
-pub spec fn totals_in(line: [u8]) -> Totals? { footer_in(line)?.totals }
-
 pub fn text(footer: Footer) -> Text {
   claim footer_in(result) == footer
   claim result.starts_with("=") and not result.has('\n') and not result.has('\r')
 
   totals = footer.totals
   proof reads_back(
-    totals,
+    footer,
     amount.text(totals.plain),
     amount.text(totals.weighted),
     amount.text(totals.squared),

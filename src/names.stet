@@ -1,7 +1,8 @@
 // The footer's names: control totals of the lines' codes, which cover their descriptions.
 import crc
 import ./amount
-import ./modular { Residue, add, congruent, times }
+import ./modular { Residue, add, congruent, subtract, times }
+import ./slips
 import ./totals { Cents, Totals, squared_sum, weighted_sum }
 
 const code_count = 10_000
@@ -52,12 +53,23 @@ pub fn Names.as_totals(self, lines: Size) -> Totals {
   Totals { lines, plain: @plain, weighted: @weighted, squared: @squared }
 }
 
-// The names of the same page, once the code at position `at` has gone up by `change`.
-pub fn Names.adding(self, at: Size, change: Residue) -> Names {
+// The names of the same page, with another code at position `at`.
+pub fn Names.replacing(self, at: Size, from: Residue, to: Residue) -> Names {
+  change = subtract(to, from)
   moved = times(at + 1, change)
   Names {
     plain: add(@plain, change),
     weighted: add(@weighted, moved),
     squared: add(@squared, times(at + 1, moved)),
   }
+}
+
+pub proof fn after_replacing(sums: Names, codes: [Int], at: Size, from: Residue, to: Residue) {
+  require sums.are_sums_of(codes), at < codes.size, codes[at] == from
+  claim sums.replacing(at, from, to).are_sums_of(codes.with_item_at(at, to))
+
+  slips.sums_after_replacing(codes, at, to)
+  change = subtract(to, from)
+  slips.multiply_both(at + 1, change, to - from)
+  slips.multiply_both(at + 1, times(at + 1, change), (at + 1) * (to - from))
 }

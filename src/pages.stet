@@ -5,7 +5,7 @@ import ./garbled
 import ./lines { Line }
 import ./modular
 import ./names { Names }
-import ./reading { Item, all_pages_agree, explains, items, leads_to_line }
+import ./reading { Item, all_pages_agree, explains, items, leads_to_line, totals_agree }
 import ./slips { Slip }
 import ./totals { Cents, Totals, max_lines }
 import ./verdict { Verdict }
@@ -42,6 +42,11 @@ pub spec fn Page.description(self, at: Int, ledger: [u8]) -> List<List<u8>> {
   reading.description(ledger.slice(line.start, line.end) else [])
 }
 
+pub spec fn Page.last_word(self, at: Int, ledger: [u8]) -> [u8] {
+  line = @figures.get(at) else return []
+  reading.last_word(ledger.slice(line.start, line.end) else [])
+}
+
 // The page's fields say just what its text does.
 pub spec fn Page.is_in(self, ledger: [u8]) -> Bool {
   said = items(@text(ledger))
@@ -51,13 +56,18 @@ pub spec fn Page.is_in(self, ledger: [u8]) -> Bool {
       line.kind is :figure
         and line.next <= @last.next
         and is_placed(line, at, @start, ledger)
-        and said[at] == :figure(amount.value_of(reading.last_word(ledger[line.start..line.end])))
+        and said[at] == :figure(
+          amount.value_of(reading.last_word(ledger[line.start..line.end])),
+          reading.description(ledger[line.start..line.end]),
+        )
     })
     and (if @footer is some(line) {
       line == @last
         and line.kind is :footer
         and is_placed(line, @figures.size, @start, ledger)
-        and said[@figures.size] == :footer(footer.totals_in(ledger[line.start..line.end]))
+        and said[@figures.size] == :footer(@expected)
+    } else {
+      @expected is none
     })
     and (every at in 1..@figures.size { @figures[at - 1].end < @figures[at].start })
     and are_sorted_out(said[..@figures.size], @amounts, @unreadable)
@@ -73,12 +83,12 @@ pub spec fn is_placed(line: Line, count: Int, start: Int, ledger: [u8]) -> Bool 
 
 pub spec fn are_sorted_out(figures: [Item], amounts: [Cents], unreadable: [Size]) -> Bool {
   amounts.size + unreadable.size == figures.size
-    and (every at in unreadable { at < figures.size and figures[at] == :figure(none) })
+    and (every at in unreadable { at < figures.size and figures[at] is :figure(none, _) })
     and (every i in 1..unreadable.size { unreadable[i - 1] < unreadable[i] })
     and (if unreadable.size <= 1 {
       gap = unreadable.first() else figures.size
       every at, cents in amounts {
-        figures[if at < gap { at } else { at + 1 }] == :figure(cents)
+        figures[if at < gap { at } else { at + 1 }].amount() == cents
       }
     })
 }
@@ -145,13 +155,24 @@ pub spec fn Finding.suggestions(self) -> [Slip] {
   }
 }
 
+// What's known of the finding that `examine` gives for a page.
+pub spec fn Finding.is_about(self, page: Page, ledger: [u8]) -> Bool {
+  said = items(page.text(ledger))
+  page.is_in(ledger)
+    and @agrees() == totals_agree(said)
+    and (every slip: Slip { @suggestions().has(slip) == explains(slip, said) })
+    and (every slip in @suggestions() { slip is not :miscopied(_, _) or @correction() == slip })
+    and if self is :judged(:certain(:exchanged(first, second)), _) {
+      page.description(first, ledger) == page.description(second, ledger)
+    }
+}
+
 pub fn Page.examine(self, ledger: [u8]) -> Finding {
   proved require @is_in(ledger)
-  claim if items(@text(ledger)).size > 0 {
-    result.agrees() == all_pages_agree(items(@text(ledger)))
-  }
+  claim result.is_about(self, ledger)
+  claim result.agrees() == totals_agree(items(@text(ledger)))
 
-  // Every suggestion makes the page agree, and every slip that does so is suggested.
+  // Every suggestion makes the totals agree, and every slip that does so is suggested.
   claim every slip: Slip {
     result.suggestions().has(slip) == explains(slip, items(@text(ledger)))
   }
@@ -160,7 +181,8 @@ pub fn Page.examine(self, ledger: [u8]) -> Finding {
   claim (result is :judged(_, _) | :doubtful_exchange(_, _))
     == (@unreadable.is_empty() and items(@text(ledger)).last() is some(:footer(some(_))))
   claim if result is :judged(judged, expected) {
-    items(@text(ledger)).last() == Item.footer(expected)
+    items(@text(ledger)).last() is some(:footer(some(typed)))
+      and typed.totals == expected
       and judged == verdict.judge(@amounts, expected)
   }
 
@@ -236,7 +258,7 @@ pub fn Finding.correction(self) -> Slip? {
 pub spec fn is_copy_of(said: [Item], original: [Cents]) -> Bool {
   said.size == original.size + 1
     and said[original.size] is :footer(some(expected))
-    and totals.all_agree(original, expected)
+    and totals.all_agree(original, expected.totals)
 }
 
 // It makes no difference whether the amount is a wrong number, or can't be read.
@@ -244,18 +266,18 @@ pub proof fn one_wrong_amount_is_restored(page: Page, ledger: [u8], original: [C
   spec said = items(page.text(ledger))
 
   require page.is_in(ledger), is_copy_of(said, original), at < original.size <= max_lines
-  require every i, cents in original { (said[i] != :figure(cents)) == (i == at) }
+  require every i, cents in original { (said[i].amount() != cents) == (i == at) }
 
   claim if page.examine(ledger) returns finding {
     finding.correction() == Slip.miscopied(at, original[at])
   }
 
-  prove said[original.size] == :footer(Totals.of(original))
+  prove page.expected?.totals == Totals.of(original)
   if page.unreadable.is_empty() {
     verdict.one_wrong_amount_is_restored(original, page.amounts, at)
   } else {
-    after = said.with_item_at(at, :figure(original[at]))
-    reading.one_page(after, original)
+    after = said.with_item_at(at, :figure(original[at], said[at].words()))
+    reading.with_amounts(after, original)
     prove explains(:miscopied(at, original[at]), said)
   }
 }
@@ -270,16 +292,17 @@ pub proof fn two_wrong_amounts_never_pass_for_fewer(
 ) {
   require is_copy_of(said, original), first < second < original.size <= max_lines
   require every i, cents in original {
-    said[i] is :figure(_) and (said[i] != :figure(cents)) == (i == first or i == second)
+    said[i] is :figure(_, _) and (said[i].amount() != cents) == (i == first or i == second)
   }
 
-  claim not all_pages_agree(said)
+  claim not totals_agree(said), not all_pages_agree(said)
   claim every slip: Slip { not (slip is :miscopied(_, _) and explains(slip, said)) }
 
+  reading.one_page(said)
   two_errors_remain(said, original, first, second, 0, said[0])
   prove every slip: Slip { not (slip is :miscopied(_, _) and explains(slip, said)) } by {
     if slip is :miscopied(at, correct) and at < original.size {
-      two_errors_remain(said, original, first, second, at, :figure(correct))
+      two_errors_remain(said, original, first, second, at, :figure(correct, said[at].words()))
     }
   }
 }

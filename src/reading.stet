@@ -1,15 +1,24 @@
 // What a ledger's text says, and what it means for it to agree. The claims about text are stated in
 // these terms. Nothing here runs, and none of it calls the code that it judges.
 import ./amount
-import ./footer
+import ./footer { Footer }
 import ./lines { Kind, Line }
+import ./names { Names }
 import ./slips { Slip }
-import ./totals { Cents, Totals, all_agree }
+import ./totals { Cents, all_agree }
 
 part proofs/reading
 
 // A line that counts. It holds none if it can't be read.
-pub type Item = figure(Cents?) | footer(Totals?)
+pub spec type Item = figure(Cents?, description: List<List<u8>>) | footer(Footer?)
+
+pub spec fn Item.amount(self) -> Cents? {
+  if self is :figure(cents, _) { cents } else { none }
+}
+
+pub spec fn Item.words(self) -> List<List<u8>> {
+  if self is :figure(_, words) { words } else { [] }
+}
 
 pub const mark: [u8] = [0xef, 0xbb, 0xbf]
 
@@ -29,8 +38,8 @@ pub spec fn items(text: [u8]) -> [Item] {
 pub spec fn items_on(line: [u8]) -> [Item] {
   match kind_of(line) {
     :note => []
-    :figure => [:figure(amount.value_of(last_word(line)))]
-    :footer => [:footer(footer.totals_in(line))]
+    :figure => [:figure(amount.value_of(last_word(line)), description(line))]
+    :footer => [:footer(footer.footer_in(line))]
   }
 }
 
@@ -67,46 +76,78 @@ pub spec fn description(line: [u8]) -> List<List<u8>> {
   line[..last_word_start(line)].word_list()
 }
 
-// Every figure has a footer below it, everything can be read, and each page's amounts give every
-// total in its footer.
+// Every figure has a footer below it, and each page agrees with its totals and with any names.
 pub spec fn all_pages_agree(ledger: [Item]) -> Bool {
   opaque
 
   decreases ledger.size
 
   end = ledger.find_where(item => item is :footer(_)) else return ledger.is_empty()
-  ledger[end] is :footer(some(totals))
-    and (every at in 0..end { ledger[at] is :figure(some(_)) })
-    and all_agree(ledger[..end].map(item => cents_in(item)), totals)
+  totals_agree(ledger[..end + 1])
+    and names_agree(ledger[..end + 1])
     and all_pages_agree(ledger[end + 1..])
 }
 
-spec fn cents_in(item: Item) -> Int {
-  if item is :figure(some(cents)) { cents } else { 0 }
+// Everything on the page can be read, and its amounts give every total in its footer.
+pub spec fn totals_agree(page: [Item]) -> Bool {
+  opaque
+
+  page.last() is some(:footer(some(expected)))
+    and (every at in 0..page.size - 1 { page[at] is :figure(some(_), _) })
+    and all_agree(page[..page.size - 1].map(item => cents_in(item)), expected.totals)
 }
 
-// The page as it was before the slip. An amount that can't be read counts as miscopied.
+pub spec fn cents_in(item: Item) -> Cents { item.amount() else 0 }
+
+pub spec fn names_in(page: [Item]) -> Names? {
+  if page.last() is some(:footer(some(expected))) { expected.names } else { none }
+}
+
+// The codes of the lines above the page's last, which is its footer.
+pub spec fn codes(page: [Item]) -> [Int] {
+  opaque
+
+  claim result.size == max(page.size - 1, 0)
+  claim every at, code in result { code == names.code_of(page[at].words(), cents_in(page[at])) }
+
+  page[..max(page.size - 1, 0)].map(item => names.code_of(item.words(), cents_in(item)))
+}
+
+pub spec fn names_agree(page: [Item]) -> Bool {
+  if names_in(page) is some(expected) { expected.are_sums_of(codes(page)) }
+}
+
+// The page with the amounts that it had before the slip. One that can't be read counts as
+// miscopied.
 pub spec fn undone(slip: Slip, page: [Item]) -> [Item] {
   if not is_possible(slip, page) { return page }
   match slip {
-    :miscopied(at, correct) => page.with_item_at(at, :figure(correct))
+    :miscopied(at, correct) => page.with_item_at(at, :figure(correct, page[at].words()))
     :exchanged(first, second) =>
       page.with_item_at(first, page[second]).with_item_at(second, page[first])
-    :omitted(at, missing) => page[..at] + [Item.figure(missing)] + page[at..]
+    :omitted(at, missing) => page[..at] + [Item.figure(missing, placeholder())] + page[at..]
   }
+}
+
+// The description of a line that's put back.
+pub spec fn placeholder() -> List<List<u8>> {
+  opaque
+
+  "(omitted line)".bytes.word_list()
 }
 
 // The slip names lines above the page's last, which is its footer, and it changed their amounts.
 pub spec fn is_possible(slip: Slip, page: [Item]) -> Bool {
   match slip {
-    :miscopied(at, correct) => at < page.size - 1 and page[at] != :figure(correct)
-    :exchanged(first, second) => first < second < page.size - 1 and page[first] != page[second]
+    :miscopied(at, correct) => at < page.size - 1 and page[at].amount() != correct
+    :exchanged(first, second) =>
+      first < second < page.size - 1 and page[first].amount() != page[second].amount()
     :omitted(at, _) => at < page.size
   }
 }
 
 pub spec fn explains(slip: Slip, page: [Item]) -> Bool {
-  is_possible(slip, page) and all_pages_agree(undone(slip, page))
+  is_possible(slip, page) and totals_agree(undone(slip, page))
 }
 
 // Whether it's all of one line's text.

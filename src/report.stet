@@ -15,6 +15,21 @@ pub data Entry { headline: Text, details: List<Text> = [] }
 const names_disagree = "the totals agree, but the names don't"
 
 pub fn Entry.of(finding: Finding, names: Evidence, page: Page, ledger: [u8]) -> Entry {
+  // Each explanation that the names confirm has a line of its own, below any that suspects the
+  // footer.
+  claim if names is :misordered(found) | :confirmed(found, none) {
+    result.details == describe_all(found, page, ledger)
+  }
+
+  claim if names is :confirmed(rivals, some(_)) {
+    result.details[1..] == describe_all(rivals, page, ledger)
+  }
+
+  // Otherwise, nothing that the totals suggest is left out.
+  claim if names is :silent | :unconfirmed(_) {
+    result.details.starts_with(Entry.of_totals(finding, page, ledger).details)
+  }
+
   match names {
     :silent => Entry.of_totals(finding, page, ledger)
     :agree => Entry { headline: "the totals and names agree" }

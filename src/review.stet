@@ -1,10 +1,10 @@
 // Goes through a retyped ledger, a page at a time.
 import ./corrections { Edit }
-import ./evidence
+import ./evidence { Evidence }
+import ./explanations { Explanation }
 import ./pages { Finding, Page }
 import ./reading { all_pages_agree, ends_between_pages, items }
 import ./report
-import ./slips { Slip }
 
 part proofs/review
 
@@ -34,22 +34,28 @@ pub fn check(ledger: [u8]) -> Checked {
 pub data Fixed { ledger: List<u8> = [], report: Text = "", all_agree: Bool = true }
 
 // What `fix` made of one page.
-pub spec data Repair { page: Page, finding: Finding, edits: [Edit] }
+pub spec data Repair {
+  page: Page,
+  finding: Finding,
+  names: Evidence,
+  correction: Explanation?,
+  edits: [Edit],
+}
 
 pub spec fn Repair.output(self, ledger: [u8]) -> [u8] {
   corrections.edited(ledger, @page.start, @page.last.next, @edits)
 }
 
-// The page is copied byte for byte, unless just one slip explains it. Then it reads as it did
-// before that slip, and only the lines that the slip names are touched.
+// The page is copied byte for byte, unless one explanation is certain. Then it reads as it did
+// before that slip, and only the lines that the explanation names are touched.
 pub spec fn Repair.is_right(self, ledger: [u8]) -> Bool {
-  said = items(@page.text(ledger))
-  @page.is_in(ledger)
+  @finding.is_about(@page, ledger)
+    and @names.is_right(@finding, @page, ledger)
     and (@page.footer is not none or @page.last.next == ledger.size)
-    and if @finding.correction() is some(slip) {
-      (every other: Slip { reading.explains(other, said) == (other == slip) })
-        and corrections.are_confined_to(slip, @edits, @page, ledger)
-        and items(@output(ledger)) == reading.undone(slip, said)
+    and if @correction is some(explanation) {
+      evidence.is_certain(explanation, @page, ledger)
+        and corrections.are_confined_to(explanation, @edits, @page, ledger)
+        and items(@output(ledger)) == explanation.undone(@page, ledger)
     } else {
       @output(ledger) == @page.text(ledger)
     }
@@ -72,13 +78,17 @@ pub fn fix(ledger: [u8]) -> Fixed {
   claim if succeeds { result.all_agree == all_pages_agree(items(result.ledger)) }
   claim if succeeds and all_pages_agree(items(ledger)) { result.ledger == ledger }
 
-  // Each page is dealt with as `examine` decides, and any notes after the last are copied.
+  // Each page is dealt with as `examine` and its names decide, and any notes after the last are
+  // copied.
   claim if succeeds {
     any repairs: Repairs {
       repairs.give(result.ledger, ledger)
         and items(ledger[repairs.end..]).is_empty()
         and every repair in repairs.all {
-          repair.page.examine(ledger) returns _ and repair.finding == repair.page.examine(ledger)
+          repair.page.examine(ledger) returns _
+            and repair.finding == repair.page.examine(ledger)
+            and repair.names.correction(repair.finding, repair.page, ledger) returns _
+            and repair.correction == repair.names.correction(repair.finding, repair.page, ledger)
         }
     }
   }
@@ -87,7 +97,7 @@ pub fn fix(ledger: [u8]) -> Fixed {
   fixed.ledger.reserve(ledger.size)
   spec var done: [Repair] = []
   proof reading.no_items()
-  proof reading.one_page([], [])
+  proof reading.one_page([])
   while page.turn(ledger) {
     invariant page.last.next <= ledger.size
     invariant if page.number == 0 { page.last.next == 0 } else { not items(ledger).is_empty() }
@@ -101,19 +111,24 @@ pub fn fix(ledger: [u8]) -> Fixed {
     invariant fixed.ledger == done.flat_map(repair => repair.output(ledger))
     invariant every repair in done { repair.is_right(ledger) }
     invariant every repair in done {
-      repair.page.examine(ledger) returns _ and repair.finding == repair.page.examine(ledger)
+      repair.page.examine(ledger) returns _
+        and repair.finding == repair.page.examine(ledger)
+        and repair.names.correction(repair.finding, repair.page, ledger) returns _
+        and repair.correction == repair.names.correction(repair.finding, repair.page, ledger)
     }
 
     finding = page.examine(ledger)
     names = evidence.weigh(finding, page, ledger)
     correction = names.correction(finding, page, ledger)
     edits = corrections.edits_for(correction, page, ledger)
-    spec repair = Repair { page, finding, edits }
+    spec repair = Repair { page, finding, names, correction, edits }
     proof pages.page_and_rest(page, ledger)
     proof keeps_its_footer(repair, ledger)
+    proof passes_without_names(repair, ledger)
     proof reading.one_more_page(fixed.ledger, repair.output(ledger))
     printed_from = fixed.ledger.size
     corrections.add_page(edit fixed.ledger, page, edits, ledger)
+    prove fixed.ledger[printed_from..] == repair.output(ledger)
     spec done += [repair]
     if not names.passes(finding) {
       // A correction always mends the totals, but it may leave a description that's wrong.

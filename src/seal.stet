@@ -25,23 +25,30 @@ pub Refusal is Shown {
   }
 }
 
-pub spec fn figures(said: [Item]) -> [Item] { said.filter(item => item is :figure(_)) }
+pub spec fn figures(said: [Item]) -> [Item] { said.filter(item => item is :figure(_, _)) }
 
 // The figures since the last footer. It has codes only if its footer is to have names.
 data OpenPage { with_names: Bool, amounts: List<Cents> = [], codes: List<Residue> = [] }
 
 // A page ends at a line that has only "=", after `page_length` figures, or with the ledger.
 pub fn sealed(ledger: [u8], page_length: PageLength?, with_names: Bool = false) -> List<u8> {
-  // What's printed passes, and has the ledger's amounts in their order.
+  // What's printed passes, and has the ledger's descriptions and amounts in their order.
   claim if succeeds { all_pages_agree(items(result)) }
   claim if succeeds { figures(items(result)) == figures(items(ledger)) }
+
+  // Every footer has names, or none has.
+  claim if succeeds {
+    every item in items(result) {
+      if item is :footer(some(last)) { (last.names is not none) == with_names }
+    }
+  }
 
   // A ledger that has a footer is never sealed again, and one that's all amounts is always sealed.
   claim if succeeds {
     every item in items(ledger) { item is not :footer(some(_)) }
   }
 
-  claim if items(ledger).size > 0 and items(ledger).all(item => item is :figure(some(_))) {
+  claim if items(ledger).size > 0 and items(ledger).all(item => item is :figure(some(_), _)) {
     succeeds
   }
 
@@ -49,12 +56,13 @@ pub fn sealed(ledger: [u8], page_length: PageLength?, with_names: Bool = false) 
   var output = List<u8>(), page = OpenPage { with_names }, copied: Size = 0, has_figures = false
   var line = lines.top
   proof reading.no_items()
-  proof reading.one_page([], [])
+  proof reading.one_page([])
   while line.next < ledger.size {
     invariant copied <= line.next <= ledger.size and leads_to_line(output)
     invariant line.next == ledger.size or leads_to_line(ledger[copied..line.next])
     invariant line.next == ledger.size or leads_to_line(ledger[..line.next])
-    invariant has_open_page(items(output) + items(ledger[copied..line.next]), page.amounts)
+    invariant has_open_page(items(output) + items(ledger[copied..line.next]), page)
+    invariant page.with_names == with_names
     invariant figures(items(output) + items(ledger[copied..line.next]))
       == figures(items(ledger[..line.next]))
     invariant every item in items(ledger[..line.next]) { item is not :footer(some(_)) }
@@ -80,13 +88,15 @@ pub fn sealed(ledger: [u8], page_length: PageLength?, with_names: Bool = false) 
       :figure => {
         word = lines.last_word(line.text(ledger))
         cents = amount.read(word) else fail Refusal.no_amount(line.number)
-        proof one_more_figure(so_far, page.amounts, cents)
+        spec figure = Item.figure(cents, reading.description(line.text(ledger)))
+        spec before = page
         page.amounts.push(cents)
         if page.with_names {
           page.codes.push(names.code(lines.description(line.text(ledger)), cents))
         }
 
-        prove items(output) + items(ledger[copied..line.next]) == so_far + [Item.figure(cents)]
+        proof one_more_figure(so_far, before, figure, page)
+        prove items(output) + items(ledger[copied..line.next]) == so_far + [figure]
         has_figures = true
         if page.amounts.size == page_length {
           proof reading.split_before_line(output, ledger[copied..line.next])
@@ -106,9 +116,11 @@ pub fn sealed(ledger: [u8], page_length: PageLength?, with_names: Bool = false) 
 }
 
 fn end_page(edit page: OpenPage, edit output: List<u8>, ending: [u8]) {
-  proved require has_open_page(items(output), page.amounts)
+  proved require has_open_page(items(output), page)
   proved require ending.size > 0, every byte in ending { is_break(byte) }
-  claim page.amounts.is_empty(), has_open_page(items(output), [])
+  claim page.amounts.is_empty(),
+    page.with_names == old page.with_names,
+    has_open_page(items(output), page)
   claim figures(items(output)) == figures(items(old output))
   claim leads_to_line(output) or ((old page.amounts).is_empty() and output == old output)
 
@@ -116,10 +128,13 @@ fn end_page(edit page: OpenPage, edit output: List<u8>, ending: [u8]) {
   proof reading.split_after_line(output, ending)
   proof reading.endings_say_nothing(ending)
   if not (output.ends_with("\n") or output.ends_with("\r")) { output.extend(ending) }
-  totals = Totals.of(page.amounts)
-  line =
-    footer.text(Footer { totals, names: if page.with_names { Names.of(page.codes) } else { none } })
-  proof with_footer(output, page.amounts, totals, line, ending)
+  sums = Footer {
+    totals: Totals.of(page.amounts),
+    names: if page.with_names { Names.of(page.codes) } else { none },
+  }
+
+  line = footer.text(sums)
+  proof with_footer(output, page, sums, line, ending)
   output.extend(line)
   output.extend(ending)
   page.amounts.clear()

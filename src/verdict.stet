@@ -36,6 +36,17 @@ pub fn judge(typed: [Cents], footer: Totals) -> Verdict {
   claim (result is :certain(_))
     == (suggestions(result).size == 1 and Totals.of(typed).only_difference(footer) is none)
 
+  // Nothing else ever fits beside a wrong amount.
+  claim every slip in suggestions(result) { slip is not :miscopied(_, _) or result is :certain(_) }
+
+  prove every slip: Slip {
+    if slip is :miscopied(_, _) and explains(slip, typed, footer) {
+      Totals.of(typed).only_difference(footer) is none
+    }
+  } by {
+    if slip is :miscopied(at, correct) { one_error_moves_two_sums(typed, footer, at, correct) }
+  }
+
   found = slips.explanations(typed, footer)
   actual = Totals.of(typed)
   if actual == footer { return :agrees }

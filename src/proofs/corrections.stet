@@ -16,6 +16,24 @@ proof fn ends_with_word(before: [u8], word: [u8], after: [u8]) {
   require before.is_empty() or before[before.size - 1].is_space()
   require amount.is_one_word(word), every byte in after { byte.is_space() }
   claim reading.last_word(before + word + after) == word
+  claim reading.description(before + word + after) == before.word_list()
+
+  prove last_word_start(before + word + after) == before.size
+}
+
+// The words that are left before a new amount.
+proof fn kept_words(line: [u8], kept: Int) {
+  require 0 <= kept <= line.size
+  claim if kept == last_word_end(line) { line[..kept].word_list() == line.word_list() }
+  claim if kept <= last_word_start(line)
+      and every at in kept..last_word_start(line) { line[at] == ' ' } {
+    line[..kept].word_list() == reading.description(line)
+  }
+
+  if kept == last_word_end(line) { reading.spaces_add_no_words(line[..kept], line[kept..]) }
+  if kept <= last_word_start(line) and every at in kept..last_word_start(line) { line[at] == ' ' } {
+    reading.spaces_add_no_words(line[..kept], line[kept..last_word_start(line)])
+  }
 }
 
 // The line keeps its first `kept` bytes, and any spaces at its end.
@@ -25,11 +43,13 @@ proof fn with_new_amount(line: [u8], kept: Int, spaces: Int, word: [u8]) {
   require kept == 0 or line[kept - 1].is_space() or (kept == last_word_end(line) and spaces > 0)
 
   spec changed = line[..kept] + (repeated_byte(' ', spaces) + word) + line[last_word_end(line)..]
-  claim is_line(changed), items_on(changed) == [Item.figure(amount.value_of(word))]
+  claim is_line(changed),
+    items_on(changed) == [Item.figure(amount.value_of(word), line[..kept].word_list())]
 
   before = line[..kept] + repeated_byte(' ', spaces)
   after = line[last_word_end(line)..]
   ends_with_word(before, word, after)
+  reading.spaces_add_no_words(line[..kept], repeated_byte(' ', spaces))
   prove changed[before.size] == word[0]
   prove changed[kept] < 128
   start = line.word_start(0)
@@ -43,9 +63,11 @@ proof fn omitted_line_reads_back(word: [u8], ending: [u8]) {
   require amount.is_one_word(word), ending.size > 0, every byte in ending { is_break(byte) }
 
   spec line = "(omitted line) " + word
-  claim items(line + ending) == [Item.figure(amount.value_of(word))], leads_to_line(line + ending)
+  claim items(line + ending) == [Item.figure(amount.value_of(word), reading.placeholder())],
+    leads_to_line(line + ending)
 
   ends_with_word("(omitted line) ", word, [])
+  reading.spaces_add_no_words("(omitted line)", " ")
   prove reading.kind_of(line) is :figure
   reading.split_after_line(line, ending)
   reading.endings_say_nothing(ending)
@@ -57,10 +79,16 @@ spec fn changed_line(change: Edit, line: Line, ledger: [u8]) -> [u8] {
   ledger[line.start..change.start] + change.text + ledger[change.end..line.end]
 }
 
-spec fn sets_amount(change: Edit, line: Line, cents: Cents, ledger: [u8]) -> Bool {
+spec fn with_amount(line: Line, cents: Cents, place: Place, ledger: [u8]) -> Item {
+  text = ledger.slice(line.start, line.end) else []
+  :figure(cents, if place is :instead { reading.description(text) } else { text.word_list() })
+}
+
+// The edit stays within the line, which then says this.
+spec fn leaves_line(change: Edit, line: Line, item: Item, ledger: [u8]) -> Bool {
   line.start <= change.start <= change.end <= line.end <= ledger.size
     and is_line(changed_line(change, line, ledger))
-    and items_on(changed_line(change, line, ledger)) == [Item.figure(cents)]
+    and items_on(changed_line(change, line, ledger)) == [item]
 }
 
 proof fn with_one_edit(ledger: [u8], from: Int, to: Int, change: Edit) {
@@ -70,13 +98,13 @@ proof fn with_one_edit(ledger: [u8], from: Int, to: Int, change: Edit) {
     == ledger[from..change.start] + change.text + ledger[change.end..to]
 }
 
-proof fn after_rewriting(page: Page, ledger: [u8], at: Size, change: Edit, cents: Cents) {
+proof fn after_rewriting(page: Page, ledger: [u8], at: Size, change: Edit, item: Item) {
   require page.is_in(ledger),
     at < page.figures.size,
-    sets_amount(change, page.figures[at], cents, ledger)
+    leaves_line(change, page.figures[at], item, ledger)
   claim are_in_order([change], page.start, page.last.next)
   claim items(edited(ledger, page.start, page.last.next, [change]))
-    == items(page.text(ledger)).with_item_at(at, :figure(cents))
+    == items(page.text(ledger)).with_item_at(at, item)
 
   line = page.figures[at]
   (above, below) = (ledger[page.start..line.start], ledger[line.end..page.last.next])
@@ -100,12 +128,13 @@ proof fn after_inserting(
     pages.is_placed(line, at, page.start, ledger),
     line.next <= page.last.next
   require change.start == change.end == line.start
-  require items(change.text) == [Item.figure(cents)], leads_to_line(change.text)
+  require items(change.text) == [Item.figure(cents, reading.placeholder())],
+    leads_to_line(change.text)
 
   spec said = items(page.text(ledger))
   claim are_in_order([change], page.start, page.last.next), at <= said.size
   claim items(edited(ledger, page.start, page.last.next, [change]))
-    == said[..at] + [Item.figure(cents)] + said[at..]
+    == said[..at] + [Item.figure(cents, reading.placeholder())] + said[at..]
 
   (above, below) = (ledger[page.start..line.start], ledger[line.start..page.last.next])
   with_one_edit(ledger, page.start, page.last.next, change)
@@ -113,36 +142,45 @@ proof fn after_inserting(
   reading.split_before_line(above, change.text + below)
 }
 
-proof fn after_exchanging(
+proof fn after_rewriting_two(
   page: Page,
   ledger: [u8],
   first: Size,
   second: Size,
   up: Edit,
   down: Edit,
+  above_item: Item,
+  below_item: Item,
 ) {
   require page.is_in(ledger), first < second < page.figures.size
-  require are_confined_to(:exchanged(first, second), [up, down], page, ledger)
+  require leaves_line(up, page.figures[first], above_item, ledger),
+    leaves_line(down, page.figures[second], below_item, ledger)
 
   spec said = items(page.text(ledger))
   claim are_in_order([up, down], page.start, page.last.next)
   claim items(edited(ledger, page.start, page.last.next, [up, down]))
-    == said.with_item_at(first, said[second]).with_item_at(second, said[first])
+    == said.with_item_at(first, above_item).with_item_at(second, below_item)
 
   (upper, lower) = (page.figures[first], page.figures[second])
+  (old_upper, old_lower) = (ledger[upper.start..upper.end], ledger[lower.start..lower.end])
+  (new_upper, new_lower) = (changed_line(up, upper, ledger), changed_line(down, lower, ledger))
   figures_are_in_order(page, ledger, first, second)
   above = ledger[page.start..upper.start]
   between = ledger[upper.end..lower.start]
   below = ledger[lower.end..page.last.next]
-  prove ledger[page.start..lower.start] == above + down.text + between
-  prove page.text(ledger) == above + down.text + between + up.text + below
-  with_one_edit(ledger, upper.end, page.last.next, down)
+  prove ledger[page.start..lower.start] == above + old_upper + between
+  prove page.text(ledger) == above + old_upper + between + old_lower + below
+  with_one_edit(ledger, up.end, page.last.next, down)
   prove [up, down][1..] == [down]
+  prove ledger[page.start..up.start] == above + ledger[upper.start..up.start]
+  prove ledger[up.end..down.start]
+    == ledger[up.end..upper.end] + between + ledger[lower.start..down.start]
+  prove ledger[down.end..page.last.next] == ledger[down.end..lower.end] + below
   prove edited(ledger, page.start, page.last.next, [up, down])
-    == above + up.text + between + down.text + below
-  only_the_last_line_leads(above + down.text, above + up.text, between)
-  two_lines(above, down.text, between, up.text, below)
-  two_lines(above, up.text, between, down.text, below)
+    == above + new_upper + between + new_lower + below
+  only_the_last_line_leads(above + old_upper, above + new_upper, between)
+  two_lines(above, old_upper, between, old_lower, below)
+  two_lines(above, new_upper, between, new_lower, below)
 }
 
 proof fn figures_are_in_order(page: Page, ledger: [u8], first: Size, second: Size) {

@@ -1,20 +1,16 @@
 // Ties a page's fields to its text.
 part of pages
 
-proof fn when_it_agrees(page: Page, ledger: [u8]) {
+pub proof fn when_it_agrees(page: Page, ledger: [u8]) {
   require page.is_in(ledger)
 
   spec said = items(page.text(ledger))
-  claim all_pages_agree(said)
-    == if said.last() is some(last) {
-      last is :footer(some(expected))
-        and page.unreadable.is_empty()
-        and totals.all_agree(page.amounts, expected)
-    } else {
-      true
-    }
+  claim totals_agree(said)
+    == (page.expected is some(expected)
+      and page.unreadable.is_empty()
+      and totals.all_agree(page.amounts, expected.totals))
 
-  reading.one_page(said, page.amounts)
+  reading.with_amounts(said, page.amounts)
 }
 
 // The ledger from the page on agrees just if the page does, and what's below it does too.
@@ -32,31 +28,31 @@ pub proof fn page_and_rest(page: Page, ledger: [u8]) {
 }
 
 // What `explains` comes to, in terms of the amounts that could be read.
-spec fn fits(slip: Slip, page: Page, said: [Item]) -> Bool {
+pub spec fn fits(slip: Slip, page: Page, said: [Item]) -> Bool {
   some(:footer(some(expected))) = said.last() else return false
   match page.unreadable {
-    [] => slips.explains(slip, page.amounts, expected)
+    [] => slips.explains(slip, page.amounts, expected.totals)
     [gap] => slip is :miscopied(at, correct)
       and at == gap
       and at <= page.amounts.size
-      and totals.all_agree(slips.inserted(page.amounts, at, correct), expected)
+      and totals.all_agree(slips.inserted(page.amounts, at, correct), expected.totals)
     else => false
   }
 }
 
-proof fn when_a_slip_explains(slip: Slip, page: Page, ledger: [u8]) {
+pub proof fn when_a_slip_explains(slip: Slip, page: Page, ledger: [u8]) {
   require page.is_in(ledger)
 
   spec said = items(page.text(ledger))
   claim explains(slip, said) == fits(slip, page, said)
 
   // Only the last line can be a footer, and no slip moves that one.
-  prove every at in 0..page.figures.size { said[at] is :figure(_) }
+  prove every at in 0..page.figures.size { said[at] is :figure(_, _) }
   after = reading.undone(slip, said)
   if page.footer is none {
     // The page still has no footer.
-    prove every at in 0..after.size { after[at] is :figure(_) }
-    reading.one_page(after, [])
+    prove every at in 0..after.size { after[at] is :figure(_, _) }
+    reading.with_amounts(after, [])
   } else if page.unreadable.first() is some(gap) {
     // No slip can mend two unreadable lines, since it would have to name both.
     only_its_own_line_mends(slip, said, gap)
@@ -64,8 +60,8 @@ proof fn when_a_slip_explains(slip: Slip, page: Page, ledger: [u8]) {
       only_its_own_line_mends(slip, said, page.unreadable[1])
     } else if slip is :miscopied(at, correct) and at == gap {
       whole = slips.inserted(page.amounts, at, correct)
-      prove every i in 0..whole.size { after[i] is :figure(some(cents)) and cents == whole[i] }
-      reading.one_page(after, whole)
+      prove every i in 0..whole.size { after[i] is :figure(some(cents), _) and cents == whole[i] }
+      reading.with_amounts(after, whole)
     }
   } else {
     with_every_amount(slip, said, page.amounts)
@@ -73,27 +69,28 @@ proof fn when_a_slip_explains(slip: Slip, page: Page, ledger: [u8]) {
 }
 
 proof fn with_every_amount(slip: Slip, said: [Item], amounts: [Cents]) {
-  require said.size == amounts.size + 1, every at, cents in amounts { said[at] == :figure(cents) }
+  require said.size == amounts.size + 1, every at, cents in amounts { said[at].amount() == cents }
   claim explains(slip, said)
-    == (said[amounts.size] is :footer(some(expected)) and slips.explains(slip, amounts, expected))
+    == (said[amounts.size] is :footer(some(expected))
+      and slips.explains(slip, amounts, expected.totals))
 
   prove reading.is_possible(slip, said) == slips.is_possible(slip, amounts)
 
   after = reading.undone(slip, said)
   whole = slips.undone(slip, amounts)
   prove after.size == whole.size + 1 and after[whole.size] == said[amounts.size]
-  prove every i in 0..whole.size { after[i] is :figure(some(cents)) and cents == whole[i] }
+  prove every i in 0..whole.size { after[i] is :figure(some(cents), _) and cents == whole[i] }
 }
 
 proof fn only_its_own_line_mends(slip: Slip, said: [Item], gap: Int) {
-  require 0 <= gap < said.size - 1, said[gap] == :figure(none)
-  require every at in 0..said.size - 1 { said[at] is :figure(_) }
+  require 0 <= gap < said.size - 1, said[gap] is :figure(none, _)
+  require every at in 0..said.size - 1 { said[at] is :figure(_, _) }
   claim if explains(slip, said) { slip is :miscopied(at, _) and at == gap }
 
   if explains(slip, said) {
     after = reading.undone(slip, said)
-    prove every at in 0..after.size - 1 { after[at] is :figure(_) }
-    reading.one_page(after, [])
+    prove every at in 0..after.size - 1 { after[at] is :figure(_, _) }
+    reading.with_amounts(after, [])
     moved = match slip {
       :miscopied(_, _) => gap
       :exchanged(first, second) => if gap == first {
@@ -106,7 +103,7 @@ proof fn only_its_own_line_mends(slip: Slip, said: [Item], gap: Int) {
       :omitted(at, _) => if at <= gap { gap + 1 } else { gap }
     }
 
-    prove after[moved] is :figure(some(_))
+    prove after[moved] is :figure(some(_), _)
   }
 }
 
@@ -120,29 +117,34 @@ proof fn two_errors_remain(
   item: Item,
 ) {
   require is_copy_of(said, original), 0 <= first < second < original.size <= max_lines
-  require 0 <= at < original.size, item is :figure(_)
+  require 0 <= at < original.size, item is :figure(_, _)
   require every i, cents in original {
-    said[i] is :figure(_) and (said[i] != :figure(cents)) == (i == first or i == second)
+    said[i] is :figure(_, _) and (said[i].amount() != cents) == (i == first or i == second)
   }
 
   spec after = said.with_item_at(at, item)
-  claim not all_pages_agree(after)
+  claim not totals_agree(after)
 
   // Any wrong number can stand in for an amount that can't be read.
-  spec a = if said[first] is :figure(some(cents)) { cents } else { modular.add(original[first], 1) }
-  spec b = if said[second] is :figure(some(cents)) {
+  spec a = if said[first] is :figure(some(cents), _) {
+    cents
+  } else {
+    modular.add(original[first], 1)
+  }
+
+  spec b = if said[second] is :figure(some(cents), _) {
     cents
   } else {
     modular.add(original[second], 1)
   }
 
-  spec c = if item is :figure(some(cents)) { cents } else { 0 }
+  spec c = if item is :figure(some(cents), _) { cents } else { 0 }
   spec halfway = original.with_item_at(first, a)
   spec typed = halfway.with_item_at(second, b)
   spec whole = typed.with_item_at(at, c)
-  reading.one_page(after, whole)
-  if all_pages_agree(after) {
-    prove every i in 0..original.size { after[i] is :figure(some(cents)) and cents == whole[i] }
+  reading.with_amounts(after, whole)
+  if totals_agree(after) {
+    prove every i in 0..original.size { after[i] is :figure(some(cents), _) and cents == whole[i] }
     slips.sums_after_replacing(original, first, a)
     slips.sums_after_replacing(halfway, second, b)
     slips.sums_after_replacing(typed, at, c)

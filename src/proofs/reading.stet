@@ -96,19 +96,21 @@ pub proof fn one_more_line(ledger: [u8], start: Int, from: Int, line: Line) {
   endings_say_nothing(ending)
 }
 
-pub proof fn one_page(page: [Item], amounts: [Int]) {
-  require every at in 0..page.size - 1 { page[at] is :figure(_) }
+pub proof fn one_page(page: [Item]) {
+  require every at in 0..page.size - 1 { page[at] is :figure(_, _) }
+  claim all_pages_agree(page) == (page.is_empty() or (totals_agree(page) and names_agree(page)))
+}
 
+pub proof fn with_amounts(page: [Item], amounts: [Int]) {
   spec n = page.size - 1
-  claim if page.is_empty() { all_pages_agree(page) }
-  claim if n >= 0 and all_pages_agree(page) {
-    page[n] is :footer(some(_)) and every at in 0..n { page[at] is :figure(some(_)) }
+  claim if totals_agree(page) {
+    n >= 0 and page[n] is :footer(some(_)) and every at in 0..n { page[at] is :figure(some(_), _) }
   }
 
   claim if amounts.size == n
-      and (every at in 0..n { page[at] is :figure(some(cents)) and cents == amounts[at] })
-      and page[n] is :footer(some(totals)) {
-    all_pages_agree(page) == all_agree(amounts, totals)
+      and (every at in 0..n { page[at] is :figure(some(cents), _) and cents == amounts[at] })
+      and page[n] is :footer(some(expected)) {
+    totals_agree(page) == all_agree(amounts, expected.totals)
   }
 }
 
@@ -137,4 +139,19 @@ pub proof fn one_more_page(above: [u8], page: [u8]) {
   split_before_line(above, page)
   page_by_page(items(above), items(page))
   if leads_to_line(page) { still_leads_to_line(above, page) }
+}
+
+pub proof fn spaces_add_no_words(text: [u8], spaces: [u8]) {
+  require every byte in spaces { byte.is_space() }
+  decreases text.size
+  claim (text + spaces).word_list() == text.word_list()
+
+  start = text.word_start(0)
+  if start < text.size {
+    end = text.word_end(start + 1)
+    prove (text + spaces).word_start(0) == start
+    prove (text + spaces).word_end(start + 1) == end
+    prove (text + spaces)[end..] == text[end..] + spaces
+    spaces_add_no_words(text[end..], spaces)
+  }
 }

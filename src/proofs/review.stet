@@ -10,11 +10,24 @@ proof fn keeps_its_footer(repair: Repair, ledger: [u8]) {
 
   if page.last.next < ledger.size {
     prove ledger[page.last.next - 1] is '\n' | '\r'
-    if repair.finding.correction() is some(slip) {
-      prove reading.explains(slip, items(page.text(ledger)))
+    if repair.correction is not none {
       if repair.edits is [first, second] { prove repair.edits[1..] == [second] }
     }
 
     prove repair.output(ledger).last() == ledger[page.last.next - 1]
+  }
+}
+
+proof fn passes_without_names(repair: Repair, ledger: [u8]) {
+  require repair.is_right(ledger)
+
+  spec after = items(repair.output(ledger))
+  claim if repair.correction is not none { not after.is_empty() }
+  claim if repair.correction is not none and repair.page.names() is none { all_pages_agree(after) }
+
+  if repair.correction is some(explanation) and repair.page.names() is none {
+    explanations.mends_the_totals(explanation, repair.page, ledger)
+    reading.with_amounts(after, [])
+    reading.one_page(after)
   }
 }

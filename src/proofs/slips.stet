@@ -44,7 +44,7 @@ proof fn explaining_is_closing(slip: Slip, typed: [Cents], footer: Totals, gap: 
   }
 }
 
-proof fn multiply_both(factor: Int, a: Int, b: Int) {
+pub proof fn multiply_both(factor: Int, a: Int, b: Int) {
   claim if congruent(a, b) { congruent(factor * a, factor * b) }
 }
 

@@ -33,3 +33,11 @@ proof fn isolate(i: Int, e: Int, j: Int, f: Int, k: Int, g: Int) {
   modular.cancel(i - j, (i - k) * e)
   modular.cancel(i - k, e)
 }
+
+proof fn one_error_moves_two_sums(typed: [Cents], footer: Totals, at: Size, correct: Cents) {
+  require typed.size <= max_lines, explains(:miscopied(at, correct), typed, footer)
+  claim Totals.of(typed).plain != footer.plain, Totals.of(typed).weighted != footer.weighted
+
+  slips.sums_after_replacing(typed, at, correct)
+  if Totals.of(typed).weighted == footer.weighted { modular.cancel(at + 1, correct - typed[at]) }
+}
