@@ -70,6 +70,5 @@ pub proof fn after_replacing(sums: Names, codes: [Int], at: Size, from: Residue,
 
   slips.sums_after_replacing(codes, at, to)
   change = subtract(to, from)
-  slips.multiply_both(at + 1, change, to - from)
   slips.multiply_both(at + 1, times(at + 1, change), (at + 1) * (to - from))
 }

@@ -298,7 +298,6 @@ pub proof fn two_wrong_amounts_never_pass_for_fewer(
   claim not totals_agree(said), not all_pages_agree(said)
   claim every slip: Slip { not (slip is :miscopied(_, _) and explains(slip, said)) }
 
-  reading.one_page(said)
   two_errors_remain(said, original, first, second, 0, said[0])
   prove every slip: Slip { not (slip is :miscopied(_, _) and explains(slip, said)) } by {
     if slip is :miscopied(at, correct) and at < original.size {

@@ -86,11 +86,7 @@ pub proof fn one_wrong_amount_is_restored(original: [Cents], typed: [Cents], at:
   footer = Totals.of(original)
   prove typed.with_item_at(at, original[at]) == original
   prove explains(:miscopied(at, original[at]), typed, footer)
-  slips.sums_after_replacing(typed, at, original[at])
   prove not all_agree(typed, footer)
-  if Totals.of(typed).weighted == footer.weighted {
-    modular.cancel(at + 1, original[at] - typed[at])
-  }
 
   prove slips.explanations(typed, footer).has(:miscopied(at, original[at]))
 }

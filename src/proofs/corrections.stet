@@ -110,8 +110,6 @@ proof fn after_rewriting(page: Page, ledger: [u8], at: Size, change: Edit, item:
   (above, below) = (ledger[page.start..line.start], ledger[line.end..page.last.next])
   with_one_edit(ledger, page.start, page.last.next, change)
   prove page.text(ledger) == above + ledger[line.start..line.end] + below
-  prove edited(ledger, page.start, page.last.next, [change])
-    == above + changed_line(change, line, ledger) + below
   reading.split_around_line(above, ledger[line.start..line.end], below)
   reading.split_around_line(above, changed_line(change, line, ledger), below)
 }
@@ -171,11 +169,6 @@ proof fn after_rewriting_two(
   prove ledger[page.start..lower.start] == above + old_upper + between
   prove page.text(ledger) == above + old_upper + between + old_lower + below
   with_one_edit(ledger, up.end, page.last.next, down)
-  prove [up, down][1..] == [down]
-  prove ledger[page.start..up.start] == above + ledger[upper.start..up.start]
-  prove ledger[up.end..down.start]
-    == ledger[up.end..upper.end] + between + ledger[lower.start..down.start]
-  prove ledger[down.end..page.last.next] == ledger[down.end..lower.end] + below
   prove edited(ledger, page.start, page.last.next, [up, down])
     == above + new_upper + between + new_lower + below
   only_the_last_line_leads(above + old_upper, above + new_upper, between)

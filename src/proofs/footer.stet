@@ -5,23 +5,12 @@ spec fn is_word(word: [u8]) -> Bool {
   word.size > 0 and every byte in word { not byte.is_space() }
 }
 
-proof fn space_in_front(rest: [u8]) { claim (" " + rest).word_list() == rest.word_list() }
-
-proof fn word_in_front(word: [u8], rest: [u8]) {
-  require is_word(word), rest.is_empty() or rest[0] == ' '
-  claim (word + rest).word_list() == [word] + rest.word_list()
-}
-
 spec fn column(label: [u8], value: [u8], rest: [u8]) -> [u8] { " " + label + " " + value + rest }
 
 proof fn column_in_front(label: [u8], value: [u8], rest: [u8]) {
   require is_word(label), is_word(value), rest.is_empty() or rest[0] == ' '
   claim column(label, value, rest).word_list() == [label, value] + rest.word_list()
   claim (" " + column(label, value, rest)).word_list() == [label, value] + rest.word_list()
-
-  word_in_front(value, rest)
-  space_in_front(value + rest)
-  space_in_front(label + (" " + (value + rest)))
 }
 
 spec fn names_text(sums: Names?) -> [u8] {
@@ -42,9 +31,6 @@ proof fn names_read_back(sums: Names) {
     parsed_int(squared) == sums.squared
   claim not names_text(sums).has('\n') and not names_text(sums).has('\r')
 
-  int_reads_back(sums.plain, 0)
-  int_reads_back(sums.weighted, 0)
-  int_reads_back(sums.squared, 0)
   column_in_front(weighted, squared, [])
   column_in_front("names", plain, column(weighted, squared, []))
 }

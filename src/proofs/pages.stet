@@ -52,7 +52,6 @@ pub proof fn when_a_slip_explains(slip: Slip, page: Page, ledger: [u8]) {
   if page.footer is none {
     // The page still has no footer.
     prove every at in 0..after.size { after[at] is :figure(_, _) }
-    reading.with_amounts(after, [])
   } else if page.unreadable.first() is some(gap) {
     // No slip can mend two unreadable lines, since it would have to name both.
     only_its_own_line_mends(slip, said, gap)
@@ -86,25 +85,6 @@ proof fn only_its_own_line_mends(slip: Slip, said: [Item], gap: Int) {
   require 0 <= gap < said.size - 1, said[gap] is :figure(none, _)
   require every at in 0..said.size - 1 { said[at] is :figure(_, _) }
   claim if explains(slip, said) { slip is :miscopied(at, _) and at == gap }
-
-  if explains(slip, said) {
-    after = reading.undone(slip, said)
-    prove every at in 0..after.size - 1 { after[at] is :figure(_, _) }
-    reading.with_amounts(after, [])
-    moved = match slip {
-      :miscopied(_, _) => gap
-      :exchanged(first, second) => if gap == first {
-        second
-      } else if gap == second {
-        first
-      } else {
-        gap
-      }
-      :omitted(at, _) => if at <= gap { gap + 1 } else { gap }
-    }
-
-    prove after[moved] is :figure(some(_), _)
-  }
 }
 
 // Whatever is put on one line, the page still disagrees.

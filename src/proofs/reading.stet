@@ -149,9 +149,6 @@ pub proof fn spaces_add_no_words(text: [u8], spaces: [u8]) {
   start = text.word_start(0)
   if start < text.size {
     end = text.word_end(start + 1)
-    prove (text + spaces).word_start(0) == start
-    prove (text + spaces).word_end(start + 1) == end
-    prove (text + spaces)[end..] == text[end..] + spaces
     spaces_add_no_words(text[end..], spaces)
   }
 }

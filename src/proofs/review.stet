@@ -27,7 +27,5 @@ proof fn passes_without_names(repair: Repair, ledger: [u8]) {
 
   if repair.correction is some(explanation) and repair.page.names() is none {
     explanations.mends_the_totals(explanation, repair.page, ledger)
-    reading.with_amounts(after, [])
-    reading.one_page(after)
   }
 }
