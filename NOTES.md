@@ -1,5 +1,10 @@
 # Notes
 
+## Open question
+Should a code of 0 confirm a skipped last line of 0.00? Today it does, since any code will do. So if a
+footer's count is one too high, the names confirm both that slip and the skipped line, and both are
+shown, though only one line in 10,000 has that code. The page is left unchanged either way.
+
 ## Rules that must always hold
 1. A page passes only if its amounts give every total in its footer, and its lines give any names
    there. A faithful copy passes.
@@ -45,8 +50,6 @@
   unchanged. So does a byte-order mark at the start of any line, which isn't part of that line.
 - A footer's names are the word `names` and three whole numbers, each with an optional sign, no
   commas, and at most half the prime. Anything else after the totals makes the footer unreadable.
-- A code can be 0. So if a footer's count is one too high, the names confirm both that slip and a
-  skipped last line of 0.00, and both are shown.
 - Codes ignore capitals, so the names confirm both readings of an exchange between `Subs` and `subs`.
 - After an amount is restored, the pointer is about the page as `fix` prints it, though it quotes the
   line as typed.

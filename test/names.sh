@@ -1,10 +1,10 @@
 #!/bin/sh
-# Makes each kind of slip on pages with names that have a million lines. Adding up the codes again for
-# each explanation would run for hours, and not for the 30 seconds that each command is given.
+# Makes each kind of slip on pages with names that have a million lines. Adding up the codes again
+# for each explanation would run for hours, and not for the 30 seconds that each command is given.
 set -e
 
-# Takes fix's exit code, and a phrase with the number of lines that should have it in the report. The
-# ledger is in the file typed, and what fix should print is in the file that's named last.
+# Takes fix's exit code, and a phrase with the number of lines that should have it in the report.
+# The ledger is in the file typed, and what fix should print is in the file that's named last.
 fix() {
   code=0
   timeout 30 "$PROGRAM" fix typed > fixed 2> report || code=$?
@@ -34,7 +34,7 @@ echo "Equal lines, so that every place for a skipped one is confirmed"
 repeat 1000000 'Subs 5.00\n' | "$PROGRAM" seal --names | sed 7d > typed
 fix 1 'was skipped' 1000000 typed
 
-# As in many.sh, exchanging any amount with the zero that mirrors it moves the totals in the same way.
+# As in many.sh, exchanging any amount with the zero that mirrors it moves the totals alike.
 echo "Exchanges that all fit the totals"
 awk 'function inverse(n,   a, x, y, q, t) {
   a = 999999999989; x = 0; y = 1
