@@ -279,8 +279,8 @@ fn choose(found: [Slip], suspect: Column?, expected: Names, page: Page, ledger: 
     candidates.has(explanation) == is_candidate(explanation, page, ledger)
   }
 
-  confirmed = candidates.filter(explanation => trial.confirms(explanation, page, ledger))
-  prove confirmed == candidates.filter(explanation => is_confirmed(explanation, page, ledger))
+  confirmed = trial.keep_confirmed(candidates, page, ledger)
+  prove are_those_confirmed(confirmed, page, ledger)
   footer_slip = if trial.typed == expected { suspect } else { none }
   if confirmed.is_empty() and footer_slip is none { return :unconfirmed(:whole_page) }
   :confirmed(confirmed, footer_slip)
@@ -315,6 +315,33 @@ fn Trial.of(take codes: List<Residue>, expected: Names) -> Trial {
   }
 
   Trial { typed: Names.of(codes), codes, expected, gaps }
+}
+
+fn Trial.keep_confirmed(
+  self,
+  candidates: [Explanation],
+  page: Page,
+  ledger: [u8],
+) -> List<Explanation> {
+  proved require page.is_in(ledger), page.names() == @expected
+  proved require @is_sound(), @codes == reading.codes(items(page.text(ledger)))
+  proved require every explanation in candidates { explanation.is_on(page) }
+  claim every explanation: Explanation {
+    result.has(explanation)
+      == (candidates.has(explanation) and is_confirmed(explanation, page, ledger))
+  }
+
+  var kept = List<Explanation>()
+  for done, candidate in candidates {
+    invariant every explanation: Explanation {
+      kept.has(explanation)
+        == (candidates[..done].has(explanation) and is_confirmed(explanation, page, ledger))
+    }
+
+    if @confirms(candidate, page, ledger) { kept.push(candidate) }
+  }
+
+  kept
 }
 
 fn Trial.confirms(self, explanation: Explanation, page: Page, ledger: [u8]) -> Bool {

@@ -49,6 +49,15 @@ pub spec fn Page.last_word(self, at: Int, ledger: [u8]) -> [u8] {
 
 // The page's fields say just what its text does.
 pub spec fn Page.is_in(self, ledger: [u8]) -> Bool {
+  @has_lines_of(ledger)
+    and if @footer is some(line) {
+      @expected == footer.footer_in(ledger[line.start..line.end])
+    } else {
+      @expected is none
+    }
+}
+
+pub spec fn Page.has_lines_of(self, ledger: [u8]) -> Bool {
   said = items(@text(ledger))
   @start <= @last.next <= ledger.size
     and said.size == @figures.size + Int(@footer is not none)
@@ -65,9 +74,7 @@ pub spec fn Page.is_in(self, ledger: [u8]) -> Bool {
       line == @last
         and line.kind is :footer
         and is_placed(line, @figures.size, @start, ledger)
-        and said[@figures.size] == :footer(@expected)
-    } else {
-      @expected is none
+        and said[@figures.size] == :footer(footer.footer_in(ledger[line.start..line.end]))
     })
     and (every at in 1..@figures.size { @figures[at - 1].end < @figures[at].start })
     and are_sorted_out(said[..@figures.size], @amounts, @unreadable)
@@ -109,8 +116,10 @@ pub fn Page.turn(edit self, ledger: [u8]) -> Bool {
   @amounts.clear()
   @unreadable.clear()
   @footer = none
-  @expected = none
   while @footer is none and @last.next < ledger.size { @add_line(ledger) }
+
+  // Reading the footer inside that loop would slow down every line.
+  @expected = if @footer is some(line) { footer.read(line.text(ledger)) } else { none }
 
   is_page = @footer is not none or not @figures.is_empty()
   if not is_page and @number == 1 { fail NoPages {} }
@@ -118,9 +127,12 @@ pub fn Page.turn(edit self, ledger: [u8]) -> Bool {
 }
 
 inline fn Page.add_line(edit self, ledger: [u8]) {
-  proved require @is_in(ledger), @footer is none, @last.next < ledger.size
+  proved require @has_lines_of(ledger), @footer is none, @last.next < ledger.size
   proved require leads_to_line(@text(ledger))
-  claim @is_in(ledger), @start == old @start, @number == old @number, @last.next > old @last.next
+  claim @has_lines_of(ledger),
+    @start == old @start,
+    @number == old @number,
+    @last.next > old @last.next
   claim @last.next == ledger.size or leads_to_line(@text(ledger))
 
   line = @last.following(ledger)
@@ -128,10 +140,7 @@ inline fn Page.add_line(edit self, ledger: [u8]) {
   @last = line
   match line.kind {
     :note => {}
-    :footer => {
-      @footer = line
-      @expected = footer.read(line.text(ledger))
-    }
+    :footer => @footer = line
     :figure => {
       if amount.read(lines.last_word(line.text(ledger))) is some(cents) {
         @amounts.push(cents)
