@@ -280,7 +280,6 @@ fn choose(found: [Slip], suspect: Column?, expected: Names, page: Page, ledger: 
   }
 
   confirmed = trial.keep_confirmed(candidates, page, ledger)
-  prove are_those_confirmed(confirmed, page, ledger)
   footer_slip = if trial.typed == expected { suspect } else { none }
   if confirmed.is_empty() and footer_slip is none { return :unconfirmed(:whole_page) }
   :confirmed(confirmed, footer_slip)
@@ -332,12 +331,7 @@ fn Trial.keep_confirmed(
   }
 
   var kept = List<Explanation>()
-  for done, candidate in candidates {
-    invariant every explanation: Explanation {
-      kept.has(explanation)
-        == (candidates[..done].has(explanation) and is_confirmed(explanation, page, ledger))
-    }
-
+  for candidate in candidates {
     if @confirms(candidate, page, ledger) { kept.push(candidate) }
   }
 

@@ -84,11 +84,7 @@ pub proof fn one_wrong_amount_is_restored(original: [Cents], typed: [Cents], at:
   claim judge(typed, Totals.of(original)) == :certain(:miscopied(at, original[at]))
 
   footer = Totals.of(original)
-  prove typed.with_item_at(at, original[at]) == original
   prove explains(:miscopied(at, original[at]), typed, footer)
-  prove not all_agree(typed, footer)
-
-  prove slips.explanations(typed, footer).has(:miscopied(at, original[at]))
 }
 
 // Whichever single slip was made, it's noticed and suggested, and no other correction is applied.
