@@ -1,10 +1,5 @@
 # Notes
 
-## Open question
-Should a code of 0 confirm a skipped last line of 0.00? Today it does, since any code will do. So if a
-footer's count is one too high, the names confirm both that slip and the skipped line, and both are
-shown, though only one line in 10,000 has that code. The page is left unchanged either way.
-
 ## Rules that must always hold
 1. A page passes only if its amounts give every total in its footer, and its lines give any names
    there. A faithful copy passes.
@@ -21,9 +16,12 @@ shown, though only one line in 10,000 has that code. The page is left unchanged 
    readings are shown, and the page is left unchanged. With the same descriptions, there's only one
    reading.
 9. If any of `fix`'s output or report is lost, it doesn't exit with 0.
-10. On a page with names, `fix` never undoes an exchange or inserts a line unless they confirm it.
+10. On a page with names, `fix` never undoes an exchange, inserts a line or removes one unless they
+    confirm it.
 11. `fix` exits with 0 only if all that it printed passes. Otherwise its report says what's left to
     do.
+12. `fix` removes no line but a repeat, and only if the page then passes.
+13. A page that passes is never changed, however many of its lines are alike.
 
 ## Other rules
 - `seal` refuses a ledger that already has a footer, since sealing a copy would hide its slips. It
@@ -44,12 +42,20 @@ shown, though only one line in 10,000 has that code. The page is left unchanged 
 - README.md's rule for a number that ends a description comes first, even if the number is too long
   to be an amount. So among amounts with decimals, `Invoice 450012345678` is kept on a line for 45.00.
 - A page whose totals agree only without its unreadable lines doesn't pass, and is left unchanged.
-- A line that was typed twice isn't one of the slips that are looked for. The report gives both counts.
+- A figure is a repeat if the one before it has the same amount and words, and the one after it
+  hasn't. Any other extra line is unexplained, and the report gives both counts.
+- Rule 4 holds for repeats. If taking out either of two would do, or the footer's count may be the
+  slip, as when a last line of 0.00 is repeated, all are shown and none is removed, unless the names
+  confirm just one.
+- A repeat goes with its own line ending, and every other byte stays. So if that leaves a CR just
+  before a blank line's LF, the two then read as one ending.
 - A corrected amount has two decimals and no commas. In a column, it keeps its right edge.
 - Lines may end with LF, CR LF or CR. Those endings and descriptions that aren't UTF-8 pass through
   unchanged. So does a byte-order mark at the start of any line, which isn't part of that line.
 - A footer's names are the word `names` and three whole numbers, each with an optional sign, no
   commas, and at most half the prime. Anything else after the totals makes the footer unreadable.
+- 0 is a code like any other. So if a footer's count is one too high, the names confirm both that slip
+  and a skipped last line of 0.00, and both are shown.
 - Codes ignore capitals, so the names confirm both readings of an exchange between `Subs` and `subs`.
 - After an amount is restored, the pointer is about the page as `fix` prints it, though it quotes the
   line as typed.
