@@ -29,7 +29,8 @@ pub spec fn edited(ledger: [u8], from: Int, to: Int, edits: [Edit]) -> [u8] {
   (ledger.slice(from, first.start) else []) + first.text + edited(ledger, first.end, to, edits[1..])
 }
 
-// The edits touch only the lines that the explanation names, and leave every line ending in place.
+// The edits touch only the lines that the explanation names, and leave every line ending in place
+// but a repeat's.
 pub spec fn are_confined_to(
   explanation: Explanation,
   edits: [Edit],
@@ -57,6 +58,11 @@ pub spec fn are_confined_to(
     (:skipped_line(at, _), [change]) => {
       (page.figures.get(at) else page.footer) is some(below)
         and change.start == change.end == below.start
+    }
+    (:repeated_line(at), [change]) => {
+      page.figures.get(at) is some(line)
+        and (change.start, change.end) == (line.start, line.next)
+        and change.text.is_empty()
     }
     else => false
   }
@@ -136,6 +142,10 @@ pub fn edits_for(correction: Explanation?, page: Page, ledger: [u8]) -> List<Edi
       change = insert_above(below, missing, ledger)
       proof after_inserting(page, ledger, at, below, change, missing)
       [change]
+    }
+    :repeated_line(at) => {
+      line = page.figures[at]
+      [Edit { start: line.start, end: line.next, text: [] }]
     }
   }
 }

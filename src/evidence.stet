@@ -147,7 +147,7 @@ pub spec fn is_certain(explanation: Explanation, page: Page, ledger: [u8]) -> Bo
       // amounts would.
       is_only_slip and match explanation {
         :lines_exchanged(first, second) => said[first].words() == said[second].words()
-        else => explanation is :skipped_line(_, _)
+        else => explanation is :skipped_line(_, _) | :repeated_line(_)
       }
     }
 }
@@ -362,6 +362,7 @@ fn Trial.confirms(self, explanation: Explanation, page: Page, ledger: [u8]) -> B
       @agrees_with(first, above, second, below)
     }
     :skipped_line(at, _) => @gaps.has(at)
+    :repeated_line(_) => false
   }
 }
 

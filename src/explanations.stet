@@ -20,12 +20,14 @@ pub type Explanation =
   | lines_exchanged(first: Size, second: Size)
   | amounts_exchanged(first: Size, second: Size)  // the descriptions stayed where they were
   | skipped_line(at: Size, missing: Cents)
+  | repeated_line(at: Size)
 
 pub spec fn Explanation.slip(self) -> Slip {
   match self {
     :wrong_amount(at, correct, _) => :miscopied(at, correct)
     :lines_exchanged(first, second) | :amounts_exchanged(first, second) => :exchanged(first, second)
     :skipped_line(at, missing) => :omitted(at, missing)
+    :repeated_line(at) => :repeated(at)
   }
 }
 
@@ -36,6 +38,7 @@ pub spec fn Explanation.is_on(self, page: Page) -> Bool {
     :lines_exchanged(first, second) | :amounts_exchanged(first, second) =>
       first < second < page.figures.size and page.unreadable.is_empty()
     :skipped_line(at, _) => at <= page.figures.size
+    :repeated_line(at) => 0 < at < page.figures.size
   }
 }
 
@@ -57,6 +60,7 @@ pub spec fn Explanation.undone(self, page: Page, ledger: [u8]) -> [Item] {
       .with_item_at(second, :figure(said[first].amount(), said[second].words()))
     :skipped_line(at, missing) =>
       said[..at] + [Item.figure(missing, reading.placeholder())] + said[at..]
+    :repeated_line(at) => said[..at] + said[at + 1..]
   }
 }
 
@@ -91,7 +95,7 @@ pub fn readings(slips: [Slip], page: Page, ledger: [u8]) -> List<Explanation> {
   var found = List<Explanation>()
   for slip in slips {
     found.push(first_reading(slip, page, ledger))
-    if slip is :exchanged(first, second) and page.has_two_readings(first, second, ledger) {
+    if slip is :exchanged(first, second) and page.descriptions_differ(first, second, ledger) {
       found.push(:amounts_exchanged(first, second))
     }
   }
@@ -104,6 +108,7 @@ pub fn first_reading(slip: Slip, page: Page, ledger: [u8]) -> Explanation {
     :miscopied(at, correct) => :wrong_amount(at, correct, likely_place(at, correct, page, ledger))
     :exchanged(first, second) => :lines_exchanged(first, second)
     :omitted(at, missing) => :skipped_line(at, missing)
+    :repeated(at) => :repeated_line(at)
   }
 }
 

@@ -49,8 +49,9 @@ pub fn names_of(codes: [Int]) -> Names {
   Names { plain: sums.plain, weighted: sums.weighted, squared: sums.squared }
 }
 
-// Tries every correction, and adds the whole page up again after each.
-pub fn explanations(typed: [Int], footer: Totals) -> List<Slip> {
+// Tries every correction, and adds the whole page up again after each. Only the lines at the
+// positions in `repeats` may be taken out.
+pub fn explanations(typed: [Int], footer: Totals, repeats: [Size] = []) -> List<Slip> {
   var found = List<Slip>()
   shortfall = footer.plain - typed.sum()
   for at in 0..typed.size {
@@ -71,6 +72,12 @@ pub fn explanations(typed: [Int], footer: Totals) -> List<Slip> {
     var page = copy typed
     page.insert(at, remainder(shortfall))
     if totals_of(page) == footer { found.push(:omitted(at, page[at])) }
+  }
+
+  for at in 0..typed.size {
+    if repeats.has(at) and totals_of(typed[..at] + typed[at + 1..]) == footer {
+      found.push(:repeated(at))
+    }
   }
 
   found

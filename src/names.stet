@@ -1,7 +1,7 @@
 // The footer's names: control totals of the lines' codes, which cover their descriptions.
 import crc
 import ./amount
-import ./modular { Residue, add, congruent, subtract, times }
+import ./modular { Residue, congruent, subtract, times }
 import ./slips
 import ./totals { Cents, Totals, squared_sum, weighted_sum }
 
@@ -55,13 +55,8 @@ pub fn Names.as_totals(self, lines: Size) -> Totals {
 
 // The names of the same page, with another code at position `at`.
 pub fn Names.replacing(self, at: Size, from: Residue, to: Residue) -> Names {
-  change = subtract(to, from)
-  moved = times(at + 1, change)
-  Names {
-    plain: add(@plain, change),
-    weighted: add(@weighted, moved),
-    squared: add(@squared, times(at + 1, moved)),
-  }
+  sums = @as_totals(0).replacing(at, from, to)
+  Names { plain: sums.plain, weighted: sums.weighted, squared: sums.squared }
 }
 
 pub proof fn after_replacing(sums: Names, codes: [Int], at: Size, from: Residue, to: Residue) {

@@ -192,7 +192,7 @@ pub fn Page.examine(self, ledger: [u8]) -> Finding {
   claim if result is :judged(judged, expected) {
     items(@text(ledger)).last() is some(:footer(some(typed)))
       and typed.totals == expected
-      and judged == verdict.judge(@amounts, expected)
+      and judged == verdict.judge(@amounts, expected, @repeats(ledger))
   }
 
   // An exchange that the totals are certain of is held back just if the descriptions differ.
@@ -214,8 +214,11 @@ pub fn Page.examine(self, ledger: [u8]) -> Finding {
   footer_line = @footer else return :no_footer
   expected = @expected?.totals else return :unreadable_footer(footer_line)
   if @unreadable.is_empty() {
-    judged = verdict.judge(@amounts, expected)
-    if judged is :certain(:exchanged(first, second)) and @has_two_readings(first, second, ledger) {
+    judged = verdict.judge(@amounts, expected, @repeats(ledger))
+
+    // The totals can't tell whether two amounts changed places with their descriptions or without.
+    if judged is :certain(:exchanged(first, second))
+        and @descriptions_differ(first, second, ledger) {
       return :doubtful_exchange(first, second)
     }
 
@@ -229,9 +232,25 @@ pub fn Page.examine(self, ledger: [u8]) -> Finding {
   if Totals.of(@amounts) == expected { :stray_lines } else { :unreadable_amounts }
 }
 
-// The totals can't tell whether two amounts changed places with their descriptions or without. That
-// matters unless the descriptions are the same.
-pub fn Page.has_two_readings(self, first: Size, second: Size, ledger: [u8]) -> Bool {
+// The positions of the figures that may have been typed twice. They're looked for only if the page
+// has one more than its footer says.
+pub fn Page.repeats(self, ledger: [u8]) -> Set<Size> {
+  var found = Set<Size>()
+  if not @unreadable.is_empty() or @expected?.totals.lines != @figures.size - 1 { return found }
+  var follows_its_like = false
+  for at in 0..@figures.size {
+    precedes_its_like = at + 1 < @figures.size
+      and @amounts[at] == @amounts[at + 1]
+      and not @descriptions_differ(at, at + 1, ledger)
+    if follows_its_like and not precedes_its_like { found.add(at) }
+    follows_its_like = precedes_its_like
+  }
+
+  found
+}
+
+// Word for word, so spacing makes no difference, but capitals do.
+pub fn Page.descriptions_differ(self, first: Size, second: Size, ledger: [u8]) -> Bool {
   claim result == (@description(first, ledger) != @description(second, ledger))
 
   lines.description(@figures[first].text(ledger)).words().list()

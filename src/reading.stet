@@ -126,6 +126,7 @@ pub spec fn undone(slip: Slip, page: [Item]) -> [Item] {
     :exchanged(first, second) =>
       page.with_item_at(first, page[second]).with_item_at(second, page[first])
     :omitted(at, missing) => page[..at] + [Item.figure(missing, placeholder())] + page[at..]
+    :repeated(at) => page[..at] + page[at + 1..]
   }
 }
 
@@ -143,7 +144,16 @@ pub spec fn is_possible(slip: Slip, page: [Item]) -> Bool {
     :exchanged(first, second) =>
       first < second < page.size - 1 and page[first].amount() != page[second].amount()
     :omitted(at, _) => at < page.size
+    :repeated(at) => is_repeat(at, page)
   }
+}
+
+// The figure has the amount and the words of the one before it, and is the last of those in a row.
+pub spec fn is_repeat(at: Int, page: [Item]) -> Bool {
+  0 < at < page.size - 1
+    and page[at] is :figure(some(_), _)
+    and page[at] == page[at - 1]
+    and page[at] != page[at + 1]
 }
 
 pub spec fn explains(slip: Slip, page: [Item]) -> Bool {

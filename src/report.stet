@@ -187,6 +187,10 @@ fn describe(explanation: Explanation, page: Page, ledger: [u8]) -> Text {
     :skipped_line(at, missing) => {
       "A line for {amount.text(missing)} was skipped{place(at, page, ledger)}."
     }
+    :repeated_line(at) => {
+      "A line was typed twice: {quote(page.figures[at], ledger)} repeats line "
+        + "{page.figures[at - 1].number}."
+    }
   }
 }
 

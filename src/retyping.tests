@@ -59,8 +59,11 @@ type Sheets = List<Sheet> where 1 <= it.size <= 3
 
 data Row { before: Text, word: Text, after: Text, cents: Int? }
 
+// A frame as text, since a line that's removed leaves what was above it to the next.
+data Margins { above: Text, ending: Text }
+
 // There's a frame for each row, and one more for the footer.
-data Typed { rows: List<Row>, frames: List<Frame>, footer: Totals?, names: Names? }
+data Typed { rows: List<Row>, frames: List<Margins>, footer: Totals?, names: Names? }
 
 fn Row.with_sample(self, sample: Sample) -> Row {
   match sample {
@@ -123,7 +126,10 @@ fn Sheet.faithful(self) -> Typed {
 
   Typed {
     rows,
-    frames: @figures.map(figure => figure.frame) + [@footer_frame],
+    frames: (@figures.map(figure => figure.frame) + [@footer_frame]).map(frame => Margins {
+      above: frame.above.text,
+      ending: frame.ending.text,
+    }),
     footer: model.totals_of(rows.filter_map(row => row.cents)),
     names: if @has_names { model.names_of(codes_of(rows)) } else { none },
   }
@@ -193,7 +199,7 @@ fn Typed.above(self, at: Size) -> Text {
   List.filled_by(at, i => @frames[i].around(@rows[i].text())).join("")
 }
 
-fn Frame.around(self, line: Str) -> Text { @above.text + line + @ending.text }
+fn Margins.around(self, line: Str) -> Text { @above + line + @ending }
 
 fn Typed.footer_text(self) -> Text {
   totals = @footer else return "= lines ?"
@@ -231,15 +237,24 @@ fn Typed.undo(edit self, slip: Slip) {
     :exchanged(first, second) => @rows.swap(first, second)
     :omitted(at, cents) => {
       @rows.insert(at, Row { before: "(omitted line) ", word: money(cents), after: "", cents })
-      @frames.insert(at + 1, Frame { above: :nothing, ending: @frames[at].ending })
+      @frames.insert(at + 1, Margins { above: "", ending: @frames[at].ending })
+    }
+    :repeated(at) => {
+      _ = @rows.remove(at)
+      frame = @frames.remove(at)
+      @frames[at].above = frame.above + @frames[at].above
     }
   }
 }
 
 // `earlier` is the text of the pages above this one.
+fn Typed.line_number(self, at: Size, earlier: Str) -> Int {
+  above = (earlier + @above(at) + @frames[at].above).replace("\r\n", "\n")
+  above.count("\n") + above.count("\r") + 1
+}
+
 fn Typed.quote(self, at: Size, earlier: Str) -> Text {
-  above = (earlier + @above(at) + @frames[at].above.text).replace("\r\n", "\n")
-  "line {above.count("\n") + above.count("\r") + 1} ({@rows[at].text().words().list().join(" ")})"
+  "line {@line_number(at, earlier)} ({@rows[at].text().words().list().join(" ")})"
 }
 
 fn Typed.mention(self, slip: Slip, earlier: Str) -> Text {
@@ -257,6 +272,9 @@ fn Typed.mention(self, slip: Slip, earlier: Str) -> Text {
       (0, _) => " at the top of the page, before {@quote(at, earlier)}."
       (_, 0) => " at the foot of the page, after {@quote(at - 1, earlier)}."
       else => " between {@quote(at - 1, earlier)} and {@quote(at, earlier)}."
+    }
+    :repeated(at) => {
+      "A line was typed twice: {@quote(at, earlier)} repeats line {@line_number(at - 1, earlier)}."
     }
   }
 }
@@ -402,6 +420,7 @@ fn Typed.confirmed(self, slip: Slip, earlier: Str) -> List<Reading> {
       both.filter(reading => reading.corrected.names_agree())
     }
     :omitted(at, _) => if usual.corrected.has_code_for(at) { [usual] } else { [] }
+    :repeated(_) => if usual.corrected.names_agree() { [usual] } else { [] }
   }
 }
 

@@ -9,6 +9,7 @@ pub type Slip =
   | miscopied(at: Size, correct: Cents)
   | exchanged(first: Size, second: Size)
   | omitted(at: Size, missing: Cents)  // `at` is the number of typed amounts above it
+  | repeated(at: Size)
 
 // Whether the slip could have been made on the way to these amounts, and would have changed them.
 pub spec fn is_possible(slip: Slip, typed: [Int]) -> Bool {
@@ -16,7 +17,13 @@ pub spec fn is_possible(slip: Slip, typed: [Int]) -> Bool {
     :miscopied(at, correct) => at < typed.size and typed[at] != correct
     :exchanged(first, second) => first < second < typed.size and typed[first] != typed[second]
     :omitted(at, _) => at <= typed.size
+    :repeated(at) => at < typed.size
   }
+}
+
+// It takes the descriptions to tell which lines are repeats, so a search is given their positions.
+pub spec fn is_allowed(slip: Slip, repeats: Set<Size>) -> Bool {
+  if slip is :repeated(at) { repeats.has(at) }
 }
 
 // The amounts as they were before the slip.
@@ -28,6 +35,7 @@ pub spec fn undone(slip: Slip, typed: [Int]) -> [Int] {
       typed.with_item_at(first, typed[second]).with_item_at(second, typed[first])
     }
     :omitted(at, missing) => inserted(typed, at, missing)
+    :repeated(at) => removed(typed, at)
   }
 }
 
@@ -35,6 +43,12 @@ pub spec fn inserted(amounts: [Int], at: Int, amount: Int) -> [Int] {
   require 0 <= at <= amounts.size
 
   amounts[..at] + [amount] + amounts[at..]
+}
+
+pub spec fn removed(amounts: [Int], at: Int) -> [Int] {
+  require 0 <= at < amounts.size
+
+  amounts[..at] + amounts[at + 1..]
 }
 
 pub spec fn explains(slip: Slip, typed: [Int], footer: Totals) -> Bool {
@@ -49,15 +63,19 @@ pub spec fn has_no_repeats(slips: [Slip]) -> Bool {
 
 // Returns each single slip whose correction makes all the totals agree, from the top of the page
 // down.
-pub fn explanations(typed: [Cents], footer: Totals) -> List<Slip> {
+pub fn explanations(typed: [Cents], footer: Totals, repeats: Set<Size> = Set()) -> List<Slip> {
   require typed.size <= max_lines
-  claim every slip: Slip { result.has(slip) == explains(slip, typed, footer) }
+  claim every slip: Slip {
+    result.has(slip) == (explains(slip, typed, footer) and is_allowed(slip, repeats))
+  }
+
   claim has_no_repeats(result)
   claim if all_agree(typed, footer) { result.is_empty() }
   claim if result.any(slip => slip is :miscopied(_, _)) { result.size == 1 }
 
   gap = Gap.between(footer, Totals.of(typed))
   if footer.lines == typed.size + 1 { return find_omitted(typed, footer, gap.plain) }
+  if footer.lines == typed.size - 1 { return find_repeated(typed, footer, repeats) }
   if footer.lines != typed.size { return [] }
   prove every slip: Slip { explains(slip, typed, footer) == closes(slip, typed, gap) } by {
     explaining_is_closing(slip, typed, footer, gap)
@@ -153,6 +171,27 @@ fn find_omitted(typed: [Cents], footer: Totals, missing: Cents) -> List<Slip> {
   }
 
   if trial == footer { found.push(:omitted(typed.size, missing)) }
+  found
+}
+
+// This leaves out the top line, and then each of the others in turn. Moving on a line changes just
+// one of the amounts that are left.
+fn find_repeated(typed: [Cents], footer: Totals, repeats: Set<Size>) -> List<Slip> {
+  proved require footer.lines == typed.size - 1
+  claim every slip: Slip {
+    result.has(slip) == (explains(slip, typed, footer) and is_allowed(slip, repeats))
+  }
+
+  claim has_no_repeats(result)
+  claim every slip in result { slip is :repeated(_) }
+
+  if repeats.is_empty() { return [] }
+  var found = List<Slip>(), trial = Totals.of(typed[1..])
+  for at in 0..typed.size {
+    if at > 0 { trial = trial.replacing(at - 1, typed[at], typed[at - 1]) }
+    if trial == footer and repeats.has(at) { found.push(:repeated(at)) }
+  }
+
   found
 }
 

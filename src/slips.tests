@@ -14,11 +14,13 @@ fn small_pages(amounts: [Cents]) -> List<List<Cents>> {
 test "the search finds just what trying everything does" {
   set_time_limit(120s)
   pages = small_pages(each([0, 1, 3], [-modular.largest, 1, modular.largest]))
+  repeats: [Size] = [0, 2, 3]
+  allowed = Set.of(repeats)
   for original in pages {
     footer = Totals.of(original)
     for typed in pages {
-      expect explanations(typed, footer)
-        == model.explanations(typed.map(cents => Int(cents)), footer)
+      expect explanations(typed, footer, allowed)
+        == model.explanations(typed.map(cents => Int(cents)), footer, repeats)
     }
   }
 }

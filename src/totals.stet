@@ -1,5 +1,5 @@
 // The control totals of a page's amounts.
-import ./modular { Residue, add, congruent, subtract }
+import ./modular { Residue, add, congruent, subtract, times }
 
 // An amount of money. Two amounts in this range never have the same remainder, which is what lets
 // the totals restore one exactly.
@@ -60,6 +60,18 @@ pub fn Totals.of(amounts: [Cents]) -> Totals {
   }
 
   Totals { lines: amounts.size, plain, weighted, squared }
+}
+
+// The totals of the same page, with another amount at position `at`.
+pub fn Totals.replacing(self, at: Size, from: Cents, to: Cents) -> Totals {
+  change = subtract(to, from)
+  moved = times(at + 1, change)
+  Totals {
+    lines: @lines,
+    plain: add(@plain, change),
+    weighted: add(@weighted, moved),
+    squared: add(@squared, times(at + 1, moved)),
+  }
 }
 
 spec fn differ_in(column: Column, a: Totals, b: Totals) -> Bool {

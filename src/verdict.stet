@@ -20,14 +20,16 @@ pub spec fn suggestions(verdict: Verdict) -> [Slip] {
   }
 }
 
-pub fn judge(typed: [Cents], footer: Totals) -> Verdict {
+// `repeats` has the positions of the lines that may have been typed twice.
+pub fn judge(typed: [Cents], footer: Totals, repeats: Set<Size> = Set()) -> Verdict {
   require typed.size <= max_lines
   claim (result is :agrees) == all_agree(typed, footer)
   claim never panics
 
   // Every suggestion makes all the totals agree, and every slip that does so is suggested, once.
   claim every slip: Slip {
-    suggestions(result).has(slip) == explains(slip, typed, footer)
+    suggestions(result).has(slip)
+      == (explains(slip, typed, footer) and slips.is_allowed(slip, repeats))
   }
 
   claim slips.has_no_repeats(suggestions(result))
@@ -47,7 +49,7 @@ pub fn judge(typed: [Cents], footer: Totals) -> Verdict {
     if slip is :miscopied(at, correct) { one_error_moves_two_sums(typed, footer, at, correct) }
   }
 
-  found = slips.explanations(typed, footer)
+  found = slips.explanations(typed, footer, repeats)
   actual = Totals.of(typed)
   if actual == footer { return :agrees }
   if actual.only_difference(footer) is some(column) {

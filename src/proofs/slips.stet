@@ -17,7 +17,7 @@ spec fn closes(slip: Slip, typed: [Cents], gap: Gap) -> Bool {
     :exchanged(first, second) => gap.plain == 0
       and congruent(gap.weighted, (second - first) * subtract(typed[first], typed[second]))
       and congruent(gap.squared, (first + second + 2) * gap.weighted)
-    :omitted(_, _) => false
+    :omitted(_, _) | :repeated(_) => false
   }
 }
 
@@ -39,7 +39,7 @@ proof fn explaining_is_closing(slip: Slip, typed: [Cents], footer: Totals, gap: 
         multiply_both(second - first, subtract(typed[first], typed[second]), difference)
         multiply_both(first + second + 2, gap.weighted, (second - first) * difference)
       }
-      :omitted(_, _) => {}
+      :omitted(_, _) | :repeated(_) => {}
     }
   }
 }
