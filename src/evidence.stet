@@ -246,7 +246,7 @@ fn place_amount(at: Size, correct: Cents, expected: Names, page: Page, ledger: [
   }
 
   likely = explanations.likely_place(at, correct, page, ledger)
-  var trial = Trial.of(typed_codes(page, ledger), expected)
+  var trial = Trial.of(typed_codes(page, ledger), expected, Set())
   for place in [likely, likely.other()] {
     explanation = Explanation.wrong_amount(at, correct, place)
     if trial.confirms(explanation, page, ledger) { return :confirmed([explanation], none) }
@@ -273,7 +273,7 @@ fn choose(found: [Slip], suspect: Column?, expected: Names, page: Page, ledger: 
   }
 
   proof on_the_page(page, ledger)
-  trial = Trial.of(typed_codes(page, ledger), expected)
+  trial = Trial.of(typed_codes(page, ledger), expected, page.repeats(ledger))
   candidates = explanations.readings(found, page, ledger)
   prove every explanation: Explanation {
     candidates.has(explanation) == is_candidate(explanation, page, ledger)
@@ -290,10 +290,11 @@ data Trial {
   codes: List<Residue>,
   typed: Names,
   expected: Names,
-  gaps: Set<Size>,  // the places where one more code would give the expected names
+  gaps: Set<Size>,    // the places where one more code would give the expected names
+  spares: Set<Size>,  // the repeats without which the codes would give them
 }
 
-fn Trial.of(take codes: List<Residue>, expected: Names) -> Trial {
+fn Trial.of(take codes: List<Residue>, expected: Names, repeats: Set<Size>) -> Trial {
   claim result.codes == old codes, result.expected == expected, result.is_sound()
 
   var gaps = Set<Size>()
@@ -313,7 +314,14 @@ fn Trial.of(take codes: List<Residue>, expected: Names) -> Trial {
     }
   }
 
-  Trial { typed: Names.of(codes), codes, expected, gaps }
+  var spares = Set<Size>()
+  if not repeats.is_empty() {
+    for slip in slips.explanations(codes, expected.as_totals(codes.size - 1), repeats) {
+      if slip is :repeated(at) { spares.add(at) }
+    }
+  }
+
+  Trial { typed: Names.of(codes), codes, expected, gaps, spares }
 }
 
 fn Trial.keep_confirmed(
@@ -362,7 +370,7 @@ fn Trial.confirms(self, explanation: Explanation, page: Page, ledger: [u8]) -> B
       @agrees_with(first, above, second, below)
     }
     :skipped_line(at, _) => @gaps.has(at)
-    :repeated_line(_) => false
+    :repeated_line(at) => @spares.has(at)
   }
 }
 

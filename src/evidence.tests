@@ -315,3 +315,58 @@ test "the names can rule out a miscounted footer, but not a last line whose code
   expect_unchanged(miscounted)
   expect check(miscounted) == check(body + without_names.replace("lines 3", "lines 4"))
 }
+
+test "a repeat is taken out if the names then agree" {
+  fixed = fix("Ann 5.00\nBob 7.00\nCat 9.00\nCat 9.00\n{members}")
+  expect fixed.ledger == "Ann 5.00\nBob 7.00\nCat 9.00\n{members}".bytes and fixed.all_agree
+  expect fixed.report == """
+    Page 1: one slip explains the totals. The page has been corrected.
+      A line was typed twice: line 4 (Cat 9.00) repeats line 3.
+
+    """
+}
+
+test "otherwise it's reported and left in, with a pointer to the whole page" {
+  typed = "Ann 5.00\nAnn 5.00\nBib 7.00\nCat 9.00\n{members}"
+  expect_unchanged(typed)
+  details = "  A line was typed twice: line 2 (Ann 5.00) repeats line 1.\n{whole_page}"
+  expect check(typed) == disagreement("Page 1: one slip explains the totals.\n{details}")
+  expect fix(typed).report
+    == "Page 1: one slip explains the totals. The page is left unchanged.\n{details}"
+}
+
+test "the names choose between two repeats, and rule out a miscounted footer" {
+  (paper, typed) = each(
+    ("Ann 5\nBob 5\nBob 5\n", "Ann 5\nAnn 5\nBob 5\nBob 5\n"),
+    ("Ann 5\nAnn 5\nBob 5\n", "Ann 5\nAnn 5\nBob 5\nBob 5\n"),
+    ("Ann 5\nFines 0\n", "Ann 5\nFines 0\nFines 0\n"),
+  )
+
+  fixed = fix(typed + footer_for(paper))
+  expect fixed.ledger.utf8_lossy() == paper + footer_for(paper) and fixed.all_agree
+  expect fixed.report.lines().size == 2
+}
+
+test "they keep a last line of 0.00 if it's the footer that was miscounted" {
+  paper = "Ann 5\nFines 0\nFines 0\n"
+  typed = paper + footer_for(paper).replace("lines 3", "lines 2")
+  expect_unchanged(typed)
+  expect check(typed) == disagreement("""
+    Page 1: only one of the footer's figures disagrees.
+      The footer has "lines 2", and may be a miscopy of "lines 3".
+
+    """)
+}
+
+test "they can't choose between repeats that differ only in their capitals" {
+  typed = "Subs 5\nSubs 5\nsubs 5\nsubs 5\n" + footer_for("Subs 5\nSubs 5\nsubs 5\n")
+  expect_unchanged(typed)
+  report = check(typed).report
+  expect report.starts_with("Page 1: 2 explanations fit") and report.count("typed twice") == 2
+}
+
+test "an extra line that isn't a repeat stays, though the names would agree without it" {
+  typed = "Ann 5.00\nBob 7.00\nbob 7.00\nCat 9.00\n"
+  expect_unchanged(typed + members)
+  expect check(typed + members) == check(typed + without_names)
+}
