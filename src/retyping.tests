@@ -47,7 +47,9 @@ type Accident =
   | exchange(u8, u8)
   | exchange_amounts(u8, u8)
   | omit(u8)
+  | repeat(u8, Frame, Description?)  // with another description, it may be just an extra line
   | miscopy_footer(Column)
+  | undercount
   | garble_footer
   | misname(u8, Description)
   | miscopy_names
@@ -126,10 +128,7 @@ fn Sheet.faithful(self) -> Typed {
 
   Typed {
     rows,
-    frames: (@figures.map(figure => figure.frame) + [@footer_frame]).map(frame => Margins {
-      above: frame.above.text,
-      ending: frame.ending.text,
-    }),
+    frames: (@figures.map(figure => figure.frame) + [@footer_frame]).map(frame => frame.margins()),
     footer: model.totals_of(rows.filter_map(row => row.cents)),
     names: if @has_names { model.names_of(codes_of(rows)) } else { none },
   }
@@ -178,6 +177,13 @@ fn Typed.suffer(edit self, accident: Accident) {
       _ = @rows.remove(Int(at) % size)
       _ = @frames.remove(Int(at) % size)
     }
+    :repeat(at, frame, description) => {
+      var row = copy @rows[Int(at) % size]
+      if description is some(other) and not row.word.is_empty() { row.before = other.text }
+      @rows.insert(Int(at) % size + 1, row)
+      @frames.insert(Int(at) % size + 1, frame.margins())
+    }
+    :undercount => if edit @footer is some(totals) and totals.lines > 0 { totals.lines -= 1 }
     :miscopy_footer(column) => if edit @footer is some(totals) {
       match column {
         :lines => totals.lines += 1
@@ -198,6 +204,8 @@ fn Typed.suffer(edit self, accident: Accident) {
 fn Typed.above(self, at: Size) -> Text {
   List.filled_by(at, i => @frames[i].around(@rows[i].text())).join("")
 }
+
+fn Frame.margins(self) -> Margins { Margins { above: @above.text, ending: @ending.text } }
 
 fn Margins.around(self, line: Str) -> Text { @above + line + @ending }
 
@@ -221,6 +229,18 @@ fn Typed.is_left_off(self, at: Size, correct: Int) -> Bool {
     and others.all(other => other.word.contains("."))
     and money(correct.abs()).replace(".", "").to_u64() != number
     and money(correct.abs()).cut('.').0.to_u64() != number
+}
+
+fn Typed.is_like_the_one_above(self, at: Size) -> Bool {
+  0 < at < @rows.size
+    and @rows[at].cents == @rows[at - 1].cents
+    and @rows[at].before.words().list() == @rows[at - 1].before.words().list()
+}
+
+fn Typed.repeats(self) -> List<Size> {
+  List
+    .filled_by(@rows.size, at => Size(at))
+    .filter(at => @is_like_the_one_above(at) and not @is_like_the_one_above(at + 1))
 }
 
 fn Typed.undone(self, slip: Slip) -> Typed {
@@ -309,7 +329,7 @@ fn Typed.outcome(self, earlier: Str) -> Outcome {
   amounts = @rows.filter_map(row => row.cents)
   actual = model.totals_of(amounts)
   unreadable = List.filled_by(@rows.size, at => at).filter(at => @rows[at].cents is none)
-  var fitting = model.explanations(amounts, footer)
+  var fitting = model.explanations(amounts, footer, @repeats())
   if unreadable is [gap]
       and fitting.first_where(slip => slip is :omitted(at, _) and at == gap)
         is some(:omitted(_, cents)) {
@@ -548,6 +568,37 @@ test "they do so for every omission and exchange on a small page" {
   }
 
   compare_with_model(pages)
+}
+
+test "they do so for every line that's typed twice on a small page" {
+  frame = Frame { above: :heading, ending: :cr }
+  descriptions = each(
+    [Description.word; 4],
+    [Description.column, :close, :word, :capitals],
+    [Description.absent, :absent, :word, :word],
+  )
+
+  figures: Figures = List.filled_by(4, at => Figure {
+    frame,
+    description: descriptions[at],
+    sample: each(Sample.small(-2), :zero, :small(1)),
+    has_space_after: false,
+  })
+
+  faithful =
+    Sheet { figures, footer_frame: frame, has_names: each(false, true), accidents: [] }.faithful()
+  var pages = List<Typed>()
+  for at in u8(0)..4 {
+    var page = copy faithful
+    page.suffer(:repeat(at, Frame { above: :mark, ending: :lf }, none))
+    pages.push(page)
+    page.suffer(:misname(0, :accent))
+    pages.push(page)
+  }
+
+  var miscounted = copy faithful
+  miscounted.suffer(:undercount)
+  compare_with_model(pages + [faithful, miscounted])
 }
 
 test "seal adds the model's footers, and changes nothing else" (sheets: Sheets, has_names: Bool) {
