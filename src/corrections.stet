@@ -145,7 +145,9 @@ pub fn edits_for(correction: Explanation?, page: Page, ledger: [u8]) -> List<Edi
     }
     :repeated_line(at) => {
       line = page.figures[at]
-      [Edit { start: line.start, end: line.next, text: [] }]
+      change = Edit { start: line.start, end: line.next, text: [] }
+      proof after_removing(page, ledger, at, change)
+      [change]
     }
   }
 }

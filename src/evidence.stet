@@ -296,6 +296,9 @@ data Trial {
 
 fn Trial.of(take codes: List<Residue>, expected: Names, repeats: Set<Size>) -> Trial {
   claim result.codes == old codes, result.expected == expected, result.is_sound()
+  claim every at: Size {
+    if repeats.has(at) { result.has_tried(at) }
+  }
 
   var gaps = Set<Size>()
   found = slips.explanations(codes, expected.as_totals(codes.size + 1))
@@ -316,7 +319,10 @@ fn Trial.of(take codes: List<Residue>, expected: Names, repeats: Set<Size>) -> T
 
   var spares = Set<Size>()
   if not repeats.is_empty() {
-    for slip in slips.explanations(codes, expected.as_totals(codes.size - 1), repeats) {
+    fitting = slips.explanations(codes, expected.as_totals(codes.size - 1), repeats)
+    for done, slip in fitting {
+      invariant every at: Size { spares.has(at) == fitting[..done].has(:repeated(at)) }
+
       if slip is :repeated(at) { spares.add(at) }
     }
   }
@@ -332,7 +338,10 @@ fn Trial.keep_confirmed(
 ) -> List<Explanation> {
   proved require page.is_in(ledger), page.names() == @expected
   proved require @is_sound(), @codes == reading.codes(items(page.text(ledger)))
-  proved require every explanation in candidates { explanation.is_on(page) }
+  proved require every explanation in candidates {
+    explanation.is_on(page) and if explanation is :repeated_line(at) { @has_tried(at) }
+  }
+
   claim every explanation: Explanation {
     result.has(explanation)
       == (candidates.has(explanation) and is_confirmed(explanation, page, ledger))
@@ -349,6 +358,7 @@ fn Trial.keep_confirmed(
 fn Trial.confirms(self, explanation: Explanation, page: Page, ledger: [u8]) -> Bool {
   proved require page.is_in(ledger), page.names() == @expected, explanation.is_on(page)
   proved require @is_sound(), @codes == reading.codes(items(page.text(ledger)))
+  proved require if explanation is :repeated_line(at) { @has_tried(at) }
   claim result == is_confirmed(explanation, page, ledger)
 
   match explanation {
@@ -370,7 +380,10 @@ fn Trial.confirms(self, explanation: Explanation, page: Page, ledger: [u8]) -> B
       @agrees_with(first, above, second, below)
     }
     :skipped_line(at, _) => @gaps.has(at)
-    :repeated_line(at) => @spares.has(at)
+    :repeated_line(at) => {
+      prove reading.codes(explanation.undone(page, ledger)) == slips.removed(@codes, at)
+      @spares.has(at)
+    }
   }
 }
 

@@ -232,13 +232,29 @@ pub fn Page.examine(self, ledger: [u8]) -> Finding {
   if Totals.of(@amounts) == expected { :stray_lines } else { :unreadable_amounts }
 }
 
-// The positions of the figures that may have been typed twice. They're looked for only if the page
-// has one more than its footer says.
+// Every figure can be read, and there's one more than the footer says.
+pub fn Page.has_one_too_many(self) -> Bool {
+  @unreadable.is_empty() and @expected?.totals.lines == @figures.size - 1
+}
+
+// The positions of the repeats, on a page where taking one out could mend the totals.
 pub fn Page.repeats(self, ledger: [u8]) -> Set<Size> {
+  spec said = items(@text(ledger))
+
+  proved require @is_in(ledger)
+  claim every at: Size {
+    result.has(at) == (@has_one_too_many() and reading.is_repeat(at, said))
+  }
+
   var found = Set<Size>()
-  if not @unreadable.is_empty() or @expected?.totals.lines != @figures.size - 1 { return found }
+  if not @has_one_too_many() { return found }
   var follows_its_like = false
   for at in 0..@figures.size {
+    invariant follows_its_like == (at > 0 and said[at] == said[at - 1])
+    invariant every line: Size {
+      found.has(line) == (line < at and reading.is_repeat(line, said))
+    }
+
     precedes_its_like = at + 1 < @figures.size
       and @amounts[at] == @amounts[at + 1]
       and not @descriptions_differ(at, at + 1, ledger)
@@ -302,7 +318,7 @@ pub proof fn one_wrong_amount_is_restored(page: Page, ledger: [u8], original: [C
 
   prove page.expected?.totals == Totals.of(original)
   if page.unreadable.is_empty() {
-    verdict.one_wrong_amount_is_restored(original, page.amounts, at)
+    verdict.one_wrong_amount_is_restored(original, page.amounts, at, page.repeats(ledger))
   } else {
     after = said.with_item_at(at, :figure(original[at], said[at].words()))
     reading.with_amounts(after, original)

@@ -61,6 +61,18 @@ pub spec fn Repair.is_right(self, ledger: [u8]) -> Bool {
     }
 }
 
+// A page that passes is never changed. No page loses a figure, unless that's a repeat and the page
+// then passes.
+pub spec fn Repair.loses_nothing(self, ledger: [u8]) -> Bool {
+  (before, after) = (items(@page.text(ledger)), items(@output(ledger)))
+  (if all_pages_agree(before) { @output(ledger) == @page.text(ledger) })
+    and if after.size < before.size {
+      all_pages_agree(after) and any at in 0..before.size {
+        reading.is_repeat(at, before) and after == before[..at] + before[at + 1..]
+      }
+    }
+}
+
 pub spec data Repairs { all: [Repair], end: Int }
 
 // The pages follow one another from the top of the ledger to `end`, and give this output.
@@ -68,7 +80,7 @@ pub spec fn Repairs.give(self, output: [u8], ledger: [u8]) -> Bool {
   0 <= @end <= ledger.size
     and ledger[..@end] == @all.flat_map(repair => repair.page.text(ledger))
     and output == @all.flat_map(repair => repair.output(ledger)) + ledger[@end..]
-    and every repair in @all { repair.is_right(ledger) }
+    and every repair in @all { repair.is_right(ledger) and repair.loses_nothing(ledger) }
 }
 
 pub fn fix(ledger: [u8]) -> Fixed {
@@ -110,6 +122,7 @@ pub fn fix(ledger: [u8]) -> Fixed {
     invariant ledger[..page.last.next] == done.flat_map(repair => repair.page.text(ledger))
     invariant fixed.ledger == done.flat_map(repair => repair.output(ledger))
     invariant every repair in done { repair.is_right(ledger) }
+    invariant every repair in done { repair.loses_nothing(ledger) }
     invariant every repair in done {
       repair.page.examine(ledger) returns _
         and repair.finding == repair.page.examine(ledger)
@@ -125,6 +138,7 @@ pub fn fix(ledger: [u8]) -> Fixed {
     proof pages.page_and_rest(page, ledger)
     proof keeps_its_footer(repair, ledger)
     proof passes_without_names(repair, ledger)
+    proof removes_only_a_repeat(repair, ledger)
     proof reading.one_more_page(fixed.ledger, repair.output(ledger))
     printed_from = fixed.ledger.size
     corrections.add_page(edit fixed.ledger, page, edits, ledger)

@@ -188,7 +188,23 @@ fn find_repeated(typed: [Cents], footer: Totals, repeats: Set<Size>) -> List<Sli
   if repeats.is_empty() { return [] }
   var found = List<Slip>(), trial = Totals.of(typed[1..])
   for at in 0..typed.size {
-    if at > 0 { trial = trial.replacing(at - 1, typed[at], typed[at - 1]) }
+    invariant all_agree(removed(typed, max(at - 1, 0)), trial)
+    invariant every slip: Slip {
+      found.has(slip)
+        == (slip is :repeated(line)
+          and line < at
+          and repeats.has(line)
+          and explains(slip, typed, footer))
+    }
+
+    invariant has_no_repeats(found)
+
+    if at > 0 {
+      prove removed(typed, at) == removed(typed, at - 1).with_item_at(at - 1, typed[at - 1])
+      proof after_replacing(trial, removed(typed, at - 1), at - 1, typed[at], typed[at - 1])
+      trial = trial.replacing(at - 1, typed[at], typed[at - 1])
+    }
+
     if trial == footer and repeats.has(at) { found.push(:repeated(at)) }
   }
 

@@ -75,30 +75,46 @@ pub fn fill_in(others: [Cents], at: Size, footer: Totals) -> Cents? {
   if Totals.of(whole) == footer { missing } else { none }
 }
 
-pub proof fn a_faithful_copy_passes(original: [Cents]) {
+// These promises hold whichever lines are repeats.
+pub proof fn a_faithful_copy_passes(original: [Cents], repeats: Set<Size>) {
   require original.size <= max_lines
-  claim judge(original, Totals.of(original)) is :agrees
+  claim judge(original, Totals.of(original), repeats) is :agrees
 }
 
-pub proof fn one_wrong_amount_is_restored(original: [Cents], typed: [Cents], at: Size) {
+pub proof fn one_wrong_amount_is_restored(
+  original: [Cents],
+  typed: [Cents],
+  at: Size,
+  repeats: Set<Size>,
+) {
   require at < original.size <= max_lines, typed.size == original.size
   require every i in 0..typed.size { (typed[i] != original[i]) == (i == at) }
-  claim judge(typed, Totals.of(original)) == :certain(:miscopied(at, original[at]))
+  claim judge(typed, Totals.of(original), repeats) == :certain(:miscopied(at, original[at]))
 
   footer = Totals.of(original)
   prove explains(:miscopied(at, original[at]), typed, footer)
 }
 
 // Whichever single slip was made, it's noticed and suggested, and no other correction is applied.
-pub proof fn one_slip_is_never_miscorrected(original: [Cents], typed: [Cents], slip: Slip) {
+pub proof fn one_slip_is_never_miscorrected(
+  original: [Cents],
+  typed: [Cents],
+  slip: Slip,
+  repeats: Set<Size>,
+) {
   require typed.size <= max_lines
-  require slips.is_possible(slip, typed), slips.undone(slip, typed) == original
-  claim suggestions(judge(typed, Totals.of(original))).has(slip)
-  claim if judge(typed, Totals.of(original)) is :certain(applied) { applied == slip }
+  require slips.is_possible(slip, typed), slips.is_allowed(slip, repeats)
+  require slips.undone(slip, typed) == original
+  claim suggestions(judge(typed, Totals.of(original), repeats)).has(slip)
+  claim if judge(typed, Totals.of(original), repeats) is :certain(applied) { applied == slip }
 }
 
 // A volunteer's slip in the footer never leads to a change in a page that was copied faithfully.
-pub proof fn one_slip_in_the_footer_changes_nothing(page: [Cents], footer: Totals) {
+pub proof fn one_slip_in_the_footer_changes_nothing(
+  page: [Cents],
+  footer: Totals,
+  repeats: Set<Size>,
+) {
   require page.size <= max_lines
 
   spec right = Totals.of(page)
@@ -109,7 +125,7 @@ pub proof fn one_slip_in_the_footer_changes_nothing(page: [Cents], footer: Total
       + Int(footer.squared != right.squared)
     == 1
 
-  claim judge(page, footer) is :doubtful_footer(_, _)
+  claim judge(page, footer, repeats) is :doubtful_footer(_, _)
 }
 
 // This is what the squared total is for. Without it, two errors would often look like one.
@@ -118,11 +134,12 @@ pub proof fn two_wrong_amounts_never_pass_for_fewer(
   typed: [Cents],
   first: Size,
   second: Size,
+  repeats: Set<Size>,
 ) {
   require first < second < original.size <= max_lines, typed.size == original.size
   require every i in 0..typed.size { (typed[i] != original[i]) == (i == first or i == second) }
-  claim judge(typed, Totals.of(original)) is not :agrees
-  claim every slip in suggestions(judge(typed, Totals.of(original))) {
+  claim judge(typed, Totals.of(original), repeats) is not :agrees
+  claim every slip in suggestions(judge(typed, Totals.of(original), repeats)) {
     slip is not :miscopied(_, _)
   }
 
@@ -134,7 +151,9 @@ pub proof fn two_wrong_amounts_never_pass_for_fewer(
   e = original[first] - typed[first]
   f = original[second] - typed[second]
   two_errors_are_not_one(first + 1, e, second + 1, f, 1, 0)
-  prove every slip in suggestions(judge(typed, footer)) { slip is not :miscopied(_, _) } by {
+  prove every slip in suggestions(judge(typed, footer, repeats)) {
+    slip is not :miscopied(_, _)
+  } by {
     prove explains(slip, typed, footer)
     if slip is :miscopied(at, correct) {
       slips.sums_after_replacing(typed, at, correct)

@@ -140,6 +140,25 @@ proof fn after_inserting(
   reading.split_before_line(above, change.text + below)
 }
 
+proof fn after_removing(page: Page, ledger: [u8], at: Size, change: Edit) {
+  require page.is_in(ledger), at < page.figures.size, change.text.is_empty()
+  require change.start == page.figures[at].start, change.end == page.figures[at].next
+
+  spec said = items(page.text(ledger))
+  claim are_in_order([change], page.start, page.last.next)
+  claim items(edited(ledger, page.start, page.last.next, [change])) == said[..at] + said[at + 1..]
+
+  line = page.figures[at]
+  (above, below) = (ledger[page.start..line.start], ledger[line.next..page.last.next])
+  (text, ending) = (ledger[line.start..line.end], ledger[line.end..line.next])
+  with_one_edit(ledger, page.start, page.last.next, change)
+  prove page.text(ledger) == above + text + (ending + below)
+  reading.split_around_line(above, text, ending + below)
+  reading.split_before_line(ending, below)
+  reading.endings_say_nothing(ending)
+  reading.split_before_line(above, below)
+}
+
 proof fn after_rewriting_two(
   page: Page,
   ledger: [u8],

@@ -7,6 +7,10 @@ spec fn Trial.is_sound(self) -> Bool {
   }
 }
 
+spec fn Trial.has_tried(self, at: Size) -> Bool {
+  @spares.has(at) == (at < @codes.size and @expected.are_sums_of(slips.removed(@codes, at)))
+}
+
 proof fn codes_after_exchanging(first: Size, second: Size, page: Page, ledger: [u8]) {
   spec explanation = Explanation.lines_exchanged(first, second)
 
@@ -25,12 +29,17 @@ proof fn on_the_page(page: Page, ledger: [u8]) {
   claim every explanation: Explanation {
     if explains(explanation.slip(), said) or is_candidate(explanation, page, ledger) {
       explanation.is_on(page)
+        and if explanation is :repeated_line(at) {
+          page.has_one_too_many() and reading.is_repeat(at, said)
+        }
     }
   }
 
   pages.when_it_agrees(page, ledger)
   prove every explanation: Explanation {
-    if explains(explanation.slip(), said) { explanation.is_on(page) }
+    if explains(explanation.slip(), said) {
+      explanation.is_on(page) and if explanation is :repeated_line(_) { page.has_one_too_many() }
+    }
   } by {
     pages.when_a_slip_explains(explanation.slip(), page, ledger)
   }

@@ -32,6 +32,7 @@ pub spec fn fits(slip: Slip, page: Page, said: [Item]) -> Bool {
   some(:footer(some(expected))) = said.last() else return false
   match page.unreadable {
     [] => slips.explains(slip, page.amounts, expected.totals)
+      and if slip is :repeated(at) { reading.is_repeat(at, said) }
     [gap] => slip is :miscopied(at, correct)
       and at == gap
       and at <= page.amounts.size
@@ -71,8 +72,10 @@ proof fn with_every_amount(slip: Slip, said: [Item], amounts: [Cents]) {
   require said.size == amounts.size + 1, every at, cents in amounts { said[at].amount() == cents }
   claim explains(slip, said)
     == (said[amounts.size] is :footer(some(expected))
-      and slips.explains(slip, amounts, expected.totals))
+      and slips.explains(slip, amounts, expected.totals)
+      and if slip is :repeated(at) { reading.is_repeat(at, said) })
 
+  if slip is :repeated(at) and not reading.is_repeat(at, said) { return }
   prove reading.is_possible(slip, said) == slips.is_possible(slip, amounts)
 
   after = reading.undone(slip, said)

@@ -29,3 +29,19 @@ proof fn passes_without_names(repair: Repair, ledger: [u8]) {
     explanations.mends_the_totals(explanation, repair.page, ledger)
   }
 }
+
+proof fn removes_only_a_repeat(repair: Repair, ledger: [u8]) {
+  spec page = repair.page
+  spec said = items(page.text(ledger))
+
+  require repair.is_right(ledger), if all_pages_agree(said) { repair.correction is none }
+
+  claim repair.loses_nothing(ledger)
+
+  if repair.correction is some(:repeated_line(at)) {
+    explanation = Explanation.repeated_line(at)
+    prove reading.explains(:repeated(at), said)
+    explanations.mends_the_totals(explanation, page, ledger)
+    reading.one_page(explanation.undone(page, ledger))
+  }
+}

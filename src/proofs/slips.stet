@@ -103,3 +103,12 @@ pub proof fn sums_after_replacing(amounts: [Int], at: Int, amount: Int) {
   totals.sums_from_the_bottom(after)
   if at < last { sums_after_replacing(amounts[..last], at, amount) }
 }
+
+pub proof fn after_replacing(sums: Totals, amounts: [Int], at: Size, from: Cents, to: Cents) {
+  require all_agree(amounts, sums), at < amounts.size, amounts[at] == from
+  claim all_agree(amounts.with_item_at(at, to), sums.replacing(at, from, to))
+
+  sums_after_replacing(amounts, at, to)
+  change = subtract(to, from)
+  multiply_both(at + 1, times(at + 1, change), (at + 1) * (to - from))
+}
