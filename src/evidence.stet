@@ -52,9 +52,9 @@ pub spec fn is_candidate(explanation: Explanation, page: Page, ledger: [u8]) -> 
   }
 }
 
-// These are just the candidates that the names confirm.
+// These are just the candidates that the names confirm, from the top of the page down.
 pub spec fn are_those_confirmed(found: [Explanation], page: Page, ledger: [u8]) -> Bool {
-  every explanation: Explanation {
+  explanations.are_in_order(found) and every explanation: Explanation {
     found.has(explanation)
       == (is_candidate(explanation, page, ledger) and is_confirmed(explanation, page, ledger))
   }
@@ -218,6 +218,11 @@ fn compare(expected: Names, page: Page, ledger: [u8]) -> Evidence {
         == (found[..done].has(explanation.slip()) and is_between_equals(explanation, page))
     }
 
+    invariant explanations.are_in_order(exchanges)
+    invariant every exchange in exchanges {
+      done > 0 and exchange.rank() <= 2 * found[done - 1].top()
+    }
+
     if slip is :exchanged(first, second) and page.amounts[first] == page.amounts[second] {
       exchanges.push(:lines_exchanged(first, second))
     }
@@ -264,7 +269,7 @@ fn choose(found: [Slip], suspect: Column?, expected: Names, page: Page, ledger: 
 
   proved require page.is_in(ledger), page.names() == expected, not totals_agree(said)
   proved require every slip: Slip { found.has(slip) == explains(slip, said) }
-  proved require every slip in found { slip is not :miscopied(_, _) }
+  proved require slips.are_in_order(found), every slip in found { slip is not :miscopied(_, _) }
   claim match result {
     :confirmed(kept, footer_slip) =>
       are_those_confirmed(kept, page, ledger) and (footer_slip is not none) == is_footer_confirmed
@@ -347,8 +352,15 @@ fn Trial.keep_confirmed(
       == (candidates.has(explanation) and is_confirmed(explanation, page, ledger))
   }
 
+  claim if explanations.are_in_order(candidates) { explanations.are_in_order(result) }
+
   var kept = List<Explanation>()
-  for candidate in candidates {
+  for done, candidate in candidates {
+    invariant if explanations.are_in_order(candidates) {
+      explanations.are_in_order(kept)
+        and every earlier in kept { done > 0 and earlier.rank() <= candidates[done - 1].rank() }
+    }
+
     if @confirms(candidate, page, ledger) { kept.push(candidate) }
   }
 

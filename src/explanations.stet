@@ -71,15 +71,26 @@ pub spec fn Explanation.is_reading(self, page: Page, ledger: [u8]) -> Bool {
   }
 }
 
+// A report goes down the page, and gives an exchange of lines before that of their amounts alone.
+pub spec fn Explanation.rank(self) -> Int {
+  2 * @slip().top() + Int(self is :amounts_exchanged(_, _))
+}
+
+pub spec fn are_in_order(found: [Explanation]) -> Bool {
+  every later in 0..found.size {
+    every earlier in 0..later { found[earlier].rank() < found[later].rank() }
+  }
+}
+
 // Each slip has one reading, and an exchange whose descriptions differ has a second.
-pub fn readings(slips: [Slip], page: Page, ledger: [u8]) -> List<Explanation> {
+pub fn readings(found: [Slip], page: Page, ledger: [u8]) -> List<Explanation> {
   claim every explanation in result {
-    slips.has(explanation.slip()) and explanation.is_reading(page, ledger)
+    found.has(explanation.slip()) and explanation.is_reading(page, ledger)
   }
 
   // A wrong amount is given in one of its two places.
   claim every explanation: Explanation {
-    if slips.has(explanation.slip()) and explanation.is_reading(page, ledger) {
+    if found.has(explanation.slip()) and explanation.is_reading(page, ledger) {
       result.has(explanation)
         or (explanation is :wrong_amount(at, correct, place)
           and result.has(:wrong_amount(at, correct, place.other())))
@@ -87,20 +98,28 @@ pub fn readings(slips: [Slip], page: Page, ledger: [u8]) -> List<Explanation> {
   }
 
   claim result.size
-    == slips.size + slips.count(slip => {
+    == found.size + found.count(slip => {
       slip is :exchanged(first, second)
         and page.description(first, ledger) != page.description(second, ledger)
     })
 
-  var found = List<Explanation>()
-  for slip in slips {
-    found.push(first_reading(slip, page, ledger))
+  claim if slips.are_in_order(found) { are_in_order(result) }
+
+  var all = List<Explanation>()
+  for done, slip in found {
+    invariant if slips.are_in_order(found) {
+      are_in_order(all) and every explanation in all {
+        done > 0 and explanation.slip().top() <= found[done - 1].top()
+      }
+    }
+
+    all.push(first_reading(slip, page, ledger))
     if slip is :exchanged(first, second) and page.descriptions_differ(first, second, ledger) {
-      found.push(:amounts_exchanged(first, second))
+      all.push(:amounts_exchanged(first, second))
     }
   }
 
-  found
+  all
 }
 
 pub fn first_reading(slip: Slip, page: Page, ledger: [u8]) -> Explanation {

@@ -170,6 +170,7 @@ pub spec fn Finding.is_about(self, page: Page, ledger: [u8]) -> Bool {
   page.is_in(ledger)
     and @agrees() == totals_agree(said)
     and (every slip: Slip { @suggestions().has(slip) == explains(slip, said) })
+    and slips.are_in_order(@suggestions())
     and (every slip in @suggestions() { slip is not :miscopied(_, _) or @correction() == slip })
     and if self is :judged(:certain(:exchanged(first, second)), _) {
       page.description(first, ledger) == page.description(second, ledger)

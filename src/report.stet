@@ -15,19 +15,27 @@ pub data Entry { headline: Text, details: List<Text> = [] }
 const names_disagree = "the totals agree, but the names don't"
 
 pub fn Entry.of(finding: Finding, names: Evidence, page: Page, ledger: [u8]) -> Entry {
+  proved require finding.is_about(page, ledger), names.is_right(finding, page, ledger)
+
   // Each explanation that the names confirm has a line of its own, below any that suspects the
   // footer.
   claim if names is :misordered(found) | :confirmed(found, none) {
-    result.details == describe_all(found, page, ledger)
+    result.details == describe_all(found, page, ledger) and explanations.are_in_order(found)
   }
 
   claim if names is :confirmed(rivals, some(_)) {
-    result.details[1..] == describe_all(rivals, page, ledger)
+    result.details[1..] == describe_all(rivals, page, ledger) and explanations.are_in_order(rivals)
   }
 
-  // Otherwise, nothing that the totals suggest is left out.
-  claim if names is :silent | :unconfirmed(_) {
-    result.details.starts_with(Entry.of_totals(finding, page, ledger).details)
+  // Otherwise the report is what the totals give. Only a pointer may follow that, and on a page
+  // without names nothing does.
+  claim if page.names() is none or names is :silent {
+    result == Entry.of_totals(finding, page, ledger)
+  }
+
+  claim if names is :unconfirmed(pointer) {
+    result.details
+      == Entry.of_totals(finding, page, ledger).details + [point(pointer, page, ledger)]
   }
 
   match names {
@@ -54,6 +62,8 @@ pub fn Entry.of(finding: Finding, names: Evidence, page: Page, ledger: [u8]) -> 
 }
 
 fn Entry.of_totals(finding: Finding, page: Page, ledger: [u8]) -> Entry {
+  proved require slips.are_in_order(finding.suggestions())
+
   // Each explanation that fits has a line of its own, below any that suspects the footer.
   claim if finding is :judged(:agrees | :certain(_) | :several(_), _) | :doubtful_exchange(_, _) {
     result.details == describe_slips(finding.suggestions(), page, ledger)
@@ -66,7 +76,7 @@ fn Entry.of_totals(finding: Finding, page: Page, ledger: [u8]) -> Entry {
   match finding {
     :judged(:agrees, _) => Entry { headline: "the totals agree" }
     :judged(:certain(slip), _) => Entry.listing(describe_slips([slip], page, ledger))
-    :judged(:several(slips), _) => Entry.listing(describe_slips(slips, page, ledger))
+    :judged(:several(found), _) => Entry.listing(describe_slips(found, page, ledger))
     :doubtful_exchange(first, second) => {
       Entry.listing(describe_slips([:exchanged(first, second)], page, ledger))
     }
@@ -104,6 +114,8 @@ fn Entry.of_totals(finding: Finding, page: Page, ledger: [u8]) -> Entry {
 
 // Says what `fix` did to the page. If a pointer is called for, the details have it already.
 pub fn Entry.add_outcome(edit self, undone: Explanation?, is_mended: Bool) {
+  claim if undone is none or is_mended { @details == old @details }
+
   @headline += match (undone, is_mended) {
     (none, _) => ". The page is left unchanged"
     (some(_), true) => ". The page has been corrected"
@@ -150,8 +162,12 @@ fn Entry.doubting_footer(
   }
 }
 
-fn describe_slips(slips: [Slip], page: Page, ledger: [u8]) -> List<Text> {
-  describe_all(explanations.readings(slips, page, ledger), page, ledger)
+fn describe_slips(found: [Slip], page: Page, ledger: [u8]) -> List<Text> {
+  proved require slips.are_in_order(found)
+  claim result == describe_all(explanations.readings(found, page, ledger), page, ledger)
+    and explanations.are_in_order(explanations.readings(found, page, ledger))
+
+  describe_all(explanations.readings(found, page, ledger), page, ledger)
 }
 
 fn describe_all(found: [Explanation], page: Page, ledger: [u8]) -> List<Text> {

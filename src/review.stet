@@ -14,6 +14,13 @@ pub fn check(ledger: [u8]) -> Checked {
   claim fails == items(ledger).is_empty()
   claim if succeeds { result.all_agree == all_pages_agree(items(ledger)) }
 
+  // Without names, a page's report has no lines but those that `Entry.of` gave it.
+  claim before report.Entry.add_to(entry, _, shown) {
+    if shown.names() is none {
+      last report.Entry.of(page: shown) returned made and entry.details == made.details
+    }
+  }
+
   var checked = Checked {}, page = Page {}
   while page.turn(ledger) {
     invariant if page.number == 0 { page.last.next == 0 } else { not items(ledger).is_empty() }
@@ -102,6 +109,13 @@ pub fn fix(ledger: [u8]) -> Fixed {
             and repair.names.correction(repair.finding, repair.page, ledger) returns _
             and repair.correction == repair.names.correction(repair.finding, repair.page, ledger)
         }
+    }
+  }
+
+  // Without names, a page's report has no lines but those that `Entry.of` gave it.
+  claim before report.Entry.add_to(entry, _, shown) {
+    if shown.names() is none {
+      last report.Entry.of(page: shown) returned made and entry.details == made.details
     }
   }
 

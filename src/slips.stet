@@ -55,9 +55,17 @@ pub spec fn explains(slip: Slip, typed: [Int], footer: Totals) -> Bool {
   is_possible(slip, typed) and all_agree(undone(slip, typed), footer)
 }
 
-pub spec fn has_no_repeats(slips: [Slip]) -> Bool {
+// The position of the first line that it's about.
+pub spec fn Slip.top(self) -> Int {
+  match self {
+    :miscopied(at, _) | :exchanged(at, _) | :omitted(at, _) | :repeated(at) => at
+  }
+}
+
+// They go down the page, so none comes twice.
+pub spec fn are_in_order(slips: [Slip]) -> Bool {
   every later in 0..slips.size {
-    every earlier in 0..later { slips[earlier] != slips[later] }
+    every earlier in 0..later { slips[earlier].top() < slips[later].top() }
   }
 }
 
@@ -69,7 +77,7 @@ pub fn explanations(typed: [Cents], footer: Totals, repeats: Set<Size> = Set()) 
     result.has(slip) == (explains(slip, typed, footer) and is_allowed(slip, repeats))
   }
 
-  claim has_no_repeats(result)
+  claim are_in_order(result)
   claim if all_agree(typed, footer) { result.is_empty() }
   claim if result.any(slip => slip is :miscopied(_, _)) { result.size == 1 }
 
@@ -112,7 +120,7 @@ fn find_miscopied(typed: [Cents], gap: Gap) -> Slip? {
 fn find_exchanged(typed: [Cents], gap: Gap) -> List<Slip> {
   proved require typed.size <= max_lines, gap.plain == 0
   claim every slip: Slip { result.has(slip) == closes(slip, typed, gap) }
-  claim has_no_repeats(result)
+  claim are_in_order(result)
   claim if gap.weighted == 0 { result.is_empty() }
 
   if gap.weighted == 0 {
@@ -127,6 +135,8 @@ fn find_exchanged(typed: [Cents], gap: Gap) -> List<Slip> {
       found.has(slip)
         == (closes(slip, typed, gap) and slip is :exchanged(upper, _) and upper < first)
     }
+
+    invariant are_in_order(found)
 
     second = line_sum - 2 - first
     if first < second < typed.size
@@ -143,7 +153,7 @@ fn find_exchanged(typed: [Cents], gap: Gap) -> List<Slip> {
 fn find_omitted(typed: [Cents], footer: Totals, missing: Cents) -> List<Slip> {
   proved require footer.lines == typed.size + 1, congruent(missing, footer.plain - typed.sum())
   claim every slip: Slip { result.has(slip) == explains(slip, typed, footer) }
-  claim has_no_repeats(result)
+  claim are_in_order(result)
   claim every slip in result { slip is :omitted(_, _) }
 
   prove every slip: Slip {
@@ -160,7 +170,7 @@ fn find_omitted(typed: [Cents], footer: Totals, missing: Cents) -> List<Slip> {
         == (explains(slip, typed, footer) and slip is :omitted(above, _) and above < at)
     }
 
-    invariant has_no_repeats(found)
+    invariant are_in_order(found)
 
     if trial == footer { found.push(:omitted(at, missing)) }
     proof sums_after_moving_down(typed, at, missing)
@@ -182,7 +192,7 @@ fn find_repeated(typed: [Cents], footer: Totals, repeats: Set<Size>) -> List<Sli
     result.has(slip) == (explains(slip, typed, footer) and is_allowed(slip, repeats))
   }
 
-  claim has_no_repeats(result)
+  claim are_in_order(result)
   claim every slip in result { slip is :repeated(_) }
 
   if repeats.is_empty() { return [] }
@@ -197,7 +207,7 @@ fn find_repeated(typed: [Cents], footer: Totals, repeats: Set<Size>) -> List<Sli
           and explains(slip, typed, footer))
     }
 
-    invariant has_no_repeats(found)
+    invariant are_in_order(found)
 
     if at > 0 {
       prove removed(typed, at) == removed(typed, at - 1).with_item_at(at - 1, typed[at - 1])

@@ -26,13 +26,14 @@ pub fn judge(typed: [Cents], footer: Totals, repeats: Set<Size> = Set()) -> Verd
   claim (result is :agrees) == all_agree(typed, footer)
   claim never panics
 
-  // Every suggestion makes all the totals agree, and every slip that does so is suggested, once.
+  // Every suggestion makes all the totals agree, and every slip that does so is suggested, once,
+  // from the top of the page down.
   claim every slip: Slip {
     suggestions(result).has(slip)
       == (explains(slip, typed, footer) and slips.is_allowed(slip, repeats))
   }
 
-  claim slips.has_no_repeats(suggestions(result))
+  claim slips.are_in_order(suggestions(result))
 
   // A slip is certain just when it alone fits, and a slip in one figure of the footer doesn't.
   claim (result is :certain(_))
