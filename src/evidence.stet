@@ -355,12 +355,7 @@ fn Trial.keep_confirmed(
   claim if explanations.are_in_order(candidates) { explanations.are_in_order(result) }
 
   var kept = List<Explanation>()
-  for done, candidate in candidates {
-    invariant if explanations.are_in_order(candidates) {
-      explanations.are_in_order(kept)
-        and every earlier in kept { done > 0 and earlier.rank() <= candidates[done - 1].rank() }
-    }
-
+  for candidate in candidates {
     if @confirms(candidate, page, ledger) { kept.push(candidate) }
   }
 

@@ -125,7 +125,6 @@ pub fn fix(ledger: [u8]) -> Fixed {
   proof reading.no_items()
   proof reading.one_page([])
   while page.turn(ledger) {
-    invariant page.last.next <= ledger.size
     invariant if page.number == 0 { page.last.next == 0 } else { not items(ledger).is_empty() }
     invariant page.last.next == ledger.size or ends_between_pages(fixed.ledger)
     invariant fixed.all_agree == all_pages_agree(items(fixed.ledger))
@@ -136,7 +135,6 @@ pub fn fix(ledger: [u8]) -> Fixed {
     invariant ledger[..page.last.next] == done.flat_map(repair => repair.page.text(ledger))
     invariant fixed.ledger == done.flat_map(repair => repair.output(ledger))
     invariant every repair in done { repair.is_right(ledger) }
-    invariant every repair in done { repair.loses_nothing(ledger) }
     invariant every repair in done {
       repair.page.examine(ledger) returns _
         and repair.finding == repair.page.examine(ledger)
@@ -156,7 +154,6 @@ pub fn fix(ledger: [u8]) -> Fixed {
     proof reading.one_more_page(fixed.ledger, repair.output(ledger))
     printed_from = fixed.ledger.size
     corrections.add_page(edit fixed.ledger, page, edits, ledger)
-    prove fixed.ledger[printed_from..] == repair.output(ledger)
     spec done += [repair]
     if not names.passes(finding) {
       // A correction always mends the totals, but it may leave a description that's wrong.

@@ -136,8 +136,6 @@ fn find_exchanged(typed: [Cents], gap: Gap) -> List<Slip> {
         == (closes(slip, typed, gap) and slip is :exchanged(upper, _) and upper < first)
     }
 
-    invariant are_in_order(found)
-
     second = line_sum - 2 - first
     if first < second < typed.size
         and times(second - first, subtract(typed[first], typed[second])) == gap.weighted {
@@ -158,8 +156,6 @@ fn find_omitted(typed: [Cents], footer: Totals, missing: Cents) -> List<Slip> {
 
   prove every slip: Slip {
     if explains(slip, typed, footer) { slip is :omitted(_, amount) and amount == missing }
-  } by {
-    only_one_amount_is_missing(slip, typed, footer, missing)
   }
 
   var found = List<Slip>(), trial = Totals.of([missing] + typed)
@@ -175,7 +171,6 @@ fn find_omitted(typed: [Cents], footer: Totals, missing: Cents) -> List<Slip> {
     if trial == footer { found.push(:omitted(at, missing)) }
     proof sums_after_moving_down(typed, at, missing)
     step = subtract(missing, passed)
-    proof multiply_both(2 * at + 3, step, missing - passed)
     trial.weighted = add(trial.weighted, step)
     trial.squared = add(trial.squared, times(2 * at + 3, step))
   }

@@ -57,6 +57,7 @@ pub proof fn when_a_slip_explains(slip: Slip, page: Page, ledger: [u8]) {
     // No slip can mend two unreadable lines, since it would have to name both.
     only_its_own_line_mends(slip, said, gap)
     if page.unreadable.size > 1 {
+      // The slip would have to be on this line too.
       only_its_own_line_mends(slip, said, page.unreadable[1])
     } else if slip is :miscopied(at, correct) and at == gap {
       whole = slips.inserted(page.amounts, at, correct)

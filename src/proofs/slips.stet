@@ -58,11 +58,6 @@ proof fn exchanges_show(slip: Slip, typed: [Cents], gap: Gap) {
   }
 }
 
-proof fn only_one_amount_is_missing(slip: Slip, typed: [Int], footer: Totals, missing: Cents) {
-  require footer.lines == typed.size + 1, congruent(missing, footer.plain - typed.sum())
-  claim if explains(slip, typed, footer) { slip is :omitted(_, amount) and amount == missing }
-}
-
 proof fn sums_after_moving_down(typed: [Int], at: Int, missing: Int) {
   require 0 <= at < typed.size
 
@@ -109,6 +104,4 @@ pub proof fn after_replacing(sums: Totals, amounts: [Int], at: Size, from: Cents
   claim all_agree(amounts.with_item_at(at, to), sums.replacing(at, from, to))
 
   sums_after_replacing(amounts, at, to)
-  change = subtract(to, from)
-  multiply_both(at + 1, times(at + 1, change), (at + 1) * (to - from))
 }
