@@ -54,8 +54,8 @@
   unchanged. So does a byte-order mark at the start of any line, which isn't part of that line.
 - A footer's names are the word `names` and three whole numbers, each with an optional sign, no
   commas, and at most half the prime. Anything else after the totals makes the footer unreadable.
-- 0 is a code like any other. So if a footer's count is one too high, the names confirm both that slip
-  and a skipped last line of 0.00, and both are shown.
+- 0 is a code like any other. So if a footer's count is one too high, the names confirm both that
+  slip and a skipped last line of 0.00, and both are shown.
 - Codes ignore capitals, so the names confirm both readings of an exchange between `Subs` and `subs`.
 - After an amount is restored, the pointer is about the page as `fix` prints it, though it quotes the
   line as typed.
