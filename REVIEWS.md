@@ -61,3 +61,56 @@ down, so they aren't counted as bugs. Unless it says otherwise, `fix` exits with
    names.
 10. **A footer that's typed without its names passes any description.** Only the wording of `check`'s
     report shows it, and `fix` says nothing.
+
+## 2027-01-07, a second look at the same code
+
+### What was tried
+This looked where the review above didn't, on the ordinary build and the released one. Its bug and
+its gaps still stand.
+- 24,000 slips of one keystroke, at every position of two ledgers, with names and without. None
+  crashed or gave wrong amounts with exit code 0, and a second `fix` never changed anything.
+- The kind of slip that's named, for 85,000 mistyped amounts, and the layout of corrections.
+- Every move of one line on short pages with names, where two or three lines recur. And 480,000
+  wrong descriptions, of which 52 passed, as README.md predicts.
+- Lines that are joined or run together by the eye, lost footers, UTF-16, unusual spaces and control
+  codes.
+- Odd options and file names, non-blocking and slow pipes, a terminal, signals and `>>` on the input.
+- Last words of a million odd characters, and ten million lines. No run took a second.
+
+### Bugs
+One, which only affects the layout.
+
+**1. In a column with no descriptions, a corrected amount that fills the column is pushed out of it.**
+
+    $ printf '%6s\n' 240.00 5.00 85.00 | footing seal | sed '1s/240.00/  2.40/' | footing fix
+
+Line 1 should come back as `240.00` with nothing before it. NOTES.md says that a corrected amount in
+a column keeps its right edge, and there's room. The program puts a space before it, so it ends one
+place to the right of the others. The amount itself is right.
+
+### For the owner to decide
+These were seen too, and follow from written rules or limits. The numbers go on from the list above.
+In 11 to 15, the exit code is 0.
+
+11. **Without names, an eye that slips by a line credits the wrong person.** If `Bob 7.00`, `Cat 9.00`
+    is typed as the one line `Bob 9.00`, `fix` gives `(omitted line) 7.00`, `Bob 9.00`. If `Ann 5.00`
+    is typed again in place of `Bob 7.00`, it gives `Ann 7.00`, and says that a digit was misread.
+    Rule 8 forbids such a guess for an exchange, but not here. Names catch both.
+12. **A skipped footer can make `fix` remove a real payment,** even with names. Its page has to have
+    one figure, which is like the next page's first. This prints one fee, where the paper has two:
+    `printf 'Referee -35.00\n=\nReferee -35.00\nRaffle 62.40\n' | footing seal --names | sed 2d | footing fix`
+13. **Gap 8 holds with names too, where just two lines recur.** With S for `Subs 5` and R for
+    `Ref -35`, S R R S S S R typed as R R S S S R S comes back as R S S S R R S. On ten such lines, it
+    happens to about one move in 80. README.md doesn't list this among the names' limits.
+14. **Without names, a missed space or line ending spoils a description.** `Week 12 45.00` typed as
+    `Week 1245.00` comes back as `Week 45.00`. (With names the 12 is deleted too, but the exit code is
+    1.) `Bob 7.00 Cat 9.00` on one line gets `(omitted line) 7.00` above it, so 7.00 appears twice.
+15. **`seal` covers the wrong number if another follows the amount,** with no warning. That happens
+    with a running balance (`Pitch -85.00 155.00`) or a remark (`Pitch -85.00 # cheque 104`). Without
+    names, any slip in the -85.00 then passes. And `# March 2026` is sealed as a payment if its first
+    space is a no-break one.
+16. **`fix`'s report has the line numbers of its input.** Below a line that it added or removed, a
+    pointer is one line off in the file that the user goes on to edit.
+17. **README.md's figure for memory holds only for longer lines.** It says that one page needs a
+    little over four times the file's size. Ten million lines of `Ann 5.00` took seven times, and of
+    `5`, 25 times (500 MB).
