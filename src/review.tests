@@ -520,6 +520,47 @@ test "a last line of 0.00 that was typed twice looks just like a miscounted foot
     """)
 }
 
+test "a footer that's typed twice looks just like a page whose only line was skipped" {
+  ann = "= lines 1  total 5.00  weighted 5.00  squared 5.00  names 6876 6876 6876"
+  someone_else = "= lines 1  total 5.00  weighted 5.00  squared 5.00  names 1696 1696 1696"
+  typed = """
+    Cat 9.00
+    = lines 1  total 9.00  weighted 9.00  squared 9.00
+    = lines 1  total 9.00  weighted 9.00  squared 9.00
+    Ann 5.00
+    {ann}
+    {ann}
+    {someone_else}
+    Ann 5.00
+    Bob 7.00
+    = lines 2  total 12.00  weighted 19.00  squared 33.00
+    = lines 2  total 12.00  weighted 19.00  squared 33.00
+
+    """
+
+  fixed = fix(typed)
+  expect fixed.ledger.utf8_lossy()
+    == typed.replace(someone_else, "(omitted line) 5.00\n{someone_else}")
+  expect not fixed.all_agree
+  expect fixed.report.contains("A footer was typed twice: line 3 repeats line 2.")
+  expect check(typed) == disagreement("""
+    Page 1: the totals agree.
+    Page 2: 2 explanations fit, and only the paper can settle which is right.
+      A footer was typed twice: line 3 repeats line 2.
+      A line for 9.00 was skipped, and it was the page's only one.
+    Page 3: the totals and names agree.
+    Page 4: 2 explanations fit, and only the paper can settle which is right.
+      A footer was typed twice: line 6 repeats line 5.
+      A line for 5.00 was skipped, and it was the page's only one.
+    Page 5: one slip explains the totals.
+      A line for 5.00 was skipped, and it was the page's only one.
+    Page 6: the totals agree.
+    Page 7: no single slip explains the totals.
+      The page has 0 figures with a total of 0.00, and its footer says 2 figures with a total of 12.00.
+
+    """)
+}
+
 // Mostly small amounts, so that pages often have the coincidences that make a slip ambiguous.
 type Small = Int where -2 <= it <= 2
 type Sample = small(Small) | large(totals.Cents)
