@@ -1,0 +1,40 @@
+// Seals drawn ledgers, makes one slip at a time, and holds what fix prints against the paper. These
+// tests know what would harm a treasurer, and nothing of how slips are found.
+import ./review
+import ./seal
+
+// There are few, so that lines and pages are often alike.
+table Entry | text: Str {
+  fee       | "Referee -35.00"
+  ann       | "Ann 5.00"
+  bob       | "Bob 5.00"
+  nil       | "Fines 0.00"
+  heading   | "# Costs"
+  rule      | " ###"
+  blank     | ""
+  page_end  | "="
+}
+
+type Entries = List<Entry> where it.size <= 12
+data Paper { entries: Entries, has_names: Bool, page_length: Short? }
+type Short = Int where 1 <= it <= 3
+
+// The sealed ledger's lines. It ends with a figure, since one that has none can't be sealed.
+fn Paper.sealed(self) -> List<Text> {
+  ledger = (@entries + [Entry.fee]).map(entry => "{entry.text}\n").join("")
+  seal.sealed(ledger, @page_length, @has_names).utf8_lossy().lines().map(line => "{line}")
+}
+
+fn as_ledger(lines: [Text]) -> Text { lines.map(line => "{line}\n").join("") }
+
+test "a footer that's typed twice never makes fix add a line" (paper: Paper) {
+  sealed = paper.sealed()
+  for at, line in sealed {
+    if not line.starts_with("=") { continue }
+    for again in [line, "\n# Carried over\n{line}", line.upper_ascii().replace(".00", "")] {
+      typed = as_ledger(sealed[..at + 1] + [again] + sealed[at + 1..])
+      fixed = review.fix(typed)
+      expect fixed.ledger.utf8_lossy() == typed and not fixed.all_agree
+    }
+  }
+}
