@@ -1,5 +1,10 @@
 # Notes
 
+## Open questions
+- A doubled footer has "the same totals and names (or none)" as the one before it. That's read as:
+  both have the same names, or neither has any. Should a footer that's typed again without its names
+  count too? Today it doesn't, so after a page of one figure `fix` adds a line for it.
+
 ## Rules that must always hold
 1. A page passes only if its amounts give every total in its footer, and its lines give any names
    there. A faithful copy passes.
@@ -22,6 +27,7 @@
     do.
 12. `fix` removes no line but a repeat, and only if the page then passes.
 13. A page that passes is never changed, however many of its lines are alike.
+14. Typing a footer twice never makes `fix` add a line, and no footer is ever removed.
 
 ## Other rules
 - `seal` refuses a ledger that already has a footer, since sealing a copy would hide its slips. It
@@ -34,6 +40,8 @@
   never corrected. So an omitted last line of 0.00 is reported, but is put back only if the names
   confirm it and rule out the footer's slip.
 - An omitted line comes back as `(omitted line) 12.50`, just above the next figure or the footer.
+- A doubled footer is listed below a slip in that footer's count. Blank lines and headings may come
+  between the two footers.
 - If one amount on a page can't be read, it's restored from the footer. It replaces the line's last
   word only if that's plainly a copy of it: the same number with other signs (`£45`, `(85.00)`), with
   one character wrong, missing or extra (`4S.00`), or with digits run on. Otherwise it's added after

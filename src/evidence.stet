@@ -173,7 +173,7 @@ pub fn Evidence.correction(self, finding: Finding, page: Page, ledger: [u8]) -> 
   }
 
   proof on_the_page(page, ledger)
-  match self {
+  lone = match self {
     :silent => explanations.first_reading(try finding.correction(), page, ledger)
     :misordered([only]) | :confirmed([only], none) => only
 
@@ -181,8 +181,10 @@ pub fn Evidence.correction(self, finding: Finding, page: Page, ledger: [u8]) -> 
     :unconfirmed(_) if finding.correction() is some(:miscopied(at, correct)) => {
       explanations.first_reading(:miscopied(at, correct), page, ledger)
     }
-    :agree | :misordered(_) | :misnamed(_) | :confirmed(_, _) | :unconfirmed(_) => none
+    :agree | :misordered(_) | :misnamed(_) | :confirmed(_, _) | :unconfirmed(_) => return none
   }
+
+  if lone.has_rivals(page, ledger) { none } else { lone }
 }
 
 // An amount that can't be read counts as 0 until it's restored.

@@ -82,6 +82,11 @@ pub spec fn are_in_order(found: [Explanation]) -> Bool {
   }
 }
 
+// A skipped line has rivals that neither the totals nor the names can tell from it.
+pub fn Explanation.has_rivals(self, page: Page, ledger: [u8]) -> Bool {
+  self is :skipped_line(_, _) and page.has_doubled_footer(ledger)
+}
+
 // Each slip has one reading, and an exchange whose descriptions differ has a second.
 pub fn readings(found: [Slip], page: Page, ledger: [u8]) -> List<Explanation> {
   claim every explanation in result {

@@ -17,6 +17,7 @@ pub data Page {
   number: Size = 0,
   start: Size = 0,
   last: Line = lines.top,
+  previous: Line = lines.top,  // the footer of the page before
   figures: List<Line> = [],
   amounts: List<Cents> = [],    // of the figures that can be read
   unreadable: List<Size> = [],  // the positions of the other figures
@@ -112,6 +113,7 @@ pub fn Page.turn(edit self, ledger: [u8]) -> Bool {
   // The last page's memory is reused.
   @number += 1
   @start = @last.next
+  @previous = @last
   @figures.clear()
   @amounts.clear()
   @unreadable.clear()
@@ -231,6 +233,11 @@ pub fn Page.examine(self, ledger: [u8]) -> Finding {
   }
 
   if Totals.of(@amounts) == expected { :stray_lines } else { :unreadable_amounts }
+}
+
+// The page has no figures, and its footer has the totals and the names of the one before it.
+pub fn Page.has_doubled_footer(self, ledger: [u8]) -> Bool {
+  @figures.is_empty() and @expected is not none and @expected == footer.read(@previous.text(ledger))
 }
 
 // Every figure can be read, and there's one more than the footer says.

@@ -171,17 +171,14 @@ fn describe_slips(found: [Slip], page: Page, ledger: [u8]) -> List<Text> {
 }
 
 fn describe_all(found: [Explanation], page: Page, ledger: [u8]) -> List<Text> {
-  claim result.size == found.size
-  claim every at, explanation in found {
-    describe(explanation, page, ledger) returns _
-      and result[at] == describe(explanation, page, ledger)
-  }
+  claim result == found.flat_map(explanation => describe(explanation, page, ledger))
 
-  found.map(explanation => describe(explanation, page, ledger))
+  found.flat_map(explanation => describe(explanation, page, ledger))
 }
 
-fn describe(explanation: Explanation, page: Page, ledger: [u8]) -> Text {
-  match explanation {
+// Returns a line for the explanation, and one for each of its rivals.
+fn describe(explanation: Explanation, page: Page, ledger: [u8]) -> List<Text> {
+  line = match explanation {
     :wrong_amount(at, correct, :instead) if page.unreadable.is_empty() => {
       neighbors = page.amounts[..at].last_items(1) + page.amounts[at + 1..].first_items(1)
       word = lines.last_word(page.figures[at].text(ledger))
@@ -200,14 +197,26 @@ fn describe(explanation: Explanation, page: Page, ledger: [u8]) -> Text {
         + "{quote(upper, ledger)} should be {amount.text(page.amounts[second])}, and "
         + "{quote(lower, ledger)} should be {amount.text(page.amounts[first])}."
     }
-    :skipped_line(at, missing) => {
-      "A line for {amount.text(missing)} was skipped{place(at, page, ledger)}."
-    }
+    :skipped_line(at, missing) => return describe_skipped(at, missing, page, ledger)
     :repeated_line(at) => {
       "A line was typed twice: {quote(page.figures[at], ledger)} repeats line "
         + "{page.figures[at - 1].number}."
     }
   }
+
+  [line]
+}
+
+fn describe_skipped(at: Size, missing: Cents, page: Page, ledger: [u8]) -> List<Text> {
+  var details = List<Text>()
+  if page.has_doubled_footer(ledger) {
+    details.push(
+      "A footer was typed twice: line {page.last.number} repeats line {page.previous.number}."
+    )
+  }
+
+  details.push("A line for {amount.text(missing)} was skipped{place(at, page, ledger)}.")
+  details
 }
 
 fn describe_missing(line: Line, correct: Cents, ledger: [u8]) -> Text {

@@ -53,6 +53,7 @@ type Accident =
   | garble_footer
   | misname(u8, Description)
   | miscopy_names
+  | repeat_footer(Frame)
 
 type Figures = List<Figure> where 1 <= it.size <= 6
 type Accidents = List<Accident> where it.size <= 2
@@ -65,7 +66,13 @@ data Row { before: Text, word: Text, after: Text, cents: Int? }
 data Margins { above: Text, ending: Text }
 
 // There's a frame for each row, and one more for the footer.
-data Typed { rows: List<Row>, frames: List<Margins>, footer: Totals?, names: Names? }
+data Typed {
+  rows: List<Row>,
+  frames: List<Margins>,
+  footer: Totals?,
+  names: Names?,
+  like_footer: Int? = none,  // the line of the footer before this one, if it says the same
+}
 
 fn Row.with_sample(self, sample: Sample) -> Row {
   match sample {
@@ -198,7 +205,17 @@ fn Typed.suffer(edit self, accident: Accident) {
       if not row.word.is_empty() { row.before = description.text }
     }
     :miscopy_names => if edit @names is some(sums) { sums.weighted += 1 }
+    :repeat_footer(_) => {}  // That makes another page, which Sheet.retyped adds.
   }
+}
+
+fn Sheet.retyped(self) -> List<Typed> {
+  var page = @faithful()
+  for accident in @accidents { page.suffer(accident) }
+  [copy page] + @accidents.filter_map(accident => {
+    :repeat_footer(frame) = accident else return none
+    some(Typed { ..page, rows: [], frames: [frame.margins()] })
+  })
 }
 
 fn Typed.above(self, at: Size) -> Text {
@@ -301,6 +318,11 @@ fn Typed.mention(self, slip: Slip, earlier: Str) -> Text {
 
 // An exchange has a second reading, unless its descriptions differ only in their spacing.
 fn Typed.readings(self, slip: Slip, earlier: Str) -> List<Text> {
+  if slip is :omitted(_, _) and @rows.is_empty() and @like_footer is some(line) {
+    doubled = "A footer was typed twice: line {@line_number(0, earlier)} repeats line {line}."
+    return [doubled, @mention(slip, earlier)]
+  }
+
   :exchanged(first, second) = slip else return [@mention(slip, earlier)]
   (upper, lower) = (@rows[first], @rows[second])
   if upper.before.words().list() == lower.before.words().list() { return [@mention(slip, earlier)] }
@@ -439,7 +461,10 @@ fn Typed.confirmed(self, slip: Slip, earlier: Str) -> List<Reading> {
 
       both.filter(reading => reading.corrected.names_agree())
     }
-    :omitted(at, _) => if usual.corrected.has_code_for(at) { [usual] } else { [] }
+    :omitted(at, _) => {
+      if not usual.corrected.has_code_for(at) { return [] }
+      mentions.map(mention => Reading { ..usual, mention })
+    }
     :repeated(_) => if usual.corrected.names_agree() { [usual] } else { [] }
   }
 }
@@ -510,8 +535,12 @@ fn expect_mentions(report: Str, mentions: [Text]) {
 
 fn compare_with_model(pages: [Typed]) {
   var typed = "", corrected = "", outcomes = List<Outcome>()
-  for page in pages {
+  var footer_line = 0
+  for at, each_page in pages {
+    is_like = at > 0 and pages[at - 1].footer_text() == each_page.footer_text()
+    page = Typed { ..each_page, like_footer: if is_like { footer_line } else { none } }
     outcome = page.outcome_with_names(typed)
+    footer_line = page.line_number(page.rows.size, typed)
     typed.add(page.text())
     corrected.add((outcome.corrected else page).text())
     outcomes.push(outcome)
@@ -531,11 +560,7 @@ fn compare_with_model(pages: [Typed]) {
 }
 
 test "check and fix print what the model does" (sheets: Sheets) {
-  compare_with_model(sheets.map(sheet => {
-    var page = sheet.faithful()
-    for accident in sheet.accidents { page.suffer(accident) }
-    page
-  }))
+  compare_with_model(sheets.flat_map(sheet => sheet.retyped()))
 }
 
 // Generated pages seldom have several explanations, so this tries all the smallest ones.

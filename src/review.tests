@@ -561,6 +561,25 @@ test "a footer that's typed twice looks just like a page whose only line was ski
     """)
 }
 
+test "a doubled footer is listed below a slip in its count, and above the skipped line" {
+  zero = "= lines 1  total 0.00  weighted 0.00  squared 0.00\n"
+  expect check("Fines 0\n{zero}\n{zero}") == disagreement("""
+    Page 1: the totals agree.
+    Page 2: 3 explanations fit, and only the paper can settle which is right.
+      The footer has "lines 1", and may be a miscopy of "lines 0".
+      A footer was typed twice: line 4 repeats line 2.
+      A line for 0.00 was skipped, and it was the page's only one.
+
+    """)
+}
+
+test "a footer with names doesn't repeat one without" {
+  plain = "= lines 1  total 5.00  weighted 5.00  squared 5.00"
+  (first, second) = each(("", "  names 6876 6876 6876"), ("  names 6876 6876 6876", ""))
+  expect fix("Ann 5.00\n{plain}{first}\n{plain}{second}\n").ledger.utf8_lossy()
+    == "Ann 5.00\n{plain}{first}\n(omitted line) 5.00\n{plain}{second}\n"
+}
+
 // Mostly small amounts, so that pages often have the coincidences that make a slip ambiguous.
 type Small = Int where -2 <= it <= 2
 type Sample = small(Small) | large(totals.Cents)
