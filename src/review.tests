@@ -509,6 +509,47 @@ test "when two repeats fit, both are shown and neither is removed" {
     """)
 }
 
+test "a repeat may be on either side of a heading, unless just one figure is above it" {
+  typed = """
+    # Week 1
+    Referee -35.00
+    Referee -35.00
+    # Week 2
+    Referee -35.00
+    = lines 2  total -70.00  weighted -105.00  squared -175.00  names 11754 17631 29385
+    # Week 3
+    Referee -35.00
+    # Week 4
+    Referee -35.00
+    Referee -35.00
+    = lines 2  total -70.00  weighted -105.00  squared -175.00
+    # Week 5
+    Referee -35.00
+    # Week 6
+    Referee -35.00
+    Referee -35.00
+    # Week 7
+    Referee -35.00
+    = lines 3  total -105.00  weighted -210.00  squared -490.00
+
+    """
+
+  fixed = fix(typed)
+  expect fixed.ledger.utf8_lossy() == typed.replace("# Week 4\nReferee -35.00\n", "# Week 4\n")
+  expect not fixed.all_agree and fixed.report.count("The page is left unchanged.") == 2
+  expect check(typed) == disagreement("""
+    Page 1: 2 explanations fit, and only the paper can settle which is right.
+      A line was typed twice: line 3 (Referee -35.00) repeats line 2.
+      A line was typed twice: line 5 (Referee -35.00) repeats line 3.
+    Page 2: one slip explains the totals.
+      A line was typed twice: line 11 (Referee -35.00) repeats line 10.
+    Page 3: 2 explanations fit, and only the paper can settle which is right.
+      A line was typed twice: line 17 (Referee -35.00) repeats line 16.
+      A line was typed twice: line 19 (Referee -35.00) repeats line 17.
+
+    """)
+}
+
 test "a last line of 0.00 that was typed twice looks just like a miscounted footer" {
   typed = "Ann 5\nFines 0\nFines 0\n= lines 2  total 5.00  weighted 5.00  squared 5.00\n"
   expect fix(typed).ledger == typed.bytes
