@@ -38,3 +38,28 @@ test "a footer that's typed twice never makes fix add a line" (paper: Paper) {
     }
   }
 }
+
+fn is_figure(line: Str) -> Bool { line.get(0) is some('A'..='Z') }
+
+fn without_blanks(ledger: Str) -> List<Text> {
+  ledger.lines().filter(line => not line.is_blank()).map(line => "{line}")
+}
+
+// fix either prints these lines, wherever it puts the blank ones, or leaves the choice to the user.
+fn expect_restored_or_left(typed: [Text], restored: [Text]) {
+  fixed = review.fix(as_ledger(typed))
+  if fixed.ledger == as_ledger(typed).bytes {
+    expect not fixed.all_agree and fixed.report.contains("explanations fit")
+  } else {
+    expect without_blanks(fixed.ledger.utf8_lossy()) == without_blanks(as_ledger(restored))
+  }
+}
+
+test "after a figure is typed twice, every heading keeps its own payments" (paper: Paper) {
+  sealed = paper.sealed()
+  for at, line in sealed {
+    if is_figure(line) {
+      expect_restored_or_left(sealed[..at + 1] + sealed[at..], sealed)
+    }
+  }
+}
