@@ -28,6 +28,7 @@
 12. `fix` removes no line but a repeat, and only if the page then passes.
 13. A page that passes is never changed, however many of its lines are alike.
 14. Typing a footer twice never makes `fix` add a line, and no footer is ever removed.
+15. If a repeat fits on both sides of a heading, the page is left unchanged.
 
 ## Other rules
 - `seal` refuses a ledger that already has a footer, since sealing a copy would hide its slips. It
@@ -50,8 +51,9 @@
 - README.md's rule for a number that ends a description comes first, even if the number is too long
   to be an amount. So among amounts with decimals, `Invoice 450012345678` is kept on a line for 45.00.
 - A page whose totals agree only without its unreadable lines doesn't pass, and is left unchanged.
-- A figure is a repeat if the one before it has the same amount and words, and the one after it
-  hasn't. Any other extra line is unexplained, and the report gives both counts.
+- A figure is a repeat if the one before it has the same amount and words, and either the one after
+  it hasn't or a heading comes first. Any other extra line is unexplained, and the report gives both
+  counts.
 - Rule 4 holds for repeats. If taking out either of two would do, or the footer's count may be the
   slip, as when a last line of 0.00 is repeated, all are shown and none is removed, unless the names
   confirm just one.

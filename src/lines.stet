@@ -40,6 +40,18 @@ pub inline fn Line.following(self, ledger: [u8]) -> Line {
   Line { number: @number + 1, start, end, next, kind: kind_of(ledger[start..end]) }
 }
 
+// Returns the headings between this line and the next figure or footer.
+pub fn Line.headings_below(self, ledger: [u8]) -> List<Line> {
+  var headings = List<Line>(), line = self
+  while line.next < ledger.size {
+    line = line.following(ledger)
+    if line.kind is not :note { break }
+    if not line.text(ledger).trim().is_empty() { headings.push(line) }
+  }
+
+  headings
+}
+
 // Files that were joined can have a byte-order mark above any line. If that were part of the line,
 // a heading would count as a figure in one place and not in another.
 fn skip_marks(ledger: [u8], from: Size) -> Size {

@@ -266,7 +266,13 @@ pub fn Page.repeats(self, ledger: [u8]) -> Set<Size> {
     precedes_its_like = at + 1 < @figures.size
       and @amounts[at] == @amounts[at + 1]
       and not @descriptions_differ(at, at + 1, ledger)
-    if follows_its_like and not precedes_its_like { found.add(at) }
+
+    // It makes a difference which of those alike goes, if there's a heading among them.
+    if follows_its_like
+        and not (precedes_its_like and @figures[at].headings_below(ledger).is_empty()) {
+      found.add(at)
+    }
+
     follows_its_like = precedes_its_like
   }
 

@@ -257,7 +257,8 @@ fn Typed.is_like_the_one_above(self, at: Size) -> Bool {
 fn Typed.repeats(self) -> List<Size> {
   List
     .filled_by(@rows.size, at => Size(at))
-    .filter(at => @is_like_the_one_above(at) and not @is_like_the_one_above(at + 1))
+    .filter(at => @is_like_the_one_above(at))
+    .filter(at => not @is_like_the_one_above(at + 1) or @frames[at + 1].above.has('#'))
 }
 
 fn Typed.undone(self, slip: Slip) -> Typed {
@@ -596,7 +597,7 @@ test "they do so for every omission and exchange on a small page" {
 }
 
 test "they do so for every line that's typed twice on a small page" {
-  frame = Frame { above: :heading, ending: :cr }
+  frame = Frame { above: each(Above.heading, :blank), ending: :cr }
   descriptions = each(
     [Description.word; 4],
     [Description.column, :close, :word, :capitals],
