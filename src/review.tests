@@ -224,6 +224,51 @@ test "an omitted line is put back, without its description" {
   expect fixed.report.ends_with("  A line for {figure} was skipped {place}.\n")
 }
 
+test "each side of a heading is a place for a skipped line, unless it's the ledger's title" {
+  sums = "= lines 3  total -73.00  weighted -236.00  squared -732.00"
+  typed = """
+
+    # March
+    Bob 7.00
+    Pitch -85.00
+    {sums}
+    Ann 5.00
+    # Costs
+    Pitch -85.00
+    {sums}
+    # Income
+    Bob 7.00
+    Pitch -85.00
+    {sums}  names 14565 25020 51462
+    Ann 5.00
+    Bob 7.00
+
+    # Away
+    # Costs
+    {sums}
+
+    """
+
+  fixed = fix(typed)
+  expect fixed.ledger.utf8_lossy() == typed.replace("# March\n", "# March\n(omitted line) 5.00\n")
+  expect not fixed.all_agree and fixed.report.count("The page is left unchanged.") == 3
+  expect check(typed) == disagreement("""
+    Page 1: one slip explains the totals.
+      A line for 5.00 was skipped at the top of the page, before line 3 (Bob 7.00).
+    Page 2: 2 explanations fit, and only the paper can settle which is right.
+      A line for 7.00 was skipped between line 6 (Ann 5.00) and line 7 (# Costs).
+      A line for 7.00 was skipped between line 7 (# Costs) and line 8 (Pitch -85.00).
+    Page 3: 2 explanations fit, and only the paper can settle which is right.
+      A line for 5.00 was skipped at the top of the page, before line 10 (# Income).
+      A line for 5.00 was skipped between line 10 (# Income) and line 11 (Bob 7.00).
+    Page 4: 3 explanations fit, and only the paper can settle which is right.
+      A line for -85.00 was skipped between line 15 (Bob 7.00) and line 17 (# Away).
+      A line for -85.00 was skipped between line 17 (# Away) and line 18 (# Costs).
+      A line for -85.00 was skipped at the foot of the page, after line 18 (# Costs).
+
+    """)
+}
+
 test "a line that's put back ends as the line below it does" {
   (usual, below) = each(("\n", "\r\n"), ("\r\n", "\r"), ("\r", "\n"))
   expect fix("Subs 10.00{usual}Raffle 0.75{below}{footer}").ledger
