@@ -63,3 +63,16 @@ test "after a figure is typed twice, every heading keeps its own payments" (pape
     }
   }
 }
+
+test "after a figure is skipped, it comes back under its own heading or not at all" (paper: Paper) {
+  sealed = paper.sealed()
+  for at, line in sealed {
+    if not is_figure(line) { continue }
+    (above, below) = (sealed[..at], sealed[at + 1..])
+
+    // A heading that's left at the top of the ledger is taken for its title, as README.md warns.
+    if as_ledger(above).is_blank() and as_ledger(below).trim_start().starts_with("#") { continue }
+    placeholder = "(omitted line) {line.cut(' ').1 else panic("each figure has two words")}"
+    expect_restored_or_left(above + below, above + [placeholder] + below)
+  }
+}
