@@ -28,7 +28,8 @@
 12. `fix` removes no line but a repeat, and only if the page then passes.
 13. A page that passes is never changed, however many of its lines are alike.
 14. Typing a footer twice never makes `fix` add a line, and no footer is ever removed.
-15. If a repeat fits on both sides of a heading, the page is left unchanged.
+15. If a skipped line or a repeat fits on both sides of any heading but the title, the page is left
+    unchanged.
 
 ## Other rules
 - `seal` refuses a ledger that already has a footer, since sealing a copy would hide its slips. It

@@ -82,9 +82,11 @@ pub spec fn are_in_order(found: [Explanation]) -> Bool {
   }
 }
 
-// A skipped line has rivals that neither the totals nor the names can tell from it.
+// Neither the totals nor the names can tell a skipped line from a doubled footer, or from the same
+// line on the other side of a heading.
 pub fn Explanation.has_rivals(self, page: Page, ledger: [u8]) -> Bool {
-  self is :skipped_line(_, _) and page.has_doubled_footer(ledger)
+  self is :skipped_line(at, _)
+    and (page.has_doubled_footer(ledger) or not page.headings_after(at, ledger).is_empty())
 }
 
 // Each slip has one reading, and an exchange whose descriptions differ has a second.

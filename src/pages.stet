@@ -235,6 +235,14 @@ pub fn Page.examine(self, ledger: [u8]) -> Finding {
   if Totals.of(@amounts) == expected { :stray_lines } else { :unreadable_amounts }
 }
 
+// The headings on this page that come after `at` figures. One that opens the ledger is its title,
+// and is left out.
+pub fn Page.headings_after(self, at: Size, ledger: [u8]) -> List<Line> {
+  if at > 0 { return @figures[at - 1].headings_below(ledger) }
+  headings = @previous.headings_below(ledger)
+  if @start == 0 and not headings.is_empty() { copy headings[1..] } else { headings }
+}
+
 // The page has no figures, and its footer has the totals and the names of the one before it.
 pub fn Page.has_doubled_footer(self, ledger: [u8]) -> Bool {
   @figures.is_empty() and @expected is not none and @expected == footer.read(@previous.text(ledger))
@@ -268,8 +276,7 @@ pub fn Page.repeats(self, ledger: [u8]) -> Set<Size> {
       and not @descriptions_differ(at, at + 1, ledger)
 
     // It makes a difference which of those alike goes, if there's a heading among them.
-    if follows_its_like
-        and not (precedes_its_like and @figures[at].headings_below(ledger).is_empty()) {
+    if follows_its_like and not (precedes_its_like and @headings_after(at + 1, ledger).is_empty()) {
       found.add(at)
     }
 

@@ -215,8 +215,26 @@ fn describe_skipped(at: Size, missing: Cents, page: Page, ledger: [u8]) -> List<
     )
   }
 
-  details.push("A line for {amount.text(missing)} was skipped{place(at, page, ledger)}.")
+  var above: Line? = page.figures.get(at - 1)
+  for heading in page.headings_after(at, ledger) {
+    details.push(describe_place(missing, above, heading, ledger))
+    above = heading
+  }
+
+  details.push(describe_place(missing, above, page.figures.get(at), ledger))
   details
+}
+
+// The lines above and below a skipped one may be figures or headings.
+fn describe_place(missing: Cents, above: Line?, below: Line?, ledger: [u8]) -> Text {
+  place = match (above, below) {
+    (some(upper), some(lower)) => " between {quote(upper, ledger)} and {quote(lower, ledger)}"
+    (some(upper), none) => " at the foot of the page, after {quote(upper, ledger)}"
+    (none, some(lower)) => " at the top of the page, before {quote(lower, ledger)}"
+    (none, none) => ", and it was the page's only one"
+  }
+
+  "A line for {amount.text(missing)} was skipped{place}."
 }
 
 fn describe_missing(line: Line, correct: Cents, ledger: [u8]) -> Text {
@@ -225,16 +243,6 @@ fn describe_missing(line: Line, correct: Cents, ledger: [u8]) -> Text {
 
 fn correction(line: Line, correct: Cents, ledger: [u8]) -> Text {
   "The amount on {quote(line, ledger)} should be {amount.text(correct)}."
-}
-
-// Where an omitted line belongs, given how many figures are above it.
-fn place(at: Size, page: Page, ledger: [u8]) -> Text {
-  match (page.figures.get(at - 1), page.figures.get(at)) {
-    (some(above), some(below)) => " between {quote(above, ledger)} and {quote(below, ledger)}"
-    (some(above), none) => " at the foot of the page, after {quote(above, ledger)}"
-    (none, some(below)) => " at the top of the page, before {quote(below, ledger)}"
-    (none, none) => ", and it was the page's only one"
-  }
 }
 
 fn point(pointer: Pointer, page: Page, ledger: [u8]) -> Text {

@@ -30,6 +30,7 @@ table Above | text: Str {
   nothing   | ""
   blank     | " \n"
   heading   | "# March 2026\r\n"
+  headings  | "\u{feff}##  Away\n\n #\r"
   mark      | "\u{feff}"
 }
 
@@ -295,41 +296,74 @@ fn Typed.quote(self, at: Size, earlier: Str) -> Text {
   "line {@line_number(at, earlier)} ({@rows[at].text().words().list().join(" ")})"
 }
 
-fn Typed.mention(self, slip: Slip, earlier: Str) -> Text {
+// Quotes the headings that are just above a row or the footer, apart from the ledger's title.
+fn Typed.headings(self, at: Size, earlier: Str) -> List<Text> {
+  notes = @frames[at].above.replace("\u{feff}", "").replace("\r\n", "\n").replace("\r", "\n")
+  first = @line_number(at, earlier) - notes.count("\n")
+  var quotes = List<Text>()
+  for index, line in notes.lines() {
+    if line.has('#') {
+      quotes.push("line {first + index} ({line.words().list().join(" ")})")
+    }
+  }
+
+  if at == 0 and earlier.is_empty() and not quotes.is_empty() { _ = quotes.remove(0) }
+  quotes
+}
+
+// What else a skipped line may be, and each place where it may have been.
+fn Typed.omissions(self, at: Size, cents: Int, earlier: Str) -> List<Text> {
+  var marks = @headings(at, earlier), places = List<Text>()
+  if at > 0 { marks.insert(0, @quote(at - 1, earlier)) }
+  if at < @rows.size { marks.push(@quote(at, earlier)) }
+  for i in 1..marks.size { places.push(" between {marks[i - 1]} and {marks[i]}") }
+  if marks.is_empty() {
+    places.push(", and it was the page's only one")
+  } else {
+    if at == 0 {
+      places.insert(0, " at the top of the page, before {marks[0]}")
+    }
+
+    if at == @rows.size {
+      places.push(" at the foot of the page, after {marks[marks.size - 1]}")
+    }
+  }
+
+  var mentions = places.map(place => "A line for {money(cents)} was skipped{place}.")
+  if @rows.is_empty() and @like_footer is some(line) {
+    doubled = "A footer was typed twice: line {@line_number(0, earlier)} repeats line {line}."
+    mentions.insert(0, doubled)
+  }
+
+  mentions
+}
+
+fn Typed.mention(self, slip: Slip, earlier: Str) -> Text { @readings(slip, earlier)[0] }
+
+fn Typed.readings(self, slip: Slip, earlier: Str) -> List<Text> {
   match slip {
     :miscopied(at, correct) => {
       is_missing = @rows[at].cents is none or @is_left_off(at, correct)
-      "The amount on {@quote(at, earlier)} should be {money(correct)}."
-        + if is_missing { " It's garbled or was left out." } else { "" }
+      reason = if is_missing { " It's garbled or was left out." } else { "" }
+      ["The amount on {@quote(at, earlier)} should be {money(correct)}.{reason}"]
     }
-    :exchanged(first, second) => {
-      "changed places: {@quote(first, earlier)} and {@quote(second, earlier)}."
-    }
-    :omitted(at, cents) => "A line for {money(cents)} was skipped" + match (at, @rows.size - at) {
-      (0, 0) => ", and it was the page's only one."
-      (0, _) => " at the top of the page, before {@quote(at, earlier)}."
-      (_, 0) => " at the foot of the page, after {@quote(at - 1, earlier)}."
-      else => " between {@quote(at - 1, earlier)} and {@quote(at, earlier)}."
-    }
+    :exchanged(first, second) => @exchanges(first, second, earlier)
+    :omitted(at, cents) => @omissions(at, cents, earlier)
     :repeated(at) => {
-      "A line was typed twice: {@quote(at, earlier)} repeats line {@line_number(at - 1, earlier)}."
+      above = @line_number(at - 1, earlier)
+      ["A line was typed twice: {@quote(at, earlier)} repeats line {above}."]
     }
   }
 }
 
 // An exchange has a second reading, unless its descriptions differ only in their spacing.
-fn Typed.readings(self, slip: Slip, earlier: Str) -> List<Text> {
-  if slip is :omitted(_, _) and @rows.is_empty() and @like_footer is some(line) {
-    doubled = "A footer was typed twice: line {@line_number(0, earlier)} repeats line {line}."
-    return [doubled, @mention(slip, earlier)]
-  }
-
-  :exchanged(first, second) = slip else return [@mention(slip, earlier)]
+fn Typed.exchanges(self, first: Size, second: Size, earlier: Str) -> List<Text> {
+  of_lines = "changed places: {@quote(first, earlier)} and {@quote(second, earlier)}."
   (upper, lower) = (@rows[first], @rows[second])
-  if upper.before.words().list() == lower.before.words().list() { return [@mention(slip, earlier)] }
+  if upper.before.words().list() == lower.before.words().list() { return [of_lines] }
   (some(above), some(below)) = (upper.cents, lower.cents) else panic("both amounts can be read")
   [
-    @mention(slip, earlier),
+    of_lines,
     "Only the amounts changed places: {@quote(first, earlier)} should be {money(below)}, "
       + "and {@quote(second, earlier)} should be {money(above)}.",
   ]
@@ -566,7 +600,7 @@ test "check and fix print what the model does" (sheets: Sheets) {
 
 // Generated pages seldom have several explanations, so this tries all the smallest ones.
 test "they do so for every omission and exchange on a small page" {
-  frame = Frame { above: :heading, ending: :cr }
+  frame = Frame { above: each(Above.heading, :blank), ending: :cr }
   descriptions = each([Description.word; 4], [Description.column, :word, :absent, :close])
   figures: Figures = List.filled_by(4, at => Figure {
     frame,

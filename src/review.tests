@@ -269,6 +269,21 @@ test "each side of a heading is a place for a skipped line, unless it's the ledg
     """)
 }
 
+test "only the first of the headings that open a ledger is its title" {
+  expect check("\u{feff} \n# May\n# Income\nPitch -2.50\nRaffle 0.75\n{footer}") == disagreement("""
+    Page 1: 2 explanations fit, and only the paper can settle which is right.
+      A line for 10.00 was skipped at the top of the page, before line 3 (# Income).
+      A line for 10.00 was skipped between line 3 (# Income) and line 4 (Pitch -2.50).
+
+    """)
+}
+
+// README.md warns of this.
+test "a first line that's skipped above a heading comes back below it" {
+  rest = "Pitch -2.50\nRaffle 0.75\n{footer}"
+  expect fix("# Costs\n{rest}").ledger.utf8_lossy() == "# Costs\n(omitted line) 10.00\n{rest}"
+}
+
 test "a line that's put back ends as the line below it does" {
   (usual, below) = each(("\n", "\r\n"), ("\r\n", "\r"), ("\r", "\n"))
   expect fix("Subs 10.00{usual}Raffle 0.75{below}{footer}").ledger
