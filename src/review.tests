@@ -307,6 +307,30 @@ test "an amount that can't be read is restored" {
   expect fixed.report.ends_with("should be -2.50. It's garbled or was left out.\n")
 }
 
+test "an amount that's mistyped with a leading = isn't taken for a footer" {
+  sealed = """
+    -85.00
+    240.00
+    62.40
+    = lines 3  total 217.40  weighted 582.20  squared 1436.60
+    240.00
+    -85.00
+    62.40
+    = lines 3  total 217.40  weighted 257.20  squared 461.60  names 12033 28939 78687
+
+    """
+
+  fixed = fix(sealed.replace("-85.00", "=85.00"))
+  expect fixed.ledger.utf8_lossy() == sealed and fixed.all_agree
+  expect fixed.report == """
+    Page 1: one slip explains the totals. The page has been corrected.
+      The amount on line 1 (=85.00) should be -85.00. It's garbled or was left out.
+    Page 2: one slip explains the totals. The page has been corrected.
+      The amount on line 6 (=85.00) should be -85.00. It's garbled or was left out.
+
+    """
+}
+
 test "restoring an amount doesn't eat the description" {
   expect fix(good.replace("Pitch -2.50", "Pitch-2.50")).ledger
     == good.replace("Pitch -2.50", "Pitch-2.50 -2.50").bytes
