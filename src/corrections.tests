@@ -141,3 +141,29 @@ test "a last word that lacks two or more of the amount's characters is kept" (
   typed = concat(["Week ", digits[..start], each("", "S", "/", "S/"), digits[end..], ","])
   expect fixed_line(typed, amount.text(cents)) == concat([typed, " ", amount.text(cents)])
 }
+
+type Neighbors = List<Cents> where it.size <= 2
+
+test "whatever key is hit in an amount, the page comes back with the paper's amounts" (
+  above: Neighbors,
+  cents: Cents,
+  below: Neighbors,
+  has_names: Bool,
+) {
+  (label, is_extra) = (each("", " ", "Subs "), each(false, true))
+  paper = (above + [cents] + below).map(each_one => amount.text(each_one))
+  figures = paper.map(word => "{label}{word}\n")
+  footer = seal.sealed(figures.join(""), none, has_names)[figures.join("").size..]
+  correct = paper[above.size]
+  for at in 0..correct.size {
+    for key in u8('!')..='~' {
+      var typed = copy figures
+      typed[above.size] = "{label}{correct[..at]}{Char(key)}{correct[at + Int(not is_extra)..]}\n"
+      fixed = review.fix(concat([typed.join(""), footer]))
+      page = fixed.ledger.strip_suffix(footer) else panic("fix keeps the footer")
+      expect page.utf8_lossy().lines().map(line => amount.read(lines.last_word(line)))
+        == paper.map(word => amount.read(word))
+      expect fixed.all_agree
+    }
+  }
+}
