@@ -49,6 +49,7 @@
   one character wrong, missing or extra (`4S.00`), or with digits run on. Otherwise it's added after
   that word, so a description such as `Subs U12` or `Subs 2025/26` is kept.
 - That rule and the next give way if the names confirm just one of the two places for the amount.
+  But a figure that starts with `=` is replaced whatever they say.
 - README.md's rule for a number that ends a description comes first, even if the number is too long
   to be an amount. So among amounts with decimals, `Invoice 450012345678` is kept on a line for 45.00.
 - A page whose totals agree only without its unreadable lines doesn't pass, and is left unchanged.

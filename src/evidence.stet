@@ -255,6 +255,7 @@ fn place_amount(at: Size, correct: Cents, expected: Names, page: Page, ledger: [
   likely = explanations.likely_place(at, correct, page, ledger)
   var trial = Trial.of(typed_codes(page, ledger), expected, Set())
   for place in [likely, likely.other()] {
+    if place is :after and page.starts_with_equals(at, ledger) { continue }
     explanation = Explanation.wrong_amount(at, correct, place)
     if trial.confirms(explanation, page, ledger) { return :confirmed([explanation], none) }
   }

@@ -137,6 +137,14 @@ test "if they confirm both places, the page's other amounts decide" {
   expect fixed.ledger.utf8_lossy() == above + corrected + footer and fixed.all_agree
 }
 
+test "a word that starts with = is replaced, even if the names would keep it" {
+  code = names.code("=85.00", -8500)
+  footer = "= lines 1 total -85 weighted -85 squared -85 names {code} {code} {code}\n"
+  fixed = fix("=85.00\n{footer}")
+  expect fixed.ledger.utf8_lossy() == "-85.00\n{footer}" and not fixed.all_agree
+  expect fixed.report.ends_with("The description on line 1 (=85.00) differs from the paper.\n")
+}
+
 test "an amount is restored though a description is wrong, and the report says what's left" {
   fixed = fix("Ann 5.00\nBib 7.00\nCat 6.00\n{members}")
   expect fixed.ledger == "Ann 5.00\nBib 7.00\nCat 9.00\n{members}".bytes and not fixed.all_agree

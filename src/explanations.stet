@@ -142,6 +142,7 @@ pub fn first_reading(slip: Slip, page: Page, ledger: [u8]) -> Explanation {
 pub fn likely_place(at: Size, correct: Cents, page: Page, ledger: [u8]) -> Place {
   claim if result is :instead { could_be_amount(page.last_word(at, ledger)) }
 
+  if page.starts_with_equals(at, ledger) { return :instead }
   if page.is_left_off(at, correct, ledger) { return :after }
   word = lines.last_word(page.figures[at].text(ledger))
   if resembles_amount(word) and stands_for(word, correct) { :instead } else { :after }

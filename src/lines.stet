@@ -7,7 +7,7 @@ const line_breaks = ascii_set("\r\n")
 
 pub type Kind =
   | note    // a blank line, or a heading or remark that starts with "# "
-  | footer  // a line that starts with "="
+  | footer  // a line that starts with "=", unless it's a mistyped amount
   | figure  // any other, which should end with an amount
 
 // The offsets are into the whole ledger. The line's ending runs from `end` to `next`.
@@ -85,12 +85,19 @@ fn kind_of(line: [u8]) -> Kind {
 
   match line.trim_start() {
     [] => :note
-    ['=', ..] => :footer
+
+    // That key is next to the minus sign, so "=85.00" is a figure whose amount can't be read.
+    ['=', ..] => if is_number_like(line.trim()) { :figure } else { :footer }
 
     // A line such as "#104 cheque 45.00" is a figure, and mustn't go unprotected.
     ['#', ..] if has_space_after_marks(line.trim_start()) => :note
     else => :figure
   }
+}
+
+// It's one word, with a digit and no letter.
+fn is_number_like(text: [u8]) -> Bool {
+  not text.any(byte => byte.is_space() or byte.is_letter()) and text.any(byte => byte.is_digit())
 }
 
 fn has_space_after_marks(line: [u8]) -> Bool {

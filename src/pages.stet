@@ -294,6 +294,11 @@ pub fn Page.descriptions_differ(self, first: Size, second: Size, ledger: [u8]) -
     != lines.description(@figures[second].text(ledger)).words().list()
 }
 
+// As in "=85.00". That word is no description, since an amount after it would make it a footer.
+pub fn Page.starts_with_equals(self, at: Size, ledger: [u8]) -> Bool {
+  @figures[at].text(ledger).trim_start().starts_with("=")
+}
+
 // Whether a wrong amount is really the end of a description, as in "Cheque 104". The input can't
 // always settle that, so it goes by how the page's other amounts are written.
 pub fn Page.is_left_off(self, at: Size, correct: Cents, ledger: [u8]) -> Bool {

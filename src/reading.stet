@@ -48,7 +48,13 @@ pub spec fn kind_of(line: [u8]) -> Kind {
 
   start = line.word_start(0)
   if start == line.size { return :note }
-  if line[start] == '=' { return :footer }
+  if line[start] == '=' {
+    // One word with a digit and no letter is an amount that was mistyped.
+    is_amount = line.word_end(start) == last_word_end(line)
+      and (any byte in line { byte.is_digit() })
+      and every byte in line { not byte.is_letter() }
+    return if is_amount { :figure } else { :footer }
+  }
 
   // A heading's first word is nothing but # signs.
   if every at in start..line.word_end(start) { line[at] == '#' } { :note } else { :figure }

@@ -44,6 +44,7 @@ type Accident =
   | miscopy(u8, Sample)
   | garble(u8)
   | garble_last_digit(u8)
+  | hit_equals(u8)  // on a line with no description, in place of the amount's first character
   | leave_off(u8)
   | exchange(u8, u8)
   | exchange_amounts(u8, u8)
@@ -93,6 +94,8 @@ fn Row.corrected(self, cents: Int) -> Row {
     gap = @before[description.size..]
     return Row { before: "{description} ", word: money(cents), after: gap + @after, cents }
   }
+
+  if @before.is_blank() and @word.starts_with("=") { return @replaced(cents) }
 
   // A garbled word is kept, unless its S is all that's wrong with its digits.
   guesses = [""] + List.filled_by(10, digit => "{digit}")
@@ -163,6 +166,11 @@ fn Typed.suffer(edit self, accident: Accident) {
         word: "{word[..word.size - 1]}S",
         cents: none,
       }
+    }
+    :hit_equals(at) => {
+      edit row = @rows[Int(at) % size]
+      word = money(row.cents else return)
+      row = Row { ..row, before: "", word: "={word[1..]}", cents: none }
     }
     :leave_off(at) => {
       // A line that has nothing else would be left blank, which is an omission.
@@ -482,7 +490,8 @@ fn Typed.confirmed(self, slip: Slip, earlier: Str) -> List<Reading> {
         },
       ]
 
-      agreeing = ways.filter(way => way.corrected.names_agree())
+      has_one_way = row.text().trim_start().starts_with("=")
+      agreeing = ways[..2 - Int(has_one_way)].filter(way => way.corrected.names_agree())
       if agreeing.size == 2 { [usual] } else { agreeing }
     }
     :exchanged(first, second) => {

@@ -331,6 +331,18 @@ test "an amount that's mistyped with a leading = isn't taken for a footer" {
     """
 }
 
+test "such a word is replaced, however unlike the amount it is" {
+  typed = each("=7", "==2,5", "=-52.00 ", "=£2.50", "=2é", "=250000000000000000000")
+  expect fix(good.replace("Pitch -2.50", typed)).ledger.words().list()
+    == good.replace("Pitch ", "").bytes.words().list()
+}
+
+test "any other line that starts with = is a footer" {
+  typed = each("=", "==", "=-.", "= 2.50", "=2 .50", "=2.5O", "=2.5o", "=Pitch -2.50")
+  expect check(good.replace("Pitch -2.50", typed)).report
+    .starts_with("Page 1: the footer can't be read.\n  Retype line 2 ({typed}).")
+}
+
 test "restoring an amount doesn't eat the description" {
   expect fix(good.replace("Pitch -2.50", "Pitch-2.50")).ledger
     == good.replace("Pitch -2.50", "Pitch-2.50 -2.50").bytes

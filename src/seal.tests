@@ -28,6 +28,7 @@ test "a byte-order mark and other encodings pass through" {
 test "what can't be sealed" {
   expect sealed(each("", "# heading\n=\n"), none) fails :no_figures
   expect sealed("a 1\n\nHeading\n", none) fails :no_amount(3)
+  expect sealed("a 1\n=85.00\n", none) fails :no_amount(2)
   expect sealed("a 5000000000.00\n", none) fails :no_amount(1)
   expect sealed("a 1\n{one}\n", none) fails :already_sealed(2)
 }
