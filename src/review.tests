@@ -113,6 +113,33 @@ test "a corrected amount keeps its place on the line" {
     == good.replace("Pitch -2.50", corrected).bytes
 }
 
+test "an amount with only spaces before it may use them all" {
+  column = "= lines 3  total 330.00  weighted 505.00  squared 1025.00"
+  (typed, corrected, totals) = each(
+    ("  2.40\n  5.00\n 85.00", "240.00\n  5.00\n 85.00", "{column}"),
+    (" 24.00\n  5.00\n 85.00", "240.00\n  5.00\n 85.00", "{column}  names 15981 38751 104059"),
+    ("240.00\n 50.00\n 85.00", "240.00\n  5.00\n 85.00", "{column}"),
+    (
+      "  2.40\n  5.00",
+      "1240.00\n  5.00",
+      "= lines 2  total 1245.00  weighted 1250.00  squared 1260.00",
+    ),
+    (
+      "Subs  2.40\nKit   5.00",
+      "Subs 240.00\nKit   5.00",
+      "= lines 2  total 245.00  weighted 250.00  squared 260.00",
+    ),
+    (
+      "  240.00\n =-58.00",
+      "  240.00\n  -85.00",
+      "= lines 2  total 155.00  weighted 70.00  squared -100.00",
+    ),
+  )
+
+  fixed = fix("{typed}\n{totals}\n")
+  expect fixed.ledger.utf8_lossy() == "{corrected}\n{totals}\n" and fixed.all_agree
+}
+
 test "so does one that was typed with a sign of several bytes" {
   typed = each("Pitch    -£2.50", "Pitch     €2.50", "Pitch     −2.50")
   expect fix(good.replace("Pitch -2.50", typed)).ledger
