@@ -167,3 +167,18 @@ test "whatever key is hit in an amount, the page comes back with the paper's amo
     }
   }
 }
+
+type Slack = Int where 0 <= it <= 3
+
+test "in a column that has room for both, the right amount ends where the wrong one did" (
+  wrong: Cents,
+  correct: Cents,
+  slack: Slack,
+) {
+  // It takes a space before the wrong amount to show that there's a column.
+  (typed, right) = (amount.text(wrong), amount.text(correct))
+  width = max(typed.size + 1, right.size) + slack
+  label = each("", "\u{feff}", "Subs ", "  Pitch hire ", "\t ")
+  expect fixed_line(label + typed.pad_start(width), right).utf8_lossy()
+    == label + right.pad_start(width)
+}
