@@ -61,7 +61,9 @@
   confirm just one.
 - A repeat goes with its own line ending, and every other byte stays. So if that leaves a CR just
   before a blank line's LF, the two then read as one ending.
-- A corrected amount has two decimals and no commas. In a column, it keeps its right edge.
+- A corrected amount has two decimals and no commas. In a column, it keeps its right edge as far as
+  there's room. It's in a column if it has two or more spaces before it, of which one stays. If it
+  has nothing but spaces before it, one is enough, and none need stay.
 - Lines may end with LF, CR LF or CR. Those endings and descriptions that aren't UTF-8 pass through
   unchanged. So does a byte-order mark at the start of any line, which isn't part of that line.
 - A footer's names are the word `names` and three whole numbers, each with an optional sign, no

@@ -216,7 +216,6 @@ fn set_amount(line: Line, cents: Cents, place: Place, ledger: [u8]) -> Edit {
 
   start = end - word.size
 
-  // An amount that has several spaces before it is in a column, so it keeps its right edge.
   var gap = start
   while gap > line.start and ledger[gap - 1] == ' ' {
     invariant line.start <= gap <= start and every at in gap..start { ledger[at] == ' ' }
@@ -224,19 +223,22 @@ fn set_amount(line: Line, cents: Cents, place: Place, ledger: [u8]) -> Edit {
     gap -= 1
   }
 
-  if start - gap < 2 {
+  // One space has to stay after any other text. An amount that has spaces to spare is in a column,
+  // so it keeps its right edge.
+  column = if gap == line.start { gap } else { gap + 1 }
+  if start <= column {
     proof kept_words(whole, start - line.start)
     proof with_new_amount(whole, start - line.start, 0, amount.text(cents))
     return Edit { start, end, text: amount.text(cents).into_bytes() }
   }
 
-  width = start - gap - 1 + unicode.display_width(word.utf8_lossy())
-  proof kept_words(whole, gap + 1 - line.start)
+  width = start - column + unicode.display_width(word.utf8_lossy())
+  proof kept_words(whole, column - line.start)
   proof with_new_amount(
     whole,
-    gap + 1 - line.start,
+    column - line.start,
     width - amount.text(cents).char_count(),
     amount.text(cents),
   )
-  Edit { start: gap + 1, end, text: amount.text(cents).pad_start(width).into_bytes() }
+  Edit { start: column, end, text: amount.text(cents).pad_start(width).into_bytes() }
 }

@@ -23,6 +23,8 @@ table Description | text: Str {
   tabbed          | "#104 cheque\t"
   accent          | "Café = 2 teas  "
   absent          | ""
+  one_space       | " "
+  spaces          | "    "
 }
 
 // What's between a figure or a footer and the line above it.
@@ -122,6 +124,15 @@ fn Row.replaced(self, cents: Int) -> Row {
     }.replaced(cents)
   }
 
+  if @before.is_blank() and not @before.is_empty() {
+    return Row {
+      ..self,
+      before: "",
+      word: money(cents).pad_start(@before.size + @word.size),
+      cents,
+    }
+  }
+
   description = @before.trim_end()
   gap = @before[description.size..]
   if not gap.ends_with("  ") { return Row { ..self, word: money(cents), cents } }
@@ -174,7 +185,7 @@ fn Typed.suffer(edit self, accident: Accident) {
     }
     :leave_off(at) => {
       // A line that has nothing else would be left blank, which is an omission.
-      if @rows[Int(at) % size].before.is_empty() { return @suffer(:omit(at)) }
+      if @rows[Int(at) % size].before.is_blank() { return @suffer(:omit(at)) }
       edit row = @rows[Int(at) % size]
       row = if row.before == Description.numbered.text {
         Row { before: "Raffle week ", word: "1", after: " {row.after}", cents: 100 }
