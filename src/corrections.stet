@@ -82,7 +82,11 @@ spec fn rewrites_amount(change: Edit, line: Line, place: Place, ledger: [u8]) ->
 }
 
 pub fn edits_for(correction: Explanation?, page: Page, ledger: [u8]) -> List<Edit> {
-  proved require page.is_in(ledger), if correction is some(explanation) { explanation.is_on(page) }
+  proved require page.is_in(ledger),
+    if correction is some(explanation) {
+      explanation.is_on(page) and explanation.is_reading(page, ledger)
+    }
+
   claim are_in_order(result, page.start, page.last.next)
   claim result.is_empty() == (correction is none)
 
@@ -198,6 +202,7 @@ fn insert_above(line: Line, cents: Cents, ledger: [u8]) -> Edit {
 
 fn set_amount(line: Line, cents: Cents, place: Place, ledger: [u8]) -> Edit {
   proved require line.is_in(ledger), line.kind is :figure
+  proved require place is :instead or not reading.starts_with_equals(ledger[line.start..line.end])
   claim leaves_line(result, line, with_amount(line, cents, place, ledger), ledger)
   claim rewrites_amount(result, line, place, ledger)
 

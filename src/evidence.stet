@@ -5,7 +5,7 @@ import ./lines
 import ./modular { Residue }
 import ./names { Code, Names }
 import ./pages { Finding, Page }
-import ./reading { all_pages_agree, explains, items, totals_agree }
+import ./reading { all_pages_agree, items, totals_agree }
 import ./slips { Slip }
 import ./totals { Cents, Column }
 
@@ -37,6 +37,11 @@ pub spec fn is_confirmed(explanation: Explanation, page: Page, ledger: [u8]) -> 
   }
 }
 
+spec fn is_confirmed_place(at: Size, cents: Cents, place: Place, page: Page, ledger: [u8]) -> Bool {
+  explanation = Explanation.wrong_amount(at, cents, place)
+  explanation.is_reading(page, ledger) and is_confirmed(explanation, page, ledger)
+}
+
 // What the totals leave open: each reading of a slip that explains them or, if they agree, each
 // exchange of two lines with equal amounts.
 pub spec fn is_candidate(explanation: Explanation, page: Page, ledger: [u8]) -> Bool {
@@ -48,7 +53,7 @@ pub spec fn is_candidate(explanation: Explanation, page: Page, ledger: [u8]) -> 
       and first < second < said.size - 1
       and said[first].amount() == said[second].amount()
   } else {
-    explains(explanation.slip(), said) and explanation.is_reading(page, ledger)
+    page.is_explained_by(explanation.slip(), ledger) and explanation.is_reading(page, ledger)
   }
 }
 
@@ -75,10 +80,10 @@ pub spec fn Evidence.is_right(self, finding: Finding, page: Page, ledger: [u8]) 
 
   if finding.correction() is some(:miscopied(at, correct)) {
     return match self {
-      :confirmed([:wrong_amount(line, cents, place)], none) => (line, cents) == (at, correct)
-        and is_confirmed(:wrong_amount(at, correct, place), page, ledger)
+      :confirmed([:wrong_amount(line, cents, place)], none) =>
+        (line, cents) == (at, correct) and is_confirmed_place(at, correct, place, page, ledger)
       :unconfirmed(_) => every place: Place {
-        not is_confirmed(:wrong_amount(at, correct, place), page, ledger)
+        not is_confirmed_place(at, correct, place, page, ledger)
       }
       else => false
     }
@@ -132,8 +137,13 @@ pub fn Evidence.passes(self, finding: Finding) -> Bool {
 // When `fix` may undo an explanation.
 pub spec fn is_certain(explanation: Explanation, page: Page, ledger: [u8]) -> Bool {
   said = items(page.text(ledger))
-  is_only_slip = every other: Slip { explains(other, said) == (other == explanation.slip()) }
+  is_only_slip = every other: Slip {
+    page.is_explained_by(other, ledger) == (other == explanation.slip())
+  }
+
   explanation.is_on(page)
+    and explanation.is_reading(page, ledger)
+    and explanation.rival_count(page, ledger) == 0
     and if explanation is :wrong_amount(at, _, place) {
       // A last word is deleted only if it could be an amount, or the names agree without it.
       is_only_slip
@@ -163,8 +173,13 @@ pub fn Evidence.correction(self, finding: Finding, page: Page, ledger: [u8]) -> 
     result?.slip() == Slip.miscopied(at, correct)
   }
 
-  // So is any other certain slip, on a page without names.
-  claim if page.names() is none { result?.slip() == finding.correction() }
+  // So is any other certain slip, on a page without names, apart from a skipped line that has
+  // rivals.
+  claim if page.names() is none {
+    has_rivals = finding.correction() is some(:omitted(at, missing))
+      and Explanation.skipped_line(at, missing).rival_count(page, ledger) > 0
+    result?.slip() == if has_rivals { none } else { finding.correction() }
+  }
 
   // A page that's right isn't changed on account of a slip in its footer's totals.
   claim if finding is :judged(:doubtful_footer(_, _), _)
@@ -244,10 +259,10 @@ fn compare(expected: Names, page: Page, ledger: [u8]) -> Evidence {
 fn place_amount(at: Size, correct: Cents, expected: Names, page: Page, ledger: [u8]) -> Evidence {
   proved require page.is_in(ledger), page.names() == expected, at < page.figures.size
   claim match result {
-    :confirmed([:wrong_amount(line, cents, place)], none) => (line, cents) == (at, correct)
-      and is_confirmed(:wrong_amount(at, correct, place), page, ledger)
+    :confirmed([:wrong_amount(line, cents, place)], none) =>
+      (line, cents) == (at, correct) and is_confirmed_place(at, correct, place, page, ledger)
     :unconfirmed(_) => every place: Place {
-      not is_confirmed(:wrong_amount(at, correct, place), page, ledger)
+      not is_confirmed_place(at, correct, place, page, ledger)
     }
     else => false
   }
@@ -271,7 +286,7 @@ fn choose(found: [Slip], suspect: Column?, expected: Names, page: Page, ledger: 
   spec is_footer_confirmed = suspect is not none and reading.names_agree(said)
 
   proved require page.is_in(ledger), page.names() == expected, not totals_agree(said)
-  proved require every slip: Slip { found.has(slip) == explains(slip, said) }
+  proved require every slip: Slip { found.has(slip) == page.is_explained_by(slip, ledger) }
   proved require slips.are_in_order(found), every slip in found { slip is not :miscopied(_, _) }
   claim match result {
     :confirmed(kept, footer_slip) =>

@@ -64,11 +64,21 @@ pub spec fn Explanation.undone(self, page: Page, ledger: [u8]) -> [Item] {
   }
 }
 
-// Moving the amounts alone is a reading of its own only if the descriptions differ.
+// Moving the amounts alone is a reading of its own only if the descriptions differ. No amount goes
+// after a word that would then start a footer.
 pub spec fn Explanation.is_reading(self, page: Page, ledger: [u8]) -> Bool {
-  if self is :amounts_exchanged(first, second) {
-    page.description(first, ledger) != page.description(second, ledger)
+  match self {
+    :amounts_exchanged(first, second) =>
+      page.description(first, ledger) != page.description(second, ledger)
+    :wrong_amount(at, _, :after) => not page.has_leading_equals(at, ledger)
+    else => true
   }
+}
+
+// A skipped line has a rival for each heading beside it, and one if the footer may be doubled.
+pub spec fn Explanation.rival_count(self, page: Page, ledger: [u8]) -> Int {
+  :skipped_line(at, _) = self else return 0
+  page.heading_count(at, ledger) + Int(page.is_footer_again(ledger))
 }
 
 // A report goes down the page, and gives an exchange of lines before that of their amounts alone.
@@ -85,6 +95,8 @@ pub spec fn are_in_order(found: [Explanation]) -> Bool {
 // Neither the totals nor the names can tell a skipped line from a doubled footer, or from the same
 // line on the other side of a heading.
 pub fn Explanation.has_rivals(self, page: Page, ledger: [u8]) -> Bool {
+  claim result == (@rival_count(page, ledger) > 0)
+
   self is :skipped_line(at, _)
     and (page.has_doubled_footer(ledger) or not page.headings_after(at, ledger).is_empty())
 }
@@ -141,11 +153,12 @@ pub fn first_reading(slip: Slip, page: Page, ledger: [u8]) -> Explanation {
 // Goes by how the last word looks, and keeps one that's in doubt.
 pub fn likely_place(at: Size, correct: Cents, page: Page, ledger: [u8]) -> Place {
   claim if result is :instead { could_be_amount(page.last_word(at, ledger)) }
+  claim if page.has_leading_equals(at, ledger) { result is :instead }
 
-  if page.starts_with_equals(at, ledger) { return :instead }
   if page.is_left_off(at, correct, ledger) { return :after }
   word = lines.last_word(page.figures[at].text(ledger))
-  if resembles_amount(word) and stands_for(word, correct) { :instead } else { :after }
+  if not resembles_amount(word) { return :after }
+  if page.starts_with_equals(at, ledger) or stands_for(word, correct) { :instead } else { :after }
 }
 
 // Otherwise the word ends a description whose amount was left out, and has to be kept.

@@ -1,6 +1,6 @@
 // Splits a ledger into lines. It works on bytes, so descriptions can be in any encoding that
 // extends ASCII.
-import ./reading { is_break, is_line, items, leads_to_line }
+import ./reading { is_break, is_line, items, leading_headings, leads_to_line }
 
 const byte_order_mark: [u8] = [0xef, 0xbb, 0xbf]
 const line_breaks = ascii_set("\r\n")
@@ -33,6 +33,7 @@ pub inline fn Line.following(self, ledger: [u8]) -> Line {
 
   // Nothing that counts is passed over.
   claim leads_to_line(ledger[@next..result.start]), items(ledger[@next..result.start]) == []
+  claim leading_headings(ledger[@next..]) == leading_headings(ledger[result.start..])
 
   start = skip_marks(ledger, @next)
   end = start + (ledger[start..].find_in(line_breaks) else ledger.size - start)
@@ -42,11 +43,18 @@ pub inline fn Line.following(self, ledger: [u8]) -> Line {
 
 // Returns the headings between this line and the next figure or footer.
 pub fn Line.headings_below(self, ledger: [u8]) -> List<Line> {
+  spec count = leading_headings(ledger.slice(@next, ledger.size) else [])
+  claim result.size == count
+
   var headings = List<Line>(), line = self
   while line.next < ledger.size {
+    invariant headings.size + leading_headings(ledger.slice(line.next, ledger.size) else [])
+      == count
+
     line = line.following(ledger)
+    proof reading.headings_from_line(line, ledger)
     if line.kind is not :note { break }
-    if not line.text(ledger).trim().is_empty() { headings.push(line) }
+    if line.text(ledger).has('#') { headings.push(line) }
   }
 
   headings
@@ -58,6 +66,7 @@ fn skip_marks(ledger: [u8], from: Size) -> Size {
   require from <= ledger.size
   claim from <= result <= ledger.size, not ledger[result..].starts_with(reading.mark)
   claim leads_to_line(ledger[from..result]), items(ledger[from..result]) == []
+  claim leading_headings(ledger[from..]) == leading_headings(ledger[result..])
 
   var at = from
   while ledger[at..].starts_with(byte_order_mark) {

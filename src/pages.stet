@@ -48,6 +48,37 @@ pub spec fn Page.last_word(self, at: Int, ledger: [u8]) -> [u8] {
   reading.last_word(ledger.slice(line.start, line.end) else [])
 }
 
+// How many headings come after `at` figures, and before the next or the footer. A title isn't one.
+pub spec fn Page.heading_count(self, at: Int, ledger: [u8]) -> Int {
+  from = (@figures.get(at - 1) else @previous).next
+  count = reading.leading_headings(ledger.slice(from, ledger.size) else [])
+  if at == 0 and @start == 0 { max(count - 1, 0) } else { count }
+}
+
+// The figure is like the one above it, and is the last of those in a row or before a heading.
+pub spec fn Page.is_repeat(self, at: Int, ledger: [u8]) -> Bool {
+  said = items(@text(ledger))
+  reading.is_like_the_one_above(at, said)
+    and (said[at] != said[at + 1] or @heading_count(at + 1, ledger) > 0)
+}
+
+// Undoing the slip makes the totals agree, and takes out no line but a repeat.
+pub spec fn Page.is_explained_by(self, slip: Slip, ledger: [u8]) -> Bool {
+  explains(slip, items(@text(ledger))) and if slip is :repeated(at) { @is_repeat(at, ledger) }
+}
+
+pub spec fn Page.is_footer_again(self, ledger: [u8]) -> Bool {
+  @figures.is_empty()
+    and @expected is not none
+    and @expected == footer.footer_in(ledger.slice(@previous.start, @previous.end) else [])
+}
+
+pub spec fn Page.has_leading_equals(self, at: Int, ledger: [u8]) -> Bool {
+  line = @figures.get(at) else return false
+  text = ledger.slice(line.start, line.end) else []
+  reading.kind_of(text) is :figure and reading.starts_with_equals(text)
+}
+
 // The page's fields say just what its text does.
 pub spec fn Page.is_in(self, ledger: [u8]) -> Bool {
   @has_lines_of(ledger)
@@ -60,7 +91,7 @@ pub spec fn Page.is_in(self, ledger: [u8]) -> Bool {
 
 pub spec fn Page.has_lines_of(self, ledger: [u8]) -> Bool {
   said = items(@text(ledger))
-  @start <= @last.next <= ledger.size
+  @previous.next == @start <= @last.next <= ledger.size
     and said.size == @figures.size + Int(@footer is not none)
     and (every at, line in @figures {
       line.kind is :figure
@@ -105,7 +136,7 @@ pub spec fn are_sorted_out(figures: [Item], amounts: [Cents], unreadable: [Size]
 // any figures after the last one make a page that has none.
 pub fn Page.turn(edit self, ledger: [u8]) -> Bool {
   proved require @last.next <= ledger.size
-  claim @is_in(ledger), @start == old @last.next, @number == old @number + 1
+  claim @is_in(ledger), @previous == old @last, @start == old @last.next, @number == old @number + 1
   claim @footer is not none or @last.next == ledger.size
   claim if succeeds { result == (items(@text(ledger)).size > 0) }
   claim fails == (old @number == 0 and items(@text(ledger)).is_empty())
@@ -133,6 +164,7 @@ inline fn Page.add_line(edit self, ledger: [u8]) {
   proved require leads_to_line(@text(ledger))
   claim @has_lines_of(ledger),
     @start == old @start,
+    @previous == old @previous,
     @number == old @number,
     @last.next > old @last.next
   claim @last.next == ledger.size or leads_to_line(@text(ledger))
@@ -171,7 +203,9 @@ pub spec fn Finding.is_about(self, page: Page, ledger: [u8]) -> Bool {
   said = items(page.text(ledger))
   page.is_in(ledger)
     and @agrees() == totals_agree(said)
-    and (every slip: Slip { @suggestions().has(slip) == explains(slip, said) })
+    and (every slip: Slip {
+      @suggestions().has(slip) == page.is_explained_by(slip, ledger)
+    })
     and slips.are_in_order(@suggestions())
     and (every slip in @suggestions() { slip is not :miscopied(_, _) or @correction() == slip })
     and if self is :judged(:certain(:exchanged(first, second)), _) {
@@ -186,7 +220,7 @@ pub fn Page.examine(self, ledger: [u8]) -> Finding {
 
   // Every suggestion makes the totals agree, and every slip that does so is suggested.
   claim every slip: Slip {
-    result.suggestions().has(slip) == explains(slip, items(@text(ledger)))
+    result.suggestions().has(slip) == @is_explained_by(slip, ledger)
   }
 
   // The promises in verdict.stet apply whenever the whole page can be read.
@@ -238,6 +272,8 @@ pub fn Page.examine(self, ledger: [u8]) -> Finding {
 // The headings on this page that come after `at` figures. One that opens the ledger is its title,
 // and is left out.
 pub fn Page.headings_after(self, at: Size, ledger: [u8]) -> List<Line> {
+  claim result.size == @heading_count(at, ledger)
+
   if at > 0 { return @figures[at - 1].headings_below(ledger) }
   headings = @previous.headings_below(ledger)
   if @start == 0 and not headings.is_empty() { copy headings[1..] } else { headings }
@@ -245,6 +281,8 @@ pub fn Page.headings_after(self, at: Size, ledger: [u8]) -> List<Line> {
 
 // The page has no figures, and its footer has the totals and the names of the one before it.
 pub fn Page.has_doubled_footer(self, ledger: [u8]) -> Bool {
+  claim result == @is_footer_again(ledger)
+
   @figures.is_empty() and @expected is not none and @expected == footer.read(@previous.text(ledger))
 }
 
@@ -259,7 +297,7 @@ pub fn Page.repeats(self, ledger: [u8]) -> Set<Size> {
 
   proved require @is_in(ledger)
   claim every at: Size {
-    result.has(at) == (@has_one_too_many() and reading.is_repeat(at, said))
+    result.has(at) == (@has_one_too_many() and @is_repeat(at, ledger))
   }
 
   var found = Set<Size>()
@@ -267,9 +305,7 @@ pub fn Page.repeats(self, ledger: [u8]) -> Set<Size> {
   var follows_its_like = false
   for at in 0..@figures.size {
     invariant follows_its_like == (at > 0 and said[at] == said[at - 1])
-    invariant every line: Size {
-      found.has(line) == (line < at and reading.is_repeat(line, said))
-    }
+    invariant every line: Size { found.has(line) == (line < at and @is_repeat(line, ledger)) }
 
     precedes_its_like = at + 1 < @figures.size
       and @amounts[at] == @amounts[at + 1]
@@ -296,6 +332,8 @@ pub fn Page.descriptions_differ(self, first: Size, second: Size, ledger: [u8]) -
 
 // As in "=85.00". That word is no description, since an amount after it would make it a footer.
 pub fn Page.starts_with_equals(self, at: Size, ledger: [u8]) -> Bool {
+  claim if @is_in(ledger) { result == @has_leading_equals(at, ledger) }
+
   @figures[at].text(ledger).trim_start().starts_with("=")
 }
 

@@ -60,6 +60,21 @@ pub spec fn kind_of(line: [u8]) -> Kind {
   if every at in start..line.word_end(start) { line[at] == '#' } { :note } else { :figure }
 }
 
+pub spec fn starts_with_equals(line: [u8]) -> Bool { line.get(line.word_start(0)) == '=' }
+
+// How many headings come before the text's first figure or footer.
+pub spec fn leading_headings(text: [u8]) -> Int {
+  opaque
+
+  decreases text.size
+  claim result >= 0
+
+  if text.starts_with(mark) { return leading_headings(text[mark.size..]) }
+  end = text.find_where(byte => is_break(byte)) else text.size
+  if kind_of(text[..end]) is not :note { return 0 }
+  Int(text[..end].has('#')) + if end < text.size { leading_headings(text[end + 1..]) } else { 0 }
+}
+
 // Where a line ends, apart from any spaces.
 pub spec fn last_word_end(line: [u8]) -> Int {
   (line.find_last_where(byte => not byte.is_space()) else -1) + 1
@@ -150,16 +165,13 @@ pub spec fn is_possible(slip: Slip, page: [Item]) -> Bool {
     :exchanged(first, second) =>
       first < second < page.size - 1 and page[first].amount() != page[second].amount()
     :omitted(at, _) => at < page.size
-    :repeated(at) => is_repeat(at, page)
+    :repeated(at) => is_like_the_one_above(at, page)
   }
 }
 
-// The figure has the amount and the words of the one before it, and is the last of those in a row.
-pub spec fn is_repeat(at: Int, page: [Item]) -> Bool {
-  0 < at < page.size - 1
-    and page[at] is :figure(some(_), _)
-    and page[at] == page[at - 1]
-    and page[at] != page[at + 1]
+// The figure has the amount and the words of the one before it.
+pub spec fn is_like_the_one_above(at: Int, page: [Item]) -> Bool {
+  0 < at < page.size - 1 and page[at] is :figure(some(_), _) and page[at] == page[at - 1]
 }
 
 pub spec fn explains(slip: Slip, page: [Item]) -> Bool {

@@ -178,6 +178,8 @@ fn describe_all(found: [Explanation], page: Page, ledger: [u8]) -> List<Text> {
 
 // Returns a line for the explanation, and one for each of its rivals.
 fn describe(explanation: Explanation, page: Page, ledger: [u8]) -> List<Text> {
+  claim result.size == 1 + explanation.rival_count(page, ledger)
+
   line = match explanation {
     :wrong_amount(at, correct, :instead) if page.unreadable.is_empty() => {
       neighbors = page.amounts[..at].last_items(1) + page.amounts[at + 1..].first_items(1)

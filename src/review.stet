@@ -75,7 +75,7 @@ pub spec fn Repair.loses_nothing(self, ledger: [u8]) -> Bool {
   (if all_pages_agree(before) { @output(ledger) == @page.text(ledger) })
     and if after.size < before.size {
       all_pages_agree(after) and any at in 0..before.size {
-        reading.is_repeat(at, before) and after == before[..at] + before[at + 1..]
+        @page.is_repeat(at, ledger) and after == before[..at] + before[at + 1..]
       }
     }
 }

@@ -41,6 +41,7 @@ proof fn with_new_amount(line: [u8], kept: Int, spaces: Int, word: [u8]) {
   require is_line(line), reading.kind_of(line) is :figure, amount.is_one_word(word)
   require 0 <= kept <= last_word_end(line)
   require kept == 0 or line[kept - 1].is_space() or (kept == last_word_end(line) and spaces > 0)
+  require kept <= last_word_start(line) or not reading.starts_with_equals(line)
 
   spec changed = line[..kept] + (repeated_byte(' ', spaces) + word) + line[last_word_end(line)..]
   claim is_line(changed),

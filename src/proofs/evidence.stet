@@ -27,17 +27,17 @@ proof fn on_the_page(page: Page, ledger: [u8]) {
 
   spec said = items(page.text(ledger))
   claim every explanation: Explanation {
-    if explains(explanation.slip(), said) or is_candidate(explanation, page, ledger) {
+    if page.is_explained_by(explanation.slip(), ledger) or is_candidate(explanation, page, ledger) {
       explanation.is_on(page)
         and if explanation is :repeated_line(at) {
-          page.has_one_too_many() and reading.is_repeat(at, said)
+          page.has_one_too_many() and page.is_repeat(at, ledger)
         }
     }
   }
 
   pages.when_it_agrees(page, ledger)
   prove every explanation: Explanation {
-    if explains(explanation.slip(), said) {
+    if reading.explains(explanation.slip(), said) {
       explanation.is_on(page) and if explanation is :repeated_line(_) { page.has_one_too_many() }
     }
   } by {

@@ -32,7 +32,7 @@ pub spec fn fits(slip: Slip, page: Page, said: [Item]) -> Bool {
   some(:footer(some(expected))) = said.last() else return false
   match page.unreadable {
     [] => slips.explains(slip, page.amounts, expected.totals)
-      and if slip is :repeated(at) { reading.is_repeat(at, said) }
+      and if slip is :repeated(at) { reading.is_like_the_one_above(at, said) }
     [gap] => slip is :miscopied(at, correct)
       and at == gap
       and at <= page.amounts.size
@@ -74,9 +74,9 @@ proof fn with_every_amount(slip: Slip, said: [Item], amounts: [Cents]) {
   claim explains(slip, said)
     == (said[amounts.size] is :footer(some(expected))
       and slips.explains(slip, amounts, expected.totals)
-      and if slip is :repeated(at) { reading.is_repeat(at, said) })
+      and if slip is :repeated(at) { reading.is_like_the_one_above(at, said) })
 
-  if slip is :repeated(at) and not reading.is_repeat(at, said) { return }
+  if slip is :repeated(at) and not reading.is_like_the_one_above(at, said) { return }
   prove reading.is_possible(slip, said) == slips.is_possible(slip, amounts)
 
   after = reading.undone(slip, said)

@@ -152,3 +152,30 @@ pub proof fn spaces_add_no_words(text: [u8], spaces: [u8]) {
     spaces_add_no_words(text[end..], spaces)
   }
 }
+
+// What one line adds to the headings below it.
+pub proof fn headings_from_line(line: Line, ledger: [u8]) {
+  require line.is_in(ledger)
+
+  spec text = ledger[line.start..line.end]
+  claim leading_headings(ledger[line.start..])
+    == if line.kind is :note {
+      Int(text.has('#')) + leading_headings(ledger[line.next..])
+    } else {
+      0
+    }
+
+  rest = ledger[line.start..]
+  prove not rest.starts_with(mark)
+  prove (rest.find_where(byte => is_break(byte)) else rest.size) == text.size
+  prove rest[..text.size] == text
+  if line.end < line.next { endings_are_no_headings(ledger, line.end + 1, line.next) }
+}
+
+proof fn endings_are_no_headings(ledger: [u8], from: Int, to: Int) {
+  require 0 <= from <= to <= ledger.size, every at in from..to { is_break(ledger[at]) }
+  decreases to - from
+  claim leading_headings(ledger[from..]) == leading_headings(ledger[to..])
+
+  if from < to { endings_are_no_headings(ledger, from + 1, to) }
+}
