@@ -3,7 +3,7 @@ import ./corrections { Edit }
 import ./evidence { Evidence }
 import ./explanations { Explanation }
 import ./pages { Finding, Page }
-import ./reading { all_pages_agree, ends_between_pages, items }
+import ./reading { Item, all_pages_agree, ends_between_pages, items }
 import ./report
 
 part proofs/review
@@ -80,6 +80,34 @@ pub spec fn Repair.loses_nothing(self, ledger: [u8]) -> Bool {
     }
 }
 
+// A footer that says just what the one above it does, with no figure between them, never gets one.
+pub spec fn Repair.invents_nothing(self, ledger: [u8]) -> Bool {
+  if items(@page.text(ledger)) is [:footer(typed)]
+      and items(ledger.slice(0, @page.start) else []).last() == Item.footer(typed) {
+    @output(ledger) == @page.text(ledger)
+  }
+}
+
+// A page isn't changed if a skipped line fits beside a heading, or if a repeat fits just above one
+// that has the same figure below it.
+pub spec fn Repair.moves_nothing(self, ledger: [u8]) -> Bool {
+  said = items(@page.text(ledger))
+  every explanation: Explanation {
+    is_in_doubt = match explanation {
+      :skipped_line(at, _) => @page.heading_count(at, ledger) > 0
+      :repeated_line(at) =>
+        @page.heading_count(at + 1, ledger) > 0 and said.get(at) == said.get(at + 1)
+      else => false
+    }
+
+    if is_in_doubt
+        and reading.explains(explanation.slip(), said)
+        and (@page.names() is none or evidence.is_confirmed(explanation, @page, ledger)) {
+      @output(ledger) == @page.text(ledger)
+    }
+  }
+}
+
 pub spec data Repairs { all: [Repair], end: Int }
 
 // The pages follow one another from the top of the ledger to `end`, and give this output.
@@ -87,7 +115,12 @@ pub spec fn Repairs.give(self, output: [u8], ledger: [u8]) -> Bool {
   0 <= @end <= ledger.size
     and ledger[..@end] == @all.flat_map(repair => repair.page.text(ledger))
     and output == @all.flat_map(repair => repair.output(ledger)) + ledger[@end..]
-    and every repair in @all { repair.is_right(ledger) and repair.loses_nothing(ledger) }
+    and every repair in @all {
+      repair.is_right(ledger)
+        and repair.loses_nothing(ledger)
+        and repair.invents_nothing(ledger)
+        and repair.moves_nothing(ledger)
+    }
 }
 
 pub fn fix(ledger: [u8]) -> Fixed {
@@ -136,6 +169,11 @@ pub fn fix(ledger: [u8]) -> Fixed {
     invariant fixed.ledger == done.flat_map(repair => repair.output(ledger))
     invariant every repair in done { repair.is_right(ledger) }
     invariant every repair in done {
+      repair.invents_nothing(ledger) and repair.moves_nothing(ledger)
+    }
+
+    invariant page.last.next == ledger.size or reading.ends_a_page(page.last, ledger)
+    invariant every repair in done {
       repair.page.examine(ledger) returns _
         and repair.finding == repair.page.examine(ledger)
         and repair.names.correction(repair.finding, repair.page, ledger) returns _
@@ -151,6 +189,8 @@ pub fn fix(ledger: [u8]) -> Fixed {
     proof keeps_its_footer(repair, ledger)
     proof passes_without_names(repair, ledger)
     proof removes_only_a_repeat(repair, ledger)
+    proof follows_the_footer_above(repair, ledger)
+    proof crosses_no_heading(repair, ledger)
     proof reading.one_more_page(fixed.ledger, repair.output(ledger))
     printed_from = fixed.ledger.size
     corrections.add_page(edit fixed.ledger, page, edits, ledger)

@@ -129,6 +129,15 @@ pub spec fn ends_between_pages(text: [u8]) -> Bool {
   leads_to_line(text) and items(text).last() is none | some(:footer(_))
 }
 
+// The line is a footer, or nothing counts as far as its end.
+pub spec fn ends_a_page(line: Line, ledger: [u8]) -> Bool {
+  above = ledger.slice(0, line.next) else return false
+  leads_to_line(above)
+    and if items(above).last() is some(last) {
+      last == :footer(footer.footer_in(ledger.slice(line.start, line.end) else []))
+    }
+}
+
 pub proof fn one_more_page(above: [u8], page: [u8]) {
   require ends_between_pages(above)
   claim items(above + page) == items(above) + items(page)

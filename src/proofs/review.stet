@@ -1,4 +1,4 @@
-// Why the pages that fix prints don't run into one another.
+// Why the pages that fix prints don't run into one another, and why none is harmed.
 part of review
 
 proof fn keeps_its_footer(repair: Repair, ledger: [u8]) {
@@ -44,4 +44,57 @@ proof fn removes_only_a_repeat(repair: Repair, ledger: [u8]) {
     explanations.mends_the_totals(explanation, page, ledger)
     reading.one_page(explanation.undone(page, ledger))
   }
+}
+
+proof fn follows_the_footer_above(repair: Repair, ledger: [u8]) {
+  spec page = repair.page
+
+  require repair.is_right(ledger), reading.ends_a_page(page.previous, ledger)
+
+  claim repair.invents_nothing(ledger)
+  claim page.last.next == ledger.size or reading.ends_a_page(page.last, ledger)
+
+  prove ledger[..page.last.next] == ledger[..page.start] + page.text(ledger)
+  reading.split_before_line(ledger[..page.start], page.text(ledger))
+  pages.when_it_agrees(page, ledger)
+}
+
+proof fn crosses_no_heading(repair: Repair, ledger: [u8]) {
+  spec page = repair.page
+  spec said = items(page.text(ledger))
+
+  require repair.is_right(ledger)
+
+  claim repair.moves_nothing(ledger)
+
+  if repair.correction is some(made) {
+    prove every explanation: Explanation {
+      if page.is_explained_by(explanation.slip(), ledger)
+          and explanation is :skipped_line(_, _) | :repeated_line(_)
+          and (page.names() is none or evidence.is_confirmed(explanation, page, ledger)) {
+        explanation == made
+      }
+    } by {
+      pages.when_it_agrees(page, ledger)
+      pages.when_a_slip_explains(explanation.slip(), page, ledger)
+    }
+
+    if made is :repeated_line(at) and said[at] == said[at + 1] {
+      last = last_alike(at, said)
+      prove said[..last] + said[last + 1..] == said[..at] + said[at + 1..]
+      prove page.is_explained_by(:repeated(last), ledger)
+      prove Explanation.repeated_line(last).undone(page, ledger) == made.undone(page, ledger)
+      prove page.names() is none or evidence.is_confirmed(made, page, ledger)
+      prove page.names() is none or evidence.is_confirmed(:repeated_line(last), page, ledger)
+    }
+  }
+}
+
+spec fn last_alike(at: Int, said: [Item]) -> Int {
+  require 0 <= at < said.size
+  decreases said.size - at
+  claim at <= result < said.size, said.get(result + 1) != said[at]
+  claim every i in at..=result { said[i] == said[at] }
+
+  if said.get(at + 1) == said[at] { last_alike(at + 1, said) } else { at }
 }
