@@ -136,7 +136,6 @@ proof fn after_inserting(
     == said[..at] + [Item.figure(cents, reading.placeholder())] + said[at..]
 
   (above, below) = (ledger[page.start..line.start], ledger[line.start..page.last.next])
-  with_one_edit(ledger, page.start, page.last.next, change)
   reading.split_before_line(above, below)
   reading.split_before_line(above, change.text + below)
 }

@@ -175,9 +175,7 @@ pub proof fn headings_from_line(line: Line, ledger: [u8]) {
     }
 
   rest = ledger[line.start..]
-  prove not rest.starts_with(mark)
   prove (rest.find_where(byte => is_break(byte)) else rest.size) == text.size
-  prove rest[..text.size] == text
   if line.end < line.next { endings_are_no_headings(ledger, line.end + 1, line.next) }
 }
 
