@@ -80,7 +80,7 @@ pub spec fn Repair.loses_nothing(self, ledger: [u8]) -> Bool {
     }
 }
 
-// A footer that says just what the one above it does, with no figure between them, never gets one.
+// A page isn't changed if it has no figures, and its footer says just what the one above it does.
 pub spec fn Repair.invents_nothing(self, ledger: [u8]) -> Bool {
   if items(@page.text(ledger)) is [:footer(typed)]
       and items(ledger.slice(0, @page.start) else []).last() == Item.footer(typed) {

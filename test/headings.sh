@@ -1,6 +1,6 @@
 #!/bin/sh
 # Skips and repeats lines among a million headings, and doubles very many footers. Looking through
-# the headings again for each place would run for hours, and not for the 30 seconds that fix is given.
+# the headings again for each place would run for hours, and not for the 30 seconds that fix gets.
 set -e
 
 # Takes a phrase, with the number of lines that should have it in the report. The ledger is in the
