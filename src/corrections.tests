@@ -1,10 +1,11 @@
 // Drawn slips in one line's amount, and what fix leaves of that line.
+import ./helpers { footer_for }
 import ./review
 import ./seal
 
 // Returns what fix makes of the typed line, on a page whose only amount is `correct`.
 fn fixed_line(typed: [u8], correct: Str) -> List<u8> {
-  footer = seal.sealed("{correct}\n", none).strip_prefix(correct) else panic("seal keeps the line")
+  footer = "\n" + footer_for("{correct}\n")
   fixed = review.fix(concat([typed, footer])).ledger
   copy (fixed.strip_suffix(footer) else panic("fix keeps the footer"))
 }
@@ -153,7 +154,7 @@ test "whatever key is hit in an amount, the page comes back with the paper's amo
   (label, is_extra) = (each("", " ", "Subs "), each(false, true))
   paper = (above + [cents] + below).map(each_one => amount.text(each_one))
   figures = paper.map(word => "{label}{word}\n")
-  footer = seal.sealed(figures.join(""), none, has_names)[figures.join("").size..]
+  footer = footer_for(figures.join(""), has_names)
   correct = paper[above.size]
   for at in 0..correct.size {
     for key in u8('!')..='~' {

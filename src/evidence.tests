@@ -1,20 +1,13 @@
 // What check and fix make of pages with names.
-import ./review { Checked, check, fix }
-import ./seal
-
-const without_names = "= lines 3  total 21.00  weighted 46.00  squared 114.00"
-const members = "{without_names}  names 15652 28281 61245\n"
-const kit = "= lines 4  total 7.00  weighted -2.00  squared -58.00  names 18808 44279 128905\n"
-const whole_page = "  Compare the descriptions, and the footer's names, with the paper.\n"
-
-fn disagreement(report: Str) -> Checked { Checked { report, all_agree: false } }
-
-fn footer_for(paper: Str) -> Text { seal.sealed(paper, none, true)[paper.size..].utf8_lossy() }
-
-fn expect_unchanged(typed: Str) {
-  fixed = fix(typed)
-  expect fixed.ledger.utf8_lossy() == typed and not fixed.all_agree
+import ./helpers {
+  disagreement, expect_unchanged, footer_for, members_footer, members_named_footer,
 }
+import ./review { Checked, check, fix }
+
+const kit_footer =
+  "= lines 4  total 7.00  weighted -2.00  squared -58.00  names 18808 44279 128905\n"
+
+const whole_page = "  Compare the descriptions, and the footer's names, with the paper.\n"
 
 test "a ledger may have pages with names and without" {
   typed = """
@@ -25,8 +18,7 @@ test "a ledger may have pages with names and without" {
     Ann 5.00
     Rob 7.00
     Cat 9.00
-    {without_names}
-
+    {members_footer}
     """
 
   expect check(typed)
@@ -35,7 +27,7 @@ test "a ledger may have pages with names and without" {
 }
 
 test "a wrong description is pointed out, and never rewritten" {
-  typed = "Ann 5.00\nBib 7.00\nCat 9.00\n{members}"
+  typed = "Ann 5.00\nBib 7.00\nCat 9.00\n{members_named_footer}"
   expect_unchanged(typed)
   expect check(typed) == disagreement("""
     Page 1: the totals agree, but the names don't.
@@ -46,8 +38,8 @@ test "a wrong description is pointed out, and never rewritten" {
 
 test "no line is blamed for two wrong descriptions, or for a slip in the names" {
   typed = each(
-    "Anne 5.00\nBib 7.00\nCat 9.00\n{members}",
-    "Ann 5.00\nBob 7.00\nCat 9.00\n{members.replace("28281", "28282")}",
+    "Anne 5.00\nBib 7.00\nCat 9.00\n{members_named_footer}",
+    "Ann 5.00\nBob 7.00\nCat 9.00\n{members_named_footer.replace("28281", "28282")}",
   )
 
   expect_unchanged(typed)
@@ -68,26 +60,27 @@ test "a page that the totals can't explain is reported as if it had no names" {
     "Ann S.00\nBob\nCat 9.00\n",
   )
 
-  expect_unchanged(page + members)
-  expect check(page + members) == check(page + without_names)
+  expect_unchanged(page + members_named_footer)
+  expect check(page + members_named_footer) == check(page + members_footer.trim_end())
 }
 
 test "two lines with equal amounts that changed places go back" {
-  typed = "Bob 5.00\nAnn 5.00\nCat 5.00\nKit -8.00\n{kit}"
+  typed = "Bob 5.00\nAnn 5.00\nCat 5.00\nKit -8.00\n{kit_footer}"
   expect check(typed) == disagreement("""
     Page 1: the totals agree, but the names don't.
       Two neighboring lines changed places: line 1 (Bob 5.00) and line 2 (Ann 5.00).
 
     """)
 
-  fixed = fix(each(typed, "Cat 5.00\nBob 5.00\nAnn 5.00\nKit -8.00\n{kit}"))
-  expect fixed.ledger == "Ann 5.00\nBob 5.00\nCat 5.00\nKit -8.00\n{kit}".bytes
+  fixed = fix(each(typed, "Cat 5.00\nBob 5.00\nAnn 5.00\nKit -8.00\n{kit_footer}"))
+  expect fixed.ledger == "Ann 5.00\nBob 5.00\nCat 5.00\nKit -8.00\n{kit_footer}".bytes
   expect fixed.all_agree and fixed.report.contains("has been corrected.")
 }
 
 // The outer lines' codes differ by a third of what the inner lines' do.
 test "if two such exchanges fit, both are shown and neither is made" {
-  typed = "Cat 5\nKim 5\nTom 5\nEve 5\n" + footer_for("Eve 5\nKim 5\nTom 5\nCat 5\n")
+  typed =
+    "Cat 5\nKim 5\nTom 5\nEve 5\n" + footer_for("Eve 5\nKim 5\nTom 5\nCat 5\n", with_names: true)
   expect_unchanged(typed)
   expect check(typed) == disagreement("""
     Page 1: the totals agree, but the names don't.
@@ -99,7 +92,7 @@ test "if two such exchanges fit, both are shown and neither is made" {
 
 test "an exchange that mends the names isn't suggested if it would spoil the totals" {
   typed = "Bob 7.00\nAnn 5.00\n= lines 2 total 12 weighted 17 squared 27 names 11799 16722 26568"
-  expect footer_for("Ann 5.00\nBob 7.00\n").ends_with("names 11799 16722 26568\n")
+  expect footer_for("Ann 5.00\nBob 7.00\n", with_names: true).ends_with("names 11799 16722 26568\n")
   expect_unchanged(typed)
   expect check(typed)
     == disagreement("Page 1: the totals agree, but the names don't.\n{whole_page}")
@@ -118,7 +111,7 @@ test "the names say whether an amount replaces the last word, or follows it" {
     ("10.00", "ten", "It's garbled or was left out."),
   )
 
-  footer = footer_for("Ann 5.00\n{paper}\n")
+  footer = footer_for("Ann 5.00\n{paper}\n", with_names: true)
   fixed = fix("Ann 5.00\n{typed}\n{footer}")
   expect fixed.ledger.utf8_lossy() == "Ann 5.00\n{paper}\n{footer}" and fixed.all_agree
   expect fixed.report == """
@@ -132,7 +125,7 @@ test "if they confirm both places, the page's other amounts decide" {
   expect names.code("Cheque 4014", 500) == names.code("Cheque", 500)
 
   (above, corrected) = each(("Ann 5.00\n", "Cheque 4014 5.00\n"), ("Ann 5\n", "Cheque 5.00\n"))
-  footer = footer_for("Ann 5\nCheque 5\n")
+  footer = footer_for("Ann 5\nCheque 5\n", with_names: true)
   fixed = fix("{above}Cheque 4014\n{footer}")
   expect fixed.ledger.utf8_lossy() == above + corrected + footer and fixed.all_agree
 }
@@ -146,8 +139,9 @@ test "a word that starts with = is replaced, even if the names would keep it" {
 }
 
 test "an amount is restored though a description is wrong, and the report says what's left" {
-  fixed = fix("Ann 5.00\nBib 7.00\nCat 6.00\n{members}")
-  expect fixed.ledger == "Ann 5.00\nBib 7.00\nCat 9.00\n{members}".bytes and not fixed.all_agree
+  fixed = fix("Ann 5.00\nBib 7.00\nCat 6.00\n{members_named_footer}")
+  expect fixed.ledger == "Ann 5.00\nBib 7.00\nCat 9.00\n{members_named_footer}".bytes
+    and not fixed.all_agree
   expect fixed.report == """
     Page 1: one slip explains the totals. The page has been corrected, but doesn't pass yet.
       The amount on line 3 (Cat 6.00) should be 9.00. One digit was misread.
@@ -164,8 +158,9 @@ test "the pointer is about the page with its amount restored, and quotes the lin
     ("Bib 7.00\nCat 6", "Bib 7.00\nCat 6 9.00", whole_page),
   )
 
-  fixed = fix("Ann 5.00\n{typed}\n{members}")
-  expect fixed.ledger.utf8_lossy() == "Ann 5.00\n{corrected}\n{members}" and not fixed.all_agree
+  fixed = fix("Ann 5.00\n{typed}\n{members_named_footer}")
+  expect fixed.ledger.utf8_lossy() == "Ann 5.00\n{corrected}\n{members_named_footer}"
+    and not fixed.all_agree
   expect fixed.report.ends_with(pointer)
 }
 
@@ -174,13 +169,13 @@ test "the names choose among the explanations" {
     Bob 7.00
     Ann 5.00
     Cat 9.00
-    {members}Ann 7.00
+    {members_named_footer}Ann 7.00
     Bob 5.00
     Cat 9.00
-    {members}Ann 5.00
+    {members_named_footer}Ann 5.00
     Cat 5.00
     Kit -8.00
-    {kit}Cheque 104
+    {kit_footer}Cheque 104
     Ann 5
     = lines 2  total -40.00  weighted -35.00  squared -25.00  names 8999 15875 29627
     Ann 5.00
@@ -211,14 +206,15 @@ test "fix undoes the reading of an exchange that's confirmed" {
     ("Subs 5\nSubs 7\n", "Subs 7\nSubs 5\n"),
   )
 
-  fixed = fix(typed + footer_for(paper))
-  expect fixed.ledger.utf8_lossy() == paper + footer_for(paper) and fixed.all_agree
+  fixed = fix(typed + footer_for(paper, with_names: true))
+  expect fixed.ledger.utf8_lossy() == paper + footer_for(paper, with_names: true)
+    and fixed.all_agree
   expect fixed.report.contains("has been corrected.")
 }
 
 test "a skipped line is put back, and its description is left to type in" {
-  fixed = fix("Ann 5.00\nCat 5.00\nKit -8.00\n{kit}")
-  expect fixed.ledger == "Ann 5.00\n(omitted line) 5.00\nCat 5.00\nKit -8.00\n{kit}".bytes
+  fixed = fix("Ann 5.00\nCat 5.00\nKit -8.00\n{kit_footer}")
+  expect fixed.ledger == "Ann 5.00\n(omitted line) 5.00\nCat 5.00\nKit -8.00\n{kit_footer}".bytes
   expect not fixed.all_agree
   expect fixed.report == """
     Page 1: one slip explains the totals. The page has been corrected, but doesn't pass yet.
@@ -230,8 +226,9 @@ test "a skipped line is put back, and its description is left to type in" {
 
 test "nothing is left to do if the paper has the placeholder too" {
   paper = "Ann 5.00\n(omitted line) 7.00\n"
-  fixed = fix("Ann 5.00\n" + footer_for(paper))
-  expect fixed.ledger.utf8_lossy() == paper + footer_for(paper) and fixed.all_agree
+  fixed = fix("Ann 5.00\n" + footer_for(paper, with_names: true))
+  expect fixed.ledger.utf8_lossy() == paper + footer_for(paper, with_names: true)
+    and fixed.all_agree
   expect not fixed.report.contains("Type its")
 }
 
@@ -247,8 +244,8 @@ test "if several explanations are confirmed, only those are shown, and none is u
     ("Subs 5\nsubs 7\n", "subs 7\nSubs 5\n"),
   )
 
-  expect_unchanged(typed + footer_for(paper))
-  report = check(typed + footer_for(paper)).report
+  expect_unchanged(typed + footer_for(paper, with_names: true))
+  report = check(typed + footer_for(paper, with_names: true)).report
   expect report.starts_with("Page 1: 2 explanations fit") and report.lines().size == 3
 }
 
@@ -257,18 +254,18 @@ test "if none is confirmed, all are shown, and then a pointer" {
     Ann 5.00
     Bib 7.00
     Cat 6.00
-    {members}Ann 5.00
+    {members_named_footer}Ann 5.00
     Bob 9.00
-    {members}Bob 7.00
+    {members_named_footer}Bob 7.00
     Ann 5.00
     Kat 9.00
-    {members}Ann 6.00
+    {members_named_footer}Ann 6.00
     Bob 8.00
     Cat 9.00
-    {members}Ann 5.00
+    {members_named_footer}Ann 5.00
     Bob 7.00
     Cat 9.00
-    {without_names}  names 15652 28281
+    {members_footer.trim_end()}  names 15652 28281
     """
 
   expect check(typed) == disagreement("""
@@ -294,9 +291,9 @@ test "if none is confirmed, all are shown, and then a pointer" {
 test "no exchange is undone, and no line is put back, unless the names confirm it" {
   expect_unchanged(
     each(
-      "Ann 5.00\nBob 9.00\n{members}",  // An amount slid up past a skipped one.
-      "Bob 7.00\nAnn 5.00\nKat 9.00\n{members}",
-      "Subs 7\nSubs 5\nKat 9\n" + footer_for("Subs 5\nSubs 7\nCat 9\n"),
+      "Ann 5.00\nBob 9.00\n{members_named_footer}",  // An amount slid up past a skipped one.
+      "Bob 7.00\nAnn 5.00\nKat 9.00\n{members_named_footer}",
+      "Subs 7\nSubs 5\nKat 9\n" + footer_for("Subs 5\nSubs 7\nCat 9\n", with_names: true),
       "Ann 10.00\nBob 5.00\nCat 20.00\nDan 10.00\n"
         + "= lines 4  total 45.00  weighted 105.00  squared 295.00  names 13541 46100 165508\n",
     )
@@ -305,7 +302,7 @@ test "no exchange is undone, and no line is put back, unless the names confirm i
 
 test "a slip in the footer's totals is confirmed if the names agree, and is never corrected" {
   (name, pointer) = each(("Bob", ""), ("Bib", whole_page))
-  typed = "Ann 5.00\n{name} 7.00\nCat 9.00\n{members.replace("46.00", "64.00")}"
+  typed = "Ann 5.00\n{name} 7.00\nCat 9.00\n{members_named_footer.replace("46.00", "64.00")}"
   expect_unchanged(typed)
   expect check(typed) == disagreement("""
     Page 1: only one of the footer's figures disagrees.
@@ -316,17 +313,18 @@ test "a slip in the footer's totals is confirmed if the names agree, and is neve
 
 test "the names can rule out a miscounted footer, but not a last line whose code is 0" {
   body = "Ann 5.00\nBob 7.00\nCat 9.00\n"
-  footer = footer_for("{body}Dan 0\n")
+  footer = footer_for("{body}Dan 0\n", with_names: true)
   expect fix(body + footer).ledger.utf8_lossy() == "{body}(omitted line) 0.00\n{footer}"
 
-  miscounted = body + members.replace("lines 3", "lines 4")
+  miscounted = body + members_named_footer.replace("lines 3", "lines 4")
   expect_unchanged(miscounted)
-  expect check(miscounted) == check(body + without_names.replace("lines 3", "lines 4"))
+  expect check(miscounted) == check(body + members_footer.trim_end().replace("lines 3", "lines 4"))
 }
 
 test "a repeat is taken out if the names then agree" {
-  fixed = fix("Ann 5.00\nBob 7.00\nCat 9.00\nCat 9.00\n{members}")
-  expect fixed.ledger == "Ann 5.00\nBob 7.00\nCat 9.00\n{members}".bytes and fixed.all_agree
+  fixed = fix("Ann 5.00\nBob 7.00\nCat 9.00\nCat 9.00\n{members_named_footer}")
+  expect fixed.ledger == "Ann 5.00\nBob 7.00\nCat 9.00\n{members_named_footer}".bytes
+    and fixed.all_agree
   expect fixed.report == """
     Page 1: one slip explains the totals. The page has been corrected.
       A line was typed twice: line 4 (Cat 9.00) repeats line 3.
@@ -335,7 +333,7 @@ test "a repeat is taken out if the names then agree" {
 }
 
 test "otherwise it's reported and left in, with a pointer to the whole page" {
-  typed = "Ann 5.00\nAnn 5.00\nBib 7.00\nCat 9.00\n{members}"
+  typed = "Ann 5.00\nAnn 5.00\nBib 7.00\nCat 9.00\n{members_named_footer}"
   expect_unchanged(typed)
   details = "  A line was typed twice: line 2 (Ann 5.00) repeats line 1.\n{whole_page}"
   expect check(typed) == disagreement("Page 1: one slip explains the totals.\n{details}")
@@ -350,14 +348,15 @@ test "the names choose between two repeats, and rule out a miscounted footer" {
     ("Ann 5\nFines 0\n", "Ann 5\nFines 0\nFines 0\n"),
   )
 
-  fixed = fix(typed + footer_for(paper))
-  expect fixed.ledger.utf8_lossy() == paper + footer_for(paper) and fixed.all_agree
+  fixed = fix(typed + footer_for(paper, with_names: true))
+  expect fixed.ledger.utf8_lossy() == paper + footer_for(paper, with_names: true)
+    and fixed.all_agree
   expect fixed.report.lines().size == 2
 }
 
 test "they keep a last line of 0.00 if it's the footer that was miscounted" {
   paper = "Ann 5\nFines 0\nFines 0\n"
-  typed = paper + footer_for(paper).replace("lines 3", "lines 2")
+  typed = paper + footer_for(paper, with_names: true).replace("lines 3", "lines 2")
   expect_unchanged(typed)
   expect check(typed) == disagreement("""
     Page 1: only one of the footer's figures disagrees.
@@ -367,7 +366,8 @@ test "they keep a last line of 0.00 if it's the footer that was miscounted" {
 }
 
 test "they can't choose between repeats that differ only in their capitals" {
-  typed = "Subs 5\nSubs 5\nsubs 5\nsubs 5\n" + footer_for("Subs 5\nSubs 5\nsubs 5\n")
+  typed =
+    "Subs 5\nSubs 5\nsubs 5\nsubs 5\n" + footer_for("Subs 5\nSubs 5\nsubs 5\n", with_names: true)
   expect_unchanged(typed)
   report = check(typed).report
   expect report.starts_with("Page 1: 2 explanations fit") and report.count("typed twice") == 2
@@ -375,6 +375,6 @@ test "they can't choose between repeats that differ only in their capitals" {
 
 test "an extra line that isn't a repeat stays, though the names would agree without it" {
   typed = "Ann 5.00\nBob 7.00\nbob 7.00\nCat 9.00\n"
-  expect_unchanged(typed + members)
-  expect check(typed + members) == check(typed + without_names)
+  expect_unchanged(typed + members_named_footer)
+  expect check(typed + members_named_footer) == check(typed + members_footer.trim_end())
 }

@@ -1,6 +1,6 @@
 import ./familiar { Cause }
+import ./helpers { footer_for }
 import ./review
-import ./seal
 
 type Digit = u8 where '0' <= it <= '9'
 type Mistake = drop | double | swap_with_next | change(Digit)
@@ -43,7 +43,6 @@ test "a slip in the digits is called what it was" (correct: Cents, place: u8, mi
     if value == correct / 100 * 100 { names.push(:cents_dropped) }
   }
 
-  footer = seal.sealed("{printed}\n", none)[printed.size..]
-  report = review.check(concat([typed, footer])).report
+  report = review.check(concat([typed, "\n", footer_for("{printed}\n")])).report
   expect names.any(name => report.ends_with(". {name.explanation}\n"))
 }

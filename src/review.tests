@@ -1,14 +1,10 @@
 import ./amount
+import ./helpers { disagreement, expect_unchanged, footer_for, good, good_footer, members_footer }
 import ./seal
 import ./totals
 
-const footer = "= lines 3  total 8.25  weighted 7.25  squared 6.75\n"
-const good = "Subs 10.00\nPitch -2.50\nRaffle 0.75\n" + footer
-
-fn disagreement(report: Str) -> Checked { Checked { report, all_agree: false } }
-
 test "only the amounts and their order matter" {
-  expect check("# May\r\nsubs 10\r\n\r\npich   -2.5 \r\n0.75\r\n{footer}# The end")
+  expect check("# May\r\nsubs 10\r\n\r\npich   -2.5 \r\n0.75\r\n{good_footer}# The end")
     == Checked { report: "Page 1: the totals agree.\n" }
 }
 
@@ -48,7 +44,7 @@ test "a page that no single slip explains" {
 }
 
 test "what can't be read is named, and later pages are still checked" {
-  expect check("a 1O.00\nb 2,50\nc 1\n{footer}a 1\n= lines 1\n{good}left 1\nover 2\n")
+  expect check("a 1O.00\nb 2,50\nc 1\n{good_footer}a 1\n= lines 1\n{good}left 1\nover 2\n")
     == disagreement("""
       Page 1: some amounts can't be read.
         Retype line 1 (a 1O.00).
@@ -73,7 +69,7 @@ test "a ledger passes once it's sealed, though a marked line has moved to the to
 }
 
 test "an exchange leaves byte-order marks where they are" {
-  expect fix("Subs -2.50\n\u{feff}\u{feff}Subs 10.00\nRaffle 0.75\n{footer}").ledger
+  expect fix("Subs -2.50\n\u{feff}\u{feff}Subs 10.00\nRaffle 0.75\n{good_footer}").ledger
     == good.replace("Pitch", "\u{feff}\u{feff}Subs").bytes
 }
 
@@ -87,7 +83,7 @@ test "control codes don't reach the report" {
 }
 
 test "fix corrects what's certain, and copies the rest" {
-  hopeless = "Subs 11.00\nPitch -2.50\nRaffle 1.75\n" + footer
+  hopeless = "Subs 11.00\nPitch -2.50\nRaffle 1.75\n" + good_footer
   fixed = fix("{good}{hopeless}{good.replace("0.75", "75")}# The end")
   expect fixed.ledger == "{good}{hopeless}{good}# The end".bytes
   expect not fixed.all_agree
@@ -147,8 +143,8 @@ test "so does one that was typed with a sign of several bytes" {
 }
 
 test "exchanged lines go back, and what's between them stays" {
-  fixed = fix("Subs 0.75\r\n# May\nPitch -2.50\n  Subs   10.00\n" + footer)
-  expect fixed.ledger == ("  Subs   10.00\r\n# May\nPitch -2.50\nSubs 0.75\n" + footer).bytes
+  fixed = fix("Subs 0.75\r\n# May\nPitch -2.50\n  Subs   10.00\n" + good_footer)
+  expect fixed.ledger == ("  Subs   10.00\r\n# May\nPitch -2.50\nSubs 0.75\n" + good_footer).bytes
   expect fixed.report == """
     Page 1: one slip explains the totals. The page has been corrected.
       Two lines changed places: line 1 (Subs 0.75) and line 4 (Subs 10.00).
@@ -170,10 +166,8 @@ test "when two exchanges fit, both are shown and neither is made" {
     """
 }
 
-const members = "= lines 3  total 21.00  weighted 46.00  squared 114.00\n"
-
 test "an exchange may have left the descriptions behind, so both readings are shown" {
-  expect check("Ann 7.00\nBob 5.00\nCat 9.00\n{members}") == disagreement("""
+  expect check("Ann 7.00\nBob 5.00\nCat 9.00\n{members_footer}") == disagreement("""
     Page 1: 2 explanations fit, and only the paper can settle which is right.
       Two neighboring lines changed places: line 1 (Ann 7.00) and line 2 (Bob 5.00).
       Only the amounts changed places: line 1 (Ann 7.00) should be 5.00, and line 2 (Bob 5.00) should be 7.00.
@@ -182,11 +176,11 @@ test "an exchange may have left the descriptions behind, so both readings are sh
 }
 
 test "fix doesn't guess whose amounts they are, and still corrects other pages" {
-  doubtful = "Ann 7.00\nBob 5.00\nCat 9.00\n{members}"
-    + "Cat 9.00\nBob 7.00\nAnn 5.00\n{members}"
+  doubtful = "Ann 7.00\nBob 5.00\nCat 9.00\n{members_footer}"
+    + "Cat 9.00\nBob 7.00\nAnn 5.00\n{members_footer}"
     + "subs 7.00\nSubs 5.00\n= lines 2  total 12.00  weighted 19.00  squared 33.00\n"
-  fixed = fix("{doubtful}Ann 5.00\nBob 1.00\nCat 9.00\n{members}")
-  expect fixed.ledger.utf8_lossy() == "{doubtful}Ann 5.00\nBob 7.00\nCat 9.00\n{members}"
+  fixed = fix("{doubtful}Ann 5.00\nBob 1.00\nCat 9.00\n{members_footer}")
+  expect fixed.ledger.utf8_lossy() == "{doubtful}Ann 5.00\nBob 7.00\nCat 9.00\n{members_footer}"
   expect not fixed.all_agree
   expect fixed.report.count("2 explanations fit") == 3
 }
@@ -200,17 +194,17 @@ test "descriptions are compared by their bytes, a word at a time" {
     ([0xe9], [0xeb]),  // The report shows both as the same character.
   )
 
-  typed = concat([upper, " 7.00\n", lower, " 5.00\nCat 9.00\n", members])
-  fixed = fix(typed)
-  expect fixed.ledger == typed and not fixed.all_agree
+  typed = concat([upper, " 7.00\n", lower, " 5.00\nCat 9.00\n", members_footer])
+  expect_unchanged(typed)
 }
 
 test "an exchange is corrected if the descriptions are the same, or there are none" {
   pitch = "= lines 3  total -62.60  weighted -80.20  squared -195.40\n"
-  fixed =
-    fix("Pitch  hire   -40.00\nRaffle 62.40\nPitch hire -85.00\n{pitch}7.00\n5.00\n9.00\n{members}")
+  fixed = fix(
+    "Pitch  hire   -40.00\nRaffle 62.40\nPitch hire -85.00\n{pitch}7.00\n5.00\n9.00\n{members_footer}"
+  )
   expect fixed.ledger.utf8_lossy()
-    == "Pitch hire -85.00\nRaffle 62.40\nPitch  hire   -40.00\n{pitch}5.00\n7.00\n9.00\n{members}"
+    == "Pitch hire -85.00\nRaffle 62.40\nPitch  hire   -40.00\n{pitch}5.00\n7.00\n9.00\n{members_footer}"
   expect fixed.all_agree
   expect fixed.report.count("has been corrected") == 2
 }
@@ -297,24 +291,25 @@ test "each side of a heading is a place for a skipped line, unless it's the ledg
 }
 
 test "only the first of the headings that open a ledger is its title" {
-  expect check("\u{feff} \n# May\n# Income\nPitch -2.50\nRaffle 0.75\n{footer}") == disagreement("""
-    Page 1: 2 explanations fit, and only the paper can settle which is right.
-      A line for 10.00 was skipped at the top of the page, before line 3 (# Income).
-      A line for 10.00 was skipped between line 3 (# Income) and line 4 (Pitch -2.50).
+  expect check("\u{feff} \n# May\n# Income\nPitch -2.50\nRaffle 0.75\n{good_footer}")
+    == disagreement("""
+      Page 1: 2 explanations fit, and only the paper can settle which is right.
+        A line for 10.00 was skipped at the top of the page, before line 3 (# Income).
+        A line for 10.00 was skipped between line 3 (# Income) and line 4 (Pitch -2.50).
 
-    """)
+      """)
 }
 
 // README.md warns of this.
 test "a first line that's skipped above a heading comes back below it" {
-  rest = "Pitch -2.50\nRaffle 0.75\n{footer}"
+  rest = "Pitch -2.50\nRaffle 0.75\n{good_footer}"
   expect fix("# Costs\n{rest}").ledger.utf8_lossy() == "# Costs\n(omitted line) 10.00\n{rest}"
 }
 
 test "a line that's put back ends as the line below it does" {
   (usual, below) = each(("\n", "\r\n"), ("\r\n", "\r"), ("\r", "\n"))
-  expect fix("Subs 10.00{usual}Raffle 0.75{below}{footer}").ledger
-    == "Subs 10.00{usual}(omitted line) -2.50{below}Raffle 0.75{below}{footer}".bytes
+  expect fix("Subs 10.00{usual}Raffle 0.75{below}{good_footer}").ledger
+    == "Subs 10.00{usual}(omitted line) -2.50{below}Raffle 0.75{below}{good_footer}".bytes
 }
 
 test "a page's only line is put back" {
@@ -474,8 +469,8 @@ test "an amount isn't filled in if another is wrong too" {
 }
 
 test "an amount isn't filled in if another line can't be read either" {
-  typed =
-    each("Subs 1O.00\nMay\nPitch -2.50\n", "Subs 10.00\nPitch\nMay\n") + "Raffle 0.75\n{footer}"
+  typed = each("Subs 1O.00\nMay\nPitch -2.50\n", "Subs 10.00\nPitch\nMay\n")
+    + "Raffle 0.75\n{good_footer}"
   fixed = fix(typed)
   expect fixed.ledger == typed.bytes and not fixed.all_agree
   expect fixed.report.starts_with("Page 1: some amounts can't be read.")
@@ -529,7 +524,7 @@ test "every rival to a slip in the footer is shown" {
 }
 
 test "a line that was typed twice is pointed out" {
-  expect check("Ann 5.00\nBob 7.00\nBob 7.00\nCat 9.00\n{members}Subs 10.00\n{good}")
+  expect check("Ann 5.00\nBob 7.00\nBob 7.00\nCat 9.00\n{members_footer}Subs 10.00\n{good}")
     == disagreement("""
       Page 1: one slip explains the totals.
         A line was typed twice: line 3 (Bob 7.00) repeats line 2.
@@ -577,7 +572,7 @@ test "fix takes out a repeat, and leaves blank lines and headings" {
 
 test "a repeat takes its own ending with it, but not a byte-order mark" {
   (above, ending) = (each("\n", "\r\n", "\r", "\n\u{feff}"), each("\n", "\r\n", "\r"))
-  below = "# May\nCat 9.00\n{members}"
+  below = "# May\nCat 9.00\n{members_footer}"
   expect fix("Ann 5.00\nBob 7.00{above} Bob 7 {ending}{below}").ledger.utf8_lossy()
     == "Ann 5.00\nBob 7.00{above}{below}"
 }
@@ -588,7 +583,7 @@ test "any other extra line is unexplained" {
     "Ann 5.00\nBob 7.00\nCat 9.00\nBob 7.00\n",
     "Ann 5.00\nBob 7.00\n7.00\nCat 9.00\n",
     "Ann 5.00\nAnn 5.00\nCat 9.00\nCat 9.00\n",
-  ) + members
+  ) + members_footer
 
   expect fix(typed).ledger == typed.bytes
   expect check(typed) == disagreement("""
@@ -607,7 +602,7 @@ test "a repeat stays if the page has another slip" {
     ("Bob 7.00\nMay\nMay\nCat 9.00", "the totals agree, but some lines have no amount"),
   )
 
-  typed = "Ann 5.00\n{lines}\n{members}"
+  typed = "Ann 5.00\n{lines}\n{members_footer}"
   fixed = fix(typed)
   expect fixed.ledger == typed.bytes and fixed.report.starts_with("Page 1: {headline}")
 }
@@ -770,10 +765,10 @@ fn as_page(figures: [Text]) -> Text { figures.map(figure => "item {figure}\n").j
 // Returns the page as it was sealed, and as it was retyped.
 fn retype(samples: [Sample], accidents: [Accident]) -> (List<u8>, List<u8>) {
   var figures = samples.map(sample => sample.text())
-  body = as_page(figures)
-  sealed = seal.sealed(body, none)
+  paper = as_page(figures)
+  footer = footer_for(paper)
   for accident in accidents { befall(edit figures, accident) }
-  (sealed, concat([as_page(figures), sealed[body.size..]]))
+  (concat([paper, footer]), concat([as_page(figures), footer]))
 }
 
 test "after one slip, a page is either restored or left alone" (
@@ -834,8 +829,8 @@ test "after an exchange of lines or of amounts, a page that passes is the one on
     retyped[second].payer = paper[second].payer
   }
 
-  sealed = seal.sealed(listed(paper), none)
-  typed = concat([listed(retyped), sealed[listed(paper).size..]])
-  fixed = fix(typed)
-  expect fixed.ledger == if fixed.all_agree { sealed } else { typed }
+  footer = footer_for(listed(paper))
+  fixed = fix(listed(retyped) + footer)
+  expect fixed.ledger.utf8_lossy()
+    == (if fixed.all_agree { listed(paper) } else { listed(retyped) }) + footer
 }
