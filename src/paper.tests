@@ -1,5 +1,8 @@
-// Seals drawn ledgers, makes one slip at a time, and holds what fix prints against the paper. These
+// Seals drawn ledgers, makes slips in them, and holds what fix prints against the paper. These
 // tests know what would harm a treasurer, and nothing of how slips are found.
+import ./amount
+import ./drawn { Accident, Sample }
+import ./helpers { expect_unchanged, footer_for }
 import ./review
 import ./seal
 
@@ -32,9 +35,7 @@ test "a footer that's typed twice never makes fix add a line" (paper: Paper) {
   for at, line in sealed {
     if not line.starts_with("=") { continue }
     for again in [line, "\n# Carried over\n{line}", line.upper_ascii().replace(".00", "")] {
-      typed = as_ledger(sealed[..at + 1] + [again] + sealed[at + 1..])
-      fixed = review.fix(typed)
-      expect fixed.ledger.utf8_lossy() == typed and not fixed.all_agree
+      expect_unchanged(as_ledger(sealed[..at + 1] + [again] + sealed[at + 1..]))
     }
   }
 }
@@ -75,4 +76,100 @@ test "after a figure is skipped, it comes back under its own heading or not at a
     placeholder = "(omitted line) {line.cut(' ').1 else panic("each figure has two words")}"
     expect_restored_or_left(above + below, above + [placeholder] + below)
   }
+}
+
+// The accidents that need nothing of a page but its amounts.
+type AmountAccident = Accident where it is :miscopy(_, _) | :exchange(_, _) | :omit(_)
+
+fn Sample.text(self) -> Text {
+  match self {
+    :small(units) => "{units}.00"
+    :zero => "0.00"
+    :large(cents) => amount.text(cents)
+  }
+}
+
+fn befall(edit figures: List<Text>, accident: AmountAccident) {
+  if figures.is_empty() { return }
+  match accident {
+    :miscopy(at, sample) => figures[Int(at) % figures.size] = sample.text()
+    :exchange(first, second) => figures.swap(Int(first) % figures.size, Int(second) % figures.size)
+    :omit(at) => _ = figures.remove(Int(at) % figures.size)
+    else => panic("an AmountAccident has no other cases")
+  }
+}
+
+fn as_page(figures: [Text]) -> Text { figures.map(figure => "item {figure}\n").join("") }
+
+// Returns the page as it was sealed, and as it was retyped.
+fn retype(samples: [Sample], accidents: [AmountAccident]) -> (List<u8>, List<u8>) {
+  var figures = samples.map(sample => sample.text())
+  paper = as_page(figures)
+  footer = footer_for(paper)
+  for accident in accidents { befall(edit figures, accident) }
+  (concat([paper, footer]), concat([as_page(figures), footer]))
+}
+
+test "after one slip, a page is either restored or left alone" (
+  first: Sample,
+  rest: List<Sample>,
+  accident: AmountAccident,
+) {
+  (sealed, typed) = retype([first] + rest, [accident])
+  fixed = review.fix(typed)
+  if fixed.all_agree {
+    expect fixed.ledger.replace("(omitted line)", "item") == sealed
+  } else {
+    expect accident is not :miscopy(_, _)
+    expect fixed.ledger == typed and fixed.report.contains("explanations fit")
+  }
+}
+
+test "after any slips, a page either passes once it's fixed or is left alone" (
+  first: Sample,
+  rest: List<Sample>,
+  accidents: List<AmountAccident>,
+) {
+  (_, typed) = retype([first] + rest, accidents)
+  fixed = review.fix(typed)
+  expect review.check(fixed.ledger).all_agree == fixed.all_agree
+  expect fixed.all_agree or fixed.ledger == typed
+}
+
+table Payer | name: Str {
+  ann       | "Ann"
+  ann_lee   | "Ann Lee"
+  bob       | "Bob"
+  nobody    | ""
+}
+
+data Payment { payer: Payer, sample: Sample }
+type Payments = List<Payment> where it.size >= 2
+
+fn listed(payments: [Payment]) -> Text {
+  payments.map(payment => "{payment.payer.name} {payment.sample.text()}\n").join("")
+}
+
+test "after an exchange of lines or of amounts, a page that passes is the one on the paper" (
+  paper: Payments,
+  position: u8,
+  distance: u8,
+) {
+  first = Int(position) % paper.size
+  second = (first + 1 + Int(distance) % (paper.size - 1)) % paper.size
+
+  // The totals can't notice an exchange of equal amounts, as README.md says.
+  if paper[first].sample.text() == paper[second].sample.text() { return }
+
+  var retyped: List<Payment> = copy paper
+  retyped.swap(first, second)
+  if each(false, true) {
+    retyped[first].payer = paper[first].payer
+    retyped[second].payer = paper[second].payer
+  }
+
+  footer = footer_for(listed(paper))
+  fixed = review.fix(listed(retyped) + footer)
+  expect fixed.ledger.utf8_lossy()
+    == (if fixed.all_agree { listed(paper) } else { listed(retyped) }) + footer
 }

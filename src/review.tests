@@ -1,7 +1,5 @@
-import ./amount
-import ./helpers { disagreement, expect_unchanged, footer_for, good, good_footer, members_footer }
+import ./helpers { disagreement, expect_unchanged, good, good_footer, members_footer }
 import ./seal
-import ./totals
 
 test "only the amounts and their order matter" {
   expect check("# May\r\nsubs 10\r\n\r\npich   -2.5 \r\n0.75\r\n{good_footer}# The end")
@@ -737,100 +735,4 @@ test "a footer with names doesn't repeat one without" {
   (first, second) = each(("", "  names 6876 6876 6876"), ("  names 6876 6876 6876", ""))
   expect fix("Ann 5.00\n{plain}{first}\n{plain}{second}\n").ledger.utf8_lossy()
     == "Ann 5.00\n{plain}{first}\n(omitted line) 5.00\n{plain}{second}\n"
-}
-
-// Mostly small amounts, so that pages often have the coincidences that make a slip ambiguous.
-type Small = Int where -2 <= it <= 2
-type Sample = small(Small) | large(totals.Cents)
-type Accident = miscopy(u8, Sample) | exchange(u8, u8) | omit(u8)
-
-fn Sample.text(self) -> Text {
-  match self {
-    :small(units) => "{units}.00"
-    :large(cents) => amount.text(cents)
-  }
-}
-
-fn befall(edit figures: List<Text>, accident: Accident) {
-  if figures.is_empty() { return }
-  match accident {
-    :miscopy(at, sample) => figures[Int(at) % figures.size] = sample.text()
-    :exchange(first, second) => figures.swap(Int(first) % figures.size, Int(second) % figures.size)
-    :omit(at) => _ = figures.remove(Int(at) % figures.size)
-  }
-}
-
-fn as_page(figures: [Text]) -> Text { figures.map(figure => "item {figure}\n").join("") }
-
-// Returns the page as it was sealed, and as it was retyped.
-fn retype(samples: [Sample], accidents: [Accident]) -> (List<u8>, List<u8>) {
-  var figures = samples.map(sample => sample.text())
-  paper = as_page(figures)
-  footer = footer_for(paper)
-  for accident in accidents { befall(edit figures, accident) }
-  (concat([paper, footer]), concat([as_page(figures), footer]))
-}
-
-test "after one slip, a page is either restored or left alone" (
-  first: Sample,
-  rest: List<Sample>,
-  accident: Accident,
-) {
-  (sealed, typed) = retype([first] + rest, [accident])
-  fixed = fix(typed)
-  if fixed.all_agree {
-    expect fixed.ledger.replace("(omitted line)", "item") == sealed
-  } else {
-    expect accident is not :miscopy(_, _)
-    expect fixed.ledger == typed and fixed.report.contains("explanations fit")
-  }
-}
-
-test "after any slips, a page either passes once it's fixed or is left alone" (
-  first: Sample,
-  rest: List<Sample>,
-  accidents: List<Accident>,
-) {
-  (_, typed) = retype([first] + rest, accidents)
-  fixed = fix(typed)
-  expect check(fixed.ledger).all_agree == fixed.all_agree
-  expect fixed.all_agree or fixed.ledger == typed
-}
-
-table Payer | name: Str {
-  ann       | "Ann"
-  ann_lee   | "Ann Lee"
-  bob       | "Bob"
-  nobody    | ""
-}
-
-data Payment { payer: Payer, sample: Sample }
-type Payments = List<Payment> where it.size >= 2
-
-fn listed(payments: [Payment]) -> Text {
-  payments.map(payment => "{payment.payer.name} {payment.sample.text()}\n").join("")
-}
-
-test "after an exchange of lines or of amounts, a page that passes is the one on the paper" (
-  paper: Payments,
-  place: u8,
-  distance: u8,
-) {
-  first = Int(place) % paper.size
-  second = (first + 1 + Int(distance) % (paper.size - 1)) % paper.size
-
-  // The totals can't notice an exchange of equal amounts, as README.md says.
-  if paper[first].sample.text() == paper[second].sample.text() { return }
-
-  var retyped: List<Payment> = copy paper
-  retyped.swap(first, second)
-  if each(false, true) {
-    retyped[first].payer = paper[first].payer
-    retyped[second].payer = paper[second].payer
-  }
-
-  footer = footer_for(listed(paper))
-  fixed = fix(listed(retyped) + footer)
-  expect fixed.ledger.utf8_lossy()
-    == (if fixed.all_agree { listed(paper) } else { listed(retyped) }) + footer
 }
