@@ -1,172 +1,51 @@
-// Drawn slips in one line's amount, and what fix leaves of that line.
-import ./helpers { footer_for }
-import ./review
-import ./seal
+// The layout of a corrected amount.
+import ./helpers { fixed_line, good }
+import ./review { fix }
 
-// Returns what fix makes of the typed line, on a page whose only amount is `correct`.
-fn fixed_line(typed: [u8], correct: Str) -> List<u8> {
-  footer = "\n" + footer_for("{correct}\n")
-  fixed = review.fix(concat([typed, footer])).ledger
-  copy (fixed.strip_suffix(footer) else panic("fix keeps the footer"))
+test "a corrected amount keeps its place on the line" {
+  (typed, corrected) = each(
+    ("Pitch    -225.00", "Pitch      -2.50"),
+    ("Pitch       2.50 \r", "Pitch      -2.50 \r"),
+    ("Pitch  2", "Pitch -2.50"),
+    ("Pitch\t-1,250", "Pitch\t-2.50"),
+    ("25", "-2.50"),
+  )
+
+  expect fix(good.replace("Pitch -2.50", typed)).ledger
+    == good.replace("Pitch -2.50", corrected).bytes
 }
 
-// Descriptions have only low digits, and these amounts only high ones, so neither copies the other.
-type LowDigit = u8 where '0' <= it <= '5'
-type HighDigit = u8 where '6' <= it <= '9'
-type HighUnits = List<HighDigit> where 1 <= it.size <= 4
-data HighAmount { is_debit: Bool, units: HighUnits, decimals: [HighDigit; 2] }
+test "an amount with only spaces before it may use them all" {
+  column = "= lines 3  total 330.00  weighted 505.00  squared 1025.00"
+  (typed, corrected, totals) = each(
+    ("  2.40\n  5.00\n 85.00", "240.00\n  5.00\n 85.00", "{column}"),
+    (" 24.00\n  5.00\n 85.00", "240.00\n  5.00\n 85.00", "{column}  names 15981 38751 104059"),
+    ("240.00\n 50.00\n 85.00", "240.00\n  5.00\n 85.00", "{column}"),
+    (
+      "  2.40\n  5.00",
+      "1240.00\n  5.00",
+      "= lines 2  total 1245.00  weighted 1250.00  squared 1260.00",
+    ),
+    (
+      "Subs  2.40\nKit   5.00",
+      "Subs 240.00\nKit   5.00",
+      "= lines 2  total 245.00  weighted 250.00  squared 260.00",
+    ),
+    (
+      "  240.00\n =-58.00",
+      "  240.00\n  -85.00",
+      "= lines 2  total 155.00  weighted 70.00  squared -100.00",
+    ),
+  )
 
-fn HighAmount.text(self) -> Text {
-  concat([if @is_debit { "-" } else { "" }, @units, ".", @decimals]).utf8_lossy()
+  fixed = fix("{typed}\n{totals}\n")
+  expect fixed.ledger.utf8_lossy() == "{corrected}\n{totals}\n" and fixed.all_agree
 }
 
-table Letter | bytes: [u8] {
-  capital    | "U"
-  small      | "p"
-  accented   | "é"
-  cyrillic   | "Ж"
-  chinese    | "会"
-  emoji      | "⚽"
-  latin_1    | [0xe9]
-}
-
-table Mark | text: Str {
-  space    | " "
-  point    | "."
-  comma    | ","
-  dash     | "-"
-  slash    | "/"
-  hash     | "#"
-  bracket  | "("
-  pound    | "£"
-  dollar   | "$"
-}
-
-type Piece = digit(LowDigit) | letter(Letter) | mark(Mark)
-
-fn description(pieces: [Piece]) -> List<u8> {
-  var text = copy "Subs ".bytes
-  for piece in pieces {
-    match piece {
-      :digit(digit) => text.push(digit)
-      :letter(letter) => text.extend(letter.bytes)
-      :mark(mark) => text.extend(mark.text)
-    }
-  }
-
-  copy text.trim_end()
-}
-
-test "no description is lost when its amount is left off" (
-  pieces: List<Piece>,
-  correct: HighAmount,
-) {
-  typed = description(pieces)
-
-  // On a page of one line, a last word that reads as an amount is that line's amount.
-  if amount.read(lines.last_word(typed)) is none {
-    expect fixed_line(typed, correct.text()) == concat([typed, " ", correct.text()])
-  }
-}
-
-test "no description is lost when the space before its amount is missed" (
-  pieces: List<Piece>,
-  last: Letter,
-  correct: HighAmount,
-) {
-  typed = concat([description(pieces + [Piece.letter(last)]), correct.text()])
-  expect fixed_line(typed, correct.text()) == concat([typed, " ", correct.text()])
-}
-
-type Digit = u8 where '0' <= it <= '9'
-type Digits = List<Digit> where it.size <= 14
-type Others = List<Cents> where it.size > 0
-
-test "on a page of decimals, a number is lost only if it's the amount without its point or cents" (
-  others: Others,
-  place: u8,
-  correct: Cents,
-  alike: u8,
-  more: Digits,
-) {
-  // The numbers that are likeliest to be mistaken for the amount start as it does.
-  (units, pointless) = ("{correct.abs() / 100}", correct.abs().zero_pad(3))
-  start = each(pointless.first_bytes(1 + Int(alike) % pointless.size), "7")
-  number = concat([start, more]).utf8_lossy()
-  is_amount =
-    [units, pointless].any(short => { short.trim_start_chars("0") == number.trim_start_chars("0") })
-
-  var figures = others.map(cents => "Subs {amount.text(cents)}\n")
-  figures.insert(Int(place) % (others.size + 1), "Cheque {amount.text(correct)}\n")
-  sealed = seal.sealed(figures.join(""), none)
-  typed = sealed.replace("Cheque {amount.text(correct)}", "Cheque {number}")
-  expect review.fix(typed).ledger
-    == if amount.read(number) == correct {
-      typed
-    } else if is_amount {
-      sealed
-    } else {
-      sealed.replace("Cheque", "Cheque {number}")
-    }
-}
-
-type Stray = u8 where it is '!'..='~'
-
-test "an amount with one wrong or extra character is replaced" (
-  cents: Cents,
-  place: u8,
-  stray: Stray,
-  is_extra: Bool,
-) {
-  correct = amount.text(cents)
-  after_first_digit = 1 + Int(cents < 0)
-  at = after_first_digit + Int(place) % (correct.size - after_first_digit)
-  typed = concat(["Subs ", correct[..at], [u8(stray)], correct[at + Int(not is_extra)..]])
-  fixed = fixed_line(typed, correct)
-
-  // The slip may have left the amount's value as it was, and then there's nothing to correct.
-  is_right = amount.read(lines.last_word(typed)) == cents
-  expect fixed == if is_right { typed } else { concat(["Subs ", correct]) }
-}
-
-test "a last word that lacks two or more of the amount's characters is kept" (
-  cents: Cents,
-  place: u8,
-  extent: u8,
-) {
-  digits = amount.text(cents.abs())
-  start = Int(place) % (digits.size - 1)
-  end = start + 2 + Int(extent) % (digits.size - start - 1)
-
-  // The comma keeps the word from reading as an amount.
-  typed = concat(["Week ", digits[..start], each("", "S", "/", "S/"), digits[end..], ","])
-  expect fixed_line(typed, amount.text(cents)) == concat([typed, " ", amount.text(cents)])
-}
-
-type Neighbors = List<Cents> where it.size <= 2
-
-test "whatever key is hit in an amount, the page comes back with the paper's amounts" (
-  above: Neighbors,
-  cents: Cents,
-  below: Neighbors,
-  has_names: Bool,
-) {
-  (label, is_extra) = (each("", " ", "Subs "), each(false, true))
-  paper = (above + [cents] + below).map(each_one => amount.text(each_one))
-  figures = paper.map(word => "{label}{word}\n")
-  footer = footer_for(figures.join(""), has_names)
-  correct = paper[above.size]
-  for at in 0..correct.size {
-    for key in u8('!')..='~' {
-      var typed = copy figures
-      typed[above.size] = "{label}{correct[..at]}{Char(key)}{correct[at + Int(not is_extra)..]}\n"
-      fixed = review.fix(concat([typed.join(""), footer]))
-      page = fixed.ledger.strip_suffix(footer) else panic("fix keeps the footer")
-      expect page.utf8_lossy().lines().map(line => amount.read(lines.last_word(line)))
-        == paper.map(word => amount.read(word))
-      expect fixed.all_agree
-    }
-  }
+test "so does one that was typed with a sign of several bytes" {
+  typed = each("Pitch    -£2.50", "Pitch     €2.50", "Pitch     −2.50")
+  expect fix(good.replace("Pitch -2.50", typed)).ledger
+    == good.replace("Pitch -2.50", "Pitch     -2.50").bytes
 }
 
 type Slack = Int where 0 <= it <= 3

@@ -22,3 +22,10 @@ pub fn expect_unchanged(typed: [u8]) {
   fixed = review.fix(typed)
   expect fixed.ledger == typed and not fixed.all_agree
 }
+
+// Returns what fix makes of the typed line, on a page whose only amount is `correct`.
+pub fn fixed_line(typed: [u8], correct: Str) -> List<u8> {
+  footer = "\n" + footer_for("{correct}\n")
+  fixed = review.fix(concat([typed, footer])).ledger
+  copy (fixed.strip_suffix(footer) else panic("fix keeps the footer"))
+}

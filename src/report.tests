@@ -1,6 +1,50 @@
+// How the report names a slip in an amount, and quotes a line.
 import ./familiar { Cause }
-import ./helpers { footer_for }
-import ./review
+import ./helpers { disagreement, footer_for, good }
+import ./review { check, fix }
+import ./seal
+
+test "an amount that was taken from the line above or below" {
+  expect check(good.replace("-2.50", each("10.00", "0.75"))).report
+    .ends_with("should be -2.50. The eye slipped to a neighboring line's amount.\n")
+}
+
+test "a slip is named by what was typed, and not by its value" {
+  (correct, typed, explanation) = each(
+    ("12.05", "12.5", "A digit was left out."),
+    ("47.97", "47.9", "A digit was left out."),
+    ("40.79", "04.79", "Two digits changed places."),
+    ("45", "05", "One digit was misread."),
+  )
+
+  page = seal.sealed("Kit {correct}\n", none).replace("Kit {correct}", "Kit {typed}")
+  expect check(page).report.ends_with(". {explanation}\n")
+}
+
+test "the report says that the amount was left out, unless only its cents were" {
+  typed = """
+    Ann 5.00
+    Cheque 104
+    Kit -8.00
+    = lines 3  total -48.00  weighted -109.00  squared -247.00
+    Ann 5.00
+    Raffle 62
+    = lines 2  total 67.40  weighted 129.80  squared 254.60
+    """
+
+  expect check(typed) == disagreement("""
+    Page 1: one slip explains the totals.
+      The amount on line 2 (Cheque 104) should be -45.00. It's garbled or was left out.
+    Page 2: one slip explains the totals.
+      The amount on line 6 (Raffle 62) should be 62.40. The cents were left out.
+
+    """)
+}
+
+test "control codes don't reach the report" {
+  typed = concat(["a", [0x1b, 0xff], " 1"])
+  expect each(check(typed).report, fix(typed).report).contains("line 1 (a\u{fffd}\u{fffd} 1)")
+}
 
 type Digit = u8 where '0' <= it <= '9'
 type Mistake = drop | double | swap_with_next | change(Digit)
@@ -28,10 +72,10 @@ fn mistype(printed: [u8], at: Size, mistake: Mistake) -> (List<u8>, Cause) {
   }
 }
 
-test "a slip in the digits is called what it was" (correct: Cents, place: u8, mistake: Mistake) {
+test "a slip in the digits is called what it was" (correct: Cents, position: u8, mistake: Mistake) {
   printed = amount.text(correct)
   digits = List.filled_by(printed.size, at => at).filter(at => printed[at].is_digit())
-  (typed, made) = mistype(printed, digits[Int(place) % digits.size], mistake)
+  (typed, made) = mistype(printed, digits[Int(position) % digits.size], mistake)
   value = amount.read(typed) else return
   if value == correct { return }
 
@@ -43,6 +87,6 @@ test "a slip in the digits is called what it was" (correct: Cents, place: u8, mi
     if value == correct / 100 * 100 { names.push(:cents_dropped) }
   }
 
-  report = review.check(concat([typed, "\n", footer_for("{printed}\n")])).report
+  report = check(concat([typed, "\n", footer_for("{printed}\n")])).report
   expect names.any(name => report.ends_with(". {name.explanation}\n"))
 }
