@@ -2,7 +2,7 @@
 import ./helpers { fixed_line, good }
 import ./review { fix }
 
-test "a corrected amount keeps its place on the line" {
+test "a corrected amount keeps its column, and the rest of its line" {
   (typed, corrected) = each(
     ("Pitch    -225.00", "Pitch      -2.50"),
     ("Pitch       2.50 \r", "Pitch      -2.50 \r"),
@@ -42,7 +42,7 @@ test "an amount with only spaces before it may use them all" {
   expect fixed.ledger.utf8_lossy() == "{corrected}\n{totals}\n" and fixed.all_agree
 }
 
-test "so does one that was typed with a sign of several bytes" {
+test "a column's right edge is kept if the amount was typed with a sign of several bytes" {
   typed = each("Pitch    -£2.50", "Pitch     €2.50", "Pitch     −2.50")
   expect fix(good.replace("Pitch -2.50", typed)).ledger
     == good.replace("Pitch -2.50", "Pitch     -2.50").bytes

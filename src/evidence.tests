@@ -78,7 +78,7 @@ test "two lines with equal amounts that changed places go back" {
 }
 
 // The outer lines' codes differ by a third of what the inner lines' do.
-test "if two such exchanges fit, both are shown and neither is made" {
+test "if two exchanges of equal amounts would mend the names, both are shown and neither is made" {
   typed =
     "Cat 5\nKim 5\nTom 5\nEve 5\n" + footer_for("Eve 5\nKim 5\nTom 5\nCat 5\n", with_names: true)
   expect_unchanged(typed)
@@ -121,7 +121,7 @@ test "the names say whether an amount replaces the last word, or follows it" {
     """
 }
 
-test "if they confirm both places, the page's other amounts decide" {
+test "if the names agree with a last word and without it, the page's other amounts decide" {
   expect names.code("Cheque 4014", 500) == names.code("Cheque", 500)
 
   (above, corrected) = each(("Ann 5.00\n", "Cheque 4014 5.00\n"), ("Ann 5\n", "Cheque 5.00\n"))
@@ -198,7 +198,7 @@ test "the names choose among the explanations" {
     """)
 }
 
-test "fix undoes the reading of an exchange that's confirmed" {
+test "fix moves the lines or only their amounts, whichever the names confirm" {
   (paper, typed) = each(
     ("Ann 5.00\nBob 7.00\nCat 9.00\n", "Bob 7.00\nAnn 5.00\nCat 9.00\n"),
     ("Subs       240.00\nPitch       -5.00\n", "Subs        -5.00\nPitch      240.00\n"),
@@ -224,7 +224,7 @@ test "a skipped line is put back, and its description is left to type in" {
     """
 }
 
-test "nothing is left to do if the paper has the placeholder too" {
+test "a skipped line leaves nothing to type in if the paper has the placeholder too" {
   paper = "Ann 5.00\n(omitted line) 7.00\n"
   fixed = fix("Ann 5.00\n" + footer_for(paper, with_names: true))
   expect fixed.ledger.utf8_lossy() == paper + footer_for(paper, with_names: true)
@@ -249,7 +249,7 @@ test "if several explanations are confirmed, only those are shown, and none is u
   expect report.starts_with("Page 1: 2 explanations fit") and report.lines().size == 3
 }
 
-test "if none is confirmed, all are shown, and then a pointer" {
+test "if no explanation is confirmed, all are shown, and then a pointer" {
   typed = """
     Ann 5.00
     Bib 7.00
@@ -332,7 +332,7 @@ test "a repeat is taken out if the names then agree" {
     """
 }
 
-test "otherwise it's reported and left in, with a pointer to the whole page" {
+test "a repeat that the names don't confirm is left in, with a pointer to the whole page" {
   typed = "Ann 5.00\nAnn 5.00\nBib 7.00\nCat 9.00\n{members_named_footer}"
   expect_unchanged(typed)
   details = "  A line was typed twice: line 2 (Ann 5.00) repeats line 1.\n{whole_page}"
@@ -354,7 +354,7 @@ test "the names choose between two repeats, and rule out a miscounted footer" {
   expect fixed.report.lines().size == 2
 }
 
-test "they keep a last line of 0.00 if it's the footer that was miscounted" {
+test "the names keep a last line of 0.00 if it's the footer that was miscounted" {
   paper = "Ann 5\nFines 0\nFines 0\n"
   typed = paper + footer_for(paper, with_names: true).replace("lines 3", "lines 2")
   expect_unchanged(typed)
@@ -365,7 +365,7 @@ test "they keep a last line of 0.00 if it's the footer that was miscounted" {
     """)
 }
 
-test "they can't choose between repeats that differ only in their capitals" {
+test "the names can't choose between repeats that differ only in their capitals" {
   typed =
     "Subs 5\nSubs 5\nsubs 5\nsubs 5\n" + footer_for("Subs 5\nSubs 5\nsubs 5\n", with_names: true)
   expect_unchanged(typed)

@@ -31,7 +31,7 @@ test "when two exchanges fit, both are shown and neither is made" {
     """
 }
 
-test "an exchange may have left the descriptions behind, so both readings are shown" {
+test "an exchange may have left the descriptions behind, so both explanations are shown" {
   expect check("Ann 7.00\nBob 5.00\nCat 9.00\n{members_footer}") == disagreement("""
     Page 1: 2 explanations fit, and only the paper can settle which is right.
       Two neighboring lines changed places: line 1 (Ann 7.00) and line 2 (Bob 5.00).
@@ -40,7 +40,7 @@ test "an exchange may have left the descriptions behind, so both readings are sh
     """)
 }
 
-test "fix doesn't guess whose amounts they are, and still corrects other pages" {
+test "fix doesn't guess whose the exchanged amounts are, and still corrects other pages" {
   doubtful = "Ann 7.00\nBob 5.00\nCat 9.00\n{members_footer}"
     + "Cat 9.00\nBob 7.00\nAnn 5.00\n{members_footer}"
     + "subs 7.00\nSubs 5.00\n= lines 2  total 12.00  weighted 19.00  squared 33.00\n"

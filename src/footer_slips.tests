@@ -28,7 +28,7 @@ test "a miscounted footer looks just like a last line of 0.00 that was skipped" 
     """)
 }
 
-test "every rival to a slip in the footer is shown" {
+test "every slip that fits is shown below a slip in the footer" {
   typed = "a 1\nb -2\nc 1\n= lines 4  total 0.00  weighted 0.00  squared 2.00\n"
   expect fix(typed).ledger == typed.bytes
   expect check(typed) == disagreement("""

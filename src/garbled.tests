@@ -1,8 +1,8 @@
-test "the same number, with other signs" {
+test "the same number with other signs is a copy of the amount" {
   expect is_copy_of(each("£45", "$45.00", "-€45.0", "£-45", "(45.00)", "45-", "−45", "–45"), -4500)
 }
 
-test "one slip in the amount" {
+test "a word with one slip in it is a copy of the amount" {
   expect is_copy_of(
     each("l250.75", "1,2S0.75", "-1250,75", "1250/75", "1,25.75", "1,2500.75", "+1250.755"),
     125_075,

@@ -47,7 +47,7 @@ test "an amount that's mistyped with a leading = isn't taken for a footer" {
     """
 }
 
-test "such a word is replaced, however unlike the amount it is" {
+test "a figure that starts with = is replaced, however unlike the amount it is" {
   typed = each("=7", "==2,5", "=-52.00 ", "=£2.50", "=2é", "=250000000000000000000")
   expect fix(good.replace("Pitch -2.50", typed)).ledger.words().list()
     == good.replace("Pitch ", "").bytes.words().list()
@@ -58,14 +58,14 @@ test "restoring an amount doesn't eat the description" {
     == good.replace("Pitch -2.50", "Pitch-2.50 -2.50").bytes
 }
 
-test "a description that has digits in it is kept too" {
+test "a description that has digits in it is kept" {
   typed =
     each("Pitch 3G", "Pitch U12", "Pitch 2025/26", "Pitch #104", "Поле-2.50", "球場\u{3000}-2.50")
   expect fix(good.replace("Pitch -2.50", typed)).ledger
     == good.replace("Pitch -2.50", "{typed} -2.50").bytes
 }
 
-test "so is one that ends with a small part of the amount" {
+test "a description that ends with a small part of the amount is kept" {
   totals = "= lines 3  total 12.00  weighted 11.00  squared -7.00\n"
   fixed = fix("Ann 5.00\nRaffle week 1,\nKit -8.00\n{totals}")
   expect fixed.ledger.utf8_lossy() == "Ann 5.00\nRaffle week 1, 15.00\nKit -8.00\n{totals}"
@@ -96,7 +96,7 @@ test "a number that ends a description is kept when the amount is left off" {
   expect fixed.all_agree and fixed.report.contains("has been corrected")
 }
 
-test "any other wrong number is replaced" {
+test "a wrong number is replaced, unless it looks like the end of a description" {
   (above, typed, corrected) = each(
     ("Ann 5.00\n", "Raffle 6240", "Raffle 62.40"),
     ("Ann 5.00\n", "Pitch 85", "Pitch -85.50"),
@@ -119,7 +119,7 @@ test "any other wrong number is replaced" {
   expect fixed.all_agree and fixed.report.contains("has been corrected")
 }
 
-test "a number that's too long to be an amount is kept too, though it starts like the right one" {
+test "a number that's too long to be an amount is kept, though it starts like the right one" {
   sealed = seal.sealed("Ann 5.00\nInvoice 450012345678 45.00\n", none)
   expect fix(sealed.replace("678 45.00", "678")).ledger == sealed
 }

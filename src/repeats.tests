@@ -56,7 +56,7 @@ test "a repeat takes its own ending with it, but not a byte-order mark" {
     == "Ann 5.00\nBob 7.00{above}{below}"
 }
 
-test "any other extra line is unexplained" {
+test "an extra line that isn't a repeat is unexplained" {
   typed = each(
     "Ann 5.00\nBob 7.00\nbob 7.00\nCat 9.00\n",
     "Ann 5.00\nBob 7.00\nCat 9.00\nBob 7.00\n",

@@ -570,7 +570,7 @@ test "check and fix print what the model does" (sheets: Sheets) {
 }
 
 // Generated pages seldom have several explanations, so this tries all the smallest ones.
-test "they do so for every omission and exchange on a small page" {
+test "check and fix match the model for every omission and exchange on a small page" {
   frame = Frame { above: each(Above.heading, :blank), ending: :cr }
   descriptions = each([Description.word; 4], [Description.column, :word, :absent, :close])
   figures: Figures = List.filled_by(4, at => Figure {
@@ -601,7 +601,7 @@ test "they do so for every omission and exchange on a small page" {
   compare_with_model(pages)
 }
 
-test "they do so for every line that's typed twice on a small page" {
+test "check and fix match the model for every line that's typed twice on a small page" {
   frame = Frame { above: each(Above.heading, :blank), ending: :cr }
   descriptions = each(
     [Description.word; 4],

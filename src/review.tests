@@ -68,20 +68,20 @@ test "fix corrects what's certain, and copies the rest" {
     """
 }
 
-test "any other line that starts with = is a footer" {
+test "a line that starts with = is a footer, unless it's one word with a digit and no letter" {
   typed = each("=", "==", "=-.", "= 2.50", "=2 .50", "=2.5O", "=2.5o", "=Pitch -2.50")
   expect check(good.replace("Pitch -2.50", typed)).report
     .starts_with("Page 1: the footer can't be read.\n  Retype line 2 ({typed}).")
 }
 
-test "an amount isn't filled in if another is wrong too" {
+test "an unreadable amount isn't restored if another is wrong" {
   typed = good.replace("-2.50", "-2.5O").replace("0.75", "0.57")
   expect fix(typed).ledger == typed.bytes
   expect check(typed)
     == disagreement("Page 1: some amounts can't be read.\n  Retype line 2 (Pitch -2.5O).\n")
 }
 
-test "an amount isn't filled in if another line can't be read either" {
+test "an unreadable amount isn't restored if another line can't be read either" {
   typed = each("Subs 1O.00\nMay\nPitch -2.50\n", "Subs 10.00\nPitch\nMay\n")
     + "Raffle 0.75\n{good_footer}"
   fixed = fix(typed)

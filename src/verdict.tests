@@ -51,7 +51,7 @@ test "two wrong amounts that cancel can look like an exchange" {
   expect judge([200, 300, 0, 400], Totals.of([100, 300, 0, 500])) == :certain(:exchanged(1, 2))
 }
 
-// It warns of this too.
+// README.md warns of this.
 test "a line that's typed in the wrong place can pass, where amounts recur" {
   expect judge([1000, 500, 2000, 500], Totals.of([500, 2000, 500, 1000])) == :agrees
 }
