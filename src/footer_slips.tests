@@ -110,3 +110,43 @@ test "a footer with names doesn't repeat one without" {
   expect fix("Ann 5.00\n{plain}{first}\n{plain}{second}\n").ledger.utf8_lossy()
     == "Ann 5.00\n{plain}{first}\n(omitted line) 5.00\n{plain}{second}\n"
 }
+
+test "a slip in the footer is listed first, then a doubled footer, and then the page's slips" {
+  typed = """
+    Ann 5.00
+    Bob 7.00
+    = lines 2  total 12.00  weighted 91.00  squared 33.00
+    Ann 5.00
+    Fines 0.00
+    Fines 0.00
+    = lines 2  total 5.00  weighted 5.00  squared 5.00
+    Ann 5.00
+    Ann 5.00
+    Bob 5.00
+    Bob 5.00
+    = lines 3  total 15.00  weighted 30.00  squared 70.00
+    Fines 0.00
+    = lines 1  total 0.00  weighted 0.00  squared 0.00
+    # Costs
+    = lines 1  total 0.00  weighted 0.00  squared 0.00
+
+    """
+
+  expect check(typed) == disagreement("""
+    Page 1: only one of the footer's figures disagrees.
+      The footer has "weighted 91.00", and may be a miscopy of "weighted 19.00".
+    Page 2: 2 explanations fit, and only the paper can settle which is right.
+      The footer has "lines 2", and may be a miscopy of "lines 3".
+      A line was typed twice: line 6 (Fines 0.00) repeats line 5.
+    Page 3: 2 explanations fit, and only the paper can settle which is right.
+      A line was typed twice: line 9 (Ann 5.00) repeats line 8.
+      A line was typed twice: line 11 (Bob 5.00) repeats line 10.
+    Page 4: the totals agree.
+    Page 5: 4 explanations fit, and only the paper can settle which is right.
+      The footer has "lines 1", and may be a miscopy of "lines 0".
+      A footer was typed twice: line 16 repeats line 14.
+      A line for 0.00 was skipped at the top of the page, before line 15 (# Costs).
+      A line for 0.00 was skipped at the foot of the page, after line 15 (# Costs).
+
+    """)
+}

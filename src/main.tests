@@ -50,6 +50,19 @@ test "seal --names adds the sums of each page's codes" with scenarios {
   })
 }
 
+test "seal skips empty pages, and its sums wrap around the prime" with scenarios {
+  first = "# March 2026\r\n#104 cheque -45.00\r\nGrant 1,250\r\n"
+  second = "Ground 4,999,999,999.94\r\nStand 0.02"
+  with_tool(() => {
+    expect run_command("seal", input: "=\r\n{first} = \r\n=\r\n{second}") == CommandResult {
+      stdout: first
+        + "= lines 2  total 1205.00  weighted 2455.00  squared 4955.00\r\n"
+        + second
+        + "\r\n= lines 2  total -4999999999.93  weighted -4999999999.91  squared -4999999999.87\r\n",
+    }
+  })
+}
+
 test "seal prints nothing if it can't seal everything" with scenarios {
   with_tool(() => {
     expect run_command("seal x") == refused("\"x\": no such file or folder")
@@ -63,6 +76,16 @@ test "seal prints nothing if it can't seal everything" with scenarios {
         + "To end a page, write \"=\" alone"
     )
     expect run_command("seal march --lines 0").exit_code == 2
+  })
+}
+
+test "seal refuses a sealed ledger, even with another page length" with scenarios {
+  sealed = "Ann 5.00\nBob 7.00\n= lines 2  total 12.00  weighted 19.00  squared 33.00\n"
+  with_tool(() => {
+    expect run_command("seal --lines 1", input: sealed) == refused(
+      "line 3 looks like a footer, and sealing a page again would hide its slips. "
+        + "To end a page, write \"=\" alone"
+    )
   })
 }
 

@@ -60,6 +60,42 @@ test "each side of a heading is a place for a skipped line, unless it's the ledg
     """)
 }
 
+test "the names narrow the places for a skipped line, but can't choose a side of a heading" {
+  typed = """
+    Ann 5.00
+    # Juniors
+    Cat 5.00
+    = lines 3  total 15.00  weighted 30.00  squared 70.00
+    Ann 5.00
+    # Juniors
+    Cat 5.00
+    = lines 3  total 15.00  weighted 30.00  squared 70.00  names 15505 31067 76057
+    Ann 5.00
+    # Juniors
+    Kat 5.00
+    = lines 3  total 15.00  weighted 30.00  squared 70.00  names 15505 31067 76057
+
+    """
+
+  expect check(typed) == disagreement("""
+    Page 1: 4 explanations fit, and only the paper can settle which is right.
+      A line for 5.00 was skipped at the top of the page, before line 1 (Ann 5.00).
+      A line for 5.00 was skipped between line 1 (Ann 5.00) and line 2 (# Juniors).
+      A line for 5.00 was skipped between line 2 (# Juniors) and line 3 (Cat 5.00).
+      A line for 5.00 was skipped at the foot of the page, after line 3 (Cat 5.00).
+    Page 2: 2 explanations fit, and only the paper can settle which is right.
+      A line for 5.00 was skipped between line 5 (Ann 5.00) and line 6 (# Juniors).
+      A line for 5.00 was skipped between line 6 (# Juniors) and line 7 (Cat 5.00).
+    Page 3: 4 explanations fit, and only the paper can settle which is right.
+      A line for 5.00 was skipped at the top of the page, before line 9 (Ann 5.00).
+      A line for 5.00 was skipped between line 9 (Ann 5.00) and line 10 (# Juniors).
+      A line for 5.00 was skipped between line 10 (# Juniors) and line 11 (Kat 5.00).
+      A line for 5.00 was skipped at the foot of the page, after line 11 (Kat 5.00).
+      Compare the descriptions, and the footer's names, with the paper.
+
+    """)
+}
+
 test "only the first of the headings that open a ledger is its title" {
   expect check("\u{feff} \n# May\n# Income\nPitch -2.50\nRaffle 0.75\n{good_footer}")
     == disagreement("""

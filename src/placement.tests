@@ -18,6 +18,53 @@ test "an amount that can't be read is restored" {
   expect fixed.report.ends_with("should be -2.50. It's garbled or was left out.\n")
 }
 
+test "a plain copy of the amount is replaced, and any other last word is kept" {
+  fixed = fix("""
+    Ann 5.00
+    Subs £45
+    = lines 2  total 50.00  weighted 95.00  squared 185.00
+    Ann 5.00
+    Pitch (85.00)
+    = lines 2  total -80.00  weighted -165.00  squared -335.00
+    Ann 5.00
+    Subs     4S.00
+    = lines 2  total 50.00  weighted 95.00  squared 185.00
+    Ann 5.00
+    Subs U12
+    = lines 2  total 50.00  weighted 95.00  squared 185.00
+    Ann 5.00
+    Subs 2025/26
+    = lines 2  total 50.00  weighted 95.00  squared 185.00
+    Ann 5.00
+    Referee
+    = lines 2  total -30.00  weighted -65.00  squared -135.00
+
+    """)
+
+  expect fixed.all_agree
+  expect fixed.ledger.utf8_lossy() == """
+    Ann 5.00
+    Subs 45.00
+    = lines 2  total 50.00  weighted 95.00  squared 185.00
+    Ann 5.00
+    Pitch -85.00
+    = lines 2  total -80.00  weighted -165.00  squared -335.00
+    Ann 5.00
+    Subs     45.00
+    = lines 2  total 50.00  weighted 95.00  squared 185.00
+    Ann 5.00
+    Subs U12 45.00
+    = lines 2  total 50.00  weighted 95.00  squared 185.00
+    Ann 5.00
+    Subs 2025/26 45.00
+    = lines 2  total 50.00  weighted 95.00  squared 185.00
+    Ann 5.00
+    Referee -35.00
+    = lines 2  total -30.00  weighted -65.00  squared -135.00
+
+    """
+}
+
 test "a garbled zero is a slip like any other" {
   zero = "= lines 1 total 0 weighted 0 squared 0"
   expect fix("Fines O.00\n{zero}").ledger == "Fines 0.00\n{zero}".bytes

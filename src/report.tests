@@ -4,6 +4,61 @@ import ./helpers { disagreement, footer_for, good }
 import ./review { check, fix }
 import ./seal
 
+test "each familiar slip has its own sentence" {
+  typed = """
+    Ann 5.00
+    Pitch 85.00
+    = lines 2  total -80.00  weighted -165.00  squared -335.00
+    Ann 5.00
+    Raffle -62.40
+    = lines 2  total 67.40  weighted 129.80  squared 254.60
+    Ann 5.00
+    Raffle 6.24
+    = lines 2  total 67.40  weighted 129.80  squared 254.60
+    Ann 5.00
+    Raffle 26.40
+    = lines 2  total 67.40  weighted 129.80  squared 254.60
+    Ann 5.00
+    Raffle 662.40
+    = lines 2  total 67.40  weighted 129.80  squared 254.60
+    Ann 5.00
+    Raffle 612.40
+    = lines 2  total 67.40  weighted 129.80  squared 254.60
+    Ann 5.00
+    Kit -17.97
+    = lines 2  total -142.97  weighted -290.94  squared -586.88
+    Ann 5.00
+    Raffle 5.00
+    = lines 2  total 67.40  weighted 129.80  squared 254.60
+    Ann 5.00
+    Raffle 17.35
+    = lines 2  total 67.40  weighted 129.80  squared 254.60
+
+    """
+
+  expect check(typed) == disagreement("""
+    Page 1: one slip explains the totals.
+      The amount on line 2 (Pitch 85.00) should be -85.00. The minus sign was left out.
+    Page 2: one slip explains the totals.
+      The amount on line 5 (Raffle -62.40) should be 62.40. A minus sign was added.
+    Page 3: one slip explains the totals.
+      The amount on line 8 (Raffle 6.24) should be 62.40. The decimal point slipped.
+    Page 4: one slip explains the totals.
+      The amount on line 11 (Raffle 26.40) should be 62.40. Two digits changed places.
+    Page 5: one slip explains the totals.
+      The amount on line 14 (Raffle 662.40) should be 62.40. A digit was typed twice.
+    Page 6: one slip explains the totals.
+      The amount on line 17 (Raffle 612.40) should be 62.40. An extra digit crept in.
+    Page 7: one slip explains the totals.
+      The amount on line 20 (Kit -17.97) should be -147.97. A digit was left out.
+    Page 8: one slip explains the totals.
+      The amount on line 23 (Raffle 5.00) should be 62.40. The eye slipped to a neighboring line's amount.
+    Page 9: one slip explains the totals.
+      The amount on line 26 (Raffle 17.35) should be 62.40. The amount was misread.
+
+    """)
+}
+
 test "an amount that was taken from the line above or below" {
   expect check(good.replace("-2.50", each("10.00", "0.75"))).report
     .ends_with("should be -2.50. The eye slipped to a neighboring line's amount.\n")

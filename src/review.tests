@@ -41,6 +41,32 @@ test "what can't be read is named, and later pages are still checked" {
       """)
 }
 
+test "a page is reported if it has garbled amounts, an unmarked heading or no footer" {
+  typed = """
+    Ann S.00
+    Bob 7,00
+    = lines 2  total 12.00  weighted 19.00  squared 33.00
+    March
+    Ann 5.00
+    Bob 7.00
+    = lines 2  total 12.00  weighted 19.00  squared 33.00
+    Ann 5.00
+    Bob 7.00
+
+    """
+
+  expect check(typed) == disagreement("""
+    Page 1: some amounts can't be read.
+      Retype line 1 (Ann S.00).
+      Retype line 2 (Bob 7,00).
+    Page 2: the totals agree, but some lines have no amount.
+      If line 4 (March) is a heading, start it with "# ".
+    Page 3: there is no footer.
+      Nothing has been checked from line 8 (Ann 5.00) on.
+
+    """)
+}
+
 test "files that each start with a byte-order mark can be joined" {
   file = "\u{feff}" + each("# May 2026\n{good}", good.replace("Subs ", ""))
   expect check(file + file).all_agree
@@ -66,6 +92,16 @@ test "fix corrects what's certain, and copies the rest" {
       The amount on line 11 (Raffle 75) should be 0.75. The decimal point slipped.
 
     """
+}
+
+test "fix keeps byte-order marks, line endings and the notes after the last page" {
+  above = "\u{feff}# March 2026\rAnn 5.00\r"
+  between =
+    "Cat 9.00\r= lines 3  total 21.00  weighted 46.00  squared 114.00\r\u{feff}# April 2026\n"
+  below = "= lines 1  total 5.00  weighted 5.00  squared 5.00\n\n# The end"
+  fixed = fix("{above}{between}Ann 50.00\n{below}")
+  expect fixed.ledger.utf8_lossy() == "{above}(omitted line) 7.00\r{between}Ann 5.00\n{below}"
+  expect fixed.all_agree
 }
 
 test "a line that starts with = is a footer, unless it's one word with a digit and no letter" {
