@@ -1,9 +1,10 @@
 // Turns a finding into changes to the ledger's text.
 import unicode
 import ./amount
-import ./explanations { Explanation, Place }
+import ./explanations { Explanation }
 import ./lines { Line }
 import ./pages { Page }
+import ./placements { Placement }
 import ./reading {
   Item, is_break, is_line, items, items_on, last_word_end, last_word_start, leads_to_line,
 }
@@ -38,8 +39,8 @@ pub spec fn are_confined_to(
   ledger: [u8],
 ) -> Bool {
   match (explanation, edits) {
-    (:wrong_amount(at, _, place), [change]) => {
-      page.figures.get(at) is some(line) and rewrites_amount(change, line, place, ledger)
+    (:wrong_amount(at, _, placement), [change]) => {
+      page.figures.get(at) is some(line) and rewrites_amount(change, line, placement, ledger)
     }
     (:amounts_exchanged(first, second), [above, below]) => {
       page.figures.get(first) is some(upper)
@@ -70,14 +71,14 @@ pub spec fn are_confined_to(
 
 // The edit adds nothing but spaces and an amount. It removes at most the line's last word with some
 // spaces, and nothing at all if the amount goes after that word.
-spec fn rewrites_amount(change: Edit, line: Line, place: Place, ledger: [u8]) -> Bool {
+spec fn rewrites_amount(change: Edit, line: Line, placement: Placement, ledger: [u8]) -> Bool {
   if not line.is_in(ledger) { return false }
   text = ledger[line.start..line.end]
   (start, end) = (change.start - line.start, change.end - line.start)
   0 <= start <= end
     and end == last_word_end(text)
     and (every at in start..last_word_start(text) { text[at] == ' ' })
-    and (start == end or place is :instead)
+    and (start == end or placement is :instead)
     and every byte in change.text { byte is ' ' | '0'..='9' | '-' | '.' }
 }
 
@@ -99,14 +100,14 @@ pub fn edits_for(correction: Explanation?, page: Page, ledger: [u8]) -> List<Edi
   spec said = items(page.text(ledger))
   explanation = correction else return []
   match explanation {
-    :wrong_amount(at, correct, place) => {
-      change = set_amount(page.figures[at], correct, place, ledger)
+    :wrong_amount(at, correct, placement) => {
+      change = set_amount(page.figures[at], correct, placement, ledger)
       proof after_rewriting(
         page,
         ledger,
         at,
         change,
-        with_amount(page.figures[at], correct, place, ledger),
+        with_amount(page.figures[at], correct, placement, ledger),
       )
       [change]
     }
@@ -200,11 +201,12 @@ fn insert_above(line: Line, cents: Cents, ledger: [u8]) -> Edit {
   }
 }
 
-fn set_amount(line: Line, cents: Cents, place: Place, ledger: [u8]) -> Edit {
+fn set_amount(line: Line, cents: Cents, placement: Placement, ledger: [u8]) -> Edit {
   proved require line.is_in(ledger), line.kind is :figure
-  proved require place is :instead or not reading.starts_with_equals(ledger[line.start..line.end])
-  claim leaves_line(result, line, with_amount(line, cents, place, ledger), ledger)
-  claim rewrites_amount(result, line, place, ledger)
+  proved require placement is :instead
+    or not reading.starts_with_equals(ledger[line.start..line.end])
+  claim leaves_line(result, line, with_amount(line, cents, placement, ledger), ledger)
+  claim rewrites_amount(result, line, placement, ledger)
 
   spec whole = ledger[line.start..line.end]
   proof about_the_last_word(whole)
@@ -213,7 +215,7 @@ fn set_amount(line: Line, cents: Cents, place: Place, ledger: [u8]) -> Edit {
   word = lines.last_word(typed)
   prove typed == whole[..last_word_end(whole)]
   prove word == reading.last_word(whole)
-  if place is :after {
+  if placement is :after {
     proof kept_words(whole, typed.size)
     proof with_new_amount(whole, typed.size, 1, amount.text(cents))
     return Edit { start: end, end, text: " {amount.text(cents)}".bytes }

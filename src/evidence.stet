@@ -1,10 +1,11 @@
 // What a footer's names add to the finding that its totals gave.
 import ./amount
-import ./explanations { Explanation, Place }
+import ./explanations { Explanation }
 import ./lines
 import ./modular { Residue }
 import ./names { Code, Names }
 import ./pages { Finding, Page }
+import ./placements { Placement }
 import ./reading { all_pages_agree, items, totals_agree }
 import ./slips { Slip }
 import ./totals { Cents, Column }
@@ -37,8 +38,14 @@ pub spec fn is_confirmed(explanation: Explanation, page: Page, ledger: [u8]) -> 
   }
 }
 
-spec fn is_confirmed_place(at: Size, cents: Cents, place: Place, page: Page, ledger: [u8]) -> Bool {
-  explanation = Explanation.wrong_amount(at, cents, place)
+spec fn is_confirmed_placement(
+  at: Size,
+  cents: Cents,
+  placement: Placement,
+  page: Page,
+  ledger: [u8],
+) -> Bool {
+  explanation = Explanation.wrong_amount(at, cents, placement)
   explanation.is_reading(page, ledger) and is_confirmed(explanation, page, ledger)
 }
 
@@ -80,10 +87,10 @@ pub spec fn Evidence.is_right(self, finding: Finding, page: Page, ledger: [u8]) 
 
   if finding.correction() is some(:miscopied(at, correct)) {
     return match self {
-      :confirmed([:wrong_amount(line, cents, place)], none) =>
-        (line, cents) == (at, correct) and is_confirmed_place(at, correct, place, page, ledger)
-      :unconfirmed(_) => every place: Place {
-        not is_confirmed_place(at, correct, place, page, ledger)
+      :confirmed([:wrong_amount(line, cents, placement)], none) => (line, cents) == (at, correct)
+        and is_confirmed_placement(at, correct, placement, page, ledger)
+      :unconfirmed(_) => every placement: Placement {
+        not is_confirmed_placement(at, correct, placement, page, ledger)
       }
       else => false
     }
@@ -144,11 +151,11 @@ pub spec fn is_certain(explanation: Explanation, page: Page, ledger: [u8]) -> Bo
   explanation.is_on(page)
     and explanation.is_reading(page, ledger)
     and explanation.rival_count(page, ledger) == 0
-    and if explanation is :wrong_amount(at, _, place) {
+    and if explanation is :wrong_amount(at, _, placement) {
       // A last word is deleted only if it could be an amount, or the names agree without it.
       is_only_slip
-        and (place is :after
-          or explanations.could_be_amount(page.last_word(at, ledger))
+        and (placement is :after
+          or placements.resembles_amount_spec(page.last_word(at, ledger))
           or is_confirmed(explanation, page, ledger))
     } else if reading.names_in(said) is not none {
       are_those_confirmed([explanation], page, ledger)
@@ -255,23 +262,23 @@ fn compare(expected: Names, page: Page, ledger: [u8]) -> Evidence {
   if exchanges.is_empty() { :misnamed(point(codes, expected)) } else { :misordered(exchanges) }
 }
 
-// Tries the right amount in both places. If the names can't choose, it goes in the likelier.
+// Tries the right amount in both placements. If the names can't choose, it goes in the likelier.
 fn place_amount(at: Size, correct: Cents, expected: Names, page: Page, ledger: [u8]) -> Evidence {
   proved require page.is_in(ledger), page.names() == expected, at < page.figures.size
   claim match result {
-    :confirmed([:wrong_amount(line, cents, place)], none) =>
-      (line, cents) == (at, correct) and is_confirmed_place(at, correct, place, page, ledger)
-    :unconfirmed(_) => every place: Place {
-      not is_confirmed_place(at, correct, place, page, ledger)
+    :confirmed([:wrong_amount(line, cents, placement)], none) => (line, cents) == (at, correct)
+      and is_confirmed_placement(at, correct, placement, page, ledger)
+    :unconfirmed(_) => every placement: Placement {
+      not is_confirmed_placement(at, correct, placement, page, ledger)
     }
     else => false
   }
 
-  likely = explanations.likely_place(at, correct, page, ledger)
+  likely = placements.likely(at, correct, page, ledger)
   var trial = Trial.of(typed_codes(page, ledger), expected, Set())
-  for place in [likely, likely.other()] {
-    if place is :after and page.starts_with_equals(at, ledger) { continue }
-    explanation = Explanation.wrong_amount(at, correct, place)
+  for placement in [likely, likely.other()] {
+    if not placement.is_allowed(at, page, ledger) { continue }
+    explanation = Explanation.wrong_amount(at, correct, placement)
     if trial.confirms(explanation, page, ledger) { return :confirmed([explanation], none) }
   }
 
@@ -387,8 +394,8 @@ fn Trial.confirms(self, explanation: Explanation, page: Page, ledger: [u8]) -> B
   claim result == is_confirmed(explanation, page, ledger)
 
   match explanation {
-    :wrong_amount(at, correct, place) => {
-      code = code_with(correct, place, page.figures[at].text(ledger))
+    :wrong_amount(at, correct, placement) => {
+      code = code_with(correct, placement, page.figures[at].text(ledger))
       proof names.after_replacing(@typed, @codes, at, @codes[at], code)
       prove reading.codes(explanation.undone(page, ledger)) == @codes.with_item_at(at, code)
       @typed.replacing(at, @codes[at], code) == @expected
@@ -430,8 +437,8 @@ fn Trial.agrees_with(self, first: Size, above: Residue, second: Size, below: Res
   halfway.replacing(second, @codes[second], below) == @expected
 }
 
-fn code_with(cents: Cents, place: Place, line: [u8]) -> Code {
-  names.code(if place is :instead { lines.description(line) } else { line }, cents)
+fn code_with(cents: Cents, placement: Placement, line: [u8]) -> Code {
+  names.code(if placement is :instead { lines.description(line) } else { line }, cents)
 }
 
 // A wrong code moves the names as a wrong amount moves the totals, so it's found in the same way.

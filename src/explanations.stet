@@ -1,22 +1,13 @@
 // A slip says only what happened to the amounts. An explanation also says what happened to the text
 // beside them, which is what the report shows and what `fix` undoes.
-import ./amount
-import ./garbled
-import ./lines
 import ./pages { Page }
+import ./placements { Placement }
 import ./reading { Item, items }
 import ./slips { Slip }
 import ./totals { Cents }
 
-// Where the right amount goes, in relation to the line's last word.
-pub type Place = instead | after
-
-pub fn Place.other(self) -> Place {
-  if self is :instead { :after } else { :instead }
-}
-
 pub type Explanation =
-  | wrong_amount(at: Size, correct: Cents, Place)
+  | wrong_amount(at: Size, correct: Cents, Placement)
   | lines_exchanged(first: Size, second: Size)
   | amounts_exchanged(first: Size, second: Size)  // the descriptions stayed where they were
   | skipped_line(at: Size, missing: Cents)
@@ -70,7 +61,7 @@ pub spec fn Explanation.is_reading(self, page: Page, ledger: [u8]) -> Bool {
   match self {
     :amounts_exchanged(first, second) =>
       page.description(first, ledger) != page.description(second, ledger)
-    :wrong_amount(at, _, :after) => not page.has_leading_equals(at, ledger)
+    :wrong_amount(at, _, placement) => placement.is_allowed_spec(at, page, ledger)
     else => true
   }
 }
@@ -103,6 +94,7 @@ pub fn Explanation.has_rivals(self, page: Page, ledger: [u8]) -> Bool {
 
 // Each slip has one reading, and an exchange whose descriptions differ has a second.
 pub fn readings(found: [Slip], page: Page, ledger: [u8]) -> List<Explanation> {
+  proved require page.is_in(ledger)
   claim every explanation in result {
     found.has(explanation.slip()) and explanation.is_reading(page, ledger)
   }
@@ -111,8 +103,8 @@ pub fn readings(found: [Slip], page: Page, ledger: [u8]) -> List<Explanation> {
   claim every explanation: Explanation {
     if found.has(explanation.slip()) and explanation.is_reading(page, ledger) {
       result.has(explanation)
-        or (explanation is :wrong_amount(at, correct, place)
-          and result.has(:wrong_amount(at, correct, place.other())))
+        or (explanation is :wrong_amount(at, correct, placement)
+          and result.has(:wrong_amount(at, correct, placement.other())))
     }
   }
 
@@ -142,44 +134,15 @@ pub fn readings(found: [Slip], page: Page, ledger: [u8]) -> List<Explanation> {
 }
 
 pub fn first_reading(slip: Slip, page: Page, ledger: [u8]) -> Explanation {
+  proved require page.is_in(ledger)
+
   match slip {
-    :miscopied(at, correct) => :wrong_amount(at, correct, likely_place(at, correct, page, ledger))
+    :miscopied(at, correct) =>
+      :wrong_amount(at, correct, placements.likely(at, correct, page, ledger))
     :exchanged(first, second) => :lines_exchanged(first, second)
     :omitted(at, missing) => :skipped_line(at, missing)
     :repeated(at) => :repeated_line(at)
   }
-}
-
-// Goes by how the last word looks, and keeps one that's in doubt.
-pub fn likely_place(at: Size, correct: Cents, page: Page, ledger: [u8]) -> Place {
-  claim if result is :instead { could_be_amount(page.last_word(at, ledger)) }
-  claim if page.has_leading_equals(at, ledger) { result is :instead }
-
-  if page.is_left_off(at, correct, ledger) { return :after }
-  word = lines.last_word(page.figures[at].text(ledger))
-  if not resembles_amount(word) { return :after }
-  if page.starts_with_equals(at, ledger) or stands_for(word, correct) { :instead } else { :after }
-}
-
-// Otherwise the word ends a description whose amount was left out, and has to be kept.
-fn stands_for(word: [u8], cents: Cents) -> Bool {
-  amount.read(word) is not none or garbled.is_copy_of(word, cents)
-}
-
-pub spec fn could_be_amount(word: [u8]) -> Bool {
-  (any byte in word { byte.is_digit() })
-    and not any at in 1..word.size { word[at - 1].is_letter() and word[at].is_letter() }
-}
-
-// This is the proved limit on what's deleted, whatever `stands_for` says.
-fn resembles_amount(word: [u8]) -> Bool {
-  claim result == could_be_amount(word)
-
-  for at in 1..word.size {
-    if word[at - 1].is_letter() and word[at].is_letter() { return false }
-  }
-
-  word.any(byte => byte.is_digit())
 }
 
 // Whatever becomes of the descriptions, the amounts are those that undoing the slip gives.

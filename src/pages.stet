@@ -1,7 +1,6 @@
 // Splits a retyped ledger into pages, and examines each.
 import ./amount
 import ./footer { Footer }
-import ./garbled
 import ./lines { Line }
 import ./modular
 import ./names { Names }
@@ -71,12 +70,6 @@ pub spec fn Page.is_footer_again(self, ledger: [u8]) -> Bool {
   @figures.is_empty()
     and @expected is not none
     and @expected == footer.footer_in(ledger.slice(@previous.start, @previous.end) else [])
-}
-
-pub spec fn Page.has_leading_equals(self, at: Int, ledger: [u8]) -> Bool {
-  line = @figures.get(at) else return false
-  text = ledger.slice(line.start, line.end) else []
-  reading.kind_of(text) is :figure and reading.starts_with_equals(text)
 }
 
 // The page's fields say just what its text does.
@@ -328,25 +321,6 @@ pub fn Page.descriptions_differ(self, first: Size, second: Size, ledger: [u8]) -
 
   lines.description(@figures[first].text(ledger)).words().list()
     != lines.description(@figures[second].text(ledger)).words().list()
-}
-
-// As in "=85.00". That word is no description, since an amount after it would make it a footer.
-pub fn Page.starts_with_equals(self, at: Size, ledger: [u8]) -> Bool {
-  claim if @is_in(ledger) { result == @has_leading_equals(at, ledger) }
-
-  @figures[at].text(ledger).trim_start().starts_with("=")
-}
-
-// Whether a wrong amount is really the end of a description, as in "Cheque 104". The input can't
-// always settle that, so it goes by how the page's other amounts are written.
-pub fn Page.is_left_off(self, at: Size, correct: Cents, ledger: [u8]) -> Bool {
-  typed = @figures[at]
-  word = lines.last_word(typed.text(ledger))
-  word.all(byte => byte.is_digit())
-    and not garbled.is_without_point_or_cents(word, correct)
-    and word.size < typed.text(ledger).trim().size
-    and @figures.size > 1
-    and @figures.all(line => line == typed or lines.last_word(line.text(ledger)).has('.'))
 }
 
 pub fn Finding.agrees(self) -> Bool { self is :judged(:agrees, _) }

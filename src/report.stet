@@ -62,7 +62,7 @@ pub fn Entry.of(finding: Finding, names: Evidence, page: Page, ledger: [u8]) -> 
 }
 
 fn Entry.of_totals(finding: Finding, page: Page, ledger: [u8]) -> Entry {
-  proved require slips.are_in_order(finding.suggestions())
+  proved require page.is_in(ledger), slips.are_in_order(finding.suggestions())
 
   // Each explanation that fits has a line of its own, below any that suspects the footer.
   claim if finding is :judged(:agrees | :certain(_) | :several(_), _) | :doubtful_exchange(_, _) {
@@ -163,7 +163,7 @@ fn Entry.doubting_footer(
 }
 
 fn describe_slips(found: [Slip], page: Page, ledger: [u8]) -> List<Text> {
-  proved require slips.are_in_order(found)
+  proved require page.is_in(ledger), slips.are_in_order(found)
   claim result == describe_all(explanations.readings(found, page, ledger), page, ledger)
     and explanations.are_in_order(explanations.readings(found, page, ledger))
 

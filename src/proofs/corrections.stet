@@ -80,9 +80,9 @@ spec fn changed_line(change: Edit, line: Line, ledger: [u8]) -> [u8] {
   ledger[line.start..change.start] + change.text + ledger[change.end..line.end]
 }
 
-spec fn with_amount(line: Line, cents: Cents, place: Place, ledger: [u8]) -> Item {
+spec fn with_amount(line: Line, cents: Cents, placement: Placement, ledger: [u8]) -> Item {
   text = ledger.slice(line.start, line.end) else []
-  :figure(cents, if place is :instead { reading.description(text) } else { text.word_list() })
+  :figure(cents, if placement is :instead { reading.description(text) } else { text.word_list() })
 }
 
 // The edit stays within the line, which then says this.
