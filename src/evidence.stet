@@ -1,12 +1,14 @@
 // What a footer's names add to the finding that its totals gave.
 import ./amount
 import ./explanations { Explanation }
+import ./findings { Finding }
 import ./lines
 import ./modular { Residue }
 import ./names { Code, Names }
-import ./pages { Finding, Page }
+import ./pages { Page }
 import ./placements { Placement }
 import ./reading { all_pages_agree, items, totals_agree }
+import ./repeats
 import ./slips { Slip }
 import ./totals { Cents, Column }
 
@@ -60,7 +62,7 @@ pub spec fn is_candidate(explanation: Explanation, page: Page, ledger: [u8]) -> 
       and first < second < said.size - 1
       and said[first].amount() == said[second].amount()
   } else {
-    page.is_explained_by(explanation.slip(), ledger) and explanation.is_reading(page, ledger)
+    findings.slip_fits(explanation.slip(), page, ledger) and explanation.is_reading(page, ledger)
   }
 }
 
@@ -145,7 +147,7 @@ pub fn Evidence.passes(self, finding: Finding) -> Bool {
 pub spec fn is_certain(explanation: Explanation, page: Page, ledger: [u8]) -> Bool {
   said = items(page.text(ledger))
   is_only_slip = every other: Slip {
-    page.is_explained_by(other, ledger) == (other == explanation.slip())
+    findings.slip_fits(other, page, ledger) == (other == explanation.slip())
   }
 
   explanation.is_on(page)
@@ -293,7 +295,7 @@ fn choose(found: [Slip], suspect: Column?, expected: Names, page: Page, ledger: 
   spec is_footer_confirmed = suspect is not none and reading.names_agree(said)
 
   proved require page.is_in(ledger), page.names() == expected, not totals_agree(said)
-  proved require every slip: Slip { found.has(slip) == page.is_explained_by(slip, ledger) }
+  proved require every slip: Slip { found.has(slip) == findings.slip_fits(slip, page, ledger) }
   proved require slips.are_in_order(found), every slip in found { slip is not :miscopied(_, _) }
   claim match result {
     :confirmed(kept, footer_slip) =>
@@ -303,7 +305,7 @@ fn choose(found: [Slip], suspect: Column?, expected: Names, page: Page, ledger: 
   }
 
   proof on_the_page(page, ledger)
-  trial = Trial.of(typed_codes(page, ledger), expected, page.repeats(ledger))
+  trial = Trial.of(typed_codes(page, ledger), expected, repeats.find(page, ledger))
   candidates = explanations.readings(found, page, ledger)
   prove every explanation: Explanation {
     candidates.has(explanation) == is_candidate(explanation, page, ledger)

@@ -1,13 +1,10 @@
-// Splits a retyped ledger into pages, and examines each.
+// Splits a retyped ledger into pages.
 import ./amount
 import ./footer { Footer }
 import ./lines { Line }
-import ./modular
 import ./names { Names }
-import ./reading { Item, all_pages_agree, explains, items, leads_to_line, totals_agree }
-import ./slips { Slip }
-import ./totals { Cents, Totals, max_lines }
-import ./verdict { Verdict }
+import ./reading { Item, all_pages_agree, items, leads_to_line, totals_agree }
+import ./totals { Cents }
 
 part proofs/pages
 
@@ -23,15 +20,6 @@ pub data Page {
   footer: Line? = none,
   expected: Footer? = none,  // what that line says, if it can be read
 }
-
-pub type Finding =
-  | judged(Verdict, footer: Totals)
-  | doubtful_exchange(first: Size, second: Size)  // it alone fits, but has two readings
-  | filled_in(at: Size, correct: Cents)           // the only amount that can't be read
-  | stray_lines                                   // they have no amounts, and the rest agree
-  | unreadable_amounts
-  | unreadable_footer(Line)
-  | no_footer
 
 pub type NoPages {}
 
@@ -52,18 +40,6 @@ pub spec fn Page.heading_count(self, at: Int, ledger: [u8]) -> Int {
   from = (@figures.get(at - 1) else @previous).next
   count = reading.leading_headings(ledger.slice(from, ledger.size) else [])
   if at == 0 and @start == 0 { max(count - 1, 0) } else { count }
-}
-
-// The figure is like the one above it, and is the last of those in a row or before a heading.
-pub spec fn Page.is_repeat(self, at: Int, ledger: [u8]) -> Bool {
-  said = items(@text(ledger))
-  reading.is_like_the_one_above(at, said)
-    and (said[at] != said[at + 1] or @heading_count(at + 1, ledger) > 0)
-}
-
-// Undoing the slip makes the totals agree, and takes out no line but a repeat.
-pub spec fn Page.is_explained_by(self, slip: Slip, ledger: [u8]) -> Bool {
-  explains(slip, items(@text(ledger))) and if slip is :repeated(at) { @is_repeat(at, ledger) }
 }
 
 pub spec fn Page.is_footer_again(self, ledger: [u8]) -> Bool {
@@ -182,86 +158,6 @@ inline fn Page.add_line(edit self, ledger: [u8]) {
 
 pub fn Page.names(self) -> Names? { @expected?.names }
 
-pub spec fn Finding.suggestions(self) -> [Slip] {
-  match self {
-    :judged(judged, _) => verdict.suggestions(judged)
-    :doubtful_exchange(first, second) => [Slip.exchanged(first, second)]
-    :filled_in(at, correct) => [Slip.miscopied(at, correct)]
-    :stray_lines | :unreadable_amounts | :unreadable_footer(_) | :no_footer => []
-  }
-}
-
-// What's known of the finding that `examine` gives for a page.
-pub spec fn Finding.is_about(self, page: Page, ledger: [u8]) -> Bool {
-  said = items(page.text(ledger))
-  page.is_in(ledger)
-    and @agrees() == totals_agree(said)
-    and (every slip: Slip {
-      @suggestions().has(slip) == page.is_explained_by(slip, ledger)
-    })
-    and slips.are_in_order(@suggestions())
-    and (every slip in @suggestions() { slip is not :miscopied(_, _) or @correction() == slip })
-    and if self is :judged(:certain(:exchanged(first, second)), _) {
-      page.description(first, ledger) == page.description(second, ledger)
-    }
-}
-
-pub fn Page.examine(self, ledger: [u8]) -> Finding {
-  proved require @is_in(ledger)
-  claim result.is_about(self, ledger)
-  claim result.agrees() == totals_agree(items(@text(ledger)))
-
-  // Every suggestion makes the totals agree, and every slip that does so is suggested.
-  claim every slip: Slip {
-    result.suggestions().has(slip) == @is_explained_by(slip, ledger)
-  }
-
-  // The promises in verdict.stet apply whenever the whole page can be read.
-  claim (result is :judged(_, _) | :doubtful_exchange(_, _))
-    == (@unreadable.is_empty() and items(@text(ledger)).last() is some(:footer(some(_))))
-  claim if result is :judged(judged, expected) {
-    items(@text(ledger)).last() is some(:footer(some(typed)))
-      and typed.totals == expected
-      and judged == verdict.judge(@amounts, expected, @repeats(ledger))
-  }
-
-  // An exchange that the totals are certain of is held back just if the descriptions differ.
-  claim if result is :judged(:certain(:exchanged(first, second)), _) {
-    @description(first, ledger) == @description(second, ledger)
-  }
-
-  claim if result is :doubtful_exchange(first, second) {
-    @description(first, ledger) != @description(second, ledger)
-  }
-
-  proof when_it_agrees(self, ledger)
-  prove every slip: Slip {
-    explains(slip, items(@text(ledger))) == fits(slip, self, items(@text(ledger)))
-  } by {
-    when_a_slip_explains(slip, self, ledger)
-  }
-
-  footer_line = @footer else return :no_footer
-  expected = @expected?.totals else return :unreadable_footer(footer_line)
-  if @unreadable.is_empty() {
-    judged = verdict.judge(@amounts, expected, @repeats(ledger))
-
-    // The totals can't tell whether two amounts changed places with their descriptions or without.
-    if judged is :certain(:exchanged(first, second))
-        and @descriptions_differ(first, second, ledger) {
-      return :doubtful_exchange(first, second)
-    }
-
-    return :judged(judged, footer: expected)
-  }
-
-  if @unreadable is [at] and verdict.fill_in(@amounts, at, expected) is some(correct) {
-    return :filled_in(at, correct)
-  }
-
-  if Totals.of(@amounts) == expected { :stray_lines } else { :unreadable_amounts }
-}
-
 // The headings on this page that come after `at` figures. One that opens the ledger is its title,
 // and is left out.
 pub fn Page.headings_after(self, at: Size, ledger: [u8]) -> List<Line> {
@@ -279,111 +175,10 @@ pub fn Page.has_doubled_footer(self, ledger: [u8]) -> Bool {
   @figures.is_empty() and @expected is not none and @expected == footer.read(@previous.text(ledger))
 }
 
-// Every figure can be read, and there's one more than the footer says.
-pub fn Page.has_one_too_many(self) -> Bool {
-  @unreadable.is_empty() and @expected?.totals.lines == @figures.size - 1
-}
-
-// The positions of the repeats, on a page where taking one out could mend the totals.
-pub fn Page.repeats(self, ledger: [u8]) -> Set<Size> {
-  spec said = items(@text(ledger))
-
-  proved require @is_in(ledger)
-  claim every at: Size {
-    result.has(at) == (@has_one_too_many() and @is_repeat(at, ledger))
-  }
-
-  var found = Set<Size>()
-  if not @has_one_too_many() { return found }
-  var follows_its_like = false
-  for at in 0..@figures.size {
-    invariant follows_its_like == (at > 0 and said[at] == said[at - 1])
-    invariant every line: Size { found.has(line) == (line < at and @is_repeat(line, ledger)) }
-
-    precedes_its_like = at + 1 < @figures.size
-      and @amounts[at] == @amounts[at + 1]
-      and not @descriptions_differ(at, at + 1, ledger)
-
-    // It makes a difference which of those alike goes, if there's a heading among them.
-    if follows_its_like and not (precedes_its_like and @headings_after(at + 1, ledger).is_empty()) {
-      found.add(at)
-    }
-
-    follows_its_like = precedes_its_like
-  }
-
-  found
-}
-
 // Word for word, so spacing makes no difference, but capitals do.
 pub fn Page.descriptions_differ(self, first: Size, second: Size, ledger: [u8]) -> Bool {
   claim result == (@description(first, ledger) != @description(second, ledger))
 
   lines.description(@figures[first].text(ledger)).words().list()
     != lines.description(@figures[second].text(ledger)).words().list()
-}
-
-pub fn Finding.agrees(self) -> Bool { self is :judged(:agrees, _) }
-
-pub fn Finding.correction(self) -> Slip? {
-  // A page is corrected only when that's all there is to suggest.
-  claim if result is some(slip) { @suggestions() == [slip] }
-
-  match self {
-    :judged(:certain(slip), _) => slip
-    :filled_in(at, correct) => :miscopied(at, correct)
-    else => none
-  }
-}
-
-// The page was sealed with these amounts, and it has as many figures and the same footer now.
-pub spec fn is_copy_of(said: [Item], original: [Cents]) -> Bool {
-  said.size == original.size + 1
-    and said[original.size] is :footer(some(expected))
-    and totals.all_agree(original, expected.totals)
-}
-
-// It makes no difference whether the amount is a wrong number, or can't be read.
-pub proof fn one_wrong_amount_is_restored(page: Page, ledger: [u8], original: [Cents], at: Size) {
-  spec said = items(page.text(ledger))
-
-  require page.is_in(ledger), is_copy_of(said, original), at < original.size <= max_lines
-  require every i, cents in original { (said[i].amount() != cents) == (i == at) }
-
-  claim if page.examine(ledger) returns finding {
-    finding.correction() == Slip.miscopied(at, original[at])
-  }
-
-  prove page.expected?.totals == Totals.of(original)
-  if page.unreadable.is_empty() {
-    verdict.one_wrong_amount_is_restored(original, page.amounts, at, page.repeats(ledger))
-  } else {
-    after = said.with_item_at(at, :figure(original[at], said[at].words()))
-    reading.with_amounts(after, original)
-    prove explains(:miscopied(at, original[at]), said)
-  }
-}
-
-// Either of the two may be unreadable, too. As `examine` goes by these two tests, it neither passes
-// such a page nor suggests changing one amount on it.
-pub proof fn two_wrong_amounts_never_pass_for_fewer(
-  said: [Item],
-  original: [Cents],
-  first: Size,
-  second: Size,
-) {
-  require is_copy_of(said, original), first < second < original.size <= max_lines
-  require every i, cents in original {
-    said[i] is :figure(_, _) and (said[i].amount() != cents) == (i == first or i == second)
-  }
-
-  claim not totals_agree(said), not all_pages_agree(said)
-  claim every slip: Slip { not (slip is :miscopied(_, _) and explains(slip, said)) }
-
-  two_errors_remain(said, original, first, second, 0, said[0])
-  prove every slip: Slip { not (slip is :miscopied(_, _) and explains(slip, said)) } by {
-    if slip is :miscopied(at, correct) and at < original.size {
-      two_errors_remain(said, original, first, second, at, :figure(correct, said[at].words()))
-    }
-  }
 }

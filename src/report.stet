@@ -4,9 +4,10 @@ import ./amount
 import ./evidence { Evidence, Pointer }
 import ./explanations { Explanation }
 import ./familiar
+import ./findings { Finding }
 import ./footer
 import ./lines { Line }
-import ./pages { Finding, Page }
+import ./pages { Page }
 import ./slips { Slip }
 import ./totals { Cents, Column, Totals }
 

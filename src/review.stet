@@ -2,8 +2,10 @@
 import ./corrections { Edit }
 import ./evidence { Evidence }
 import ./explanations { Explanation }
-import ./pages { Finding, Page }
+import ./findings { Finding }
+import ./pages { Page }
 import ./reading { Item, all_pages_agree, ends_between_pages, items }
+import ./repeats
 import ./report
 
 part proofs/review
@@ -28,7 +30,7 @@ pub fn check(ledger: [u8]) -> Checked {
       == (checked.all_agree and all_pages_agree(items(ledger[page.last.next..])))
 
     proof pages.page_and_rest(page, ledger)
-    finding = page.examine(ledger)
+    finding = findings.examine(page, ledger)
     names = evidence.weigh(finding, page, ledger)
     report.Entry.of(finding, names, page, ledger).add_to(edit checked.report, page)
     if not names.passes(finding) { checked.all_agree = false }
@@ -75,7 +77,7 @@ pub spec fn Repair.loses_nothing(self, ledger: [u8]) -> Bool {
   (if all_pages_agree(before) { @output(ledger) == @page.text(ledger) })
     and if after.size < before.size {
       all_pages_agree(after) and any at in 0..before.size {
-        @page.is_repeat(at, ledger) and after == before[..at] + before[at + 1..]
+        repeats.is_repeat(at, @page, ledger) and after == before[..at] + before[at + 1..]
       }
     }
 }
@@ -137,8 +139,8 @@ pub fn fix(ledger: [u8]) -> Fixed {
       repairs.give(result.ledger, ledger)
         and items(ledger[repairs.end..]).is_empty()
         and every repair in repairs.all {
-          repair.page.examine(ledger) returns _
-            and repair.finding == repair.page.examine(ledger)
+          findings.examine(repair.page, ledger) returns _
+            and repair.finding == findings.examine(repair.page, ledger)
             and repair.names.correction(repair.finding, repair.page, ledger) returns _
             and repair.correction == repair.names.correction(repair.finding, repair.page, ledger)
         }
@@ -174,13 +176,13 @@ pub fn fix(ledger: [u8]) -> Fixed {
 
     invariant page.last.next == ledger.size or reading.ends_a_page(page.last, ledger)
     invariant every repair in done {
-      repair.page.examine(ledger) returns _
-        and repair.finding == repair.page.examine(ledger)
+      findings.examine(repair.page, ledger) returns _
+        and repair.finding == findings.examine(repair.page, ledger)
         and repair.names.correction(repair.finding, repair.page, ledger) returns _
         and repair.correction == repair.names.correction(repair.finding, repair.page, ledger)
     }
 
-    finding = page.examine(ledger)
+    finding = findings.examine(page, ledger)
     names = evidence.weigh(finding, page, ledger)
     correction = names.correction(finding, page, ledger)
     edits = corrections.edits_for(correction, page, ledger)

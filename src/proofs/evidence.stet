@@ -27,10 +27,11 @@ proof fn on_the_page(page: Page, ledger: [u8]) {
 
   spec said = items(page.text(ledger))
   claim every explanation: Explanation {
-    if page.is_explained_by(explanation.slip(), ledger) or is_candidate(explanation, page, ledger) {
+    if findings.slip_fits(explanation.slip(), page, ledger)
+        or is_candidate(explanation, page, ledger) {
       explanation.is_on(page)
         and if explanation is :repeated_line(at) {
-          page.has_one_too_many() and page.is_repeat(at, ledger)
+          repeats.has_one_too_many(page) and repeats.is_repeat(at, page, ledger)
         }
     }
   }
@@ -38,10 +39,11 @@ proof fn on_the_page(page: Page, ledger: [u8]) {
   pages.when_it_agrees(page, ledger)
   prove every explanation: Explanation {
     if reading.explains(explanation.slip(), said) {
-      explanation.is_on(page) and if explanation is :repeated_line(_) { page.has_one_too_many() }
+      explanation.is_on(page)
+        and if explanation is :repeated_line(_) { repeats.has_one_too_many(page) }
     }
   } by {
-    pages.when_a_slip_explains(explanation.slip(), page, ledger)
+    findings.when_a_slip_explains(explanation.slip(), page, ledger)
   }
 }
 

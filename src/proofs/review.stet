@@ -69,20 +69,20 @@ proof fn crosses_no_heading(repair: Repair, ledger: [u8]) {
 
   if repair.correction is some(made) {
     prove every explanation: Explanation {
-      if page.is_explained_by(explanation.slip(), ledger)
+      if findings.slip_fits(explanation.slip(), page, ledger)
           and explanation is :skipped_line(_, _) | :repeated_line(_)
           and (page.names() is none or evidence.is_confirmed(explanation, page, ledger)) {
         explanation == made
       }
     } by {
       pages.when_it_agrees(page, ledger)
-      pages.when_a_slip_explains(explanation.slip(), page, ledger)
+      findings.when_a_slip_explains(explanation.slip(), page, ledger)
     }
 
     if made is :repeated_line(at) and said[at] == said[at + 1] {
       last = last_alike(at, said)
       prove said[..last] + said[last + 1..] == said[..at] + said[at + 1..]
-      prove page.is_explained_by(:repeated(last), ledger)
+      prove findings.slip_fits(:repeated(last), page, ledger)
       prove Explanation.repeated_line(last).undone(page, ledger) == made.undone(page, ledger)
       prove page.names() is none or evidence.is_confirmed(made, page, ledger)
       prove page.names() is none or evidence.is_confirmed(:repeated_line(last), page, ledger)
