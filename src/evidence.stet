@@ -2,9 +2,9 @@
 import ./amount
 import ./explanations { Explanation }
 import ./findings { Finding }
+import ./line_codes { Code, Names }
 import ./lines
 import ./modular { Residue }
-import ./names { Code, Names }
 import ./pages { Page }
 import ./placements { Placement }
 import ./reading { all_pages_agree, items, totals_agree }
@@ -218,7 +218,7 @@ fn typed_codes(page: Page, ledger: [u8]) -> List<Residue> {
 
   page.figures.map(line => {
     text = line.text(ledger)
-    names.code(lines.description(text), amount.read(lines.last_word(text)) else 0)
+    line_codes.code(lines.description(text), amount.read(lines.last_word(text)) else 0)
   })
 }
 
@@ -237,7 +237,7 @@ fn compare(expected: Names, page: Page, ledger: [u8]) -> Evidence {
   codes = typed_codes(page, ledger)
   if Names.of(codes) == expected { return :agree }
   var exchanges = List<Explanation>()
-  found = slips.explanations(codes, expected.as_totals(codes.size))
+  found = slips.fitting(codes, expected.as_totals(codes.size))
   for done, slip in found {
     invariant every explanation: Explanation {
       exchanges.has(explanation)
@@ -333,7 +333,7 @@ fn Trial.of(take codes: List<Residue>, expected: Names, repeats: Set<Size>) -> T
   }
 
   var gaps = Set<Size>()
-  found = slips.explanations(codes, expected.as_totals(codes.size + 1))
+  found = slips.fitting(codes, expected.as_totals(codes.size + 1))
   for done, slip in found {
     invariant every at: Size {
       gaps.has(at) == any code: Code { found[..done].has(:omitted(at, code)) }
@@ -351,7 +351,7 @@ fn Trial.of(take codes: List<Residue>, expected: Names, repeats: Set<Size>) -> T
 
   var spares = Set<Size>()
   if not repeats.is_empty() {
-    fitting = slips.explanations(codes, expected.as_totals(codes.size - 1), repeats)
+    fitting = slips.fitting(codes, expected.as_totals(codes.size - 1), repeats)
     for done, slip in fitting {
       invariant every at: Size { spares.has(at) == fitting[..done].has(:repeated(at)) }
 
@@ -398,7 +398,7 @@ fn Trial.confirms(self, explanation: Explanation, page: Page, ledger: [u8]) -> B
   match explanation {
     :wrong_amount(at, correct, placement) => {
       code = code_with(correct, placement, page.figures[at].text(ledger))
-      proof names.after_replacing(@typed, @codes, at, @codes[at], code)
+      proof line_codes.after_replacing(@typed, @codes, at, @codes[at], code)
       prove reading.codes(explanation.undone(page, ledger)) == @codes.with_item_at(at, code)
       @typed.replacing(at, @codes[at], code) == @expected
     }
@@ -428,8 +428,8 @@ fn Trial.agrees_with(self, first: Size, above: Residue, second: Size, below: Res
     == @expected.are_sums_of(@codes.with_item_at(first, above).with_item_at(second, below))
 
   halfway = @typed.replacing(first, @codes[first], above)
-  proof names.after_replacing(@typed, @codes, first, @codes[first], above)
-  proof names.after_replacing(
+  proof line_codes.after_replacing(@typed, @codes, first, @codes[first], above)
+  proof line_codes.after_replacing(
     halfway,
     @codes.with_item_at(first, above),
     second,
@@ -440,12 +440,12 @@ fn Trial.agrees_with(self, first: Size, above: Residue, second: Size, below: Res
 }
 
 fn code_with(cents: Cents, placement: Placement, line: [u8]) -> Code {
-  names.code(if placement is :instead { lines.description(line) } else { line }, cents)
+  line_codes.code(if placement is :instead { lines.description(line) } else { line }, cents)
 }
 
 // A wrong code moves the names as a wrong amount moves the totals, so it's found in the same way.
 fn point(codes: [Residue], expected: Names) -> Pointer {
-  match slips.explanations(codes, expected.as_totals(codes.size)) {
+  match slips.fitting(codes, expected.as_totals(codes.size)) {
     [:miscopied(at, code)] if Code.of(code) is not none => :one_description(at)
     else => :whole_page
   }

@@ -122,7 +122,7 @@ test "the names say whether an amount replaces the last word, or follows it" {
 }
 
 test "if the names agree with a last word and without it, the page's other amounts decide" {
-  expect names.code("Cheque 4014", 500) == names.code("Cheque", 500)
+  expect line_codes.code("Cheque 4014", 500) == line_codes.code("Cheque", 500)
 
   (above, corrected) = each(("Ann 5.00\n", "Cheque 4014 5.00\n"), ("Ann 5\n", "Cheque 5.00\n"))
   footer = footer_for("Ann 5\nCheque 5\n", with_names: true)
@@ -131,7 +131,7 @@ test "if the names agree with a last word and without it, the page's other amoun
 }
 
 test "a word that starts with = is replaced, even if the names would keep it" {
-  code = names.code("=85.00", -8500)
+  code = line_codes.code("=85.00", -8500)
   footer = "= lines 1 total -85 weighted -85 squared -85 names {code} {code} {code}\n"
   fixed = fix("=85.00\n{footer}")
   expect fixed.ledger.utf8_lossy() == "-85.00\n{footer}" and not fixed.all_agree

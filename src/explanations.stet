@@ -69,7 +69,7 @@ pub spec fn Explanation.is_reading(self, page: Page, ledger: [u8]) -> Bool {
 // A skipped line has a rival for each heading beside it, and one if the footer may be doubled.
 pub spec fn Explanation.rival_count(self, page: Page, ledger: [u8]) -> Int {
   :skipped_line(at, _) = self else return 0
-  page.heading_count(at, ledger) + Int(page.is_footer_again(ledger))
+  page.heading_count(at, ledger) + Int(page.has_doubled_footer_spec(ledger))
 }
 
 // A report goes down the page, and gives an exchange of lines before that of their amounts alone.

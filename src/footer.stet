@@ -3,8 +3,8 @@
 //   = lines 3  total 8.25  weighted 7.25  squared 6.75
 //   = lines 3  total 21.00  weighted 46.00  squared 114.00  names 15652 28281 61245
 import ./amount
+import ./line_codes { Names }
 import ./modular { Residue }
-import ./names { Names }
 import ./totals { Column, Totals }
 
 part proofs/footer

@@ -1,5 +1,5 @@
 // Slow and obvious versions of the rules, written from the spec. They call none of the real code.
-import ./names { Names }
+import ./line_codes { Names }
 import ./slips { Slip }
 import ./totals { Totals }
 
@@ -51,7 +51,7 @@ pub fn names_of(codes: [Int]) -> Names {
 
 // Tries every correction, and adds the whole page up again after each. Only the lines at the
 // positions in `repeats` may be taken out.
-pub fn explanations(typed: [Int], footer: Totals, repeats: [Size] = []) -> List<Slip> {
+pub fn fitting_slips(typed: [Int], footer: Totals, repeats: [Size] = []) -> List<Slip> {
   var found = List<Slip>()
   shortfall = footer.plain - typed.sum()
   for at in 0..typed.size {

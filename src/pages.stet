@@ -1,8 +1,8 @@
 // Splits a retyped ledger into pages.
 import ./amount
 import ./footer { Footer }
+import ./line_codes { Names }
 import ./lines { Line }
-import ./names { Names }
 import ./reading { Item, all_pages_agree, items, leads_to_line, totals_agree }
 import ./totals { Cents }
 
@@ -42,7 +42,7 @@ pub spec fn Page.heading_count(self, at: Int, ledger: [u8]) -> Int {
   if at == 0 and @start == 0 { max(count - 1, 0) } else { count }
 }
 
-pub spec fn Page.is_footer_again(self, ledger: [u8]) -> Bool {
+pub spec fn Page.has_doubled_footer_spec(self, ledger: [u8]) -> Bool {
   @figures.is_empty()
     and @expected is not none
     and @expected == footer.footer_in(ledger.slice(@previous.start, @previous.end) else [])
@@ -65,7 +65,7 @@ pub spec fn Page.has_lines_of(self, ledger: [u8]) -> Bool {
     and (every at, line in @figures {
       line.kind is :figure
         and line.next <= @last.next
-        and is_placed(line, at, @start, ledger)
+        and has_figures_above(line, at, @start, ledger)
         and said[at] == :figure(
           amount.value_of(reading.last_word(ledger[line.start..line.end])),
           reading.description(ledger[line.start..line.end]),
@@ -74,7 +74,7 @@ pub spec fn Page.has_lines_of(self, ledger: [u8]) -> Bool {
     and (if @footer is some(line) {
       line == @last
         and line.kind is :footer
-        and is_placed(line, @figures.size, @start, ledger)
+        and has_figures_above(line, @figures.size, @start, ledger)
         and said[@figures.size] == :footer(footer.footer_in(ledger[line.start..line.end]))
     })
     and (every at in 1..@figures.size { @figures[at - 1].end < @figures[at].start })
@@ -82,7 +82,7 @@ pub spec fn Page.has_lines_of(self, ledger: [u8]) -> Bool {
 }
 
 // The line has `count` figures between it and the page's start.
-pub spec fn is_placed(line: Line, count: Int, start: Int, ledger: [u8]) -> Bool {
+pub spec fn has_figures_above(line: Line, count: Int, start: Int, ledger: [u8]) -> Bool {
   line.is_in(ledger)
     and 0 <= start <= line.start
     and leads_to_line(ledger[start..line.start])
@@ -170,7 +170,7 @@ pub fn Page.headings_after(self, at: Size, ledger: [u8]) -> List<Line> {
 
 // The page has no figures, and its footer has the totals and the names of the one before it.
 pub fn Page.has_doubled_footer(self, ledger: [u8]) -> Bool {
-  claim result == @is_footer_again(ledger)
+  claim result == @has_doubled_footer_spec(ledger)
 
   @figures.is_empty() and @expected is not none and @expected == footer.read(@previous.text(ledger))
 }

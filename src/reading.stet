@@ -2,8 +2,8 @@
 // these terms. Nothing here runs, and none of it calls the code that it judges.
 import ./amount
 import ./footer { Footer }
+import ./line_codes { Names }
 import ./lines { Kind, Line }
-import ./names { Names }
 import ./slips { Slip }
 import ./totals { Cents, all_agree }
 
@@ -129,9 +129,11 @@ pub spec fn codes(page: [Item]) -> [Int] {
   opaque
 
   claim result.size == max(page.size - 1, 0)
-  claim every at, code in result { code == names.code_of(page[at].words(), cents_in(page[at])) }
+  claim every at, code in result {
+    code == line_codes.code_of(page[at].words(), cents_in(page[at]))
+  }
 
-  page[..max(page.size - 1, 0)].map(item => names.code_of(item.words(), cents_in(item)))
+  page[..max(page.size - 1, 0)].map(item => line_codes.code_of(item.words(), cents_in(item)))
 }
 
 pub spec fn names_agree(page: [Item]) -> Bool {

@@ -15,31 +15,31 @@ pub data Entry { headline: Text, details: List<Text> = [] }
 
 const names_disagree = "the totals agree, but the names don't"
 
-pub fn Entry.of(finding: Finding, names: Evidence, page: Page, ledger: [u8]) -> Entry {
-  proved require finding.is_about(page, ledger), names.is_right(finding, page, ledger)
+pub fn Entry.of(finding: Finding, evidence: Evidence, page: Page, ledger: [u8]) -> Entry {
+  proved require finding.is_about(page, ledger), evidence.is_right(finding, page, ledger)
 
   // Each explanation that the names confirm has a line of its own, below any that suspects the
   // footer.
-  claim if names is :misordered(found) | :confirmed(found, none) {
+  claim if evidence is :misordered(found) | :confirmed(found, none) {
     result.details == describe_all(found, page, ledger) and explanations.are_in_order(found)
   }
 
-  claim if names is :confirmed(rivals, some(_)) {
+  claim if evidence is :confirmed(rivals, some(_)) {
     result.details[1..] == describe_all(rivals, page, ledger) and explanations.are_in_order(rivals)
   }
 
   // Otherwise the report is what the totals give. Only a pointer may follow that, and on a page
   // without names nothing does.
-  claim if page.names() is none or names is :silent {
+  claim if page.names() is none or evidence is :silent {
     result == Entry.of_totals(finding, page, ledger)
   }
 
-  claim if names is :unconfirmed(pointer) {
+  claim if evidence is :unconfirmed(pointer) {
     result.details
       == Entry.of_totals(finding, page, ledger).details + [point(pointer, page, ledger)]
   }
 
-  match names {
+  match evidence {
     :silent => Entry.of_totals(finding, page, ledger)
     :agree => Entry { headline: "the totals and names agree" }
     :misordered(exchanges) => {
@@ -186,7 +186,7 @@ fn describe(explanation: Explanation, page: Page, ledger: [u8]) -> List<Text> {
       neighbors = page.amounts[..at].last_items(1) + page.amounts[at + 1..].first_items(1)
       word = lines.last_word(page.figures[at].text(ledger))
       cause = familiar.cause(word, correct, neighbors)
-      "{correction(page.figures[at], correct, ledger)} {cause.explanation}"
+      "{describe_right_amount(page.figures[at], correct, ledger)} {cause.explanation}"
     }
     :wrong_amount(at, correct, _) => describe_missing(page.figures[at], correct, ledger)
     :lines_exchanged(first, second) => {
@@ -241,10 +241,10 @@ fn describe_place(missing: Cents, above: Line?, below: Line?, ledger: [u8]) -> T
 }
 
 fn describe_missing(line: Line, correct: Cents, ledger: [u8]) -> Text {
-  "{correction(line, correct, ledger)} It's garbled or was left out."
+  "{describe_right_amount(line, correct, ledger)} It's garbled or was left out."
 }
 
-fn correction(line: Line, correct: Cents, ledger: [u8]) -> Text {
+fn describe_right_amount(line: Line, correct: Cents, ledger: [u8]) -> Text {
   "The amount on {quote(line, ledger)} should be {amount.text(correct)}."
 }
 

@@ -134,14 +134,14 @@ test "a slip in the digits is called what it was" (correct: Cents, position: u8,
   value = amount.read(typed) else return
   if value == correct { return }
 
-  // Two other names can be just as true, as when 5.00 is typed for 50.00 or for 5.01.
-  var names = List<Cause>()
-  names.push(made)
+  // Two other causes can be just as true, as when 5.00 is typed for 50.00 or for 5.01.
+  var causes = List<Cause>()
+  causes.push(made)
   if (typed.strip_prefix("-") else typed) == amount.text(value.abs()).bytes {
-    if value == 10 * correct or correct == 10 * value { names.push(:point_moved) }
-    if value == correct / 100 * 100 { names.push(:cents_dropped) }
+    if value == 10 * correct or correct == 10 * value { causes.push(:point_moved) }
+    if value == correct / 100 * 100 { causes.push(:cents_dropped) }
   }
 
   report = check(concat([typed, "\n", footer_for("{printed}\n")])).report
-  expect names.any(name => report.ends_with(". {name.explanation}\n"))
+  expect causes.any(cause => report.ends_with(". {cause.explanation}\n"))
 }

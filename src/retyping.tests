@@ -2,8 +2,8 @@
 // model. The model knows what each line holds, so it never parses, and it calls none of the real
 // code.
 import ./drawn { Above, Accident, Description, Frame, Sample }
+import ./line_codes { Names }
 import ./model { money }
-import ./names { Names }
 import ./review
 import ./seal
 import ./slips { Slip }
@@ -308,9 +308,9 @@ fn Typed.omissions(self, at: Size, cents: Int, earlier: Str) -> List<Text> {
   mentions
 }
 
-fn Typed.mention(self, slip: Slip, earlier: Str) -> Text { @readings(slip, earlier)[0] }
+fn Typed.mention(self, slip: Slip, earlier: Str) -> Text { @mentions(slip, earlier)[0] }
 
-fn Typed.readings(self, slip: Slip, earlier: Str) -> List<Text> {
+fn Typed.mentions(self, slip: Slip, earlier: Str) -> List<Text> {
   match slip {
     :miscopied(at, correct) => {
       is_missing = @rows[at].cents is none or @is_left_off(at, correct)
@@ -326,7 +326,7 @@ fn Typed.readings(self, slip: Slip, earlier: Str) -> List<Text> {
   }
 }
 
-// An exchange has a second reading, unless its descriptions differ only in their spacing.
+// An exchange has a second explanation, unless its descriptions differ only in their spacing.
 fn Typed.exchanges(self, first: Size, second: Size, earlier: Str) -> List<Text> {
   of_lines = "changed places: {@quote(first, earlier)} and {@quote(second, earlier)}."
   (upper, lower) = (@rows[first], @rows[second])
@@ -356,7 +356,7 @@ fn Typed.outcome(self, earlier: Str) -> Outcome {
   amounts = @rows.filter_map(row => row.cents)
   actual = model.totals_of(amounts)
   unreadable = List.filled_by(@rows.size, at => at).filter(at => @rows[at].cents is none)
-  var fitting = model.explanations(amounts, footer, @repeats())
+  var fitting = model.fitting_slips(amounts, footer, @repeats())
   if unreadable is [gap]
       and fitting.first_where(slip => slip is :omitted(at, _) and at == gap)
         is some(:omitted(_, cents)) {
@@ -377,7 +377,7 @@ fn Typed.outcome(self, earlier: Str) -> Outcome {
     return Outcome { agrees: true, mentions: ["the totals agree."] }
   }
 
-  var details = fitting.flat_map(slip => @readings(slip, earlier))
+  var details = fitting.flat_map(slip => @mentions(slip, earlier))
   differences = Int(actual.lines != footer.lines)
     + Int(actual.plain != footer.plain)
     + Int(actual.weighted != footer.weighted)
@@ -422,7 +422,7 @@ fn Typed.pointer(self, restored: Typed, earlier: Str) -> Text {
   "The description on {@quote(at, earlier)} differs from the paper."
 }
 
-data Reading { mention: Text, corrected: Typed }
+data Explained { mention: Text, corrected: Typed }
 
 fn Typed.with_row(self, at: Size, take row: Row) -> Typed {
   var page = copy self
@@ -430,20 +430,20 @@ fn Typed.with_row(self, at: Size, take row: Row) -> Typed {
   page
 }
 
-fn Typed.confirmed(self, slip: Slip, earlier: Str) -> List<Reading> {
-  mentions = @readings(slip, earlier)
-  usual = Reading { mention: mentions[0], corrected: @undone(slip) }
+fn Typed.confirmed(self, slip: Slip, earlier: Str) -> List<Explained> {
+  mentions = @mentions(slip, earlier)
+  usual = Explained { mention: mentions[0], corrected: @undone(slip) }
   match slip {
     :miscopied(at, correct) => {
       row = @rows[at]
       lead = "The amount on {@quote(at, earlier)} should be {money(correct)}."
       missing = "{lead} It's garbled or was left out."
-      ways: List<Reading> = [
-        Reading {
+      ways: List<Explained> = [
+        Explained {
           mention: if row.cents is none { missing } else { lead },
           corrected: @with_row(at, row.replaced(correct)),
         },
-        Reading {
+        Explained {
           mention: missing,
           corrected: @with_row(
             at,
@@ -457,19 +457,19 @@ fn Typed.confirmed(self, slip: Slip, earlier: Str) -> List<Reading> {
       if agreeing.size == 2 { [usual] } else { agreeing }
     }
     :exchanged(first, second) => {
-      var both: List<Reading> = [usual]
+      var both: List<Explained> = [usual]
       if mentions.size == 2
           and (@rows[first].cents, @rows[second].cents) is (some(above), some(below)) {
         corrected = @with_row(first, @rows[first].replaced(below))
           .with_row(second, @rows[second].replaced(above))
-        both.push(Reading { mention: mentions[1], corrected })
+        both.push(Explained { mention: mentions[1], corrected })
       }
 
-      both.filter(reading => reading.corrected.names_agree())
+      both.filter(each_one => each_one.corrected.names_agree())
     }
     :omitted(at, _) => {
       if not usual.corrected.has_code_for(at) { return [] }
-      mentions.map(mention => Reading { ..usual, mention })
+      mentions.map(mention => Explained { ..usual, mention })
     }
     :repeated(_) => if usual.corrected.names_agree() { [usual] } else { [] }
   }
@@ -505,7 +505,7 @@ fn Typed.outcome_with_names(self, earlier: Str) -> Outcome {
   if by_totals.fitting.is_empty() and not by_totals.doubts_footer { return by_totals }
 
   confirmed = by_totals.fitting.flat_map(slip => @confirmed(slip, earlier))
-  var details = confirmed.map(reading => reading.mention)
+  var details = confirmed.map(each_one => each_one.mention)
   if by_totals.doubts_footer and @names_agree() { details.insert(0, footer_doubt) }
   if not details.is_empty() {
     corrected = if details.size == 1 { confirmed.first()?.corrected } else { none }

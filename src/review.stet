@@ -1,6 +1,6 @@
 // Goes through a retyped ledger, a page at a time.
 import ./corrections { Edit }
-import ./evidence { Evidence }
+import ./evidence { Evidence, is_certain, is_confirmed, weigh }
 import ./explanations { Explanation }
 import ./findings { Finding }
 import ./pages { Page }
@@ -31,9 +31,9 @@ pub fn check(ledger: [u8]) -> Checked {
 
     proof pages.page_and_rest(page, ledger)
     finding = findings.examine(page, ledger)
-    names = evidence.weigh(finding, page, ledger)
-    report.Entry.of(finding, names, page, ledger).add_to(edit checked.report, page)
-    if not names.passes(finding) { checked.all_agree = false }
+    evidence = weigh(finding, page, ledger)
+    report.Entry.of(finding, evidence, page, ledger).add_to(edit checked.report, page)
+    if not evidence.passes(finding) { checked.all_agree = false }
   }
 
   checked
@@ -46,7 +46,7 @@ pub data Fixed { ledger: List<u8> = [], report: Text = "", all_agree: Bool = tru
 pub spec data Repair {
   page: Page,
   finding: Finding,
-  names: Evidence,
+  evidence: Evidence,
   correction: Explanation?,
   edits: [Edit],
 }
@@ -59,10 +59,10 @@ pub spec fn Repair.output(self, ledger: [u8]) -> [u8] {
 // before that slip, and only the lines that the explanation names are touched.
 pub spec fn Repair.is_right(self, ledger: [u8]) -> Bool {
   @finding.is_about(@page, ledger)
-    and @names.is_right(@finding, @page, ledger)
+    and @evidence.is_right(@finding, @page, ledger)
     and (@page.footer is not none or @page.last.next == ledger.size)
     and if @correction is some(explanation) {
-      evidence.is_certain(explanation, @page, ledger)
+      is_certain(explanation, @page, ledger)
         and corrections.are_confined_to(explanation, @edits, @page, ledger)
         and items(@output(ledger)) == explanation.undone(@page, ledger)
     } else {
@@ -104,7 +104,7 @@ pub spec fn Repair.moves_nothing(self, ledger: [u8]) -> Bool {
 
     if is_in_doubt
         and reading.explains(explanation.slip(), said)
-        and (@page.names() is none or evidence.is_confirmed(explanation, @page, ledger)) {
+        and (@page.names() is none or is_confirmed(explanation, @page, ledger)) {
       @output(ledger) == @page.text(ledger)
     }
   }
@@ -141,8 +141,8 @@ pub fn fix(ledger: [u8]) -> Fixed {
         and every repair in repairs.all {
           findings.examine(repair.page, ledger) returns _
             and repair.finding == findings.examine(repair.page, ledger)
-            and repair.names.correction(repair.finding, repair.page, ledger) returns _
-            and repair.correction == repair.names.correction(repair.finding, repair.page, ledger)
+            and repair.evidence.correction(repair.finding, repair.page, ledger) returns _
+            and repair.correction == repair.evidence.correction(repair.finding, repair.page, ledger)
         }
     }
   }
@@ -178,15 +178,15 @@ pub fn fix(ledger: [u8]) -> Fixed {
     invariant every repair in done {
       findings.examine(repair.page, ledger) returns _
         and repair.finding == findings.examine(repair.page, ledger)
-        and repair.names.correction(repair.finding, repair.page, ledger) returns _
-        and repair.correction == repair.names.correction(repair.finding, repair.page, ledger)
+        and repair.evidence.correction(repair.finding, repair.page, ledger) returns _
+        and repair.correction == repair.evidence.correction(repair.finding, repair.page, ledger)
     }
 
     finding = findings.examine(page, ledger)
-    names = evidence.weigh(finding, page, ledger)
-    correction = names.correction(finding, page, ledger)
+    evidence = weigh(finding, page, ledger)
+    correction = evidence.correction(finding, page, ledger)
     edits = corrections.edits_for(correction, page, ledger)
-    spec repair = Repair { page, finding, names, correction, edits }
+    spec repair = Repair { page, finding, evidence, correction, edits }
     proof pages.page_and_rest(page, ledger)
     proof keeps_its_footer(repair, ledger)
     proof passes_without_names(repair, ledger)
@@ -197,12 +197,12 @@ pub fn fix(ledger: [u8]) -> Fixed {
     printed_from = fixed.ledger.size
     corrections.add_page(edit fixed.ledger, page, edits, ledger)
     spec done += [repair]
-    if not names.passes(finding) {
+    if not evidence.passes(finding) {
       // A correction always mends the totals, but it may leave a description that's wrong.
       is_mended = correction is not none
         and (page.names() is none or check(fixed.ledger[printed_from..]).all_agree)
 
-      var entry = report.Entry.of(finding, names, page, ledger)
+      var entry = report.Entry.of(finding, evidence, page, ledger)
       entry.add_outcome(correction, is_mended)
       entry.add_to(edit fixed.report, page)
       if not is_mended { fixed.all_agree = false }

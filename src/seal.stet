@@ -1,9 +1,9 @@
 // Adds a footer to each page of the treasurer's ledger.
 import ./amount
 import ./footer { Footer }
+import ./line_codes { Names }
 import ./lines
 import ./modular { Residue }
-import ./names { Names }
 import ./reading { Item, all_pages_agree, is_break, items, leads_to_line }
 import ./totals { Cents, Totals, all_agree }
 
@@ -92,7 +92,7 @@ pub fn sealed(ledger: [u8], page_length: PageLength?, with_names: Bool = false) 
         spec before = page
         page.amounts.push(cents)
         if page.with_names {
-          page.codes.push(names.code(lines.description(line.text(ledger)), cents))
+          page.codes.push(line_codes.code(lines.description(line.text(ledger)), cents))
         }
 
         proof one_more_figure(so_far, before, figure, page)

@@ -71,7 +71,7 @@ pub spec fn are_in_order(slips: [Slip]) -> Bool {
 
 // Returns each single slip whose correction makes all the totals agree, from the top of the page
 // down.
-pub fn explanations(typed: [Cents], footer: Totals, repeats: Set<Size> = Set()) -> List<Slip> {
+pub fn fitting(typed: [Cents], footer: Totals, repeats: Set<Size> = Set()) -> List<Slip> {
   require typed.size <= max_lines
   claim every slip: Slip {
     result.has(slip) == (explains(slip, typed, footer) and is_allowed(slip, repeats))

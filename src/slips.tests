@@ -19,8 +19,8 @@ test "the search finds just what trying everything does" {
   for original in pages {
     footer = Totals.of(original)
     for typed in pages {
-      expect explanations(typed, footer, allowed)
-        == model.explanations(typed.map(cents => Int(cents)), footer, repeats)
+      expect fitting(typed, footer, allowed)
+        == model.fitting_slips(typed.map(cents => Int(cents)), footer, repeats)
     }
   }
 }

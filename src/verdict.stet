@@ -50,7 +50,7 @@ pub fn judge(typed: [Cents], footer: Totals, repeats: Set<Size> = Set()) -> Verd
     if slip is :miscopied(at, correct) { one_error_moves_two_sums(typed, footer, at, correct) }
   }
 
-  found = slips.explanations(typed, footer, repeats)
+  found = slips.fitting(typed, footer, repeats)
   actual = Totals.of(typed)
   if actual == footer { return :agrees }
   if actual.only_difference(footer) is some(column) {

@@ -124,7 +124,7 @@ proof fn after_inserting(
   cents: Cents,
 ) {
   require page.is_in(ledger),
-    pages.is_placed(line, at, page.start, ledger),
+    pages.has_figures_above(line, at, page.start, ledger),
     line.next <= page.last.next
   require change.start == change.end == line.start
   require items(change.text) == [Item.figure(cents, reading.placeholder())],

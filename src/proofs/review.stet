@@ -71,7 +71,7 @@ proof fn crosses_no_heading(repair: Repair, ledger: [u8]) {
     prove every explanation: Explanation {
       if findings.slip_fits(explanation.slip(), page, ledger)
           and explanation is :skipped_line(_, _) | :repeated_line(_)
-          and (page.names() is none or evidence.is_confirmed(explanation, page, ledger)) {
+          and (page.names() is none or is_confirmed(explanation, page, ledger)) {
         explanation == made
       }
     } by {
@@ -84,8 +84,8 @@ proof fn crosses_no_heading(repair: Repair, ledger: [u8]) {
       prove said[..last] + said[last + 1..] == said[..at] + said[at + 1..]
       prove findings.slip_fits(:repeated(last), page, ledger)
       prove Explanation.repeated_line(last).undone(page, ledger) == made.undone(page, ledger)
-      prove page.names() is none or evidence.is_confirmed(made, page, ledger)
-      prove page.names() is none or evidence.is_confirmed(:repeated_line(last), page, ledger)
+      prove page.names() is none or is_confirmed(made, page, ledger)
+      prove page.names() is none or is_confirmed(:repeated_line(last), page, ledger)
     }
   }
 }

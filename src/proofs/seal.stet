@@ -13,7 +13,7 @@ spec fn has_open_page(said: [Item], page: OpenPage) -> Bool {
     and (every at, cents in page.amounts { said[start + at].amount() == cents })
     and page.codes.size == (if page.with_names { page.amounts.size } else { 0 })
     and every at, code in page.codes {
-      code == names.code_of(said[start + at].words(), page.amounts[at])
+      code == line_codes.code_of(said[start + at].words(), page.amounts[at])
     }
 }
 
@@ -24,7 +24,7 @@ proof fn one_more_figure(said: [Item], before: OpenPage, figure: Item, after: Op
     and if before.with_names {
       after.codes.size == before.codes.size + 1
         and after.codes[..before.codes.size] == before.codes
-        and after.codes[before.codes.size] == names.code_of(words, cents)
+        and after.codes[before.codes.size] == line_codes.code_of(words, cents)
     } else {
       after.codes == before.codes
     }
