@@ -1,4 +1,4 @@
-// Turns a finding into changes to the ledger's text.
+// Turns an explanation into changes to the ledger's text.
 import unicode
 import ./amount
 import ./explanations { Explanation }
@@ -56,7 +56,7 @@ pub spec fn are_confined_to(
         and some(above.text) == ledger.slice(lower.start, lower.end)
         and some(below.text) == ledger.slice(upper.start, upper.end)
     }
-    (:skipped_line(at, _), [change]) => {
+    (:skipped_line(at, _, _), [change]) => {
       (page.figures.get(at) else page.footer) is some(below)
         and change.start == change.end == below.start
     }
@@ -85,7 +85,9 @@ spec fn rewrites_amount(change: Edit, line: Line, placement: Placement, ledger: 
 pub fn edits_for(correction: Explanation?, page: Page, ledger: [u8]) -> List<Edit> {
   proved require page.is_in(ledger),
     if correction is some(explanation) {
-      explanation.is_on(page) and explanation.is_reading(page, ledger)
+      explanation.is_on(page)
+        and explanation.suits_text(page, ledger)
+        and not explanation.blames_footer()
     }
 
   claim are_in_order(result, page.start, page.last.next)
@@ -100,6 +102,7 @@ pub fn edits_for(correction: Explanation?, page: Page, ledger: [u8]) -> List<Edi
   spec said = items(page.text(ledger))
   explanation = correction else return []
   match explanation {
+    :miscopied_footer(_) | :doubled_footer(_) => panic("a footer is never corrected")
     :wrong_amount(at, correct, placement) => {
       change = set_amount(page.figures[at], correct, placement, ledger)
       proof after_rewriting(
@@ -141,9 +144,9 @@ pub fn edits_for(correction: Explanation?, page: Page, ledger: [u8]) -> List<Edi
       )
       [above, below]
     }
-    :skipped_line(at, missing) => {
+    :skipped_line(at, missing, _) => {
       below =
-        page.figures.get(at) else page.footer else panic("a page that was judged has a footer")
+        page.figures.get(at) else page.footer else panic("a page that was explained has a footer")
       change = insert_above(below, missing, ledger)
       proof after_inserting(page, ledger, at, below, change, missing)
       [change]

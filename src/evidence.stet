@@ -22,8 +22,53 @@ pub type Evidence =
   | agree
   | misordered(List<Explanation>)  // the totals agree, and each of these would mend the names
   | misnamed(Pointer)              // the totals agree, and no exchange would
-  | confirmed(List<Explanation>, footer_slip: Column?)
+  | confirmed(List<Explanation>)
   | unconfirmed(Pointer)
+
+// The page's explanations, once the names have had their say.
+pub fn Evidence.explanations(self, finding: Finding) -> [Explanation] {
+  match self {
+    :misordered(found) | :confirmed(found) => found
+    :silent | :agree | :misnamed(_) | :unconfirmed(_) => finding.explanations()
+  }
+}
+
+// What `fix` undoes, which has to be the page's only explanation.
+pub fn Evidence.correction(self, finding: Finding, page: Page, ledger: [u8]) -> Explanation? {
+  proved require finding.is_about(page, ledger), @is_right(finding, page, ledger)
+  claim if result is some(explanation) { is_certain(explanation, page, ledger) }
+  claim if @passes(finding) { result is none }
+
+  // Whatever the descriptions say, an amount that the totals are certain of is restored.
+  claim if finding.explanations() is [:wrong_amount(at, correct, _)] {
+    result is some(:wrong_amount(line, cents, _)) and (line, cents) == (at, correct)
+  }
+
+  // On a page without names, so is any other lone explanation that doesn't blame the footer.
+  claim if page.names() is none and finding.explanations() is [only] and not only.blames_footer() {
+    result == only
+  }
+
+  // A page that's right isn't changed on account of a slip in its footer's totals.
+  claim every column: Column {
+    if Explanation.miscopied_footer(column).fits(page, ledger)
+        and reading.names_agree(items(page.text(ledger))) {
+      result is none
+    }
+  }
+
+  proof on_the_page(page, ledger)
+  [only] = @explanations(finding) else return none
+  if only.blames_footer() { return none }
+
+  // The totals alone are enough to restore an amount, but any names have to confirm the rest.
+  if self is :unconfirmed(_) and only is not :wrong_amount(_, _, _) { return none }
+  only
+}
+
+pub fn Evidence.passes(self, finding: Finding) -> Bool {
+  finding is :agrees and self is :silent | :agree
+}
 
 // The names agree once it's undone. For a skipped line, any code will do in its place.
 pub spec fn is_confirmed(explanation: Explanation, page: Page, ledger: [u8]) -> Bool {
@@ -31,7 +76,7 @@ pub spec fn is_confirmed(explanation: Explanation, page: Page, ledger: [u8]) -> 
 
   said = items(page.text(ledger))
   expected = reading.names_in(said) else return false
-  if explanation is :skipped_line(at, _) {
+  if explanation.slip() is some(:omitted(at, _)) {
     at <= reading.codes(said).size and any code: Code {
       expected.are_sums_of(slips.inserted(reading.codes(said), at, code))
     }
@@ -40,19 +85,8 @@ pub spec fn is_confirmed(explanation: Explanation, page: Page, ledger: [u8]) -> 
   }
 }
 
-spec fn is_confirmed_placement(
-  at: Size,
-  cents: Cents,
-  placement: Placement,
-  page: Page,
-  ledger: [u8],
-) -> Bool {
-  explanation = Explanation.wrong_amount(at, cents, placement)
-  explanation.is_reading(page, ledger) and is_confirmed(explanation, page, ledger)
-}
-
-// What the totals leave open: each reading of a slip that explains them or, if they agree, each
-// exchange of two lines with equal amounts.
+// What the totals leave open: each explanation that fits them or, if they agree, each exchange of
+// two lines with equal amounts.
 pub spec fn is_candidate(explanation: Explanation, page: Page, ledger: [u8]) -> Bool {
   opaque
 
@@ -62,15 +96,30 @@ pub spec fn is_candidate(explanation: Explanation, page: Page, ledger: [u8]) -> 
       and first < second < said.size - 1
       and said[first].amount() == said[second].amount()
   } else {
-    findings.slip_fits(explanation.slip(), page, ledger) and explanation.is_reading(page, ledger)
+    explanation.fits(page, ledger)
   }
 }
 
-// These are just the candidates that the names confirm, from the top of the page down.
+// These are just the candidates that the names confirm, in order.
 pub spec fn are_those_confirmed(found: [Explanation], page: Page, ledger: [u8]) -> Bool {
   explanations.are_in_order(found) and every explanation: Explanation {
     found.has(explanation)
       == (is_candidate(explanation, page, ledger) and is_confirmed(explanation, page, ledger))
+  }
+}
+
+// It has a placement for the right amount that the names confirm, if there is one.
+spec fn Evidence.settles_amount(self, at: Size, correct: Cents, page: Page, ledger: [u8]) -> Bool {
+  match self {
+    :confirmed([only]) => only is :wrong_amount(line, cents, _)
+      and (line, cents) == (at, correct)
+      and only.suits_text(page, ledger)
+      and is_confirmed(only, page, ledger)
+    :unconfirmed(_) => every placement: Placement {
+      not (placement.is_allowed_spec(at, page, ledger)
+        and is_confirmed(:wrong_amount(at, correct, placement), page, ledger))
+    }
+    else => false
   }
 }
 
@@ -87,26 +136,37 @@ pub spec fn Evidence.is_right(self, finding: Finding, page: Page, ledger: [u8]) 
     }
   }
 
-  if finding.correction() is some(:miscopied(at, correct)) {
-    return match self {
-      :confirmed([:wrong_amount(line, cents, placement)], none) => (line, cents) == (at, correct)
-        and is_confirmed_placement(at, correct, placement, page, ledger)
-      :unconfirmed(_) => every placement: Placement {
-        not is_confirmed_placement(at, correct, placement, page, ledger)
-      }
-      else => false
-    }
+  if finding.explanations() is [:wrong_amount(at, correct, _)] {
+    return @settles_amount(at, correct, page, ledger)
   }
 
-  suspects_footer = finding is :judged(:doubtful_footer(_, _), _)
-  is_footer_confirmed = suspects_footer and reading.names_agree(said)
   match self {
-    :silent => finding.suggestions().is_empty() and not suspects_footer
-    :confirmed(found, footer_slip) =>
-      are_those_confirmed(found, page, ledger) and (footer_slip is not none) == is_footer_confirmed
-    :unconfirmed(_) => are_those_confirmed([], page, ledger) and not is_footer_confirmed
+    :silent => finding.explanations().is_empty()
+    :confirmed(found) => are_those_confirmed(found, page, ledger)
+    :unconfirmed(_) => are_those_confirmed([], page, ledger)
     else => false
   }
+}
+
+// When `fix` may undo an explanation.
+pub spec fn is_certain(explanation: Explanation, page: Page, ledger: [u8]) -> Bool {
+  explanation.is_on(page)
+    and explanation.suits_text(page, ledger)
+    and not explanation.blames_footer()
+    and if explanation is :wrong_amount(at, correct, placement) {
+      // A last word is deleted only if it resembles an amount, or the names agree without it.
+      explanation.fits(page, ledger)
+        and (every other: Explanation {
+          if other.fits(page, ledger) { other.slip() == Slip.miscopied(at, correct) }
+        })
+        and (placement is :after
+          or placements.resembles_amount_spec(page.last_word(at, ledger))
+          or is_confirmed(explanation, page, ledger))
+    } else if page.names() is not none {
+      are_those_confirmed([explanation], page, ledger)
+    } else {
+      every other: Explanation { other.fits(page, ledger) == (other == explanation) }
+    }
 }
 
 pub fn weigh(finding: Finding, page: Page, ledger: [u8]) -> Evidence {
@@ -121,94 +181,15 @@ pub fn weigh(finding: Finding, page: Page, ledger: [u8]) -> Evidence {
   proof reading.one_page(items(page.text(ledger)))
   expected = page.names() else return :silent
   match finding {
-    :judged(:agrees, _) => compare(expected, page, ledger)
-    :judged(:certain(:miscopied(at, correct)), _) | :filled_in(at, correct) => {
-      place_amount(at, correct, expected, page, ledger)
+    :agrees => compare(expected, page, ledger)
+    :explained([:wrong_amount(at, correct, likely)]) => {
+      try_placements(at, correct, likely, expected, page, ledger)
     }
-    :judged(:certain(slip), _) => choose([slip], none, expected, page, ledger)
-    :judged(:several(found), _) => choose(found, none, expected, page, ledger)
-    :judged(:doubtful_footer(column, rivals), _) => choose(rivals, column, expected, page, ledger)
-    :doubtful_exchange(first, second) => {
-      choose([:exchanged(first, second)], none, expected, page, ledger)
+    :explained(found) => choose(found, expected, page, ledger)
+    :unexplained(_) | :stray_lines | :unreadable_amounts | :unreadable_footer(_) | :no_footer => {
+      :silent
     }
-    :judged(:unexplained, _)
-      | :stray_lines
-      | :unreadable_amounts
-      | :unreadable_footer(_)
-      | :no_footer => :silent
   }
-}
-
-pub fn Evidence.passes(self, finding: Finding) -> Bool {
-  finding.agrees() and self is :silent | :agree
-}
-
-// When `fix` may undo an explanation.
-pub spec fn is_certain(explanation: Explanation, page: Page, ledger: [u8]) -> Bool {
-  said = items(page.text(ledger))
-  is_only_slip = every other: Slip {
-    findings.slip_fits(other, page, ledger) == (other == explanation.slip())
-  }
-
-  explanation.is_on(page)
-    and explanation.is_reading(page, ledger)
-    and explanation.rival_count(page, ledger) == 0
-    and if explanation is :wrong_amount(at, _, placement) {
-      // A last word is deleted only if it could be an amount, or the names agree without it.
-      is_only_slip
-        and (placement is :after
-          or placements.resembles_amount_spec(page.last_word(at, ledger))
-          or is_confirmed(explanation, page, ledger))
-    } else if reading.names_in(said) is not none {
-      are_those_confirmed([explanation], page, ledger)
-    } else {
-      // Lines change places only if that gives each description the same amount as moving the
-      // amounts would.
-      is_only_slip and match explanation {
-        :lines_exchanged(first, second) => said[first].words() == said[second].words()
-        else => explanation is :skipped_line(_, _) | :repeated_line(_)
-      }
-    }
-}
-
-// What `fix` undoes.
-pub fn Evidence.correction(self, finding: Finding, page: Page, ledger: [u8]) -> Explanation? {
-  proved require finding.is_about(page, ledger), @is_right(finding, page, ledger)
-  claim if result is some(explanation) { is_certain(explanation, page, ledger) }
-  claim if @passes(finding) { result is none }
-
-  // Whatever the descriptions say, an amount that the totals are certain of is restored.
-  claim if finding.correction() is some(:miscopied(at, correct)) {
-    result?.slip() == Slip.miscopied(at, correct)
-  }
-
-  // So is any other certain slip, on a page without names, apart from a skipped line that has
-  // rivals.
-  claim if page.names() is none {
-    has_rivals = finding.correction() is some(:omitted(at, missing))
-      and Explanation.skipped_line(at, missing).rival_count(page, ledger) > 0
-    result?.slip() == if has_rivals { none } else { finding.correction() }
-  }
-
-  // A page that's right isn't changed on account of a slip in its footer's totals.
-  claim if finding is :judged(:doubtful_footer(_, _), _)
-      and reading.names_agree(items(page.text(ledger))) {
-    result is none
-  }
-
-  proof on_the_page(page, ledger)
-  lone = match self {
-    :silent => explanations.first_reading(try finding.correction(), page, ledger)
-    :misordered([only]) | :confirmed([only], none) => only
-
-    // The totals alone are enough to restore an amount.
-    :unconfirmed(_) if finding.correction() is some(:miscopied(at, correct)) => {
-      explanations.first_reading(:miscopied(at, correct), page, ledger)
-    }
-    :agree | :misordered(_) | :misnamed(_) | :confirmed(_, _) | :unconfirmed(_) => return none
-  }
-
-  if lone.has_rivals(page, ledger) { none } else { lone }
 }
 
 // An amount that can't be read counts as 0 until it's restored.
@@ -241,12 +222,14 @@ fn compare(expected: Names, page: Page, ledger: [u8]) -> Evidence {
   for done, slip in found {
     invariant every explanation: Explanation {
       exchanges.has(explanation)
-        == (found[..done].has(explanation.slip()) and is_between_equals(explanation, page))
+        == (explanation.slip() is some(each)
+          and found[..done].has(each)
+          and is_between_equals(explanation, page))
     }
 
     invariant explanations.are_in_order(exchanges)
     invariant every exchange in exchanges {
-      done > 0 and exchange.rank() <= 2 * found[done - 1].top()
+      done > 0 and exchange.rank().0 <= found[done - 1].top()
     }
 
     if slip is :exchanged(first, second) and page.amounts[first] == page.amounts[second] {
@@ -265,23 +248,22 @@ fn compare(expected: Names, page: Page, ledger: [u8]) -> Evidence {
 }
 
 // Tries the right amount in both placements. If the names can't choose, it goes in the likelier.
-fn place_amount(at: Size, correct: Cents, expected: Names, page: Page, ledger: [u8]) -> Evidence {
+fn try_placements(
+  at: Size,
+  correct: Cents,
+  likely: Placement,
+  expected: Names,
+  page: Page,
+  ledger: [u8],
+) -> Evidence {
   proved require page.is_in(ledger), page.names() == expected, at < page.figures.size
-  claim match result {
-    :confirmed([:wrong_amount(line, cents, placement)], none) => (line, cents) == (at, correct)
-      and is_confirmed_placement(at, correct, placement, page, ledger)
-    :unconfirmed(_) => every placement: Placement {
-      not is_confirmed_placement(at, correct, placement, page, ledger)
-    }
-    else => false
-  }
+  claim result.settles_amount(at, correct, page, ledger)
 
-  likely = placements.likely(at, correct, page, ledger)
   var trial = Trial.of(typed_codes(page, ledger), expected, Set())
   for placement in [likely, likely.other()] {
     if not placement.is_allowed(at, page, ledger) { continue }
     explanation = Explanation.wrong_amount(at, correct, placement)
-    if trial.confirms(explanation, page, ledger) { return :confirmed([explanation], none) }
+    if trial.confirms(explanation, page, ledger) { return :confirmed([explanation]) }
   }
 
   var codes = take trial.codes
@@ -289,32 +271,26 @@ fn place_amount(at: Size, correct: Cents, expected: Names, page: Page, ledger: [
   :unconfirmed(point(codes, expected))
 }
 
-// Keeps the explanations that the names confirm. Undoing a slip in the footer changes no code.
-fn choose(found: [Slip], suspect: Column?, expected: Names, page: Page, ledger: [u8]) -> Evidence {
-  spec said = items(page.text(ledger))
-  spec is_footer_confirmed = suspect is not none and reading.names_agree(said)
+// Keeps the explanations that the names confirm.
+fn choose(found: [Explanation], expected: Names, page: Page, ledger: [u8]) -> Evidence {
+  proved require page.is_in(ledger),
+    page.names() == expected,
+    not totals_agree(items(page.text(ledger)))
+  proved require explanations.are_in_order(found)
+  proved require every explanation: Explanation {
+    found.has(explanation) == explanation.fits(page, ledger)
+  }
 
-  proved require page.is_in(ledger), page.names() == expected, not totals_agree(said)
-  proved require every slip: Slip { found.has(slip) == findings.slip_fits(slip, page, ledger) }
-  proved require slips.are_in_order(found), every slip in found { slip is not :miscopied(_, _) }
   claim match result {
-    :confirmed(kept, footer_slip) =>
-      are_those_confirmed(kept, page, ledger) and (footer_slip is not none) == is_footer_confirmed
-    :unconfirmed(_) => are_those_confirmed([], page, ledger) and not is_footer_confirmed
+    :confirmed(kept) => are_those_confirmed(kept, page, ledger)
+    :unconfirmed(_) => are_those_confirmed([], page, ledger)
     else => false
   }
 
   proof on_the_page(page, ledger)
   trial = Trial.of(typed_codes(page, ledger), expected, repeats.find(page, ledger))
-  candidates = explanations.readings(found, page, ledger)
-  prove every explanation: Explanation {
-    candidates.has(explanation) == is_candidate(explanation, page, ledger)
-  }
-
-  confirmed = trial.keep_confirmed(candidates, page, ledger)
-  footer_slip = if trial.typed == expected { suspect } else { none }
-  if confirmed.is_empty() and footer_slip is none { return :unconfirmed(:whole_page) }
-  :confirmed(confirmed, footer_slip)
+  confirmed = trial.keep_confirmed(found, page, ledger)
+  if confirmed.is_empty() { :unconfirmed(:whole_page) } else { :confirmed(confirmed) }
 }
 
 // A page can have as many explanations as lines, so each is tried without adding it all up again.
@@ -396,6 +372,8 @@ fn Trial.confirms(self, explanation: Explanation, page: Page, ledger: [u8]) -> B
   claim result == is_confirmed(explanation, page, ledger)
 
   match explanation {
+    :miscopied_footer(_) => @typed == @expected  // Undoing it would change no code.
+    :doubled_footer(_) => @gaps.has(0)
     :wrong_amount(at, correct, placement) => {
       code = code_with(correct, placement, page.figures[at].text(ledger))
       proof line_codes.after_replacing(@typed, @codes, at, @codes[at], code)
@@ -413,7 +391,7 @@ fn Trial.confirms(self, explanation: Explanation, page: Page, ledger: [u8]) -> B
         == @codes.with_item_at(first, above).with_item_at(second, below)
       @agrees_with(first, above, second, below)
     }
-    :skipped_line(at, _) => @gaps.has(at)
+    :skipped_line(at, _, _) => @gaps.has(at)
     :repeated_line(at) => {
       prove reading.codes(explanation.undone(page, ledger)) == slips.removed(@codes, at)
       @spares.has(at)

@@ -1,43 +1,157 @@
-// A slip says only what happened to the amounts. An explanation also says what happened to the text
-// beside them, which is what the report shows and what `fix` undoes.
+// Lists the explanations that a page has. A slip says only what happened to the amounts. An
+// explanation also says what happened to the text, and may blame the footer instead. The report has
+// a line for each, and `fix` acts only if there's just one.
 import ./pages { Page }
 import ./placements { Placement }
 import ./reading { Item, items }
+import ./repeats
 import ./slips { Slip }
-import ./totals { Cents }
+import ./totals { Cents, Column }
 
 pub type Explanation =
+  | miscopied_footer(Column)
+  | doubled_footer(total: Cents)  // the totals take it for a page whose only line was skipped
   | wrong_amount(at: Size, correct: Cents, Placement)
   | lines_exchanged(first: Size, second: Size)
   | amounts_exchanged(first: Size, second: Size)  // the descriptions stayed where they were
-  | skipped_line(at: Size, missing: Cents)
+  | skipped_line(at: Size, missing: Cents, headings_above: Size)  // of those between its neighbors
   | repeated_line(at: Size)
 
-pub spec fn Explanation.slip(self) -> Slip {
+pub fn Explanation.blames_footer(self) -> Bool { self is :miscopied_footer(_) | :doubled_footer(_) }
+
+// Returns every explanation that the totals leave open, in the report's order. It's given the slips
+// that fit them, and any figure of the footer that's the only one to disagree.
+pub fn all(found: [Slip], suspect: Column?, page: Page, ledger: [u8]) -> List<Explanation> {
+  proved require page.is_in(ledger)
+
+  var listed = List<Explanation>()
+  if suspect is some(column) { listed.push(:miscopied_footer(column)) }
+  for slip in found {
+    match slip {
+      :miscopied(at, correct) => {
+        listed.push(:wrong_amount(at, correct, placements.likely(at, correct, page, ledger)))
+      }
+
+      // The totals can't tell whether two amounts changed places with their descriptions or
+      // without.
+      :exchanged(first, second) => {
+        listed.push(:lines_exchanged(first, second))
+        if page.descriptions_differ(first, second, ledger) {
+          listed.push(:amounts_exchanged(first, second))
+        }
+      }
+
+      // Nor can they tell a skipped line from a doubled footer, or which side of a heading it was
+      // on.
+      :omitted(at, missing) => {
+        if page.has_doubled_footer(ledger) { listed.push(:doubled_footer(missing)) }
+        for above in 0..=page.headings_after(at, ledger).size {
+          listed.push(:skipped_line(at, missing, above))
+        }
+      }
+      :repeated(at) => listed.push(:repeated_line(at))
+    }
+  }
+
+  listed
+}
+
+// What it comes to in the amounts. A miscopied footer leaves them as they are.
+pub spec fn Explanation.slip(self) -> Slip? {
   match self {
-    :wrong_amount(at, correct, _) => :miscopied(at, correct)
-    :lines_exchanged(first, second) | :amounts_exchanged(first, second) => :exchanged(first, second)
-    :skipped_line(at, missing) => :omitted(at, missing)
-    :repeated_line(at) => :repeated(at)
+    :miscopied_footer(_) => none
+    :doubled_footer(total) => Slip.omitted(0, total)
+    :wrong_amount(at, correct, _) => Slip.miscopied(at, correct)
+    :lines_exchanged(first, second) | :amounts_exchanged(first, second) =>
+      Slip.exchanged(first, second)
+    :skipped_line(at, missing, _) => Slip.omitted(at, missing)
+    :repeated_line(at) => Slip.repeated(at)
+  }
+}
+
+// Undoing the slip makes the totals agree, and takes out no line but a repeat.
+pub spec fn slip_fits(slip: Slip, page: Page, ledger: [u8]) -> Bool {
+  reading.explains(slip, items(page.text(ledger)))
+    and if slip is :repeated(at) { repeats.is_repeat(at, page, ledger) }
+}
+
+// The page's text allows it, whatever the totals say.
+pub spec fn Explanation.suits_text(self, page: Page, ledger: [u8]) -> Bool {
+  match self {
+    :doubled_footer(_) => page.has_doubled_footer_spec(ledger)
+    :wrong_amount(at, _, placement) => placement.is_allowed_spec(at, page, ledger)
+    :amounts_exchanged(first, second) =>
+      page.description(first, ledger) != page.description(second, ledger)
+    :skipped_line(at, _, above) => above <= page.heading_count(at, ledger)
+    :miscopied_footer(_) | :lines_exchanged(_, _) | :repeated_line(_) => true
+  }
+}
+
+// It's one of the page's explanations.
+pub spec fn Explanation.fits(self, page: Page, ledger: [u8]) -> Bool {
+  if self is :miscopied_footer(column) {
+    page.unreadable.is_empty()
+      and page.expected is some(expected)
+      and totals.disagree_only_in(column, page.amounts, expected.totals)
+  } else {
+    @slip() is some(slip) and slip_fits(slip, page, ledger) and @suits_text(page, ledger)
+  }
+}
+
+// These are just the explanations that fit, in order. Nothing else fits beside a wrong amount,
+// which is given in one placement, and replaces no word that's unlike an amount.
+pub spec fn are_all(found: [Explanation], page: Page, ledger: [u8]) -> Bool {
+  if found is [:wrong_amount(at, correct, placement)] {
+    found[0].fits(page, ledger)
+      and (placement is :after or placements.resembles_amount_spec(page.last_word(at, ledger)))
+      and every other: Explanation {
+        if other.fits(page, ledger) { other.slip() == Slip.miscopied(at, correct) }
+      }
+  } else {
+    are_in_order(found)
+      and (every explanation: Explanation {
+        found.has(explanation) == explanation.fits(page, ledger)
+      })
+      and every explanation in found { explanation is not :wrong_amount(_, _, _) }
+  }
+}
+
+// A report starts with the footer, and then goes down the page. An exchange of lines comes before
+// that of their amounts alone.
+pub spec fn Explanation.rank(self) -> (Int, Int) {
+  match self {
+    :miscopied_footer(_) => (-2, 0)
+    :doubled_footer(_) => (-1, 0)
+    :wrong_amount(at, _, _) | :lines_exchanged(at, _) | :repeated_line(at) => (at, 0)
+    :amounts_exchanged(at, _) => (at, 1)
+    :skipped_line(at, _, above) => (at, above)
+  }
+}
+
+pub spec fn are_in_order(found: [Explanation]) -> Bool {
+  every later in 0..found.size {
+    every earlier in 0..later { found[earlier].rank() < found[later].rank() }
   }
 }
 
 // It names only lines that the page has, and exchanges them only if all the amounts can be read.
 pub spec fn Explanation.is_on(self, page: Page) -> Bool {
   page.footer is not none and match self {
+    :miscopied_footer(_) | :doubled_footer(_) => true
     :wrong_amount(at, _, _) => at < page.figures.size
     :lines_exchanged(first, second) | :amounts_exchanged(first, second) =>
       first < second < page.figures.size and page.unreadable.is_empty()
-    :skipped_line(at, _) => at <= page.figures.size
+    :skipped_line(at, _, _) => at <= page.figures.size
     :repeated_line(at) => 0 < at < page.figures.size
   }
 }
 
-// What the page says once it's undone.
+// What the page says once it's undone. A footer never is.
 pub spec fn Explanation.undone(self, page: Page, ledger: [u8]) -> [Item] {
   said = items(page.text(ledger))
   if not (page.is_in(ledger) and @is_on(page)) { return said }
   match self {
+    :miscopied_footer(_) | :doubled_footer(_) => said
     :wrong_amount(at, correct, :instead) =>
       said.with_item_at(at, :figure(correct, said[at].words()))
     :wrong_amount(at, correct, :after) => {
@@ -49,111 +163,22 @@ pub spec fn Explanation.undone(self, page: Page, ledger: [u8]) -> [Item] {
     :amounts_exchanged(first, second) => said
       .with_item_at(first, :figure(said[second].amount(), said[first].words()))
       .with_item_at(second, :figure(said[first].amount(), said[second].words()))
-    :skipped_line(at, missing) =>
+    :skipped_line(at, missing, _) =>
       said[..at] + [Item.figure(missing, reading.placeholder())] + said[at..]
     :repeated_line(at) => said[..at] + said[at + 1..]
   }
 }
 
-// Moving the amounts alone is a reading of its own only if the descriptions differ. No amount goes
-// after a word that would then start a footer.
-pub spec fn Explanation.is_reading(self, page: Page, ledger: [u8]) -> Bool {
-  match self {
-    :amounts_exchanged(first, second) =>
-      page.description(first, ledger) != page.description(second, ledger)
-    :wrong_amount(at, _, placement) => placement.is_allowed_spec(at, page, ledger)
-    else => true
-  }
-}
-
-// A skipped line has a rival for each heading beside it, and one if the footer may be doubled.
-pub spec fn Explanation.rival_count(self, page: Page, ledger: [u8]) -> Int {
-  :skipped_line(at, _) = self else return 0
-  page.heading_count(at, ledger) + Int(page.has_doubled_footer_spec(ledger))
-}
-
-// A report goes down the page, and gives an exchange of lines before that of their amounts alone.
-pub spec fn Explanation.rank(self) -> Int {
-  2 * @slip().top() + Int(self is :amounts_exchanged(_, _))
-}
-
-pub spec fn are_in_order(found: [Explanation]) -> Bool {
-  every later in 0..found.size {
-    every earlier in 0..later { found[earlier].rank() < found[later].rank() }
-  }
-}
-
-// Neither the totals nor the names can tell a skipped line from a doubled footer, or from the same
-// line on the other side of a heading.
-pub fn Explanation.has_rivals(self, page: Page, ledger: [u8]) -> Bool {
-  claim result == (@rival_count(page, ledger) > 0)
-
-  self is :skipped_line(at, _)
-    and (page.has_doubled_footer(ledger) or not page.headings_after(at, ledger).is_empty())
-}
-
-// Each slip has one reading, and an exchange whose descriptions differ has a second.
-pub fn readings(found: [Slip], page: Page, ledger: [u8]) -> List<Explanation> {
-  proved require page.is_in(ledger)
-  claim every explanation in result {
-    found.has(explanation.slip()) and explanation.is_reading(page, ledger)
-  }
-
-  // A wrong amount is given in one of its two places.
-  claim every explanation: Explanation {
-    if found.has(explanation.slip()) and explanation.is_reading(page, ledger) {
-      result.has(explanation)
-        or (explanation is :wrong_amount(at, correct, placement)
-          and result.has(:wrong_amount(at, correct, placement.other())))
-    }
-  }
-
-  claim result.size
-    == found.size + found.count(slip => {
-      slip is :exchanged(first, second)
-        and page.description(first, ledger) != page.description(second, ledger)
-    })
-
-  claim if slips.are_in_order(found) { are_in_order(result) }
-
-  var all = List<Explanation>()
-  for done, slip in found {
-    invariant if slips.are_in_order(found) {
-      are_in_order(all) and every explanation in all {
-        done > 0 and explanation.slip().top() <= found[done - 1].top()
-      }
-    }
-
-    all.push(first_reading(slip, page, ledger))
-    if slip is :exchanged(first, second) and page.descriptions_differ(first, second, ledger) {
-      all.push(:amounts_exchanged(first, second))
-    }
-  }
-
-  all
-}
-
-pub fn first_reading(slip: Slip, page: Page, ledger: [u8]) -> Explanation {
-  proved require page.is_in(ledger)
-
-  match slip {
-    :miscopied(at, correct) =>
-      :wrong_amount(at, correct, placements.likely(at, correct, page, ledger))
-    :exchanged(first, second) => :lines_exchanged(first, second)
-    :omitted(at, missing) => :skipped_line(at, missing)
-    :repeated(at) => :repeated_line(at)
-  }
-}
-
 // Whatever becomes of the descriptions, the amounts are those that undoing the slip gives.
-pub proof fn mends_the_totals(explanation: Explanation, page: Page, ledger: [u8]) {
+pub proof fn mends_the_totals(explanation: Explanation, slip: Slip, page: Page, ledger: [u8]) {
   spec said = items(page.text(ledger))
 
-  require page.is_in(ledger), explanation.is_on(page), reading.explains(explanation.slip(), said)
+  require page.is_in(ledger), explanation.is_on(page), not explanation.blames_footer()
+  require explanation.slip() == slip, reading.explains(slip, said)
 
   claim reading.totals_agree(explanation.undone(page, ledger))
 
-  by_slip = reading.undone(explanation.slip(), said)
+  by_slip = reading.undone(slip, said)
   amounts = by_slip[..by_slip.size - 1].map(item => Int(reading.cents_in(item)))
   reading.with_amounts(by_slip, amounts)
   reading.with_amounts(explanation.undone(page, ledger), amounts)

@@ -1,4 +1,5 @@
 // Examines a page against its footer's totals.
+import ./explanations { Explanation }
 import ./lines { Line }
 import ./modular
 import ./pages { Page }
@@ -6,64 +7,34 @@ import ./reading { Item, all_pages_agree, explains, items, totals_agree }
 import ./repeats
 import ./slips { Slip }
 import ./totals { Cents, Totals, max_lines }
-import ./verdict { Verdict }
+import ./verdict
 
 part proofs/findings
 
 pub type Finding =
-  | judged(Verdict, footer: Totals)
-  | doubtful_exchange(first: Size, second: Size)  // it alone fits, but has two readings
-  | filled_in(at: Size, correct: Cents)           // the only amount that can't be read
-  | stray_lines                                   // they have no amounts, and the rest agree
+  | agrees
+  | explained(List<Explanation>)  // all that fit the totals, of which there's at least one
+  | unexplained(footer: Totals)
+  | stray_lines  // they have no amounts, and the rest agree
   | unreadable_amounts
   | unreadable_footer(Line)
   | no_footer
 
-// Undoing the slip makes the totals agree, and takes out no line but a repeat.
-pub spec fn slip_fits(slip: Slip, page: Page, ledger: [u8]) -> Bool {
-  explains(slip, items(page.text(ledger)))
-    and if slip is :repeated(at) { repeats.is_repeat(at, page, ledger) }
-}
-
-pub spec fn Finding.suggestions(self) -> [Slip] {
-  match self {
-    :judged(judged, _) => verdict.suggestions(judged)
-    :doubtful_exchange(first, second) => [Slip.exchanged(first, second)]
-    :filled_in(at, correct) => [Slip.miscopied(at, correct)]
-    :stray_lines | :unreadable_amounts | :unreadable_footer(_) | :no_footer => []
-  }
+pub fn Finding.explanations(self) -> [Explanation] {
+  if self is :explained(found) { found } else { [] }
 }
 
 // What's known of the finding that `examine` gives for a page.
 pub spec fn Finding.is_about(self, page: Page, ledger: [u8]) -> Bool {
-  said = items(page.text(ledger))
   page.is_in(ledger)
-    and @agrees() == totals_agree(said)
-    and (every slip: Slip { @suggestions().has(slip) == slip_fits(slip, page, ledger) })
-    and slips.are_in_order(@suggestions())
-    and (every slip in @suggestions() { slip is not :miscopied(_, _) or @correction() == slip })
-    and if self is :judged(:certain(:exchanged(first, second)), _) {
-      page.description(first, ledger) == page.description(second, ledger)
-    }
+    and (self is :agrees) == totals_agree(items(page.text(ledger)))
+    and self is not :explained([])
+    and explanations.are_all(@explanations(), page, ledger)
 }
 
 pub fn examine(page: Page, ledger: [u8]) -> Finding {
   proved require page.is_in(ledger)
   claim result.is_about(page, ledger)
-
-  // The promises in verdict.stet apply whenever the whole page can be read.
-  claim (result is :judged(_, _) | :doubtful_exchange(_, _))
-    == (page.unreadable.is_empty() and items(page.text(ledger)).last() is some(:footer(some(_))))
-  claim if result is :judged(judged, expected) {
-    items(page.text(ledger)).last() is some(:footer(some(typed)))
-      and typed.totals == expected
-      and judged == verdict.judge(page.amounts, expected, repeats.find(page, ledger))
-  }
-
-  // An exchange that the totals are certain of is held back only if the descriptions differ.
-  claim if result is :doubtful_exchange(first, second) {
-    page.description(first, ledger) != page.description(second, ledger)
-  }
 
   proof pages.when_it_agrees(page, ledger)
   prove every slip: Slip {
@@ -76,35 +47,20 @@ pub fn examine(page: Page, ledger: [u8]) -> Finding {
   footer_line = page.footer else return :no_footer
   expected = page.expected?.totals else return :unreadable_footer(footer_line)
   if page.unreadable.is_empty() {
-    judged = verdict.judge(page.amounts, expected, repeats.find(page, ledger))
-
-    // The totals can't tell whether two amounts changed places with their descriptions or without.
-    if judged is :certain(:exchanged(first, second))
-        and page.descriptions_differ(first, second, ledger) {
-      return :doubtful_exchange(first, second)
+    return match verdict.judge(page.amounts, expected, repeats.find(page, ledger)) {
+      :agrees => :agrees
+      :certain(slip) => :explained(explanations.all([slip], none, page, ledger))
+      :several(found) => :explained(explanations.all(found, none, page, ledger))
+      :doubtful_footer(column, found) => :explained(explanations.all(found, column, page, ledger))
+      :unexplained => :unexplained(expected)
     }
-
-    return :judged(judged, footer: expected)
   }
 
   if page.unreadable is [at] and verdict.fill_in(page.amounts, at, expected) is some(correct) {
-    return :filled_in(at, correct)
+    return :explained(explanations.all([:miscopied(at, correct)], none, page, ledger))
   }
 
   if Totals.of(page.amounts) == expected { :stray_lines } else { :unreadable_amounts }
-}
-
-pub fn Finding.agrees(self) -> Bool { self is :judged(:agrees, _) }
-
-pub fn Finding.correction(self) -> Slip? {
-  // A page is corrected only when that's all there is to suggest.
-  claim if result is some(slip) { @suggestions() == [slip] }
-
-  match self {
-    :judged(:certain(slip), _) => slip
-    :filled_in(at, correct) => :miscopied(at, correct)
-    else => none
-  }
 }
 
 // The page was sealed with these amounts, and it has as many figures and the same footer now.
@@ -122,7 +78,7 @@ pub proof fn one_wrong_amount_is_restored(page: Page, ledger: [u8], original: [C
   require every i, cents in original { (said[i].amount() != cents) == (i == at) }
 
   claim if examine(page, ledger) returns finding {
-    finding.correction() == Slip.miscopied(at, original[at])
+    finding.explanations() is [only] and only.slip() == Slip.miscopied(at, original[at])
   }
 
   prove page.expected?.totals == Totals.of(original)

@@ -8,8 +8,7 @@ import ./findings { Finding }
 import ./footer
 import ./lines { Line }
 import ./pages { Page }
-import ./slips { Slip }
-import ./totals { Cents, Column, Totals }
+import ./totals { Cents, Totals }
 
 pub data Entry { headline: Text, details: List<Text> = [] }
 
@@ -18,14 +17,9 @@ const names_disagree = "the totals agree, but the names don't"
 pub fn Entry.of(finding: Finding, evidence: Evidence, page: Page, ledger: [u8]) -> Entry {
   proved require finding.is_about(page, ledger), evidence.is_right(finding, page, ledger)
 
-  // Each explanation that the names confirm has a line of its own, below any that suspects the
-  // footer.
-  claim if evidence is :misordered(found) | :confirmed(found, none) {
+  // Each explanation that the names confirm has a line of its own.
+  claim if evidence is :misordered(found) | :confirmed(found) {
     result.details == describe_all(found, page, ledger) and explanations.are_in_order(found)
-  }
-
-  claim if evidence is :confirmed(rivals, some(_)) {
-    result.details[1..] == describe_all(rivals, page, ledger) and explanations.are_in_order(rivals)
   }
 
   // Otherwise the report is what the totals give. Only a pointer may follow that, and on a page
@@ -49,11 +43,7 @@ pub fn Entry.of(finding: Finding, evidence: Evidence, page: Page, ledger: [u8]) 
       headline: names_disagree,
       details: [point(pointer, page, ledger)],
     }
-    :confirmed(found, none) => Entry.listing(describe_all(found, page, ledger))
-    :confirmed(rivals, some(column)) => {
-      expected = page.expected else panic("a page that has names has a footer that can be read")
-      Entry.doubting_footer(column, expected.totals, describe_all(rivals, page, ledger), page)
-    }
+    :confirmed(found) => Entry.listing(found, page, ledger)
     :unconfirmed(pointer) => {
       var entry = Entry.of_totals(finding, page, ledger)
       entry.details.push(point(pointer, page, ledger))
@@ -63,32 +53,21 @@ pub fn Entry.of(finding: Finding, evidence: Evidence, page: Page, ledger: [u8]) 
 }
 
 fn Entry.of_totals(finding: Finding, page: Page, ledger: [u8]) -> Entry {
-  proved require page.is_in(ledger), slips.are_in_order(finding.suggestions())
+  proved require finding.is_about(page, ledger)
 
-  // Each explanation that fits has a line of its own, below any that suspects the footer.
-  claim if finding is :judged(:agrees | :certain(_) | :several(_), _) | :doubtful_exchange(_, _) {
-    result.details == describe_slips(finding.suggestions(), page, ledger)
-  }
-
-  claim if finding is :judged(:doubtful_footer(_, rivals), _) {
-    result.details[1..] == describe_slips(rivals, page, ledger)
+  // Each explanation that fits has a line of its own.
+  claim if finding is :agrees | :explained(_) {
+    result.details == describe_all(finding.explanations(), page, ledger)
+      and explanations.are_in_order(finding.explanations())
   }
 
   match finding {
-    :judged(:agrees, _) => Entry { headline: "the totals agree" }
-    :judged(:certain(slip), _) => Entry.listing(describe_slips([slip], page, ledger))
-    :judged(:several(found), _) => Entry.listing(describe_slips(found, page, ledger))
-    :doubtful_exchange(first, second) => {
-      Entry.listing(describe_slips([:exchanged(first, second)], page, ledger))
-    }
-    :judged(:doubtful_footer(column, rivals), expected) => {
-      Entry.doubting_footer(column, expected, describe_slips(rivals, page, ledger), page)
-    }
-    :judged(:unexplained, expected) => Entry {
+    :agrees => Entry { headline: "the totals agree" }
+    :explained(found) => Entry.listing(found, page, ledger)
+    :unexplained(expected) => Entry {
       headline: "no single slip explains the totals",
       details: [compare(Totals.of(page.amounts), expected)],
     }
-    :filled_in(at, correct) => Entry.listing([describe_missing(page.figures[at], correct, ledger)])
     :stray_lines => Entry {
       headline: "the totals agree, but some lines have no amount",
       details: page.unreadable.map(at => {
@@ -123,7 +102,7 @@ pub fn Entry.add_outcome(edit self, undone: Explanation?, is_mended: Bool) {
     (some(_), false) => ". The page has been corrected, but doesn't pass yet"
   }
 
-  if undone is some(:skipped_line(_, _)) and not is_mended {
+  if undone is some(:skipped_line(_, _, _)) and not is_mended {
     @details.push("Type its description from the paper, in place of \"(omitted line)\".")
   }
 }
@@ -138,57 +117,65 @@ pub fn Entry.add_to(self, edit report: Text, page: Page) {
   for detail in @details { report.add("  {detail}\n") }
 }
 
-fn Entry.listing(take details: List<Text>) -> Entry {
-  headline = if details.size == 1 {
-    "one slip explains the totals"
-  } else {
-    "{details.size} explanations fit, and only the paper can settle which is right"
+fn Entry.listing(found: [Explanation], page: Page, ledger: [u8]) -> Entry {
+  headline: Text = match found {
+    [:miscopied_footer(_)] => "only one of the footer's figures disagrees"
+    [_] => "one slip explains the totals"
+    else => "{found.size} explanations fit, and only the paper can settle which is right"
   }
 
-  Entry { headline, details }
-}
-
-fn Entry.doubting_footer(
-  column: Column,
-  expected: Totals,
-  take rivals: List<Text>,
-  page: Page,
-) -> Entry {
-  suspicion = "The footer has \"{footer.column_text(expected, column)}\", and may be a miscopy of "
-    + "\"{footer.column_text(Totals.of(page.amounts), column)}\"."
-  if rivals.is_empty() {
-    Entry { headline: "only one of the footer's figures disagrees", details: [suspicion] }
-  } else {
-    Entry.listing([suspicion] + rivals)
-  }
-}
-
-fn describe_slips(found: [Slip], page: Page, ledger: [u8]) -> List<Text> {
-  proved require page.is_in(ledger), slips.are_in_order(found)
-  claim result == describe_all(explanations.readings(found, page, ledger), page, ledger)
-    and explanations.are_in_order(explanations.readings(found, page, ledger))
-
-  describe_all(explanations.readings(found, page, ledger), page, ledger)
+  Entry { headline, details: describe_all(found, page, ledger) }
 }
 
 fn describe_all(found: [Explanation], page: Page, ledger: [u8]) -> List<Text> {
-  claim result == found.flat_map(explanation => describe(explanation, page, ledger))
+  claim result.size == found.size
+  claim every i, explanation in found {
+    result[i]
+      == describe(explanation, headings_around(skipped_at(explanation), page, ledger), page, ledger)
+  }
 
-  found.flat_map(explanation => describe(explanation, page, ledger))
+  // A line that's skipped beside n headings has n + 1 explanations, so they share one search.
+  var details = List<Text>(), at: Size? = none, headings = List<Line>()
+  for explanation in found {
+    if skipped_at(explanation) != at {
+      at = skipped_at(explanation)
+      headings = headings_around(at, page, ledger)
+    }
+
+    details.push(describe(explanation, headings, page, ledger))
+  }
+
+  details
 }
 
-// Returns a line for the explanation, and one for each of its rivals.
-fn describe(explanation: Explanation, page: Page, ledger: [u8]) -> List<Text> {
-  claim result.size == 1 + explanation.rival_count(page, ledger)
+fn skipped_at(explanation: Explanation) -> Size? {
+  if explanation is :skipped_line(at, _, _) { at } else { none }
+}
 
-  line = match explanation {
+fn headings_around(skipped: Size?, page: Page, ledger: [u8]) -> List<Line> {
+  page.headings_after(skipped else return [], ledger)
+}
+
+// For a skipped line, `headings` has those between the figures on either side of it.
+fn describe(explanation: Explanation, headings: [Line], page: Page, ledger: [u8]) -> Text {
+  match explanation {
+    :miscopied_footer(column) => {
+      expected = page.expected else panic("a footer that's suspected can be read")
+      "The footer has \"{footer.column_text(expected.totals, column)}\", and may be a miscopy of "
+        + "\"{footer.column_text(Totals.of(page.amounts), column)}\"."
+    }
+    :doubled_footer(_) => {
+      "A footer was typed twice: line {page.last.number} repeats line {page.previous.number}."
+    }
     :wrong_amount(at, correct, :instead) if page.unreadable.is_empty() => {
       neighbors = page.amounts[..at].last_items(1) + page.amounts[at + 1..].first_items(1)
       word = lines.last_word(page.figures[at].text(ledger))
       cause = familiar.cause(word, correct, neighbors)
       "{describe_right_amount(page.figures[at], correct, ledger)} {cause.explanation}"
     }
-    :wrong_amount(at, correct, _) => describe_missing(page.figures[at], correct, ledger)
+    :wrong_amount(at, correct, _) => {
+      "{describe_right_amount(page.figures[at], correct, ledger)} It's garbled or was left out."
+    }
     :lines_exchanged(first, second) => {
       kind = if second == first + 1 { "neighboring lines" } else { "lines" }
       "Two {kind} changed places: {quote(page.figures[first], ledger)} and "
@@ -200,36 +187,20 @@ fn describe(explanation: Explanation, page: Page, ledger: [u8]) -> List<Text> {
         + "{quote(upper, ledger)} should be {amount.text(page.amounts[second])}, and "
         + "{quote(lower, ledger)} should be {amount.text(page.amounts[first])}."
     }
-    :skipped_line(at, missing) => return describe_skipped(at, missing, page, ledger)
+    :skipped_line(at, missing, headings_above) => {
+      above: Line? = headings.get(headings_above - 1) else page.figures.get(at - 1)
+      below: Line? = headings.get(headings_above) else page.figures.get(at)
+      describe_skipped(missing, above, below, ledger)
+    }
     :repeated_line(at) => {
       "A line was typed twice: {quote(page.figures[at], ledger)} repeats line "
         + "{page.figures[at - 1].number}."
     }
   }
-
-  [line]
-}
-
-fn describe_skipped(at: Size, missing: Cents, page: Page, ledger: [u8]) -> List<Text> {
-  var details = List<Text>()
-  if page.has_doubled_footer(ledger) {
-    details.push(
-      "A footer was typed twice: line {page.last.number} repeats line {page.previous.number}."
-    )
-  }
-
-  var above: Line? = page.figures.get(at - 1)
-  for heading in page.headings_after(at, ledger) {
-    details.push(describe_place(missing, above, heading, ledger))
-    above = heading
-  }
-
-  details.push(describe_place(missing, above, page.figures.get(at), ledger))
-  details
 }
 
 // The lines above and below a skipped one may be figures or headings.
-fn describe_place(missing: Cents, above: Line?, below: Line?, ledger: [u8]) -> Text {
+fn describe_skipped(missing: Cents, above: Line?, below: Line?, ledger: [u8]) -> Text {
   place = match (above, below) {
     (some(upper), some(lower)) => " between {quote(upper, ledger)} and {quote(lower, ledger)}"
     (some(upper), none) => " at the foot of the page, after {quote(upper, ledger)}"
@@ -238,10 +209,6 @@ fn describe_place(missing: Cents, above: Line?, below: Line?, ledger: [u8]) -> T
   }
 
   "A line for {amount.text(missing)} was skipped{place}."
-}
-
-fn describe_missing(line: Line, correct: Cents, ledger: [u8]) -> Text {
-  "{describe_right_amount(line, correct, ledger)} It's garbled or was left out."
 }
 
 fn describe_right_amount(line: Line, correct: Cents, ledger: [u8]) -> Text {

@@ -96,14 +96,15 @@ pub spec fn Repair.moves_nothing(self, ledger: [u8]) -> Bool {
   said = items(@page.text(ledger))
   every explanation: Explanation {
     is_in_doubt = match explanation {
-      :skipped_line(at, _) => @page.heading_count(at, ledger) > 0
+      :skipped_line(at, _, _) => @page.heading_count(at, ledger) > 0
       :repeated_line(at) =>
         @page.heading_count(at + 1, ledger) > 0 and said.get(at) == said.get(at + 1)
       else => false
     }
 
     if is_in_doubt
-        and reading.explains(explanation.slip(), said)
+        and explanation.slip() is some(slip)
+        and reading.explains(slip, said)
         and (@page.names() is none or is_confirmed(explanation, @page, ledger)) {
       @output(ledger) == @page.text(ledger)
     }

@@ -38,6 +38,14 @@ pub spec fn all_agree(amounts: [Int], totals: Totals) -> Bool {
     and congruent(totals.squared, squared_sum(amounts))
 }
 
+// The amounts give every figure of the totals but that one.
+pub spec fn disagree_only_in(column: Column, amounts: [Int], totals: Totals) -> Bool {
+  (totals.lines == amounts.size) == (column != :lines)
+    and congruent(totals.plain, amounts.sum()) == (column != :plain)
+    and congruent(totals.weighted, weighted_sum(amounts)) == (column != :weighted)
+    and congruent(totals.squared, squared_sum(amounts)) == (column != :squared)
+}
+
 pub fn Totals.of(amounts: [Cents]) -> Totals {
   claim all_agree(amounts, result)
 

@@ -27,8 +27,7 @@ proof fn on_the_page(page: Page, ledger: [u8]) {
 
   spec said = items(page.text(ledger))
   claim every explanation: Explanation {
-    if findings.slip_fits(explanation.slip(), page, ledger)
-        or is_candidate(explanation, page, ledger) {
+    if explanation.fits(page, ledger) or is_candidate(explanation, page, ledger) {
       explanation.is_on(page)
         and if explanation is :repeated_line(at) {
           repeats.has_one_too_many(page) and repeats.is_repeat(at, page, ledger)
@@ -38,12 +37,12 @@ proof fn on_the_page(page: Page, ledger: [u8]) {
 
   pages.when_it_agrees(page, ledger)
   prove every explanation: Explanation {
-    if reading.explains(explanation.slip(), said) {
+    if explanation.slip() is some(slip) and reading.explains(slip, said) {
       explanation.is_on(page)
         and if explanation is :repeated_line(_) { repeats.has_one_too_many(page) }
     }
   } by {
-    findings.when_a_slip_explains(explanation.slip(), page, ledger)
+    if explanation.slip() is some(slip) { findings.when_a_slip_explains(slip, page, ledger) }
   }
 }
 
@@ -68,7 +67,8 @@ proof fn when_the_totals_agree(
     not reading.names_agree(said)
 
   claim (is_candidate(explanation, page, ledger) and is_confirmed(explanation, page, ledger))
-    == (slips.explains(explanation.slip(), codes, expected.as_totals(page.figures.size))
+    == (explanation.slip() is some(slip)
+      and slips.explains(slip, codes, expected.as_totals(page.figures.size))
       and is_between_equals(explanation, page))
 
   pages.when_it_agrees(page, ledger)

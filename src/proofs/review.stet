@@ -25,8 +25,10 @@ proof fn passes_without_names(repair: Repair, ledger: [u8]) {
   claim if repair.correction is not none { not after.is_empty() }
   claim if repair.correction is not none and repair.page.names() is none { all_pages_agree(after) }
 
-  if repair.correction is some(explanation) and repair.page.names() is none {
-    explanations.mends_the_totals(explanation, repair.page, ledger)
+  if repair.correction is some(explanation)
+      and explanation.slip() is some(slip)
+      and repair.page.names() is none {
+    explanations.mends_the_totals(explanation, slip, repair.page, ledger)
   }
 }
 
@@ -41,7 +43,7 @@ proof fn removes_only_a_repeat(repair: Repair, ledger: [u8]) {
   if repair.correction is some(:repeated_line(at)) {
     explanation = Explanation.repeated_line(at)
     prove reading.explains(:repeated(at), said)
-    explanations.mends_the_totals(explanation, page, ledger)
+    explanations.mends_the_totals(explanation, :repeated(at), page, ledger)
     reading.one_page(explanation.undone(page, ledger))
   }
 }
@@ -69,20 +71,20 @@ proof fn crosses_no_heading(repair: Repair, ledger: [u8]) {
 
   if repair.correction is some(made) {
     prove every explanation: Explanation {
-      if findings.slip_fits(explanation.slip(), page, ledger)
-          and explanation is :skipped_line(_, _) | :repeated_line(_)
+      if explanation.fits(page, ledger)
+          and explanation is :skipped_line(_, _, _) | :repeated_line(_)
           and (page.names() is none or is_confirmed(explanation, page, ledger)) {
         explanation == made
       }
     } by {
       pages.when_it_agrees(page, ledger)
-      findings.when_a_slip_explains(explanation.slip(), page, ledger)
+      if explanation.slip() is some(slip) { findings.when_a_slip_explains(slip, page, ledger) }
     }
 
     if made is :repeated_line(at) and said[at] == said[at + 1] {
       last = last_alike(at, said)
       prove said[..last] + said[last + 1..] == said[..at] + said[at + 1..]
-      prove findings.slip_fits(:repeated(last), page, ledger)
+      prove explanations.slip_fits(:repeated(last), page, ledger)
       prove Explanation.repeated_line(last).undone(page, ledger) == made.undone(page, ledger)
       prove page.names() is none or is_confirmed(made, page, ledger)
       prove page.names() is none or is_confirmed(:repeated_line(last), page, ledger)
