@@ -36,6 +36,18 @@ pub fn examine(page: Page, ledger: [u8]) -> Finding {
   proved require page.is_in(ledger)
   claim result.is_about(page, ledger)
 
+  // The promises in verdict.stet apply whenever the whole page can be read.
+  claim if page.unreadable.is_empty() and page.expected is some(typed) {
+    match verdict.judge(page.amounts, typed.totals, repeats.find(page, ledger)) {
+      :agrees => result is :agrees
+      :disagrees([], none) => result == :unexplained(typed.totals)
+      :disagrees(found, suspect) =>
+        result == :explained(explanations.all(found, suspect, page, ledger))
+    }
+  } else {
+    result is not :unexplained(_)
+  }
+
   proof pages.when_it_agrees(page, ledger)
   prove every slip: Slip {
     explains(slip, items(page.text(ledger)))
@@ -47,13 +59,10 @@ pub fn examine(page: Page, ledger: [u8]) -> Finding {
   footer_line = page.footer else return :no_footer
   expected = page.expected?.totals else return :unreadable_footer(footer_line)
   if page.unreadable.is_empty() {
-    return match verdict.judge(page.amounts, expected, repeats.find(page, ledger)) {
-      :agrees => :agrees
-      :certain(slip) => :explained(explanations.all([slip], none, page, ledger))
-      :several(found) => :explained(explanations.all(found, none, page, ledger))
-      :doubtful_footer(column, found) => :explained(explanations.all(found, column, page, ledger))
-      :unexplained => :unexplained(expected)
-    }
+    :disagrees(found, suspect) =
+      verdict.judge(page.amounts, expected, repeats.find(page, ledger)) else return :agrees
+    listed = explanations.all(found, suspect, page, ledger)
+    return if listed.is_empty() { :unexplained(expected) } else { :explained(listed) }
   }
 
   if page.unreadable is [at] and verdict.fill_in(page.amounts, at, expected) is some(correct) {

@@ -5,19 +5,11 @@ import ./totals { Cents, Column, Totals, all_agree, max_lines }
 
 part proofs/verdict
 
-pub type Verdict =
-  | agrees
-  | certain(Slip)  // the only slip that fits
-  | several(List<Slip>)
-  | doubtful_footer(Column, rivals: List<Slip>)  // a slip in the footer itself would explain it
-  | unexplained
+// If just one figure of the footer disagrees, that's the suspect, since it may be the slip.
+pub type Verdict = agrees | disagrees(fitting: List<Slip>, suspect: Column?)
 
 pub spec fn suggestions(verdict: Verdict) -> [Slip] {
-  match verdict {
-    :certain(slip) => [slip]
-    :several(found) | :doubtful_footer(_, found) => found
-    :agrees | :unexplained => []
-  }
+  if verdict is :disagrees(fitting, _) { fitting } else { [] }
 }
 
 // `repeats` has the positions of the lines that may have been typed twice.
@@ -35,12 +27,16 @@ pub fn judge(typed: [Cents], footer: Totals, repeats: Set<Size> = Set()) -> Verd
 
   claim slips.are_in_order(suggestions(result))
 
-  // A slip is certain just when it alone fits, and a slip in one figure of the footer doesn't.
-  claim (result is :certain(_))
-    == (suggestions(result).size == 1 and Totals.of(typed).only_difference(footer) is none)
+  // A figure of the footer is suspected just when it's the only one that disagrees.
+  claim every column: Column {
+    (result is :disagrees(_, suspect) and suspect == column)
+      == totals.disagree_only_in(column, typed, footer)
+  }
 
   // Nothing else ever fits beside a wrong amount.
-  claim every slip in suggestions(result) { slip is not :miscopied(_, _) or result is :certain(_) }
+  claim every slip in suggestions(result) {
+    slip is not :miscopied(_, _) or result is :disagrees([_], none)
+  }
 
   prove every slip: Slip {
     if slip is :miscopied(_, _) and explains(slip, typed, footer) {
@@ -52,13 +48,7 @@ pub fn judge(typed: [Cents], footer: Totals, repeats: Set<Size> = Set()) -> Verd
 
   found = slips.fitting(typed, footer, repeats)
   actual = Totals.of(typed)
-  if actual == footer { return :agrees }
-  if actual.only_difference(footer) is some(column) {
-    return :doubtful_footer(column, rivals: found)
-  }
-
-  if found.is_empty() { return :unexplained }
-  if found.size == 1 { :certain(found[0]) } else { :several(found) }
+  if actual == footer { :agrees } else { :disagrees(found, actual.only_difference(footer)) }
 }
 
 // Returns the amount of the one line that can't be read, which has `at` of the others above it.
@@ -90,7 +80,8 @@ pub proof fn one_wrong_amount_is_restored(
 ) {
   require at < original.size <= max_lines, typed.size == original.size
   require every i in 0..typed.size { (typed[i] != original[i]) == (i == at) }
-  claim judge(typed, Totals.of(original), repeats) == :certain(:miscopied(at, original[at]))
+  claim judge(typed, Totals.of(original), repeats)
+    == :disagrees([:miscopied(at, original[at])], none)
 
   footer = Totals.of(original)
   prove explains(:miscopied(at, original[at]), typed, footer)
@@ -107,7 +98,7 @@ pub proof fn one_slip_is_never_miscorrected(
   require slips.is_possible(slip, typed), slips.is_allowed(slip, repeats)
   require slips.undone(slip, typed) == original
   claim suggestions(judge(typed, Totals.of(original), repeats)).has(slip)
-  claim if judge(typed, Totals.of(original), repeats) is :certain(applied) { applied == slip }
+  claim if judge(typed, Totals.of(original), repeats) is :disagrees([only], _) { only == slip }
 }
 
 // A volunteer's slip in the footer never leads to a change in a page that was copied faithfully.
@@ -126,7 +117,7 @@ pub proof fn one_slip_in_the_footer_changes_nothing(
       + Int(footer.squared != right.squared)
     == 1
 
-  claim judge(page, footer, repeats) is :doubtful_footer(_, _)
+  claim judge(page, footer, repeats) is :disagrees(_, some(_))
 }
 
 // This is what the squared total is for. Without it, two errors would often look like one.
