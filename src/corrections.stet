@@ -39,7 +39,7 @@ pub spec fn are_confined_to(
   ledger: [u8],
 ) -> Bool {
   match (explanation, edits) {
-    (:wrong_amount(at, _, placement), [change]) => {
+    (:wrong_amount(at, _, some(placement)), [change]) => {
       page.figures.get(at) is some(line) and rewrites_amount(change, line, placement, ledger)
     }
     (:amounts_exchanged(first, second), [above, below]) => {
@@ -84,11 +84,7 @@ spec fn rewrites_amount(change: Edit, line: Line, placement: Placement, ledger: 
 
 pub fn edits_for(correction: Explanation?, page: Page, ledger: [u8]) -> List<Edit> {
   proved require page.is_in(ledger),
-    if correction is some(explanation) {
-      explanation.is_on(page)
-        and explanation.suits_text(page, ledger)
-        and not explanation.blames_footer()
-    }
+    if correction is some(explanation) { explanation.can_be_undone(page, ledger) }
 
   claim are_in_order(result, page.start, page.last.next)
   claim result.is_empty() == (correction is none)
@@ -102,8 +98,10 @@ pub fn edits_for(correction: Explanation?, page: Page, ledger: [u8]) -> List<Edi
   spec said = items(page.text(ledger))
   explanation = correction else return []
   match explanation {
-    :miscopied_footer(_) | :doubled_footer(_) => panic("a footer is never corrected")
-    :wrong_amount(at, correct, placement) => {
+    :miscopied_footer(_) | :doubled_footer(_) | :wrong_amount(_, _, none) => {
+      panic("that explanation can't be undone")
+    }
+    :wrong_amount(at, correct, some(placement)) => {
       change = set_amount(page.figures[at], correct, placement, ledger)
       proof after_rewriting(
         page,

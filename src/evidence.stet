@@ -41,12 +41,14 @@ pub fn Evidence.correction(self, finding: Finding, page: Page, ledger: [u8]) -> 
 
   // Whatever the descriptions say, an amount that the totals are certain of is restored.
   claim if finding.explanations() is [:wrong_amount(at, correct, _)] {
-    result is some(:wrong_amount(line, cents, _)) and (line, cents) == (at, correct)
+    result is some(made) and made.slip() == Slip.miscopied(at, correct)
   }
 
-  // On a page without names, so is any other lone explanation that doesn't blame the footer.
-  claim if page.names() is none and finding.explanations() is [only] and not only.blames_footer() {
-    result == only
+  // On a page without names, so is any other lone slip among the figures.
+  claim if page.names() is none
+      and finding.explanations() is [only]
+      and only is not :miscopied_footer(_) {
+    result is some(made) and made.slip() == only.slip()
   }
 
   // A page that's right isn't changed on account of a slip in its footer's totals.
@@ -59,11 +61,15 @@ pub fn Evidence.correction(self, finding: Finding, page: Page, ledger: [u8]) -> 
 
   proof on_the_page(page, ledger)
   [only] = @explanations(finding) else return none
-  if only.blames_footer() { return none }
+  match only {
+    :miscopied_footer(_) | :doubled_footer(_) => none
 
-  // The totals alone are enough to restore an amount, but any names have to confirm the rest.
-  if self is :unconfirmed(_) and only is not :wrong_amount(_, _, _) { return none }
-  only
+    // The totals alone are enough to restore an amount, but any names have to confirm the rest.
+    :wrong_amount(at, correct, confirmed) => {
+      :wrong_amount(at, correct, confirmed else placements.likely(at, correct, page, ledger))
+    }
+    else => if self is :unconfirmed(_) { none } else { only }
+  }
 }
 
 pub fn Evidence.passes(self, finding: Finding) -> Bool {
@@ -111,9 +117,9 @@ pub spec fn are_those_confirmed(found: [Explanation], page: Page, ledger: [u8]) 
 // It has a placement for the right amount that the names confirm, if there is one.
 spec fn Evidence.settles_amount(self, at: Size, correct: Cents, page: Page, ledger: [u8]) -> Bool {
   match self {
-    :confirmed([only]) => only is :wrong_amount(line, cents, _)
+    :confirmed([only]) => only is :wrong_amount(line, cents, some(placement))
       and (line, cents) == (at, correct)
-      and only.suits_text(page, ledger)
+      and placement.is_allowed_spec(at, page, ledger)
       and is_confirmed(only, page, ledger)
     :unconfirmed(_) => every placement: Placement {
       not (placement.is_allowed_spec(at, page, ledger)
@@ -150,23 +156,22 @@ pub spec fn Evidence.is_right(self, finding: Finding, page: Page, ledger: [u8]) 
 
 // When `fix` may undo an explanation.
 pub spec fn is_certain(explanation: Explanation, page: Page, ledger: [u8]) -> Bool {
-  explanation.is_on(page)
-    and explanation.suits_text(page, ledger)
-    and not explanation.blames_footer()
+  explanation.can_be_undone(page, ledger)
     and if explanation is :wrong_amount(at, correct, placement) {
       // A last word is deleted only if it resembles an amount, or the names agree without it.
-      explanation.fits(page, ledger)
-        and (every other: Explanation {
-          if other.fits(page, ledger) { other.slip() == Slip.miscopied(at, correct) }
-        })
-        and (placement is :after
+      is_only_fit(:wrong_amount(at, correct, none), page, ledger)
+        and (placement == Placement.after
           or placements.resembles_amount_spec(page.last_word(at, ledger))
           or is_confirmed(explanation, page, ledger))
     } else if page.names() is not none {
       are_those_confirmed([explanation], page, ledger)
     } else {
-      every other: Explanation { other.fits(page, ledger) == (other == explanation) }
+      is_only_fit(explanation, page, ledger)
     }
+}
+
+spec fn is_only_fit(explanation: Explanation, page: Page, ledger: [u8]) -> Bool {
+  every other: Explanation { other.fits(page, ledger) == (other == explanation) }
 }
 
 pub fn weigh(finding: Finding, page: Page, ledger: [u8]) -> Evidence {
@@ -182,9 +187,8 @@ pub fn weigh(finding: Finding, page: Page, ledger: [u8]) -> Evidence {
   expected = page.names() else return :silent
   match finding {
     :agrees => compare(expected, page, ledger)
-    :explained([:wrong_amount(at, correct, likely)]) => {
-      try_placements(at, correct, likely, expected, page, ledger)
-    }
+    :explained([:wrong_amount(at, correct, _)]) =>
+      try_placements(at, correct, expected, page, ledger)
     :explained(found) => choose(found, expected, page, ledger)
     :unexplained(_) | :stray_lines | :unreadable_amounts | :unreadable_footer(_) | :no_footer => {
       :silent
@@ -248,17 +252,11 @@ fn compare(expected: Names, page: Page, ledger: [u8]) -> Evidence {
 }
 
 // Tries the right amount in both placements. If the names can't choose, it goes in the likelier.
-fn try_placements(
-  at: Size,
-  correct: Cents,
-  likely: Placement,
-  expected: Names,
-  page: Page,
-  ledger: [u8],
-) -> Evidence {
+fn try_placements(at: Size, correct: Cents, expected: Names, page: Page, ledger: [u8]) -> Evidence {
   proved require page.is_in(ledger), page.names() == expected, at < page.figures.size
   claim result.settles_amount(at, correct, page, ledger)
 
+  likely = placements.likely(at, correct, page, ledger)
   var trial = Trial.of(typed_codes(page, ledger), expected, Set())
   for placement in [likely, likely.other()] {
     if not placement.is_allowed(at, page, ledger) { continue }
@@ -372,9 +370,9 @@ fn Trial.confirms(self, explanation: Explanation, page: Page, ledger: [u8]) -> B
   claim result == is_confirmed(explanation, page, ledger)
 
   match explanation {
-    :miscopied_footer(_) => @typed == @expected  // Undoing it would change no code.
+    :miscopied_footer(_) | :wrong_amount(_, _, none) => @typed == @expected  // No code changes.
     :doubled_footer(_) => @gaps.has(0)
-    :wrong_amount(at, correct, placement) => {
+    :wrong_amount(at, correct, some(placement)) => {
       code = code_with(correct, placement, page.figures[at].text(ledger))
       proof line_codes.after_replacing(@typed, @codes, at, @codes[at], code)
       prove reading.codes(explanation.undone(page, ledger)) == @codes.with_item_at(at, code)

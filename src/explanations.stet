@@ -11,26 +11,20 @@ import ./totals { Cents, Column }
 pub type Explanation =
   | miscopied_footer(Column)
   | doubled_footer(total: Cents)  // the totals take it for a page whose only line was skipped
-  | wrong_amount(at: Size, correct: Cents, Placement)
+  | wrong_amount(at: Size, correct: Cents, Placement?)  // the totals alone give it no placement
   | lines_exchanged(first: Size, second: Size)
   | amounts_exchanged(first: Size, second: Size)  // the descriptions stayed where they were
   | skipped_line(at: Size, missing: Cents, headings_above: Size)  // of those between its neighbors
   | repeated_line(at: Size)
 
-pub fn Explanation.blames_footer(self) -> Bool { self is :miscopied_footer(_) | :doubled_footer(_) }
-
 // Returns every explanation that the totals leave open, in the report's order. It's given the slips
 // that fit them, and any figure of the footer that's the only one to disagree.
 pub fn all(found: [Slip], suspect: Column?, page: Page, ledger: [u8]) -> List<Explanation> {
-  proved require page.is_in(ledger)
-
   var listed = List<Explanation>()
   if suspect is some(column) { listed.push(:miscopied_footer(column)) }
   for slip in found {
     match slip {
-      :miscopied(at, correct) => {
-        listed.push(:wrong_amount(at, correct, placements.likely(at, correct, page, ledger)))
-      }
+      :miscopied(at, correct) => listed.push(:wrong_amount(at, correct, none))
 
       // The totals can't tell whether two amounts changed places with their descriptions or
       // without.
@@ -75,11 +69,11 @@ pub spec fn slip_fits(slip: Slip, page: Page, ledger: [u8]) -> Bool {
     and if slip is :repeated(at) { repeats.is_repeat(at, page, ledger) }
 }
 
-// The page's text allows it, whatever the totals say.
+// It's a way in which its slip could have come about, given the page's text.
 pub spec fn Explanation.suits_text(self, page: Page, ledger: [u8]) -> Bool {
   match self {
     :doubled_footer(_) => page.has_doubled_footer_spec(ledger)
-    :wrong_amount(at, _, placement) => placement.is_allowed_spec(at, page, ledger)
+    :wrong_amount(_, _, placement) => placement is none
     :amounts_exchanged(first, second) =>
       page.description(first, ledger) != page.description(second, ledger)
     :skipped_line(at, _, above) => above <= page.heading_count(at, ledger)
@@ -98,22 +92,13 @@ pub spec fn Explanation.fits(self, page: Page, ledger: [u8]) -> Bool {
   }
 }
 
-// These are just the explanations that fit, in order. Nothing else fits beside a wrong amount,
-// which is given in one placement, and replaces no word that's unlike an amount.
+// These are just the explanations that fit, in order. Nothing else fits beside a wrong amount.
 pub spec fn are_all(found: [Explanation], page: Page, ledger: [u8]) -> Bool {
-  if found is [:wrong_amount(at, correct, placement)] {
-    found[0].fits(page, ledger)
-      and (placement is :after or placements.resembles_amount_spec(page.last_word(at, ledger)))
-      and every other: Explanation {
-        if other.fits(page, ledger) { other.slip() == Slip.miscopied(at, correct) }
-      }
-  } else {
-    are_in_order(found)
-      and (every explanation: Explanation {
-        found.has(explanation) == explanation.fits(page, ledger)
-      })
-      and every explanation in found { explanation is not :wrong_amount(_, _, _) }
-  }
+  are_in_order(found)
+    and (every explanation: Explanation {
+      found.has(explanation) == explanation.fits(page, ledger)
+    })
+    and every explanation in found { explanation is not :wrong_amount(_, _, _) or found.size == 1 }
 }
 
 // A report starts with the footer, and then goes down the page. An exchange of lines comes before
@@ -146,15 +131,24 @@ pub spec fn Explanation.is_on(self, page: Page) -> Bool {
   }
 }
 
-// What the page says once it's undone. A footer never is.
+// The page's text can be edited to undo it. A footer never is, and an amount needs a placement.
+pub spec fn Explanation.can_be_undone(self, page: Page, ledger: [u8]) -> Bool {
+  @is_on(page) and match self {
+    :miscopied_footer(_) | :doubled_footer(_) | :wrong_amount(_, _, none) => false
+    :wrong_amount(at, _, some(placement)) => placement.is_allowed_spec(at, page, ledger)
+    else => true
+  }
+}
+
+// What the page says once it's undone.
 pub spec fn Explanation.undone(self, page: Page, ledger: [u8]) -> [Item] {
   said = items(page.text(ledger))
   if not (page.is_in(ledger) and @is_on(page)) { return said }
   match self {
-    :miscopied_footer(_) | :doubled_footer(_) => said
-    :wrong_amount(at, correct, :instead) =>
+    :miscopied_footer(_) | :doubled_footer(_) | :wrong_amount(_, _, none) => said
+    :wrong_amount(at, correct, some(:instead)) =>
       said.with_item_at(at, :figure(correct, said[at].words()))
-    :wrong_amount(at, correct, :after) => {
+    :wrong_amount(at, correct, some(:after)) => {
       line = page.figures[at]
       said.with_item_at(at, :figure(correct, ledger[line.start..line.end].word_list()))
     }
@@ -173,7 +167,7 @@ pub spec fn Explanation.undone(self, page: Page, ledger: [u8]) -> [Item] {
 pub proof fn mends_the_totals(explanation: Explanation, slip: Slip, page: Page, ledger: [u8]) {
   spec said = items(page.text(ledger))
 
-  require page.is_in(ledger), explanation.is_on(page), not explanation.blames_footer()
+  require page.is_in(ledger), explanation.can_be_undone(page, ledger)
   require explanation.slip() == slip, reading.explains(slip, said)
 
   claim reading.totals_agree(explanation.undone(page, ledger))

@@ -28,9 +28,10 @@ pub fn Placement.is_allowed(self, at: Size, page: Page, ledger: [u8]) -> Bool {
 
 // Goes by how the last word looks, and keeps one that's in doubt. The names may overrule this.
 pub fn likely(at: Size, correct: Cents, page: Page, ledger: [u8]) -> Placement {
-  proved require page.is_in(ledger)
   claim result.is_allowed_spec(at, page, ledger)
-  claim if result is :instead { resembles_amount_spec(page.last_word(at, ledger)) }
+  claim if page.is_in(ledger) and result is :instead {
+    resembles_amount_spec(page.last_word(at, ledger))
+  }
 
   if not Placement.after.is_allowed(at, page, ledger) { return :instead }
   if is_left_off(at, correct, page, ledger) { return :after }

@@ -8,6 +8,7 @@ import ./findings { Finding }
 import ./footer
 import ./lines { Line }
 import ./pages { Page }
+import ./placements { Placement }
 import ./totals { Cents, Totals }
 
 pub data Entry { headline: Text, details: List<Text> = [] }
@@ -167,14 +168,9 @@ fn describe(explanation: Explanation, headings: [Line], page: Page, ledger: [u8]
     :doubled_footer(_) => {
       "A footer was typed twice: line {page.last.number} repeats line {page.previous.number}."
     }
-    :wrong_amount(at, correct, :instead) if page.unreadable.is_empty() => {
-      neighbors = page.amounts[..at].last_items(1) + page.amounts[at + 1..].first_items(1)
-      word = lines.last_word(page.figures[at].text(ledger))
-      cause = familiar.cause(word, correct, neighbors)
-      "{describe_right_amount(page.figures[at], correct, ledger)} {cause.explanation}"
-    }
-    :wrong_amount(at, correct, _) => {
-      "{describe_right_amount(page.figures[at], correct, ledger)} It's garbled or was left out."
+    :wrong_amount(at, correct, confirmed) => {
+      "The amount on {quote(page.figures[at], ledger)} should be {amount.text(correct)}. "
+        + reason(at, correct, confirmed, page, ledger)
     }
     :lines_exchanged(first, second) => {
       kind = if second == first + 1 { "neighboring lines" } else { "lines" }
@@ -211,8 +207,15 @@ fn describe_skipped(missing: Cents, above: Line?, below: Line?, ledger: [u8]) ->
   "A line for {amount.text(missing)} was skipped{place}."
 }
 
-fn describe_right_amount(line: Line, correct: Cents, ledger: [u8]) -> Text {
-  "The amount on {quote(line, ledger)} should be {amount.text(correct)}."
+// How an amount came to be wrong. Any placement is the one that the names confirm.
+fn reason(at: Size, correct: Cents, confirmed: Placement?, page: Page, ledger: [u8]) -> Str {
+  if not page.unreadable.is_empty()
+      or (confirmed else placements.likely(at, correct, page, ledger)) is :after {
+    return "It's garbled or was left out."
+  }
+
+  neighbors = page.amounts[..at].last_items(1) + page.amounts[at + 1..].first_items(1)
+  familiar.cause(lines.last_word(page.figures[at].text(ledger)), correct, neighbors).explanation
 }
 
 fn point(pointer: Pointer, page: Page, ledger: [u8]) -> Text {
