@@ -101,5 +101,5 @@ pub fn text(cents: Cents) -> Text {
 
   proof reads_back(cents)
   sign = if cents < 0 { "-" } else { "" }
-  "{sign}{cents.abs() / 100}.{(cents.abs() % 100).zero_pad(2)}"
+  "{sign}{cents.abs() / 100}.{cents.abs() % 100 / 10}{cents.abs() % 10}"
 }

@@ -201,9 +201,15 @@ fn typed_codes(page: Page, ledger: [u8]) -> List<Residue> {
   proved require page.is_in(ledger), page.footer is not none
   claim result == reading.codes(items(page.text(ledger)))
 
-  page.figures.map(line => {
-    text = line.text(ledger)
-    line_codes.code(lines.description(text), amount.read(lines.last_word(text)) else 0)
+  List.filled_by(page.figures.size, at => {
+    text = page.figures[at].text(ledger)
+    cents = if page.unreadable.is_empty() {
+      page.amounts[at]
+    } else {
+      amount.read(lines.last_word(text)) else 0
+    }
+
+    line_codes.code(lines.description(text), cents)
   })
 }
 

@@ -21,6 +21,7 @@ pub type Explanation =
 // that fit them, and any figure of the footer that's the only one to disagree.
 pub fn all(found: [Slip], suspect: Column?, page: Page, ledger: [u8]) -> List<Explanation> {
   var listed = List<Explanation>()
+  listed.reserve(found.size)
   if suspect is some(column) { listed.push(:miscopied_footer(column)) }
   for slip in found {
     match slip {

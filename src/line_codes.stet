@@ -32,7 +32,8 @@ pub fn code(description: [u8], cents: Cents) -> Code {
   }
 
   text.extend(amount.text(cents))
-  Int(crc.crc32(0, text.lower_ascii())) % code_count
+  for edit byte in text { byte = byte.lower_ascii() }
+  Int(crc.crc32(0, text)) % code_count
 }
 
 pub spec fn Names.are_sums_of(self, codes: [Int]) -> Bool {

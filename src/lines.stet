@@ -41,13 +41,18 @@ pub inline fn Line.following(self, ledger: [u8]) -> Line {
   Line { number: @number + 1, start, end, next, kind: kind_of(ledger[start..end]) }
 }
 
-// Returns the headings between this line and the next figure or footer.
-pub fn Line.headings_below(self, ledger: [u8]) -> List<Line> {
+// Returns the headings between this line and the next figure or footer. If that's known to start at
+// `end`, it isn't read again.
+pub fn Line.headings_below(self, end: Size?, ledger: [u8]) -> List<Line> {
   spec count = leading_headings(ledger.slice(@next, ledger.size) else [])
-  claim result.size == count
+  spec ends_there = if end is some(at) {
+    leading_headings(ledger.slice(at, ledger.size) else []) == 0
+  }
+
+  claim if ends_there { result.size == count }
 
   var headings = List<Line>(), line = self
-  while line.next < ledger.size {
+  while line.next != end and line.next < ledger.size {
     invariant headings.size + leading_headings(ledger.slice(line.next, ledger.size) else [])
       == count
 

@@ -161,10 +161,15 @@ pub fn Page.names(self) -> Names? { @expected?.names }
 // The headings on this page that come after `at` figures. One that opens the ledger is its title,
 // and is left out.
 pub fn Page.headings_after(self, at: Size, ledger: [u8]) -> List<Line> {
-  claim result.size == @heading_count(at, ledger)
+  claim if @is_in(ledger) { result.size == @heading_count(at, ledger) }
 
-  if at > 0 { return @figures[at - 1].headings_below(ledger) }
-  headings = @previous.headings_below(ledger)
+  proof if @is_in(ledger) and at < @figures.size {
+    reading.headings_from_line(@figures[at], ledger)
+  }
+
+  end = @figures.get(at)?.start
+  if at > 0 { return @figures[at - 1].headings_below(end, ledger) }
+  headings = @previous.headings_below(end, ledger)
   if @start == 0 and not headings.is_empty() { copy headings[1..] } else { headings }
 }
 

@@ -137,6 +137,7 @@ fn describe_all(found: [Explanation], page: Page, ledger: [u8]) -> List<Text> {
 
   // A line that's skipped beside n headings has n + 1 explanations, so they share one search.
   var details = List<Text>(), at: Size? = none, headings = List<Line>()
+  details.reserve(found.size)
   for explanation in found {
     if skipped_at(explanation) != at {
       at = skipped_at(explanation)
@@ -237,6 +238,11 @@ fn summary(totals: Totals) -> Text {
 
 // Someone else typed the line, so it mustn't be able to send control codes to the terminal.
 fn quote(line: Line, ledger: [u8]) -> Text {
-  words = line.text(ledger).words().map(word => word.utf8_lossy())
-  "line {line.number} ({printf.replace_control_chars(words.join(" "))})"
+  var text = List<u8>()
+  for word in line.text(ledger).words() {
+    if not text.is_empty() { text.push(' ') }
+    text.extend(word)
+  }
+
+  "line {line.number} ({printf.replace_control_chars(text.utf8_lossy())})"
 }
