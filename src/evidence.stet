@@ -61,6 +61,12 @@ pub fn Evidence.correction(self, finding: Finding, page: Page, ledger: [u8]) -> 
 
   proof on_the_page(page, ledger)
   [only] = @explanations(finding) else return none
+
+  // A doubled footer is never the only explanation.
+  prove if only is :doubled_footer(total) and only.fits(page, ledger) {
+    Explanation.skipped_line(0, total, 0).fits(page, ledger)
+  }
+
   match only {
     :miscopied_footer(_) | :doubled_footer(_) => none
 

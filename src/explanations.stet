@@ -20,10 +20,26 @@ pub type Explanation =
 // Returns every explanation that the totals leave open, in the report's order. It's given the slips
 // that fit them, and any figure of the footer that's the only one to disagree.
 pub fn all(found: [Slip], suspect: Column?, page: Page, ledger: [u8]) -> List<Explanation> {
+  proved require page.is_in(ledger), slips.are_in_order(found)
+  proved require every slip in found { reading.is_possible(slip, items(page.text(ledger))) }
+  claim are_in_order(result)
+  claim every explanation: Explanation {
+    result.has(explanation) == explanation.comes_of(found, suspect, page, ledger)
+  }
+
+  claim if found is [:miscopied(_, _)] and suspect is none { result.size == 1 }
+
   var listed = List<Explanation>()
   listed.reserve(found.size)
   if suspect is some(column) { listed.push(:miscopied_footer(column)) }
-  for slip in found {
+  for done, slip in found {
+    invariant every explanation: Explanation {
+      listed.has(explanation) == explanation.comes_of(found[..done], suspect, page, ledger)
+    }
+
+    invariant are_in_order(listed)
+    invariant if found is [:miscopied(_, _)] and suspect is none { listed.size == done }
+
     match slip {
       :miscopied(at, correct) => listed.push(:wrong_amount(at, correct, none))
 
@@ -40,7 +56,18 @@ pub fn all(found: [Slip], suspect: Column?, page: Page, ledger: [u8]) -> List<Ex
       // on.
       :omitted(at, missing) => {
         if page.has_doubled_footer(ledger) { listed.push(:doubled_footer(missing)) }
-        for above in 0..=page.headings_after(at, ledger).size {
+        spec before = listed
+        for above in 0..page.headings_after(at, ledger).size + 1 {
+          invariant every explanation: Explanation {
+            listed.has(explanation)
+              == (before.has(explanation)
+                or (explanation is :skipped_line(line, cents, side)
+                  and (line, cents) == (at, missing)
+                  and side < above))
+          }
+
+          invariant are_in_order(listed)
+
           listed.push(:skipped_line(at, missing, above))
         }
       }
@@ -79,6 +106,21 @@ pub spec fn Explanation.suits_text(self, page: Page, ledger: [u8]) -> Bool {
       page.description(first, ledger) != page.description(second, ledger)
     :skipped_line(at, _, above) => above <= page.heading_count(at, ledger)
     :miscopied_footer(_) | :lines_exchanged(_, _) | :repeated_line(_) => true
+  }
+}
+
+// It comes of one of these slips, or blames the suspect figure of the footer.
+pub spec fn Explanation.comes_of(
+  self,
+  found: [Slip],
+  suspect: Column?,
+  page: Page,
+  ledger: [u8],
+) -> Bool {
+  if self is :miscopied_footer(column) {
+    suspect == column
+  } else {
+    @slip() is some(slip) and found.has(slip) and @suits_text(page, ledger)
   }
 }
 
@@ -162,6 +204,20 @@ pub spec fn Explanation.undone(self, page: Page, ledger: [u8]) -> [Item] {
       said[..at] + [Item.figure(missing, reading.placeholder())] + said[at..]
     :repeated_line(at) => said[..at] + said[at + 1..]
   }
+}
+
+pub proof fn no_slip_is_left_out(slip: Slip, found: [Explanation], page: Page, ledger: [u8]) {
+  require are_all(found, page, ledger), slip_fits(slip, page, ledger)
+  claim any explanation in found { explanation.slip() == slip }
+
+  plainest = match slip {
+    :miscopied(at, correct) => Explanation.wrong_amount(at, correct, none)
+    :exchanged(first, second) => Explanation.lines_exchanged(first, second)
+    :omitted(at, missing) => Explanation.skipped_line(at, missing, 0)
+    :repeated(at) => Explanation.repeated_line(at)
+  }
+
+  prove found.has(plainest)
 }
 
 // Whatever becomes of the descriptions, the amounts are those that undoing the slip gives.

@@ -40,12 +40,16 @@ pub fn examine(page: Page, ledger: [u8]) -> Finding {
   claim if page.unreadable.is_empty() and page.expected is some(typed) {
     match verdict.judge(page.amounts, typed.totals, repeats.find(page, ledger)) {
       :agrees => result is :agrees
-      :disagrees([], none) => result == :unexplained(typed.totals)
-      :disagrees(found, suspect) =>
-        result == :explained(explanations.all(found, suspect, page, ledger))
+      :disagrees(found, suspect) => result is :explained(_) | :unexplained(_)
+        and every explanation: Explanation {
+          result.explanations().has(explanation)
+            == explanation.comes_of(found, suspect, page, ledger)
+        }
     }
-  } else {
-    result is not :unexplained(_)
+  }
+
+  claim if result is :unexplained(expected) {
+    page.unreadable.is_empty() and page.expected?.totals == expected
   }
 
   proof pages.when_it_agrees(page, ledger)
@@ -98,6 +102,9 @@ pub proof fn one_wrong_amount_is_restored(page: Page, ledger: [u8], original: [C
     reading.with_amounts(after, original)
     prove explains(:miscopied(at, original[at]), said)
   }
+
+  when_a_slip_explains(:miscopied(at, original[at]), page, ledger)
+  prove Explanation.wrong_amount(at, original[at], none).fits(page, ledger)
 }
 
 // Either of the two may be unreadable, too. As `examine` goes by these two tests, it neither passes

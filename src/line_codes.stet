@@ -32,8 +32,15 @@ pub fn code(description: [u8], cents: Cents) -> Code {
   }
 
   text.extend(amount.text(cents))
-  for edit byte in text { byte = byte.lower_ascii() }
+  make_small(edit text)
   Int(crc.crc32(0, text)) % code_count
+}
+
+// This saves the copy that `lower_ascii` would make of every line.
+fn make_small(edit text: [u8]) {
+  claim text == (old text).lower_ascii()
+
+  for edit byte in text { byte = byte.lower_ascii() }
 }
 
 pub spec fn Names.are_sums_of(self, codes: [Int]) -> Bool {

@@ -48,6 +48,22 @@ proof fn removes_only_a_repeat(repair: Repair, ledger: [u8]) {
   }
 }
 
+// A page is corrected only if nothing else fits that any names confirm.
+proof fn is_the_only_one(other: Explanation, repair: Repair, ledger: [u8]) {
+  spec page = repair.page
+
+  require repair.is_right(ledger)
+
+  claim if repair.correction is some(made)
+      and other.fits(page, ledger)
+      and (page.names() is none or is_confirmed(other, page, ledger)) {
+    made.slip() == other.slip() and (made is :wrong_amount(_, _, _) or made == other)
+  }
+
+  pages.when_it_agrees(page, ledger)
+  if other.slip() is some(slip) { findings.when_a_slip_explains(slip, page, ledger) }
+}
+
 proof fn follows_the_footer_above(repair: Repair, ledger: [u8]) {
   spec page = repair.page
 
@@ -59,6 +75,9 @@ proof fn follows_the_footer_above(repair: Repair, ledger: [u8]) {
   prove ledger[..page.last.next] == ledger[..page.start] + page.text(ledger)
   reading.split_before_line(ledger[..page.start], page.text(ledger))
   pages.when_it_agrees(page, ledger)
+  if repair.correction is some(:skipped_line(0, missing, _)) {
+    is_the_only_one(:doubled_footer(missing), repair, ledger)
+  }
 }
 
 proof fn crosses_no_heading(repair: Repair, ledger: [u8]) {
@@ -71,23 +90,39 @@ proof fn crosses_no_heading(repair: Repair, ledger: [u8]) {
 
   if repair.correction is some(made) {
     prove every explanation: Explanation {
-      if explanation.fits(page, ledger)
-          and explanation is :skipped_line(_, _, _) | :repeated_line(_)
+      if explanation is :skipped_line(at, missing, _)
+          and reading.explains(:omitted(at, missing), said)
           and (page.names() is none or is_confirmed(explanation, page, ledger)) {
-        explanation == made
+        page.heading_count(at, ledger) <= 0
       }
     } by {
-      pages.when_it_agrees(page, ledger)
-      if explanation.slip() is some(slip) { findings.when_a_slip_explains(slip, page, ledger) }
+      // The line would fit on both sides of the first heading.
+      if explanation is :skipped_line(at, missing, _) {
+        is_the_only_one(:skipped_line(at, missing, 0), repair, ledger)
+        is_the_only_one(:skipped_line(at, missing, 1), repair, ledger)
+      }
     }
 
-    if made is :repeated_line(at) and said[at] == said[at + 1] {
-      last = last_alike(at, said)
-      prove said[..last] + said[last + 1..] == said[..at] + said[at + 1..]
-      prove explanations.slip_fits(:repeated(last), page, ledger)
-      prove Explanation.repeated_line(last).undone(page, ledger) == made.undone(page, ledger)
-      prove page.names() is none or is_confirmed(made, page, ledger)
-      prove page.names() is none or is_confirmed(:repeated_line(last), page, ledger)
+    prove every explanation: Explanation {
+      if explanation is :repeated_line(at)
+          and reading.explains(:repeated(at), said)
+          and (page.names() is none or is_confirmed(explanation, page, ledger))
+          and said.get(at) == said.get(at + 1) {
+        page.heading_count(at + 1, ledger) <= 0
+      }
+    } by {
+      // Taking out the last of those alike would leave the same figures.
+      if explanation is :repeated_line(at) and reading.explains(:repeated(at), said) {
+        last = last_alike(at, said)
+        prove said[..last] + said[last + 1..] == said[..at] + said[at + 1..]
+        prove explanations.slip_fits(:repeated(last), page, ledger)
+        prove Explanation.repeated_line(last).undone(page, ledger)
+          == explanation.undone(page, ledger)
+        prove is_confirmed(:repeated_line(last), page, ledger)
+          == is_confirmed(explanation, page, ledger)
+        is_the_only_one(explanation, repair, ledger)
+        is_the_only_one(:repeated_line(last), repair, ledger)
+      }
     }
   }
 }
