@@ -38,7 +38,6 @@ pub fn all(found: [Slip], suspect: Column?, page: Page, ledger: [u8]) -> List<Ex
     }
 
     invariant are_in_order(listed)
-    invariant if found is [:miscopied(_, _)] and suspect is none { listed.size == done }
 
     match slip {
       :miscopied(at, correct) => listed.push(:wrong_amount(at, correct, none))

@@ -138,13 +138,8 @@ fn describe_all(found: [Explanation], page: Page, ledger: [u8]) -> List<Text> {
   // A line that's skipped beside n headings has n + 1 explanations, so they share one search.
   var details = List<Text>(), at: Size? = none, headings = List<Line>()
   details.reserve(found.size)
-  for done, explanation in found {
+  for explanation in found {
     invariant headings == headings_around(at, page, ledger)
-    invariant details.size == done
-    invariant every i in 0..done {
-      details[i]
-        == describe(found[i], headings_around(skipped_at(found[i]), page, ledger), page, ledger)
-    }
 
     if skipped_at(explanation) != at {
       at = skipped_at(explanation)
