@@ -39,7 +39,7 @@ pub fn Evidence.correction(self, finding: Finding, page: Page, ledger: [u8]) -> 
   claim if result is some(explanation) { is_certain(explanation, page, ledger) }
   claim if @passes(finding) { result is none }
 
-  // Whatever the descriptions say, an amount that the totals are certain of is restored.
+  // Whatever the descriptions say, a wrong amount is restored.
   claim if finding.explanations() is [:wrong_amount(at, correct, _)] {
     result is some(made) and made.slip() == Slip.miscopied(at, correct)
   }
@@ -72,7 +72,7 @@ pub fn Evidence.correction(self, finding: Finding, page: Page, ledger: [u8]) -> 
 
     // The totals alone are enough to restore an amount, but any names have to confirm the rest.
     :wrong_amount(at, correct, confirmed) => {
-      :wrong_amount(at, correct, confirmed else placements.likely(at, correct, page, ledger))
+      :wrong_amount(at, correct, placements.choose(confirmed, at, correct, page, ledger))
     }
     else => if self is :unconfirmed(_) { none } else { only }
   }
@@ -178,6 +178,21 @@ pub spec fn is_certain(explanation: Explanation, page: Page, ledger: [u8]) -> Bo
 
 spec fn is_only_fit(explanation: Explanation, page: Page, ledger: [u8]) -> Bool {
   every other: Explanation { other.fits(page, ledger) == (other == explanation) }
+}
+
+// Without names, lines change places only if that gives each description the same amount as moving
+// the amounts would.
+pub proof fn no_exchange_is_guessed(explanation: Explanation, page: Page, ledger: [u8]) {
+  require page.names() is none, is_certain(explanation, page, ledger)
+  claim if explanation.slip() is some(:exchanged(first, second)) {
+    explanation is :lines_exchanged(_, _)
+      and page.description(first, ledger) == page.description(second, ledger)
+  }
+
+  if explanation.slip() is some(:exchanged(first, second)) {
+    prove Explanation.lines_exchanged(first, second).fits(page, ledger)
+    prove not Explanation.amounts_exchanged(first, second).fits(page, ledger)
+  }
 }
 
 pub fn weigh(finding: Finding, page: Page, ledger: [u8]) -> Evidence {

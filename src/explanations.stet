@@ -1,6 +1,7 @@
 // Lists the explanations that a page has. A slip says only what happened to the amounts. An
 // explanation also says what happened to the text, and may blame the footer instead. The report has
-// a line for each, and `fix` acts only if there's just one.
+// a line for each. Any names then narrow the list, and `Evidence.correction` lets `fix` act only if
+// just one is left.
 import ./pages { Page }
 import ./placements { Placement }
 import ./reading { Item, items }
@@ -42,8 +43,7 @@ pub fn all(found: [Slip], suspect: Column?, page: Page, ledger: [u8]) -> List<Ex
     match slip {
       :miscopied(at, correct) => listed.push(:wrong_amount(at, correct, none))
 
-      // The totals can't tell whether two amounts changed places with their descriptions or
-      // without.
+      // The totals can't tell whether the descriptions moved with the amounts.
       :exchanged(first, second) => {
         listed.push(:lines_exchanged(first, second))
         if page.descriptions_differ(first, second, ledger) {
@@ -51,30 +51,31 @@ pub fn all(found: [Slip], suspect: Column?, page: Page, ledger: [u8]) -> List<Ex
         }
       }
 
-      // Nor can they tell a skipped line from a doubled footer, or which side of a heading it was
-      // on.
+      // Nor can they tell a skipped line from a doubled footer, or a heading's two sides apart.
       :omitted(at, missing) => {
         if page.has_doubled_footer(ledger) { listed.push(:doubled_footer(missing)) }
-        spec before = listed
-        for above in 0..page.headings_after(at, ledger).size + 1 {
-          invariant every explanation: Explanation {
-            listed.has(explanation)
-              == (before.has(explanation)
-                or (explanation is :skipped_line(line, cents, side)
-                  and (line, cents) == (at, missing)
-                  and side < above))
-          }
-
-          invariant are_in_order(listed)
-
-          listed.push(:skipped_line(at, missing, above))
-        }
+        add_places(edit listed, at, missing, page.headings_after(at, ledger).size)
       }
       :repeated(at) => listed.push(:repeated_line(at))
     }
   }
 
   listed
+}
+
+// Adds the skipped line above the headings, and then below each of them.
+fn add_places(edit listed: List<Explanation>, at: Size, missing: Cents, headings: Size) {
+  proved require are_in_order(listed), every earlier in listed { earlier.rank().0 < at }
+  claim are_in_order(listed)
+  claim every explanation: Explanation {
+    listed.has(explanation)
+      == ((old listed).has(explanation)
+        or (explanation is :skipped_line(line, cents, above)
+          and (line, cents) == (at, missing)
+          and above <= headings))
+  }
+
+  for above in 0..headings + 1 { listed.push(:skipped_line(at, missing, above)) }
 }
 
 // What it comes to in the amounts. A miscopied footer leaves them as they are.

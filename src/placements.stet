@@ -26,7 +26,18 @@ pub fn Placement.is_allowed(self, at: Size, page: Page, ledger: [u8]) -> Bool {
   self is :instead or not page.figures[at].text(ledger).trim_start().starts_with("=")
 }
 
-// Goes by how the last word looks, and keeps one that's in doubt. The names may overrule this.
+// A placement that the names confirm overrules the likely one.
+pub fn choose(
+  confirmed: Placement?,
+  at: Size,
+  correct: Cents,
+  page: Page,
+  ledger: [u8],
+) -> Placement {
+  confirmed else likely(at, correct, page, ledger)
+}
+
+// Goes by how the last word looks, and keeps one that's in doubt.
 pub fn likely(at: Size, correct: Cents, page: Page, ledger: [u8]) -> Placement {
   claim result.is_allowed_spec(at, page, ledger)
   claim if page.is_in(ledger) and result is :instead {

@@ -213,7 +213,7 @@ fn describe_skipped(missing: Cents, above: Line?, below: Line?, ledger: [u8]) ->
 // How an amount came to be wrong. Any placement is the one that the names confirm.
 fn reason(at: Size, correct: Cents, confirmed: Placement?, page: Page, ledger: [u8]) -> Str {
   if not page.unreadable.is_empty()
-      or (confirmed else placements.likely(at, correct, page, ledger)) is :after {
+      or placements.choose(confirmed, at, correct, page, ledger) is :after {
     return "It's garbled or was left out."
   }
 
