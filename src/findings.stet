@@ -77,7 +77,7 @@ pub fn examine(page: Page, ledger: [u8]) -> Finding {
 }
 
 // The page was sealed with these amounts, and it has as many figures and the same footer now.
-pub spec fn is_copy_of(said: [Item], original: [Cents]) -> Bool {
+pub spec fn is_retyped_from(said: [Item], original: [Cents]) -> Bool {
   said.size == original.size + 1
     and said[original.size] is :footer(some(expected))
     and totals.all_agree(original, expected.totals)
@@ -87,7 +87,7 @@ pub spec fn is_copy_of(said: [Item], original: [Cents]) -> Bool {
 pub proof fn one_wrong_amount_is_restored(page: Page, ledger: [u8], original: [Cents], at: Size) {
   spec said = items(page.text(ledger))
 
-  require page.is_in(ledger), is_copy_of(said, original), at < original.size <= max_lines
+  require page.is_in(ledger), is_retyped_from(said, original), at < original.size <= max_lines
   require every i, cents in original { (said[i].amount() != cents) == (i == at) }
 
   claim if examine(page, ledger) returns finding {
@@ -115,7 +115,7 @@ pub proof fn two_wrong_amounts_never_pass_for_fewer(
   first: Size,
   second: Size,
 ) {
-  require is_copy_of(said, original), first < second < original.size <= max_lines
+  require is_retyped_from(said, original), first < second < original.size <= max_lines
   require every i, cents in original {
     said[i] is :figure(_, _) and (said[i].amount() != cents) == (i == first or i == second)
   }

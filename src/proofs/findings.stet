@@ -74,7 +74,7 @@ proof fn two_errors_remain(
   at: Int,
   item: Item,
 ) {
-  require is_copy_of(said, original), 0 <= first < second < original.size <= max_lines
+  require is_retyped_from(said, original), 0 <= first < second < original.size <= max_lines
   require 0 <= at < original.size, item is :figure(_, _)
   require every i, cents in original {
     said[i] is :figure(_, _) and (said[i].amount() != cents) == (i == first or i == second)
