@@ -30,7 +30,8 @@ Reading a ledger:
 - Spacing and capitals in a footer don't matter. Its names are the word `names` and three whole
   numbers, each with an optional sign, no commas, and at most half the prime. Anything else after
   the totals makes the footer unreadable.
-- `seal` prints nothing unless it can seal everything, and gives no footer to a page with no figures.
+- `seal` prints nothing unless it can seal everything, and gives no footer to a page with no
+  figures.
 
 Explaining a page:
 - Pages are numbered as they come in the file.
@@ -42,8 +43,8 @@ Explaining a page:
   slip and a skipped last line of 0.00.
 - Codes ignore capitals, so the names confirm both explanations of an exchange between `Subs` and
   `subs`.
-- After an amount is restored, the pointer is about the page as `fix` prints it, though it quotes the
-  line as typed.
+- After an amount is restored, the pointer is about the page as `fix` prints it, though it quotes
+  the line as typed.
 - If a page still doesn't pass after a correction, `fix` says "The page has been corrected, but
   doesn't pass yet", and ends with the pointer or asks for the skipped line's description.
 
